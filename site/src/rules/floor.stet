@@ -1,0 +1,83 @@
+// The grid of tiles that the dance floor, your ceiling and the stairwell all share.
+import json { Json }
+
+pub const columns = 9
+pub const rows = 6
+
+// A tile may lie outside the room, which is how a wall is noticed.
+pub data Tile { column: Int, row: Int }
+pub Tile is Json
+
+pub fn tile(column: Int, row: Int) -> Tile { Tile { column, row } }
+
+// Every tile in the room, in reading order.
+pub fn tiles() -> List<Tile> {
+  List.filled_by(columns * rows, index => tile(index % columns, index / columns))
+}
+
+pub fn Tile.is_in_room(self) -> Bool { 0 <= @column < columns and 0 <= @row < rows }
+
+pub fn Tile.next(self, heading: Heading) -> Tile {
+  tile(@column + heading.across, @row + heading.down)
+}
+
+pub fn Tile.squared_distance(self, other: Tile) -> Int {
+  (across, down) = (@column - other.column, @row - other.row)
+  across * across + down * down
+}
+
+// A dancer's own left or right.
+pub type Side = left | right
+
+pub fn Side.other(self) -> Side {
+  if self == :left { :right } else { :left }
+}
+
+pub table Heading | letter: Char | across: Int | down: Int | degrees: Int {
+  north           | 'N'          | 0           | -1        | 0
+  east            | 'E'          | 1           | 0         | 90
+  south           | 'S'          | 0           | 1         | 180
+  west            | 'W'          | -1          | 0         | 270
+}
+
+pub table turned(heading: Heading, side: Side) -> Heading {
+  :north | :left  => :west
+  :north | :right => :east
+  :east  | :left  => :north
+  :east  | :right => :south
+  :south | :left  => :east
+  :south | :right => :west
+  :west  | :left  => :south
+  :west  | :right => :north
+}
+
+// `turn` is set on the first step in a new direction.
+pub data Step { tile: Tile, heading: Heading, turn: Side? = none }
+
+pub fn Step.beside(self, side: Side) -> Tile { @tile.next(turned(@heading, side)) }
+
+// A phrase begins on `start`, facing the way that it's about to go, and has a further step for each
+// move.
+pub fn phrase(start: Tile, moves: [Heading]) -> List<Step> {
+  var last = Step { tile: start, heading: moves.first() else :north }
+  var steps: List<Step> = [last]
+  for heading in moves {
+    turn = Side.all.first_where(side => turned(last.heading, side) == heading)
+    last = Step { tile: last.tile.next(heading), heading, turn }
+    steps.push(last)
+  }
+
+  steps
+}
+
+// Reads moves that are written in the source as compass letters, such as "EENW".
+pub fn compass(letters: Str) -> List<Heading> {
+  var moves = List<Heading>()
+  for letter in letters.chars {
+    moves.push(
+      Heading.all.first_where(it => it.letter == letter) else panic("not a compass letter")
+    )
+  }
+
+  moves
+}
