@@ -1,0 +1,41 @@
+// How a neighbor's steps become footprints. The stairs and the dance floor both use this.
+import ./floor { Side, Step, Tile }
+import ./furniture { Placed, is_covered }
+import ./habits { Cues, Resident, Slip }
+
+pub data Room { furniture: List<Placed>, creaks: List<Tile>, cat: Tile }
+
+// `step` is what a faultless dancer would have printed, and `slips` is how this one differs.
+pub data Footprint { step: Step, cues: Cues, slips: List<Slip> }
+
+pub fn Room.cues(self, step: Step) -> Cues {
+  Cues {
+    turn: step.turn,
+    cat: Side.all.first_where(side => step.beside(side) == @cat),
+    wall: Side.all.first_where(side => not step.beside(side).is_in_room()),
+    is_creaky: @creaks.has(step.tile),
+  }
+}
+
+// The tile that a swerve moves away from. Other slips have none.
+pub fn dodged_tile(step: Step, slip: Slip) -> Tile? {
+  match slip {
+    :swerve_left => step.beside(:right)
+    :swerve_right => step.beside(:left)
+    else => none
+  }
+}
+
+// Everybody swerves away from furniture that's at their left or right hand.
+pub fn is_forced(slip: Slip, step: Step, layout: [Placed]) -> Bool {
+  dodged_tile(step, slip) is some(spot) and is_covered(layout, spot)
+}
+
+pub fn Room.footprint(self, resident: Resident, step: Step) -> Footprint {
+  cues = @cues(step)
+  slips = Slip.all.filter(slip => resident.makes(slip, cues) or is_forced(slip, step, @furniture))
+  Footprint { step, cues, slips }
+}
+
+// Nobody can swerve both ways at once, so no lesson may call for that.
+pub fn Footprint.is_torn(self) -> Bool { @slips.has(:swerve_left) and @slips.has(:swerve_right) }

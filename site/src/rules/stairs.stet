@@ -1,0 +1,21 @@
+// The walk that every neighbor takes down the stairs each morning.
+import ./floor { compass, phrase, tile }
+import ./footprints { Footprint, Room }
+import ./furniture { place }
+import ./habits { Habit, Resident }
+
+pub const stairwell = Room {
+  furniture: [place(:trunk, tile(8, 3), is_turned: true)],
+  creaks: [tile(6, 1), tile(4, 4)],
+  cat: tile(5, 0),
+}
+
+const route = phrase(tile(0, 0), compass("EESEEEEESSSWWWWWWS"))
+
+pub fn walk(resident: Resident) -> List<Footprint> {
+  route.map(step => stairwell.footprint(resident, step))
+}
+
+pub fn habit_shown(resident: Resident, print: Footprint) -> Habit? {
+  resident.habit_behind(try print.slips.first(), print.cues)
+}
