@@ -1,0 +1,42 @@
+// What really happens upstairs, and the evidence that it leaves.
+import ./evidence { Clue, Evidence, Round, Shoes }
+import ./floor { Step, Tile }
+import ./footprints { Room }
+import ./habits { Resident, Tread }
+
+pub data Part { pupil: Resident, steps: List<Step>, borrowed: Tread? = none }
+
+fn Part.shoes(self) -> Shoes {
+  Shoes { tread: @borrowed else @pupil.tread, is_borrowed: @borrowed is not none }
+}
+
+// `haunts` are the places that the cat may run to.
+pub data Lesson { room: Room, parts: List<Part>, haunts: List<Tile> }
+
+// The cat runs to the haunt that's farthest from the thump.
+pub fn Lesson.refuge(self, broom: Tile) -> Tile {
+  claim @haunts.is_empty() or @haunts.has(result)
+
+  @haunts.max_by(haunt => haunt.squared_distance(broom)) else @room.cat
+}
+
+// `refuge` is where the cat has run to, if the broom has been used.
+pub fn Lesson.evidence(self, refuge: Tile?) -> Evidence {
+  var clues = dance(@parts, @room, :before_broom)
+  if refuge is some(cat) { clues += dance(@parts, Room { ..@room, cat }, :after_broom) }
+
+  pieces = @room.furniture.map(placed => placed.piece)
+  Evidence { pieces, shoes: @parts.map(part => part.shoes()), clues }
+}
+
+fn dance(parts: [Part], room: Room, round: Round) -> List<Clue> {
+  var clues = List<Clue>()
+  for part, dancer in parts {
+    for index, step in dancer.steps {
+      print = room.footprint(dancer.pupil, step)
+      clues.push(Clue { round, part, number: index + 1, print })
+    }
+  }
+
+  clues
+}
