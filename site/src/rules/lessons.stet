@@ -2,6 +2,7 @@
 import ./evidence { Clue, Evidence, Round, Shoes }
 import ./floor { Step, Tile }
 import ./footprints { Room }
+import ./furniture { Piece, is_covered, is_layout_of }
 import ./habits { Resident, Tread }
 
 pub data Part { pupil: Resident, steps: List<Step>, borrowed: Tread? = none }
@@ -12,6 +13,25 @@ fn Part.shoes(self) -> Shoes {
 
 // `haunts` are the places that the cat may run to.
 pub data Lesson { room: Room, parts: List<Part>, haunts: List<Tile> }
+
+pub fn Lesson.pupils(self) -> List<Resident> { @parts.map(part => part.pupil) }
+
+pub fn Lesson.pieces(self) -> List<Piece> { @room.furniture.map(placed => placed.piece) }
+
+pub fn trodden(parts: [Part]) -> List<Tile> {
+  parts.flat_map(part => part.steps.map(step => step.tile))
+}
+
+// Whether this could really happen, and would leave at most one print on each tile.
+pub fn Lesson.is_danceable(self) -> Bool {
+  used = trodden(@parts) + [@room.cat] + @haunts
+  is_layout_of(@room.furniture, @pieces())
+    and (@parts.size == 1 or (@parts.size == 2 and @parts[0].pupil != @parts[1].pupil))
+    and @parts.all(part => part.borrowed != part.pupil.tread)
+    and @parts.all(part => part.steps.all(step => not is_covered(@room.furniture, step.tile)))
+    and used.all(spot => spot.is_in_room())
+    and Set.of(used).size == used.size
+}
 
 // The cat runs to the haunt that's farthest from the thump.
 pub fn Lesson.refuge(self, broom: Tile) -> Tile {
@@ -25,8 +45,7 @@ pub fn Lesson.evidence(self, refuge: Tile?) -> Evidence {
   var clues = dance(@parts, @room, :before_broom)
   if refuge is some(cat) { clues += dance(@parts, Room { ..@room, cat }, :after_broom) }
 
-  pieces = @room.furniture.map(placed => placed.piece)
-  Evidence { pieces, shoes: @parts.map(part => part.shoes()), clues }
+  Evidence { pieces: @pieces(), shoes: @parts.map(part => part.shoes()), clues }
 }
 
 fn dance(parts: [Part], room: Room, round: Round) -> List<Clue> {

@@ -1,0 +1,43 @@
+// A case is a lesson that's fair to set, and that can judge an accusation.
+import ./deduction { Finding, findings }
+import ./evidence { Evidence }
+import ./floor { Tile }
+import ./habits { Resident }
+import ./lessons { Lesson }
+
+pub type Case { pub readonly lesson: Lesson }
+  claim @lesson.is_danceable() and not @lesson.haunts.is_empty()
+  claim every haunt in @lesson.haunts { is_settled(@lesson, haunt) }
+
+// This is none unless the lesson can be solved wherever the cat runs.
+pub fn Case.check(take lesson: Lesson) -> Case? {
+  if not lesson.is_danceable() or lesson.haunts.is_empty() { return none }
+  if not lesson.haunts.all(haunt => is_settled(lesson, haunt)) { return none }
+  Case { lesson }
+}
+
+// Whether the evidence can be drawn, and clears everybody but the real pupils.
+pub fn is_settled(lesson: Lesson, refuge: Tile?) -> Bool {
+  seen = lesson.evidence(refuge)
+  not seen.clues.any(clue => clue.print.is_torn())
+    and findings(seen)
+      .all(it => (it.objection is none) == (it.suspect == lesson.parts[it.part].pupil))
+}
+
+// `broom` is where the broom has landed, if it has.
+pub fn Case.evidence(self, broom: Tile?) -> Evidence {
+  @lesson.evidence(broom.map(spot => @lesson.refuge(spot)))
+}
+
+pub type Verdict = proved | refuted(Finding) | unproved
+
+// A verdict rests on the evidence alone, so a lucky guess is only `:unproved`.
+pub fn verdict(seen: Evidence, accused: [Resident]) -> Verdict {
+  require accused.size == seen.shoes.size
+
+  found = findings(seen)
+  cleared = found.first_where(it => it.suspect == accused[it.part] and it.objection is not none)
+  if cleared is some(finding) { return :refuted(finding) }
+  if found.any(it => it.suspect != accused[it.part] and it.objection is none) { return :unproved }
+  :proved
+}

@@ -1,0 +1,32 @@
+import ./floor { tile }
+import ./furniture { place }
+import ./samples { past_the_piano }
+
+const good_haunts: List<Tile> = [tile(1, 3), tile(6, 3)]
+
+test "a lesson is refused if even one haunt would leave it unsolved" {
+  expect Case.check(past_the_piano(:dentist, haunts: good_haunts)) is not none
+  expect Case.check(past_the_piano(:dentist, haunts: good_haunts + [tile(4, 5)])) is none
+  expect Case.check(past_the_piano(:dentist)) is none
+}
+
+test "a lesson is refused if it treads on the cat or the furniture" {
+  expect not past_the_piano(:dentist, haunts: [tile(4, 2)]).is_danceable()
+  var lesson = past_the_piano(:dentist, haunts: good_haunts)
+  lesson.room.furniture.push(place(:trunk, tile(7, 2)))
+  expect not lesson.is_danceable() and Case.check(lesson) is none
+}
+
+test "the cat runs to the haunt that's farthest from the broom" {
+  lesson = past_the_piano(:dentist, haunts: good_haunts)
+  expect lesson.refuge(tile(0, 0)) == tile(6, 3) and lesson.refuge(tile(4, 3)) == tile(1, 3)
+}
+
+test "an accusation is proved only once everybody else is cleared" {
+  case = Case.check(past_the_piano(:dentist, haunts: good_haunts)) else panic("it's fair")
+  (before, after) = (case.evidence(none), case.evidence(tile(0, 0)))
+  expect verdict(before, [:dentist]) == :unproved and verdict(before, [:admiral]) == :unproved
+  expect verdict(before, [:judge]) is :refuted(Finding { suspect: :judge, .. })
+  expect verdict(after, [:dentist]) == :proved
+  expect verdict(after, [:admiral]) is :refuted(Finding { suspect: :admiral, .. })
+}
