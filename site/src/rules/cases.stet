@@ -1,6 +1,6 @@
 // A case is a lesson that's fair to set, and that can judge an accusation.
 import ./deduction { Finding, findings }
-import ./evidence { Evidence }
+import ./evidence { Evidence, accounts_for }
 import ./floor { Tile }
 import ./habits { Resident }
 import ./lessons { Lesson }
@@ -26,6 +26,8 @@ pub fn is_settled(lesson: Lesson, refuge: Tile?) -> Bool {
 
 // `broom` is where the broom has landed, if it has.
 pub fn Case.evidence(self, broom: Tile?) -> Evidence {
+  claim accounts_for(result, @lesson.pupils(), @lesson.room.furniture)
+
   @lesson.evidence(broom.map(spot => @lesson.refuge(spot)))
 }
 
@@ -36,8 +38,11 @@ pub fn verdict(seen: Evidence, accused: [Resident]) -> Verdict {
   require accused.size == seen.shoes.size
 
   found = findings(seen)
-  cleared = found.first_where(it => it.suspect == accused[it.part] and it.objection is not none)
-  if cleared is some(finding) { return :refuted(finding) }
+  for finding in found {
+    is_accused = finding.suspect == accused[finding.part]
+    if is_accused and finding.objection is not none { return :refuted(finding) }
+  }
+
   if found.any(it => it.suspect != accused[it.part] and it.objection is none) { return :unproved }
   :proved
 }

@@ -1,8 +1,8 @@
 // What you can know about a lesson from your bed. It doesn't say who danced, or where the furniture
 // stands, so code that has only this can't cheat.
 import ./floor { Tile }
-import ./footprints { Footprint, dodged_tile }
-import ./furniture { Piece, Placed }
+import ./footprints { Footprint, dodged_tile, is_print_of }
+import ./furniture { Piece, Placed, is_covered, is_layout_of }
 import ./habits { Resident, Slip, Tread }
 
 // A thump of the broom makes the class start again.
@@ -20,6 +20,27 @@ pub fn Shoes.could_be_on(self, resident: Resident) -> Bool {
 
 // There's a pair of `shoes` for each part.
 pub data Evidence { pieces: List<Piece>, shoes: List<Shoes>, clues: List<Clue> }
+
+// Whether these different neighbors, among this furniture, would have left just this evidence.
+pub spec fn accounts_for(seen: Evidence, cast: [Resident], layout: [Placed]) -> Bool {
+  is_layout_of(layout, seen.pieces)
+    and cast.size == seen.shoes.size
+    and (every clue in seen.clues { 0 <= clue.part < cast.size })
+    and (every part in 0..cast.size {
+      every other in 0..part { cast[other] != cast[part] }
+    })
+    and (every part in 0..cast.size { dances(seen, part, cast[part], layout) })
+}
+
+pub spec fn dances(seen: Evidence, part: Int, resident: Resident, layout: [Placed]) -> Bool {
+  0 <= part < seen.shoes.size
+    and seen.shoes[part].could_be_on(resident)
+    and every clue in seen.clues {
+      if clue.part == part {
+        is_print_of(clue.print, resident, layout) and not is_covered(layout, clue.print.step.tile)
+      }
+    }
+}
 
 pub fn Evidence.is_duet(self) -> Bool { @shoes.size > 1 }
 
@@ -40,9 +61,45 @@ pub fn allows(print: Footprint, placed: Placed) -> Bool {
     and (print.slips.has(:swerve_left) or not placed.covers(print.step.beside(:right)))
 }
 
-// Every way to arrange the furniture that no footprint contradicts.
-pub fn Evidence.layouts(self) -> List<List<Placed>> {
+fn Evidence.has_room_for(self, placed: Placed) -> Bool {
+  @clues.all(clue => allows(clue.print, placed))
+}
+
+fn Evidence.placements(self) -> List<Placed> {
+  claim every placed: Placed {
+    if @pieces.has(placed.piece) and placed.is_in_room() and @has_room_for(placed) {
+      result.has(placed)
+    }
+  }
+
   anywhere = @pieces.flat_map(piece => furniture.placements(piece))
-  allowed = anywhere.filter(placed => @clues.all(clue => allows(clue.print, placed)))
-  furniture.layouts(@pieces, allowed)
+  anywhere.filter(placed => @has_room_for(placed))
+}
+
+// Every way to arrange the furniture that no footprint contradicts.
+pub fn Evidence.layouts(self) -> List<List<Placed>> { furniture.layouts(@pieces, @placements()) }
+
+proof fn allows_the_truth(print: Footprint, resident: Resident, layout: [Placed]) {
+  require is_print_of(print, resident, layout) and not is_covered(layout, print.step.tile)
+  claim every placed in layout { allows(print, placed) }
+
+  prove print.slips.has(:swerve_left) or not is_covered(layout, print.step.beside(:right))
+  prove print.slips.has(:swerve_right) or not is_covered(layout, print.step.beside(:left))
+}
+
+// `Evidence.layouts` leaves out no layout that could account for the evidence.
+pub proof fn is_considered(seen: Evidence, cast: [Resident], layout: [Placed]) {
+  require accounts_for(seen, cast, layout)
+  claim any found in seen.layouts() { found == layout }
+
+  furniture.holds_its_pieces(layout, seen.pieces)
+  prove every clue in seen.clues {
+    every placed in layout { allows(clue.print, placed) }
+  } by {
+    prove dances(seen, clue.part, cast[clue.part], layout)
+    allows_the_truth(clue.print, cast[clue.part], layout)
+  }
+
+  prove every placed in layout { seen.has_room_for(placed) }
+  furniture.is_found(layout, seen.pieces, seen.placements())
 }

@@ -4,21 +4,28 @@ import json { Json }
 pub const columns = 9
 pub const rows = 6
 
-// A tile may lie outside the room, which is how a wall is noticed.
-pub data Tile { column: Int, row: Int }
+// The walls are a ring of tiles just outside the room, and there's nothing beyond them.
+pub type Column = Int where -1 <= it <= columns
+pub type Row = Int where -1 <= it <= rows
+
+pub data Tile { column: Column, row: Row }
 pub Tile is Json
 
-pub fn tile(column: Int, row: Int) -> Tile { Tile { column, row } }
+pub fn tile(column: Column, row: Row) -> Tile { Tile { column, row } }
 
 // Every tile in the room, in reading order.
 pub fn tiles() -> List<Tile> {
+  claim every spot: Tile {
+    if spot.is_in_room() { result.get(spot.row * columns + spot.column) == spot }
+  }
+
   List.filled_by(columns * rows, index => tile(index % columns, index / columns))
 }
 
 pub fn Tile.is_in_room(self) -> Bool { 0 <= @column < columns and 0 <= @row < rows }
 
 pub fn Tile.next(self, heading: Heading) -> Tile {
-  tile(@column + heading.across, @row + heading.down)
+  tile((@column + heading.across).clamp(-1, columns), (@row + heading.down).clamp(-1, rows))
 }
 
 pub fn Tile.squared_distance(self, other: Tile) -> Int {

@@ -31,7 +31,17 @@ pub fn is_forced(slip: Slip, step: Step, layout: [Placed]) -> Bool {
   dodged_tile(step, slip) is some(spot) and is_covered(layout, spot)
 }
 
+// A print shows all of its maker's habits, and nothing else but swerves from furniture.
+pub spec fn is_print_of(print: Footprint, resident: Resident, layout: [Placed]) -> Bool {
+  every slip: Slip {
+    print.slips.has(slip)
+      == (resident.makes(slip, print.cues) or is_forced(slip, print.step, layout))
+  }
+}
+
 pub fn Room.footprint(self, resident: Resident, step: Step) -> Footprint {
+  claim result.step == step and is_print_of(result, resident, @furniture)
+
   cues = @cues(step)
   slips = Slip.all.filter(slip => resident.makes(slip, cues) or is_forced(slip, step, @furniture))
   Footprint { step, cues, slips }

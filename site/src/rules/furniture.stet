@@ -36,6 +36,8 @@ pub fn Placed.overlaps(self, other: Placed) -> Bool {
     and other.corner.row < @corner.row + @height()
 }
 
+pub fn Placed.is_clear_of(self, others: [Placed]) -> Bool { not others.any(it => @overlaps(it)) }
+
 // Puts a piece's corner on `spot`, or as near to that as the walls allow.
 pub fn place(piece: Piece, spot: Tile, is_turned: Bool = false) -> Placed {
   claim result.is_in_room() and result.piece == piece
@@ -55,12 +57,16 @@ pub fn is_layout_of(layout: [Placed], pieces: [Piece]) -> Bool {
   not pieces.is_empty()
     and first.piece == pieces[0]
     and first.is_in_room()
-    and not layout[1..].any(other => first.overlaps(other))
+    and first.is_clear_of(layout[1..])
     and is_layout_of(layout[1..], pieces[1..])
 }
 
 // Everywhere that a piece could stand in an empty room.
 pub fn placements(piece: Piece) -> List<Placed> {
+  claim every placed: Placed {
+    if placed.piece == piece and placed.is_in_room() { result.has(placed) }
+  }
+
   across = floor.tiles().map(corner => Placed { piece, corner, is_turned: false })
   turned = floor.tiles().map(corner => Placed { piece, corner, is_turned: true })
   (across + turned).filter(it => it.is_in_room())
@@ -69,10 +75,44 @@ pub fn placements(piece: Piece) -> List<Placed> {
 // Every layout of these pieces that uses only the `allowed` placements.
 pub fn layouts(pieces: [Piece], allowed: [Placed]) -> List<List<Placed>> {
   if pieces.is_empty() { return [[]] }
-  choices = allowed.filter(it => it.piece == pieces[0])
-  layouts(pieces[1..], allowed).flat_map(rest => with_one_of(choices, rest))
+  with_one_more(layouts(pieces[1..], allowed), pieces[0], allowed)
 }
 
-fn with_one_of(choices: [Placed], rest: [Placed]) -> List<List<Placed>> {
-  choices.filter(first => not rest.any(other => first.overlaps(other))).map(first => [first] + rest)
+fn with_one_more(smaller: [List<Placed>], piece: Piece, allowed: [Placed]) -> List<List<Placed>> {
+  claim every rest in smaller {
+    every first in allowed {
+      if first.piece == piece and first.is_clear_of(rest) {
+        any layout in result { layout == [first] + rest }
+      }
+    }
+  }
+
+  var found = List<List<Placed>>()
+  for rest in smaller {
+    for first in allowed {
+      if first.piece == piece and first.is_clear_of(rest) { found.push([first] + rest) }
+    }
+  }
+
+  found
+}
+
+// The search misses nothing.
+pub proof fn is_found(layout: [Placed], pieces: [Piece], allowed: [Placed]) {
+  require is_layout_of(layout, pieces)
+  require every placed in layout { allowed.has(placed) }
+  claim any found in layouts(pieces, allowed) { found == layout }
+
+  if not layout.is_empty() {
+    is_found(layout[1..], pieces[1..], allowed)
+    prove layout == [layout[0]] + layout[1..]
+    prove allowed.has(layout[0])
+  }
+}
+
+pub proof fn holds_its_pieces(layout: [Placed], pieces: [Piece]) {
+  require is_layout_of(layout, pieces)
+  claim every placed in layout { placed.is_in_room() and pieces.has(placed.piece) }
+
+  if not layout.is_empty() { holds_its_pieces(layout[1..], pieces[1..]) }
 }

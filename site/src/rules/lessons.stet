@@ -1,8 +1,8 @@
 // What really happens upstairs, and the evidence that it leaves.
 import ./evidence { Clue, Evidence, Round, Shoes }
 import ./floor { Step, Tile }
-import ./footprints { Room }
-import ./furniture { Piece, is_covered, is_layout_of }
+import ./footprints { Room, is_print_of }
+import ./furniture { Piece, Placed, is_covered, is_layout_of }
 import ./habits { Resident, Tread }
 
 pub data Part { pupil: Resident, steps: List<Step>, borrowed: Tread? = none }
@@ -42,13 +42,25 @@ pub fn Lesson.refuge(self, broom: Tile) -> Tile {
 
 // `refuge` is where the cat has run to, if the broom has been used.
 pub fn Lesson.evidence(self, refuge: Tile?) -> Evidence {
+  claim every clue in result.clues { is_left_by(clue, @parts, @room.furniture) }
+  claim result.pieces == @pieces() and result.shoes.size == @parts.size
+  claim every part in 0..@parts.size { result.shoes[part] == @parts[part].shoes() }
+
   var clues = dance(@parts, @room, :before_broom)
   if refuge is some(cat) { clues += dance(@parts, Room { ..@room, cat }, :after_broom) }
 
   Evidence { pieces: @pieces(), shoes: @parts.map(part => part.shoes()), clues }
 }
 
+spec fn is_left_by(clue: Clue, parts: [Part], layout: [Placed]) -> Bool {
+  0 <= clue.part < parts.size
+    and parts[clue.part].steps.has(clue.print.step)
+    and is_print_of(clue.print, parts[clue.part].pupil, layout)
+}
+
 fn dance(parts: [Part], room: Room, round: Round) -> List<Clue> {
+  claim every clue in result { is_left_by(clue, parts, room.furniture) }
+
   var clues = List<Clue>()
   for part, dancer in parts {
     for index, step in dancer.steps {

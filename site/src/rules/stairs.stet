@@ -1,6 +1,6 @@
 // The walk that every neighbor takes down the stairs each morning.
 import ./floor { compass, phrase, tile }
-import ./footprints { Footprint, Room }
+import ./footprints { Footprint, Room, is_print_of }
 import ./furniture { place }
 import ./habits { Habit, Resident }
 
@@ -13,6 +13,8 @@ pub const stairwell = Room {
 const route = phrase(tile(0, 0), compass("EESEEEEESSSWWWWWWS"))
 
 pub fn walk(resident: Resident) -> List<Footprint> {
+  claim every print in result { is_print_of(print, resident, stairwell.furniture) }
+
   route.map(step => stairwell.footprint(resident, step))
 }
 
