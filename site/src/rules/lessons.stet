@@ -40,6 +40,11 @@ pub fn Lesson.refuge(self, broom: Tile) -> Tile {
   @haunts.max_by(haunt => haunt.squared_distance(broom)) else @room.cat
 }
 
+// Whether a well-aimed broom can send the cat to whichever haunt you like.
+pub fn Lesson.has_reachable_haunts(self) -> Bool {
+  @haunts.all(haunt => floor.tiles().any(broom => @refuge(broom) == haunt))
+}
+
 // `refuge` is where the cat has run to, if the broom has been used.
 pub fn Lesson.evidence(self, refuge: Tile?) -> Evidence {
   claim every clue in result.clues { is_left_by(clue, @parts, @room.furniture) }

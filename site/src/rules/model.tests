@@ -1,0 +1,73 @@
+// A slow and obvious solver to compare deduction with. It has every possible cast dance among every
+// possible layout, and sees which of them print the same ceiling.
+import ./cases { Case }
+import ./deduction { findings }
+import ./floor { Tile }
+import ./footprints { Room }
+import ./furniture { Placed }
+import ./habits { Resident }
+import ./lessons { Lesson, Part, trodden }
+
+fn every_layout(lesson: Lesson) -> List<List<Placed>> {
+  used = trodden(lesson.parts)
+  var layouts: List<List<Placed>> = [[]]
+  for piece in lesson.pieces() {
+    free = furniture.placements(piece).filter(it => not used.any(spot => it.covers(spot)))
+    layouts =
+      layouts.flat_map(layout => free.filter(it => it.is_clear_of(layout)).map(it => layout + [it]))
+  }
+
+  layouts
+}
+
+fn doubles(lesson: Lesson, part: Part, cats: [Tile], layout: [Placed]) -> List<Resident> {
+  var found = Resident.all.list()
+  found.retain(it => if part.borrowed is some(tread) {
+    it.tread != tread
+  } else {
+    it.tread == part.pupil.tread
+  })
+
+  for cat in cats {
+    real = Room { ..lesson.room, cat }
+    imagined = Room { ..real, furniture: layout.list() }
+    for step in part.steps {
+      found.retain(it => imagined.footprint(it, step) == real.footprint(part.pupil, step))
+      if found.is_empty() { return found }
+    }
+  }
+
+  found
+}
+
+fn possible(lesson: Lesson, layouts: [List<Placed>], cats: [Tile]) -> Set<(Int, Resident)> {
+  var found = Set<(Int, Resident)>()
+  for layout in layouts {
+    for lead in doubles(lesson, lesson.parts[0], cats, layout) {
+      if lesson.parts.get(1) is some(second) {
+        for partner in doubles(lesson, second, cats, layout).filter(it => it != lead) {
+          found.add((0, lead))
+          found.add((1, partner))
+        }
+      } else {
+        found.add((0, lead))
+      }
+    }
+  }
+
+  found
+}
+
+pub fn expect_fair(case: Case) {
+  lesson = case.lesson
+  layouts = every_layout(lesson)
+  before = possible(lesson, layouts, [lesson.room.cat])
+  for finding in findings(lesson.evidence(none)) {
+    expect (finding.objection is none) == before.has((finding.part, finding.suspect))
+  }
+
+  for haunt in lesson.haunts {
+    after = possible(lesson, layouts, [lesson.room.cat, haunt])
+    expect after.size == lesson.parts.size
+  }
+}
