@@ -1,0 +1,98 @@
+// All that you've done and noted, which is what the page saves.
+import json { Json }
+import ./casebook { Night, nights_in_week }
+import ./cases { Case, Verdict }
+import ./fairness
+import ./floor { Tile }
+import ./habits { Habit, Resident }
+import ./sketch { Sketch }
+
+// A neighbor whom you've crossed off for one part.
+pub data Strike { part: Int, resident: Resident }
+
+pub type Notes {
+  pub readonly broom: Tile? = none,
+  pub readonly is_solved: Bool = false,
+  pub readonly wronged: List<Resident> = [],
+  pub sketch: Sketch = Sketch(),
+  pub strikes: List<Strike> = [],
+}
+
+pub Notes is Json
+
+pub fn Notes.can_thump(self) -> Bool { @broom is none and not @is_solved }
+
+pub fn Notes.thump(edit self, spot: Tile) {
+  // The broom lands only once in a lesson.
+  claim if old @broom is not none { identical(self, old self) }
+  claim if old @broom is none and not @is_solved { @broom == spot }
+
+  if @can_thump() { @broom = spot }
+}
+
+pub fn Notes.accuse(edit self, case: Case, accused: [Resident]) -> Verdict {
+  require accused.size == case.lesson.parts.size
+  claim @broom == old @broom
+  claim if @is_solved { old @is_solved or accused == case.lesson.pupils() }
+  claim if @broom is not none and accused == case.lesson.pupils() { @is_solved }
+
+  verdict = cases.verdict(case.evidence(@broom), accused)
+  match verdict {
+    :proved => {
+      proof fairness.the_innocent_are_safe(case, @broom, accused)
+      @is_solved = true
+    }
+    :refuted(finding) => if not @wronged.has(finding.suspect) { @wronged.push(finding.suspect) }
+    :unproved => {}
+  }
+
+  verdict
+}
+
+pub fn Notes.toggle(edit self, strike: Strike) {
+  if @strikes.has(strike) { @strikes.retain(it => it != strike) } else { @strikes.push(strike) }
+}
+
+pub data Sighting { resident: Resident, habit: Habit }
+
+pub type Progress {
+  pub readonly night: Night = 1,
+  pub readonly sightings: List<Sighting> = [],
+  nights: Map<Night, Notes> = Map(),
+}
+
+pub Progress is Json
+
+pub fn Progress.new() -> Progress { Progress {} }
+
+pub fn Progress.notes(self, night: Night) -> Notes { @nights.get(night) else Notes {} }
+
+pub fn Progress.page_for(edit self, night: Night) -> edit Notes {
+  @nights.get_or_insert(night, Notes {})
+}
+
+pub fn Progress.note(edit self, sighting: Sighting) {
+  if not @sightings.has(sighting) { @sightings.push(sighting) }
+}
+
+// The first night that's still unsolved. No later one is open yet.
+pub fn Progress.frontier(self) -> Night {
+  var night = 1
+  while @notes(night).is_solved { night += 1 }
+
+  night
+}
+
+pub fn Progress.go_to(edit self, night: Night) {
+  if night <= @frontier() { @night = night }
+}
+
+pub fn Progress.has_named_everyone(self) -> Bool { @frontier() > nights_in_week }
+
+// You owe one for each night of the week on which you wronged each neighbor.
+pub fn Progress.apologies(self) -> Int {
+  var total = 0
+  for night in 1..=nights_in_week { total += @notes(night).wronged.size }
+
+  total
+}

@@ -1,0 +1,33 @@
+import ./casebook { case_for }
+import ./floor { tile }
+
+test "a night opens only when those before it are solved, and Sunday names everyone" {
+  var progress = Progress()
+  for night in 1..=nights_in_week {
+    progress.go_to(night + 1)
+    expect progress.night == night and not progress.has_named_everyone()
+    case = case_for(night)
+    progress.page_for(night).thump(tile(4, 3))
+    expect progress.page_for(night).accuse(case, case.lesson.pupils()) == :proved
+    progress.go_to(night + 1)
+  }
+
+  expect progress.has_named_everyone() and progress.apologies() == 0
+  expect json.try_decode<Progress>(json.encode(progress)) == progress
+}
+
+test "a false accusation costs one apology, and an unproved one costs none" {
+  var progress = Progress()
+  for accused in [Resident.bishop, :bishop, :judge, :admiral, :dentist] {
+    _ = progress.page_for(3).accuse(case_for(3), [accused])
+  }
+
+  expect progress.apologies() == 2 and not progress.notes(3).is_solved
+}
+
+test "each night has its own single thump" {
+  var progress = Progress()
+  progress.page_for(1).thump(tile(0, 0))
+  progress.page_for(1).thump(tile(5, 5))
+  expect progress.notes(1).broom == tile(0, 0) and progress.notes(2).can_thump()
+}
