@@ -23,6 +23,23 @@
 
 body { background: var(--ink); color: var(--ink); }
 
+/* A face and a pair of hands are drawn by different files. */
+.judge, .admiral { --skin: #ffd3bd; }
+.undertaker { --skin: #eee9ea; }
+.headmistress, .dentist { --skin: #ffe2c6; }
+.bishop, .librarian { --skin: #c68a62; }
+.auditor { --skin: #e8b585; }
+
+/* Each screen has a picture on the left, and the notebook on the right. */
+.spread { display: grid; grid-template-columns: minmax(0, 1fr) 24rem; gap: 1.75rem; align-items: start; }
+
+.notebook { background: var(--paper); color: var(--ink); border-radius: 3px 10px 10px 3px; border-left: 7px solid var(--blue); box-shadow: 5px 5px 0 var(--pink); }
+.entries { margin: 0; padding: 0; list-style: none; }
+
+@media (max-width: 960px) {
+  .spread { grid-template-columns: minmax(0, 1fr); gap: 1.25rem; }
+}
+
 @media (prefers-reduced-motion: reduce) {
   *, *::before, *::after { animation: none !important; transition: none !important; }
 }
