@@ -1,26 +1,58 @@
+// Who Is Tapping Upstairs: a mystery that's told in misprinted footsteps.
+import icons { Icon }
+import widgets/tabs
 import ./art/ink
+import ./day/day { Day }
 import ./night/ceiling { Ceiling }
-import ./notebook { Entry }
-import ./rules/casebook
-import ./rules/habits { Resident }
-
-live case = casebook.case_for(2)
+import ./state/game
+import ./state/scene { Time }
+import ./words/story
 
 view Page() {
-  <main>
-    <h1>"Who Is Tapping Upstairs"</h1>
+  <div class="house light at-{scene.time.name}">
+    <header id="masthead" class="masthead">
+      <h1>"Who Is Tapping Upstairs"</h1>
+    </header>
+    <Episode key={game.night}/>
     <ink.Patterns/>
-    <div class="spread">
-      <Ceiling
-        seen={@case.evidence(none)}
-        creaks={@case.lesson.room.creaks}
-        cat={@case.lesson.room.cat}
-      />
-      <aside class="notebook">
-        <ul class="entries">
-          for resident in Resident.all { <Entry resident={resident}/> }
-        </ul>
-      </aside>
-    </div>
+  </div>
+}
+
+// One day and its night.
+view Episode() {
+  live chapter = story.chapter(game.night)
+
+  <main>
+    <header class="chapter">
+      <h2><small>"{@chapter.day} "</small>{@chapter.title}</h2>
+      <p>{@chapter.story}</p>
+      <tabs.Tabs
+        id="time"
+        aria-label="Time of day"
+        items={Time.all}
+        selected={scene.time}
+        on.select={scene.go_to(value)}
+      >
+        view label(time) {
+          if time == :day {
+            <Icon name={icons.sun}/>"The stairs"
+          } else {
+            <Icon name={icons.moon}/>"The ceiling"
+          }
+        }
+      </tabs.Tabs>
+    </header>
+    <tabs.Panel id="time">
+      match scene.time {
+        :day => <Day/>
+        :night => <div class="spread">
+          <Ceiling
+            seen={game.seen}
+            creaks={game.case.lesson.room.creaks}
+            cat={game.case.lesson.room.cat}
+          />
+        </div>
+      }
+    </tabs.Panel>
   </main>
 }

@@ -43,7 +43,7 @@ pub view PinkPrint(print: Footprint, number: Int, tread: Tread) {
   <g class="pink-print" data-step={number} transform={facing(print.step)}>
     <g class="shoe" transform="{swerve(print)} {foot(number)}">
       if print.slips.has(:drag) {
-        <path class="pink drag" d="M-11 22H12L14 52L9 42L8 68L3 50L0 76L-4 48L-8 64L-9 42L-13 50Z"/>
+        <path class="pink drag" d="M-11 26H12L13 54H9L7 41L6 62H1L0 44L-2 58H-6L-7 40L-8 51H-12Z"/>
       }
       if print.slips.has(:double_tap) {
         <g class="double-tap" transform="translate(0 -21)">
@@ -53,7 +53,7 @@ pub view PinkPrint(print: Footprint, number: Int, tread: Tread) {
       }
       <path class="pink" d={sole}/>
       if print.slips.has(:tiptoe) {
-        <path class="tiptoe" d={heel} transform="translate(0 -9.6) scale(1.4)"/>
+        <path class="tiptoe" d={heel} transform="translate(0 -4) scale(1.25)"/>
       } else {
         <path class="pink" d={heel}/>
       }

@@ -6,7 +6,7 @@ import ../rules/floor { Tile }
 import ../words/prints { step_label }
 
 pub view Ceiling(seen: Evidence, creaks: List<Tile>, cat: Tile) {
-  <div class="ceiling">
+  <div class="ceiling sheet">
     <svg viewBox={grid.view_box} aria-hidden="true">
       <Plaster/>
       for spot in creaks key spot { <ink.Creak spot={spot}/> }

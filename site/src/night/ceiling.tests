@@ -1,4 +1,5 @@
-import test_tabs { BrowserTab, css, open_tab }
+import test_tabs { BrowserTab, css }
+import ../playing { open_night }
 
 with test_tabs
 
@@ -20,7 +21,7 @@ fn slips_drawn(tab: BrowserTab) -> Text {
 }
 
 test "the ceiling prints Tuesday's steps, slips and tread" {
-  tab = open_tab("/")
+  tab = open_night(2)
   expect slips_drawn(tab) == "7 left, 8 left, 10 left, 11 tiptoe, 11 left, 13 right, 15 right"
   expect tab.count(css(".ceiling .blue-print")) == 15 and tab.count(css(".ceiling .ringed")) == 15
   expect tab.attribute(css(".ceiling [data-step='5']"), "transform")

@@ -1,0 +1,27 @@
+// Steps that the page tests share.
+import json
+import test_tabs { BrowserTab, css, open_tab }
+import ./rules/casebook { Night, case_for }
+import ./rules/floor { tile }
+import ./rules/progress { Progress }
+
+// Opens the page with every earlier night solved.
+pub fn open_night(night: Night) -> BrowserTab {
+  var saved = Progress()
+  for earlier in 1..night {
+    case = case_for(earlier)
+    saved.page_for(earlier).thump(tile(0, 0))
+    _ = saved.page_for(earlier).accuse(case, case.lesson.pupils())
+  }
+
+  saved.go_to(night)
+  tab = open_tab("/")
+  tab.store(:local, "progress", json.encode(saved))
+  tab
+}
+
+pub fn choose_step(tab: BrowserTab, label: Str) {
+  tab.click(css(".tile[aria-label^='Step {label}:']"))
+}
+
+pub fn caption(tab: BrowserTab) -> Text { tab.texts(css(".caption")).join("") }

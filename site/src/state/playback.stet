@@ -1,0 +1,32 @@
+// Counts out the beats of a dance or a walk. At rest, all of them have been played.
+pub helper playhead(length: Int, pace: Duration, starts_playing: Bool) {
+  pub var beat = if starts_playing { 0 } else { length }
+  pub var is_playing = starts_playing
+
+  pub fn restart() {
+    @beat = 0
+    @is_playing = true
+  }
+
+  pub fn toggle() {
+    if @beat == length { restart() } else { @is_playing = not @is_playing }
+  }
+
+  pub fn seek(target: Int) {
+    @beat = target
+    @is_playing = false
+  }
+
+  pub fn finish() { seek(length) }
+
+  task advance {
+    run while @is_playing
+
+    while @beat < length {
+      await sleep(pace)
+      @beat += 1
+    }
+
+    @is_playing = false
+  }
+}
