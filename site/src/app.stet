@@ -3,7 +3,8 @@ import icons { Icon }
 import widgets/tabs
 import ./art/ink
 import ./day/day { Day }
-import ./night/ceiling { Ceiling }
+import ./night/night { Night }
+import ./night/vigil { vigil }
 import ./state/game
 import ./state/scene { Time }
 import ./words/story
@@ -21,6 +22,9 @@ view Page() {
 // One day and its night.
 view Episode() {
   live chapter = story.chapter(game.night)
+
+  // If you begin by day, the lesson starts when you go to bed.
+  live bed = vigil(scene.time == :day)
 
   <main>
     <header class="chapter">
@@ -45,13 +49,7 @@ view Episode() {
     <tabs.Panel id="time">
       match scene.time {
         :day => <Day/>
-        :night => <div class="spread">
-          <Ceiling
-            seen={game.seen}
-            creaks={game.case.lesson.room.creaks}
-            cat={game.case.lesson.room.cat}
-          />
-        </div>
+        :night => <Night bed={@bed}/>
       }
     </tabs.Panel>
   </main>

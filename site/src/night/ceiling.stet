@@ -1,18 +1,26 @@
-// The drawing of the ceiling.
+// The drawing of the ceiling, and the buttons that lie over its tiles.
 import ../art/grid
 import ../art/ink
-import ../rules/evidence { Evidence }
-import ../rules/floor { Tile }
-import ../words/prints { step_label }
+import ../art/pencil
+import ../art/tile_button { TileButton }
+import ../rules/evidence { Clue }
+import ../rules/floor { Heading, Tile, tile }
+import ../state/game
+import ../words/prints { describe, step_label }
+import ./vigil { vigil }
 
-pub view Ceiling(seen: Evidence, creaks: List<Tile>, cat: Tile) {
-  <div class="ceiling sheet">
+pub view Ceiling(bed: vigil) {
+  <div id="ceiling" class="ceiling sheet">
     <svg viewBox={grid.view_box} aria-hidden="true">
       <Plaster/>
-      for spot in creaks key spot { <ink.Creak spot={spot}/> }
-      <Dance seen={seen}/>
-      <ink.Cat spot={cat}/>
+      for spot in game.case.lesson.room.creaks key spot { <ink.Creak spot={spot}/> }
+      <Dance clues={bed.clues} beat={bed.replay.beat}/>
+      <ink.Cat spot={bed.cat}/>
+      if bed.examined_clue is some(clue) {
+        <pencil.Ring key={clue.print.step.tile} spot={clue.print.step.tile}/>
+      }
     </svg>
+    <Tiles bed={bed}/>
   </div>
 }
 
@@ -22,14 +30,59 @@ view Plaster() {
   }
 }
 
-view Dance(seen: Evidence) {
-  for part in 0..seen.shoes.size {
-    <ink.Trail steps={seen.clues.filter(it => it.part == part).map(it => it.print.step)}/>
+view Dance(clues: List<Clue>, beat: Int) {
+  live taught = clues.first_items(beat).list()
+  live repeated = clues.filter(clue => clue.number <= beat - clues.size)
+
+  for part in 0..game.seen.shoes.size {
+    <ink.Trail steps={@taught.filter(it => it.part == part).map(it => it.print.step)}/>
   }
-  for index, clue in seen.clues key index {
-    <ink.BluePrint step={clue.print.step} number={clue.number} label={step_label(seen, clue)}/>
+  for clue in @taught key clue.print.step.tile {
+    <ink.BluePrint step={clue.print.step} number={clue.number} label={step_label(game.seen, clue)}/>
   }
-  for index, clue in seen.clues key index {
-    <ink.PinkPrint print={clue.print} number={clue.number} tread={seen.shoes[clue.part].tread}/>
+  for clue in @repeated key clue.print.step.tile {
+    <ink.PinkPrint
+      print={clue.print}
+      number={clue.number}
+      tread={game.seen.shoes[clue.part].tread}
+    />
   }
+}
+
+table arrow_heading(key: Str) -> Heading? {
+  "ArrowUp"    => :north
+  "ArrowRight" => :east
+  "ArrowDown"  => :south
+  "ArrowLeft"  => :west
+  else         => none
+}
+
+// The Tab key stops at only one tile, and the arrows move among them.
+view Tiles(bed: vigil) {
+  var cursor = tile(0, 0)
+
+  fn move_cursor(event: KeyEvent) {
+    next = @cursor.next(arrow_heading(event.key) else return)
+    event.prevent_default()
+    if next.is_in_room() { Window.focus("tile-{next.column}-{next.row}") }
+  }
+
+  <div role="group" aria-label="Ceiling tiles" on.keydown={move_cursor(event)}>
+    for spot in floor.tiles() key spot {
+      <TileButton
+        id="tile-{spot.column}-{spot.row}"
+        spot={spot}
+        label="{contents(spot, bed.clues, bed.cat)}. Row {spot.row + 1}, column {spot.column + 1}"
+        tabindex={if spot == @cursor { 0 } else { -1 }}
+        on.focus={@cursor = spot}
+        on.click={bed.press(spot)}
+      />
+    }
+  </div>
+}
+
+fn contents(spot: Tile, clues: [Clue], cat: Tile) -> Text {
+  if spot == cat { return "The cat" }
+  clue = clues.first_where(it => it.print.step.tile == spot) else return "No print"
+  "Step {step_label(game.seen, clue)}: {describe(clue.print)}, facing {clue.print.step.heading.name}"
 }

@@ -1,5 +1,5 @@
-import test_tabs { BrowserTab, css }
-import ../playing { open_night }
+import test_tabs { BrowserTab, css, wait }
+import ../playing { caption, choose_step, open_night }
 
 with test_tabs
 
@@ -26,4 +26,51 @@ test "the ceiling prints Tuesday's steps, slips and tread" {
   expect tab.count(css(".ceiling .blue-print")) == 15 and tab.count(css(".ceiling .ringed")) == 15
   expect tab.attribute(css(".ceiling [data-step='5']"), "transform")
     == "translate(750 350) rotate(270)"
+}
+
+fn inks(tab: BrowserTab) -> (Int, Int) {
+  (tab.count(css(".ceiling .blue-print")), tab.count(css(".ceiling .pink-print")))
+}
+
+test "a replay prints the teacher and then the pupil, and can be paused and wound" {
+  tab = open_night(1)
+  expect slips_drawn(tab) == "1 right, 2 right, 3 right, 4 drag, 8 drag, 13 drag"
+  tab.click("Replay")
+  wait(210ms * 17 + 50ms)
+  expect inks(tab) == (15, 2)
+  tab.click("Pause")
+  wait(5s)
+  expect inks(tab) == (15, 2)
+  tab.type("Beat", "4")
+  expect inks(tab) == (4, 0)
+  tab.click("Play")
+  wait(10s)
+  expect inks(tab) == (15, 15) and tab.is_visible("Replay")
+}
+
+test "in a duet, the pupils dance together, each in their own shoes" {
+  tab = open_night(4)
+  tab.type("Beat", "23")
+  expect inks(tab) == (20, 6)
+  expect tab.count(css(".ceiling .ribbed")) == 3 and tab.count(css(".ceiling .ringed")) == 3
+}
+
+test "a replay waits while you're on the stairs" {
+  tab = open_night(1)
+  tab.click("Replay")
+  tab.click("The stairs")
+  wait(10s)
+  tab.click("Go to bed")
+  expect inks(tab) == (0, 0) and tab.is_visible("Pause")
+}
+
+test "a footprint is described when it's chosen, by pointer or by keys" {
+  tab = open_night(2)
+  choose_step(tab, "11")
+  expect caption(tab)
+    == "Step 11: a tiptoe and a swerve to the left, on a creak, with the cat on the right."
+  for key in ["up", "up", "left", "enter"] { tab.press(key) }
+  expect caption(tab)
+    == "Step 13: a swerve to the right, just after a left turn, with the wall on the right."
+  expect tab.attribute(css(".ring"), "transform") == "translate(250 50)"
 }

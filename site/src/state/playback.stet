@@ -1,5 +1,5 @@
 // Counts out the beats of a dance or a walk. At rest, all of them have been played.
-pub helper playhead(length: Int, pace: Duration, starts_playing: Bool) {
+pub helper playhead(length: Int, pace: Duration, starts_playing: Bool, is_in_sight: Bool = true) {
   pub var beat = if starts_playing { 0 } else { length }
   pub var is_playing = starts_playing
 
@@ -20,7 +20,7 @@ pub helper playhead(length: Int, pace: Duration, starts_playing: Bool) {
   pub fn finish() { seek(length) }
 
   task advance {
-    run while @is_playing
+    run while @is_playing and is_in_sight
 
     while @beat < length {
       await sleep(pace)

@@ -1,0 +1,6 @@
+.play { min-width: 6.4rem; }
+input[type="range"] { flex: 1 1 5rem; width: auto; min-width: 5rem; margin-inline: 0.4rem; accent-color: var(--pink); }
+
+@media (max-width: 600px) {
+  input[type="range"] { flex-basis: 60%; }
+}
