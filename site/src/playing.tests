@@ -25,3 +25,6 @@ pub fn choose_step(tab: BrowserTab, label: Str) {
 }
 
 pub fn caption(tab: BrowserTab) -> Text { tab.texts(css(".caption")).join("") }
+
+// Columns and rows count from 0, as in the casebook.
+pub fn press_tile(tab: BrowserTab, column: Int, row: Int) { tab.click(css("#tile-{column}-{row}")) }

@@ -1,3 +1,8 @@
 .ring { fill: none; stroke: var(--ink); stroke-width: 3.5; stroke-linecap: round; stroke-dasharray: 1; animation: scribble 0.35s ease-out; }
 
+.tick, .cross { stroke-linecap: round; stroke-linejoin: round; }
+.tick { fill: var(--pencil); }
+.cross { fill: #c8281e; }
+.tick path, .cross path { fill: none; stroke: var(--paper); stroke-width: 3; }
+
 @keyframes scribble { from { stroke-dashoffset: 1; } }

@@ -10,3 +10,11 @@ pub view Ring(spot: Tile) {
     d="M22-46C-30-62-56-24-51 10S-10 58 20 49S60-4 44-30S-6-54-22-44"
   />
 }
+
+// A tick or a cross, in the corner of a tile.
+pub view Check(spot: Tile, is_good: Bool) {
+  <g class={if is_good { "tick" } else { "cross" }} transform={grid.at(spot)}>
+    <circle cx="34" cy="-34" r="13"/>
+    <path d={if is_good { "M27-34l5 6l9-12" } else { "M29-39l10 10M39-39l-10 10" }}/>
+  </g>
+}

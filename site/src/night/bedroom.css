@@ -1,3 +1,4 @@
+.piece { text-transform: capitalize; }
 .play { min-width: 6.4rem; }
 input[type="range"] { flex: 1 1 5rem; width: auto; min-width: 5rem; margin-inline: 0.4rem; accent-color: var(--pink); }
 

@@ -1,20 +1,24 @@
 // The ceiling, what you think of it, and the controls beside your bed.
 import icons { Icon }
 import ../art/sleeper { Sleeper }
+import ../rules/footprints { Footprint }
+import ../rules/furniture { Piece }
 import ../state/game
 import ../words/prints { describe, step_label }
 import ./ceiling { Ceiling }
 import ./vigil { vigil }
 
 pub view Bedroom(bed: vigil) {
-  <section class="stage" aria-label="Your bedroom">
+  <section class="stage" aria-label="Your bedroom" on.keydown.escape={bed.pick_up(:eyes)}>
     <Ceiling bed={bed}/>
     <div class="controls">
       <Replay bed={bed}/>
+      <Pencils bed={bed}/>
     </div>
     <div class="controls">
       <Sleeper/>
       <p class="caption" role="status"><Thought bed={bed}/></p>
+      if bed.tool is :pencil(piece) { <Drafting bed={bed} piece={piece}/> }
     </div>
   </section>
 }
@@ -38,10 +42,47 @@ view Replay(bed: vigil) {
   />
 }
 
+view Pencils(bed: vigil) {
+  for piece in game.seen.pieces {
+    <button
+      class="piece"
+      aria-label="Pencil in the {piece.name}"
+      aria-pressed={bed.tool == :pencil(piece)}
+      on.click={bed.pick_up(:pencil(piece))}
+    >
+      <Icon name={icons.pencil}/>{piece.name}
+    </button>
+  }
+}
+
+view Drafting(bed: vigil, piece: Piece) {
+  if piece.length != piece.depth {
+    <button class="small" on.click={bed.turn(piece)}><Icon name={icons.rotate_cw}/>"Turn"</button>
+  }
+  <button
+    class="small"
+    disabled={game.notes.sketch.outline_of(piece) is none}
+    on.click={game.rub_out(piece)}
+  >
+    <Icon name={icons.eraser}/>"Rub out"
+  </button>
+  <button class="small" on.click={bed.pick_up(:eyes)}>"Done"</button>
+}
+
 view Thought(bed: vigil) {
-  if bed.examined_clue is some(clue) {
-    "Step {step_label(game.seen, clue)}: {describe(clue.print)}."
+  if bed.tool is :pencil(piece) {
+    "Where is the {piece.name}? It covers {piece.length} tiles by {piece.depth}. Swerves that it explains get a tick, and prints that deny it get a cross."
+  } else if bed.examined_clue is some(clue) {
+    "Step {step_label(game.seen, clue)}: {describe(clue.print)}.{sketch_remark(clue.print)}"
   } else {
     "Choose any footprint for a closer look. Then see who makes the same slips on the stairs."
+  }
+}
+
+fn sketch_remark(print: Footprint) -> Text {
+  match game.notes.sketch.bearing_on(print) {
+    some(:explains(piece)) => " Your {piece.name} would explain the swerve."
+    some(:contradicts(piece)) => " So the {piece.name} can’t be where you’ve drawn it."
+    none => ""
   }
 }

@@ -1,1 +1,3 @@
 .panel { fill: var(--paper); }
+
+.preview { opacity: 0.4; }

@@ -1,4 +1,5 @@
 // The drawing of the ceiling, and the buttons that lie over its tiles.
+import ../art/furnishings { Furnishing }
 import ../art/grid
 import ../art/ink
 import ../art/pencil
@@ -13,9 +14,19 @@ pub view Ceiling(bed: vigil) {
   <div id="ceiling" class="ceiling sheet">
     <svg viewBox={grid.view_box} aria-hidden="true">
       <Plaster/>
+      for placed in game.notes.sketch.pieces key placed.piece {
+        <Furnishing placed={placed} is_penciled={true}/>
+      }
+      if bed.preview is some(placed) {
+        <g class="preview"><Furnishing placed={placed} is_penciled={true}/></g>
+      }
       for spot in game.case.lesson.room.creaks key spot { <ink.Creak spot={spot}/> }
       <Dance clues={bed.clues} beat={bed.replay.beat}/>
       <ink.Cat spot={bed.cat}/>
+      for clue in bed.clues key clue.print.step.tile {
+        bearing = game.notes.sketch.bearing_on(clue.print) else continue
+        <pencil.Check spot={clue.print.step.tile} is_good={bearing is :explains(_)}/>
+      }
       if bed.examined_clue is some(clue) {
         <pencil.Ring key={clue.print.step.tile} spot={clue.print.step.tile}/>
       }
@@ -74,7 +85,13 @@ view Tiles(bed: vigil) {
         spot={spot}
         label="{contents(spot, bed.clues, bed.cat)}. Row {spot.row + 1}, column {spot.column + 1}"
         tabindex={if spot == @cursor { 0 } else { -1 }}
-        on.focus={@cursor = spot}
+        on.focus={
+          @cursor = spot
+          bed.aim_at(spot)
+        }
+        on.blur={bed.aim_at(none)}
+        on.pointerenter={bed.aim_at(spot)}
+        on.pointerleave={bed.aim_at(none)}
         on.click={bed.press(spot)}
       />
     }

@@ -1,9 +1,12 @@
 // How you're looking at tonight's ceiling. None of this is saved.
 import ../rules/evidence { Clue }
 import ../rules/floor { Tile }
+import ../rules/furniture { Piece, Placed, place }
 import ../state/game
 import ../state/playback
 import ../state/scene
+
+pub type Tool = eyes | pencil(Piece)
 
 pub helper vigil(starts_playing: Bool) {
   pub live clues = game.seen.clues
@@ -18,8 +21,40 @@ pub helper vigil(starts_playing: Bool) {
   var examined: Tile? = none
   pub live examined_clue: Clue? = @clues.first_where(clue => clue.print.step.tile == @examined)
 
+  pub var tool = Tool.eyes
+  var is_turned = false
+
+  // The tile that the pointer or the keyboard is on.
+  pub var aim: Tile? = none
+
+  pub live preview: Placed? = if @tool is :pencil(piece) {
+    @aim.map(spot => place(piece, spot, is_turned: @is_turned))
+  } else {
+    none
+  }
+
+  pub fn aim_at(spot: Tile?) { @aim = spot }
+
+  // Picking up the tool that's in your hand puts it down.
+  pub fn pick_up(wanted: Tool) {
+    @tool = if @tool == wanted { :eyes } else { wanted }
+    @examined = none
+    if wanted is :pencil(piece) {
+      @is_turned = game.notes.sketch.outline_of(piece)?.is_turned else false
+    }
+  }
+
+  pub fn turn(piece: Piece) {
+    @is_turned = not @is_turned
+    drawn = game.notes.sketch.outline_of(piece) else return
+    game.pencil_in(place(piece, drawn.corner, is_turned: @is_turned))
+  }
+
   pub fn press(spot: Tile) {
     @replay.finish()
-    @examined = spot
+    match @tool {
+      :eyes => @examined = spot
+      :pencil(piece) => game.pencil_in(place(piece, spot, is_turned: @is_turned))
+    }
   }
 }

@@ -9,6 +9,10 @@ pub Sketch is Json
 
 pub fn Sketch.new() -> Sketch { Sketch {} }
 
+pub fn Sketch.outline_of(self, piece: Piece) -> Placed? {
+  @pieces.first_where(it => it.piece == piece)
+}
+
 // Drawing a piece rubs out its old outline, and any other that's in the way.
 pub fn Sketch.draw(edit self, placed: Placed) {
   @pieces.retain(other => other.piece != placed.piece and not other.overlaps(placed))

@@ -1,6 +1,7 @@
 // The saved game, and tonight's case.
 import storage
 import ../rules/casebook
+import ../rules/furniture { Piece, Placed }
 import ../rules/progress { Progress, Sighting }
 
 live saved = storage.slot("progress", Progress())
@@ -14,3 +15,13 @@ pub live broom = @notes.broom
 pub live seen = @case.evidence(@broom)
 
 pub fn note(sighting: Sighting) { @saved.change(it => it.note(sighting)) }
+
+pub fn pencil_in(placed: Placed) {
+  tonight = @night
+  @saved.change(it => it.page_for(tonight).sketch.draw(placed))
+}
+
+pub fn rub_out(piece: Piece) {
+  tonight = @night
+  @saved.change(it => it.page_for(tonight).sketch.rub_out(piece))
+}

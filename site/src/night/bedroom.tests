@@ -1,0 +1,45 @@
+import test_tabs { BrowserTab, css }
+import ../playing { caption, choose_step, open_night, press_tile }
+
+with test_tabs
+
+fn outline(tab: BrowserTab, piece: Piece) -> Text? {
+  tab.attribute(css("svg > .penciled[data-piece={piece.name}]"), "transform")
+}
+
+fn marks(tab: BrowserTab) -> (Int, Int) { (tab.count(css(".tick")), tab.count(css(".cross"))) }
+
+test "a penciled piano ticks the swerves that it explains, and crosses the prints that deny it" {
+  tab = open_night(2)
+  tab.click("Pencil in the piano")
+  press_tile(tab, 4, 1)
+  expect outline(tab, :piano) == "translate(500 200) rotate(0)" and marks(tab) == (4, 0)
+  press_tile(tab, 5, 1)
+  expect marks(tab) == (1, 1) and tab.attribute(css(".cross"), "transform") == "translate(650 350)"
+
+  tab.click("Done")
+  choose_step(tab, "6")
+  expect caption(tab) == "Step 6: a good step. So the piano can’t be where you’ve drawn it."
+  tab.reload()
+  expect outline(tab, :piano) == "translate(600 200) rotate(0)"
+}
+
+test "a sofa can be turned against the wall, and rubbed out" {
+  tab = open_night(4)
+  tab.click("Pencil in the sofa")
+  expect tab.is_disabled("Rub out")
+  press_tile(tab, 8, 5)
+  expect outline(tab, :sofa) == "translate(750 550) rotate(0)"
+  tab.click("Turn")
+  expect outline(tab, :sofa) == "translate(650 450) rotate(-90)"
+  tab.click("Rub out")
+  expect tab.count(css(".penciled")) == 0 and marks(tab) == (0, 0)
+}
+
+test "Escape puts the pencil down" {
+  tab = open_night(2)
+  tab.click("Pencil in the piano")
+  tab.press("escape")
+  press_tile(tab, 0, 4)
+  expect tab.count(css(".penciled")) == 0
+}
