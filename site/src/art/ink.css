@@ -25,6 +25,12 @@
 .whiskers { fill: none; stroke: var(--ink); stroke-width: 2; }
 .purr { fill: var(--yellow); opacity: 0.6; }
 
+.paw { fill: var(--orange); }
+.paw circle { fill: none; stroke: var(--orange); stroke-width: 3; stroke-dasharray: 6 7; }
+.paw.chosen circle { fill: var(--yellow); stroke: var(--ink); stroke-dasharray: none; }
+.thump circle { fill: none; stroke: var(--yellow); opacity: 0.65; animation: ripple 0.5s ease-out; }
+
+@keyframes ripple { from { scale: 0; } }
 @keyframes stamp { from { opacity: 0; } }
 @keyframes flick { 50% { rotate: 14deg; } }
 

@@ -104,6 +104,20 @@ pub view Cat(spot: Tile) {
   </g>
 }
 
+pub view Paw(spot: Tile, is_chosen: Bool) {
+  <g class="paw" class.chosen={is_chosen} transform={grid.at(spot)}>
+    <circle r="40"/>
+    <path d="M0-3Q10-3 17 12Q18 24 0 19Q-18 24-17 12Q-10-3 0-3zM-21-13a6 8 0 1 0 .1 0zM-8-25a6 8 0 1 0 .1 0zM8-25a6 8 0 1 0 .1 0zM21-13a6 8 0 1 0 .1 0z"/>
+  </g>
+}
+
+// The ceiling prints your own noise too.
+pub view Thump(spot: Tile) {
+  <g class="thump" transform={grid.at(spot)}>
+    for radius in [22, 48, 74] { <circle r={radius} stroke-width={16 - radius / 6}/> }
+  </g>
+}
+
 // The fills that other drawings refer to. The page draws this once.
 pub view Patterns() {
   <svg class="patterns" aria-hidden="true">

@@ -61,7 +61,7 @@ pub view Stairwell(resident: Resident) {
       </div>
     </div>
     <div class="controls">
-      <button on.click={@descent.restart()}><Icon name={icons.rotate_ccw}/>"Watch again"</button>
+      <button on.click={@descent.play_from(0)}><Icon name={icons.rotate_ccw}/>"Watch again"</button>
       <p class="caption" role="status">
         if @studied is some(index) {
           "Step {index + 1}: {describe(@walk[index])}. {remark(resident, @walk[index])}"

@@ -14,6 +14,7 @@ pub view Bedroom(bed: vigil) {
     <div class="controls">
       <Replay bed={bed}/>
       <Pencils bed={bed}/>
+      <Broom bed={bed}/>
     </div>
     <div class="controls">
       <Sleeper/>
@@ -55,6 +56,23 @@ view Pencils(bed: vigil) {
   }
 }
 
+view Broom(bed: vigil) {
+  if game.notes.can_thump() {
+    <button aria-pressed={bed.tool == :broom} on.click={bed.pick_up(:broom)}>
+      <Icon name={icons.brush_cleaning}/>"Broom"
+    </button>
+  } else if game.broom is not none {
+    <div class="rounds" role="group" aria-label="Before or after the thump">
+      <button aria-pressed={bed.round == :before_broom} on.click={bed.show(:before_broom)}>
+        "Before"
+      </button>
+      <button aria-pressed={bed.round == :after_broom} on.click={bed.show(:after_broom)}>
+        "After the thump"
+      </button>
+    </div>
+  }
+}
+
 view Drafting(bed: vigil, piece: Piece) {
   if piece.length != piece.depth {
     <button class="small" on.click={bed.turn(piece)}><Icon name={icons.rotate_cw}/>"Turn"</button>
@@ -72,8 +90,12 @@ view Drafting(bed: vigil, piece: Piece) {
 view Thought(bed: vigil) {
   if bed.tool is :pencil(piece) {
     "Where is the {piece.name}? It covers {piece.length} tiles by {piece.depth}. Swerves that it explains get a tick, and prints that deny it get a cross."
+  } else if bed.tool == :broom {
+    "You get one thump, so choose a tile. The cat will bolt to the paw mark that’s farthest from it, and the dance will begin again."
   } else if bed.examined_clue is some(clue) {
     "Step {step_label(game.seen, clue)}: {describe(clue.print)}.{sketch_remark(clue.print)}"
+  } else if bed.round == :after_broom {
+    "THUMP. The cat bolts. “Ignore the peasant!” cries Madame Zizi. “From the top!” The furniture hasn’t moved, so any change is the cat’s doing."
   } else {
     "Choose any footprint for a closer look. Then see who makes the same slips on the stairs."
   }

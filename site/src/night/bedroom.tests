@@ -1,4 +1,4 @@
-import test_tabs { BrowserTab, css }
+import test_tabs { BrowserTab, css, open_tab, wait }
 import ../playing { caption, choose_step, open_night, press_tile }
 
 with test_tabs
@@ -42,4 +42,44 @@ test "Escape puts the pencil down" {
   tab.press("escape")
   press_tile(tab, 0, 4)
   expect tab.count(css(".penciled")) == 0
+}
+
+fn cat(tab: BrowserTab) -> Text? { tab.attribute(css(".tile[aria-label^='The cat']"), "id") }
+
+test "the cat goes where the broom said that it would, and both dances can still be read" {
+  tab = open_night(3)
+  tab.click("Broom")
+  tab.hover(css("#tile-8-5"))
+  expect tab.count(css(".paw")) == 3
+  expect tab.attribute(css(".paw.chosen"), "transform") == "translate(150 150)"
+  press_tile(tab, 8, 5)
+  wait(5s)
+  expect cat(tab) == "tile-1-1"
+  expect (tab.attribute(css(".ceiling .cat"), "style") else "").contains("100px 100px")
+  choose_step(tab, "2")
+  expect caption(tab).starts_with("Step 2: a double tap and a swerve to the left, on a creak")
+
+  tab.click("Before")
+  expect cat(tab) == "tile-4-1" and caption(tab).starts_with("Step 2: a double tap, on a creak")
+}
+
+test "there's no second thump by pressing again, by reloading, or from another tab" {
+  tab = open_night(3)
+  other = open_tab("/")
+  other.click("Broom")
+  tab.click("Broom")
+  press_tile(tab, 8, 5)
+  press_tile(tab, 0, 0)
+  press_tile(other, 0, 0)
+  tab.reload()
+  expect cat(tab) == "tile-1-1" and cat(other) == "tile-1-1"
+  expect not tab.is_visible("Broom") and not other.is_visible("Broom")
+}
+
+test "a broom that's put down again isn't spent" {
+  tab = open_night(3)
+  tab.click("Broom")
+  tab.click("Broom")
+  press_tile(tab, 8, 5)
+  expect cat(tab) == "tile-4-1" and tab.is_visible("Broom")
 }

@@ -11,7 +11,7 @@ import ../words/prints { describe, step_label }
 import ./vigil { vigil }
 
 pub view Ceiling(bed: vigil) {
-  <div id="ceiling" class="ceiling sheet">
+  <div id="ceiling" class="ceiling sheet" class.shaken={bed.is_shaking}>
     <svg viewBox={grid.view_box} aria-hidden="true">
       <Plaster/>
       for placed in game.notes.sketch.pieces key placed.piece {
@@ -21,8 +21,10 @@ pub view Ceiling(bed: vigil) {
         <g class="preview"><Furnishing placed={placed} is_penciled={true}/></g>
       }
       for spot in game.case.lesson.room.creaks key spot { <ink.Creak spot={spot}/> }
+      if bed.thump is some(spot) { <ink.Thump spot={spot}/> }
       <Dance clues={bed.clues} beat={bed.replay.beat}/>
       <ink.Cat spot={bed.cat}/>
+      if bed.tool == :broom { <Aiming aim={bed.aim}/> }
       for clue in bed.clues key clue.print.step.tile {
         bearing = game.notes.sketch.bearing_on(clue.print) else continue
         <pencil.Check spot={clue.print.step.tile} is_good={bearing is :explains(_)}/>
@@ -57,6 +59,22 @@ view Dance(clues: List<Clue>, beat: Int) {
       number={clue.number}
       tread={game.seen.shoes[clue.part].tread}
     />
+  }
+}
+
+// Shows the cat's haunts, and which of them this thump would send it to.
+view Aiming(aim: Tile?) {
+  live refuge = aim.map(spot => game.case.lesson.refuge(spot))
+
+  for spot in game.case.lesson.haunts key spot {
+    <ink.Paw spot={spot} is_chosen={spot == @refuge}/>
+  }
+  if aim is some(spot) {
+    <g class="broom" transform="{grid.at(spot)} rotate(-24)">
+      <path class="handle" d="M-5 50h10V215q-5 6-10 0z"/>
+      <path class="bristles" d="M-29-14Q0-22 29-14L13 44H-13zM-15-16L-7 30M0-17V30M15-16L7 30"/>
+      <path class="binding" d="M-15 38h30l-4 16h-22z"/>
+    </g>
   }
 }
 

@@ -1,16 +1,21 @@
 // How you're looking at tonight's ceiling. None of this is saved.
-import ../rules/evidence { Clue }
+import ../rules/evidence { Clue, Round }
 import ../rules/floor { Tile }
 import ../rules/furniture { Piece, Placed, place }
 import ../state/game
 import ../state/playback
 import ../state/scene
 
-pub type Tool = eyes | pencil(Piece)
+pub type Tool = eyes | pencil(Piece) | broom
 
 pub helper vigil(starts_playing: Bool) {
-  pub live clues = game.seen.clues
-  pub live cat = game.case.lesson.room.cat
+  var chosen_round = Round.after_broom
+  pub live round: Round = if game.broom is none { :before_broom } else { @chosen_round }
+  pub live clues = game.seen.clues.filter(clue => clue.round == @round)
+
+  // Where the broom landed, if that's the round that's showing.
+  pub live thump: Tile? = if @round == :after_broom { game.broom } else { none }
+  pub live cat = @thump.map(spot => game.case.lesson.refuge(spot)) else game.case.lesson.room.cat
 
   // The teacher shows each part in turn, and then the pupils dance theirs together.
   pub live length = @clues.size + (@clues.map(clue => clue.number).max() else 0)
@@ -21,7 +26,8 @@ pub helper vigil(starts_playing: Bool) {
   var examined: Tile? = none
   pub live examined_clue: Clue? = @clues.first_where(clue => clue.print.step.tile == @examined)
 
-  pub var tool = Tool.eyes
+  var held = Tool.eyes
+  pub live tool: Tool = if @held == :broom and not game.notes.can_thump() { :eyes } else { @held }
   var is_turned = false
 
   // The tile that the pointer or the keyboard is on.
@@ -37,7 +43,7 @@ pub helper vigil(starts_playing: Bool) {
 
   // Picking up the tool that's in your hand puts it down.
   pub fn pick_up(wanted: Tool) {
-    @tool = if @tool == wanted { :eyes } else { wanted }
+    @held = if @tool == wanted { :eyes } else { wanted }
     @examined = none
     if wanted is :pencil(piece) {
       @is_turned = game.notes.sketch.outline_of(piece)?.is_turned else false
@@ -55,6 +61,29 @@ pub helper vigil(starts_playing: Bool) {
     match @tool {
       :eyes => @examined = spot
       :pencil(piece) => game.pencil_in(place(piece, spot, is_turned: @is_turned))
+      :broom => strike(spot)
     }
+  }
+
+  pub fn show(wanted: Round) {
+    @chosen_round = wanted
+    @replay.finish()
+  }
+
+  // The teacher's prints stay, and the pupils start again.
+  fn strike(spot: Tile) {
+    game.thump(spot)
+    @held = :eyes
+    @chosen_round = :after_broom
+    @replay.play_from(@clues.size)
+    shake()
+  }
+
+  pub live is_shaking = shake.running
+
+  action shake() {
+    restart if running
+
+    await sleep(400ms)
   }
 }

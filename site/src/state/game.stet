@@ -1,6 +1,7 @@
 // The saved game, and tonight's case.
 import storage
 import ../rules/casebook
+import ../rules/floor { Tile }
 import ../rules/furniture { Piece, Placed }
 import ../rules/progress { Progress, Sighting }
 
@@ -24,4 +25,9 @@ pub fn pencil_in(placed: Placed) {
 pub fn rub_out(piece: Piece) {
   tonight = @night
   @saved.change(it => it.page_for(tonight).sketch.rub_out(piece))
+}
+
+pub fn thump(spot: Tile) {
+  tonight = @night
+  @saved.change(it => it.page_for(tonight).thump(spot))
 }

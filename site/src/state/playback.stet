@@ -3,13 +3,13 @@ pub helper playhead(length: Int, pace: Duration, starts_playing: Bool, is_in_sig
   pub var beat = if starts_playing { 0 } else { length }
   pub var is_playing = starts_playing
 
-  pub fn restart() {
-    @beat = 0
+  pub fn play_from(start: Int) {
+    @beat = start
     @is_playing = true
   }
 
   pub fn toggle() {
-    if @beat == length { restart() } else { @is_playing = not @is_playing }
+    if @beat == length { play_from(0) } else { @is_playing = not @is_playing }
   }
 
   pub fn seek(target: Int) {
