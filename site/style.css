@@ -30,6 +30,10 @@ button[aria-pressed="true"], [role="tab"][aria-selected="true"] { background: va
 button.primary { background: var(--pink); font-weight: 700; }
 button.primary:enabled:hover { background: #ff7cc5; }
 
+dialog { border: 2px solid var(--ink); background: var(--paper); color: var(--ink); box-shadow: 7px 7px 0 var(--pink); }
+dialog::backdrop { background: #140e38b0; }
+dialog h2 { font-size: 1.35rem; font-style: italic; font-weight: 700; }
+
 [role="tablist"] { flex: none; gap: 0.3rem; margin: 0; border: 0; box-shadow: none; overflow: visible; }
 [role="tab"] { flex: 1 0 auto; padding: 0.5rem 1rem; border-radius: 2rem; }
 [role="tabpanel"] { margin: 0; padding: 0; }

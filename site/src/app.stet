@@ -1,9 +1,11 @@
 // Who Is Tapping Upstairs: a mystery that's told in misprinted footsteps.
 import icons { Icon }
 import widgets/tabs
+import widgets/tooltips
 import ./art/ink
 import ./day/day { Day }
 import ./night/night { Night }
+import ./night/suspects { lineup }
 import ./night/vigil { vigil }
 import ./state/game
 import ./state/scene { Time }
@@ -16,6 +18,7 @@ view Page() {
     </header>
     <Episode key={game.night}/>
     <ink.Patterns/>
+    <tooltips.Tooltips/>
   </div>
 }
 
@@ -25,6 +28,7 @@ view Episode() {
 
   // If you begin by day, the lesson starts when you go to bed.
   live bed = vigil(scene.time == :day)
+  live line = lineup()
 
   <main>
     <header class="chapter">
@@ -49,7 +53,7 @@ view Episode() {
     <tabs.Panel id="time">
       match scene.time {
         :day => <Day/>
-        :night => <Night bed={@bed}/>
+        :night => <Night bed={@bed} line={@line}/>
       }
     </tabs.Panel>
   </main>

@@ -9,8 +9,8 @@ import ./words/cast
 import ./words/prints { habit_name }
 
 // `children` are the entry's buttons.
-pub view Entry(resident: Resident, is_chosen: Bool, children: view()) {
-  <li class="entry" class.chosen={is_chosen} data-resident={resident.name}>
+pub view Entry(resident: Resident, is_chosen: Bool, is_struck: Bool = false, children: view()) {
+  <li class="entry" class.chosen={is_chosen} class.struck={is_struck} data-resident={resident.name}>
     <Portrait resident={resident}/>
     <div class="particulars">
       <h3>
@@ -20,7 +20,7 @@ pub view Entry(resident: Resident, is_chosen: Bool, children: view()) {
       </h3>
       <Habits resident={resident}/>
     </div>
-    children()
+    <div class="buttons">children()</div>
   </li>
 }
 

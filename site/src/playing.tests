@@ -28,3 +28,26 @@ pub fn caption(tab: BrowserTab) -> Text { tab.texts(css(".caption")).join("") }
 
 // Columns and rows count from 0, as in the casebook.
 pub fn press_tile(tab: BrowserTab, column: Int, row: Int) { tab.click(css("#tile-{column}-{row}")) }
+
+pub fn thump(tab: BrowserTab, column: Int, row: Int) {
+  tab.click("Broom")
+  press_tile(tab, column, row)
+}
+
+pub fn accuse(tab: BrowserTab, names: [Text]) {
+  for part, name in names {
+    if part == 1 { tab.click("Now name pupil B") }
+    tab.click("Point at {name}")
+  }
+
+  tab.click("Accuse {names.join(" and ")}")
+}
+
+// The tiles that have a ring around them, in reading order, each as "column,row".
+pub fn circled(tab: BrowserTab) -> List<Text> {
+  ringed = floor.tiles().filter(
+    it => tab.count(css(".ring[transform='translate({it.column * 100 + 50} {it.row * 100 + 50})']"))
+      > 0
+  )
+  ringed.map(it => "{it.column},{it.row}")
+}

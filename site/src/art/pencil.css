@@ -5,4 +5,7 @@
 .cross { fill: #c8281e; }
 .tick path, .cross path { fill: none; stroke: var(--paper); stroke-width: 3; }
 
+.gap rect { fill: none; stroke: var(--deep-pink); stroke-width: 4; stroke-dasharray: 9 7; }
+.gap text { font: 700 42px var(--font-heading); fill: var(--deep-pink); text-anchor: middle; stroke: var(--paper); stroke-width: 6; paint-order: stroke; }
+
 @keyframes scribble { from { stroke-dashoffset: 1; } }

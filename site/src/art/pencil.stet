@@ -18,3 +18,11 @@ pub view Check(spot: Tile, is_good: Bool) {
     <path d={if is_good { "M27-34l5 6l9-12" } else { "M29-39l10 10M39-39l-10 10" }}/>
   </g>
 }
+
+// A tile that would have to hold furniture.
+pub view Gap(spot: Tile) {
+  <g class="gap" transform={grid.at(spot)}>
+    <rect x="-42" y="-42" width="84" height="84" rx="8"/>
+    <text x="24" y="35">"?"</text>
+  </g>
+}

@@ -9,7 +9,12 @@ import ./ceiling { Ceiling }
 import ./vigil { vigil }
 
 pub view Bedroom(bed: vigil) {
-  <section class="stage" aria-label="Your bedroom" on.keydown.escape={bed.pick_up(:eyes)}>
+  <section
+    id="bedroom"
+    class="stage"
+    aria-label="Your bedroom"
+    on.keydown.escape={bed.pick_up(:eyes)}
+  >
     <Ceiling bed={bed}/>
     <div class="controls">
       <Replay bed={bed}/>
@@ -92,6 +97,9 @@ view Thought(bed: vigil) {
     "Where is the {piece.name}? It covers {piece.length} tiles by {piece.depth}. Swerves that it explains get a tick, and prints that deny it get a cross."
   } else if bed.tool == :broom {
     "You get one thump, so choose a tile. The cat will bolt to the paw mark that’s farthest from it, and the dance will begin again."
+  } else if bed.exhibit is some(exhibit) {
+    {exhibit.text}
+    if not exhibit.gaps.is_empty() { " (Bare tiles are shaded.)" }
   } else if bed.examined_clue is some(clue) {
     "Step {step_label(game.seen, clue)}: {describe(clue.print)}.{sketch_remark(clue.print)}"
   } else if bed.round == :after_broom {

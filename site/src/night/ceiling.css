@@ -1,5 +1,6 @@
 .panel { fill: var(--paper); }
 
+.bare { fill: #dbe6f5; }
 .preview { opacity: 0.4; }
 
 .broom { stroke: var(--ink); stroke-width: 2.5; stroke-linejoin: round; }
@@ -13,3 +14,5 @@
   45% { translate: 0 5px; rotate: -0.4deg; }
   75% { translate: 0 -2px; }
 }
+
+

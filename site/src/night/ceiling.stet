@@ -13,7 +13,15 @@ import ./vigil { vigil }
 pub view Ceiling(bed: vigil) {
   <div id="ceiling" class="ceiling sheet" class.shaken={bed.is_shaking}>
     <svg viewBox={grid.view_box} aria-hidden="true">
-      <Plaster/>
+      <Plaster
+        shaded={
+          if bed.exhibit is some(it) and not it.gaps.is_empty() {
+            game.seen.bare_tiles()
+          } else {
+            []
+          }
+        }
+      />
       for placed in game.notes.sketch.pieces key placed.piece {
         <Furnishing placed={placed} is_penciled={true}/>
       }
@@ -32,14 +40,29 @@ pub view Ceiling(bed: vigil) {
       if bed.examined_clue is some(clue) {
         <pencil.Ring key={clue.print.step.tile} spot={clue.print.step.tile}/>
       }
+      if bed.exhibit is some(exhibit) {
+        for clue in exhibit.cited key clue.print.step.tile {
+          <pencil.Ring spot={clue.print.step.tile}/>
+        }
+        for spot in exhibit.gaps key spot { <pencil.Gap spot={spot}/> }
+      }
     </svg>
     <Tiles bed={bed}/>
   </div>
 }
 
-view Plaster() {
+view Plaster(shaded: List<Tile>) {
   for spot in floor.tiles() key spot {
-    <rect class="panel" transform={grid.at(spot)} x="-49" y="-49" width="98" height="98" rx="7"/>
+    <rect
+      class="panel"
+      class.bare={shaded.has(spot)}
+      transform={grid.at(spot)}
+      x="-49"
+      y="-49"
+      width="98"
+      height="98"
+      rx="7"
+    />
   }
 }
 

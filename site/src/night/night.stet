@@ -1,9 +1,48 @@
 // The nighttime screen.
+import ../rules/cases { Verdict }
+import ../rules/habits { Resident }
+import ../state/game
+import ../words/exhibits { Exhibit }
 import ./bedroom { Bedroom }
+import ./rebuff
+import ./suspects { Suspects, lineup }
 import ./vigil { vigil }
 
-pub view Night(bed: vigil) {
+type Setback = refuted(Resident, Exhibit) | unproved(Resident)
+
+pub view Night(bed: vigil, line: lineup) {
+  var setback: Setback? = none
+
+  fn hear(verdict: Verdict) {
+    match verdict {
+      :proved => {}
+      :unproved => @setback = :unproved(line.accused[0])
+      :refuted(finding) => {
+        objection = finding.objection else panic("a refusal has a reason")
+        @setback = :refuted(
+          finding.suspect,
+          exhibits.against(game.seen, finding.part, finding.suspect, objection),
+        )
+      }
+    }
+  }
+
+  fn retreat() {
+    if @setback is some(:refuted(_, exhibit)) { bed.present(exhibit) }
+    @setback = none
+  }
+
   <div class="spread">
     <Bedroom bed={bed}/>
+    <Suspects line={line} on.verdict={hear(value)}/>
   </div>
+  match @setback {
+    some(:refuted(suspect, exhibit)) => <rebuff.Refuted
+      suspect={suspect}
+      exhibit={exhibit}
+      on.close={retreat()}
+    />
+    some(:unproved(suspect)) => <rebuff.Unproved suspect={suspect} on.close={retreat()}/>
+    none => {}
+  }
 }

@@ -5,6 +5,7 @@ import ../rules/furniture { Piece, Placed, place }
 import ../state/game
 import ../state/playback
 import ../state/scene
+import ../words/exhibits { Exhibit }
 
 pub type Tool = eyes | pencil(Piece) | broom
 
@@ -23,6 +24,7 @@ pub helper vigil(starts_playing: Bool) {
   pub live replay =
     playback.playhead(@length, 210ms, starts_playing, is_in_sight: scene.time == :night)
 
+  pub var exhibit: Exhibit? = none
   var examined: Tile? = none
   pub live examined_clue: Clue? = @clues.first_where(clue => clue.print.step.tile == @examined)
 
@@ -45,6 +47,7 @@ pub helper vigil(starts_playing: Bool) {
   pub fn pick_up(wanted: Tool) {
     @held = if @tool == wanted { :eyes } else { wanted }
     @examined = none
+    @exhibit = none
     if wanted is :pencil(piece) {
       @is_turned = game.notes.sketch.outline_of(piece)?.is_turned else false
     }
@@ -58,6 +61,7 @@ pub helper vigil(starts_playing: Bool) {
 
   pub fn press(spot: Tile) {
     @replay.finish()
+    @exhibit = none
     match @tool {
       :eyes => @examined = spot
       :pencil(piece) => game.pencil_in(place(piece, spot, is_turned: @is_turned))
@@ -68,6 +72,14 @@ pub helper vigil(starts_playing: Bool) {
   pub fn show(wanted: Round) {
     @chosen_round = wanted
     @replay.finish()
+  }
+
+  // Circles the footprints that an argument rests on.
+  pub fn present(shown: Exhibit) {
+    pick_up(:eyes)
+    show(shown.round())
+    @exhibit = shown
+    Window.scroll_into_view("bedroom")
   }
 
   // The teacher's prints stay, and the pupils start again.

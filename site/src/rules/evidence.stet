@@ -49,6 +49,10 @@ pub fn Evidence.bare_tiles(self) -> List<Tile> {
   floor.tiles().filter(spot => @clues.any(clue => shows_bare(clue.print, spot)))
 }
 
+pub fn Evidence.witness_to_bare(self, spot: Tile) -> Clue? {
+  @clues.first_where(clue => shows_bare(clue.print, spot))
+}
+
 fn shows_bare(print: Footprint, spot: Tile) -> Bool {
   print.step.tile == spot
     or Slip.all.any(slip => dodged_tile(print.step, slip) == spot and not print.slips.has(slip))

@@ -1,9 +1,11 @@
 // The saved game, and tonight's case.
 import storage
 import ../rules/casebook
+import ../rules/cases { Verdict }
 import ../rules/floor { Tile }
 import ../rules/furniture { Piece, Placed }
-import ../rules/progress { Progress, Sighting }
+import ../rules/habits { Resident }
+import ../rules/progress { Progress, Sighting, Strike }
 
 live saved = storage.slot("progress", Progress())
 
@@ -30,4 +32,14 @@ pub fn rub_out(piece: Piece) {
 pub fn thump(spot: Tile) {
   tonight = @night
   @saved.change(it => it.page_for(tonight).thump(spot))
+}
+
+pub fn toggle(strike: Strike) {
+  tonight = @night
+  @saved.change(it => it.page_for(tonight).toggle(strike))
+}
+
+pub fn accuse(accused: [Resident]) -> Verdict {
+  (tonight, mystery) = (@night, @case)
+  @saved.change(it => it.page_for(tonight).accuse(mystery, accused))
 }

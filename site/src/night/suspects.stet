@@ -1,0 +1,121 @@
+// The notebook by night, where you cross neighbors off and accuse one.
+import icons { Icon }
+import widgets/tabs
+import ../art/ink { Sole }
+import ../notebook { Entry }
+import ../rules/cases { Verdict }
+import ../rules/habits { Resident }
+import ../rules/progress { Strike }
+import ../state/game
+import ../words/cast
+import ../words/prints { listed, part_letter }
+
+// Whom you've picked for each part, and which part the notebook is open at.
+pub helper lineup() {
+  pub var part = 0
+  pub var picks: List<Resident?> = List.filled(game.seen.shoes.size, none)
+  pub live is_complete = @picks.all(it => it is not none)
+  pub live accused = @picks.filter_map(it => it)
+
+  pub fn open_at(wanted: Int) { @part = wanted }
+
+  // Nobody dances both parts, so this takes them out of the other.
+  pub fn pick(resident: Resident) {
+    was_picked = @picks[@part] == resident
+    for edit other in @picks {
+      if other == resident { other = none }
+    }
+
+    if not was_picked { @picks[@part] = resident }
+  }
+
+  pub fn toggle_strike(resident: Resident) {
+    if @picks[@part] == resident { @picks[@part] = none }
+    game.toggle(Strike { part: @part, resident })
+  }
+}
+
+pub view Suspects(line: lineup, on.verdict: Verdict) {
+  <aside class="notebook" aria-label="Notebook">
+    <Parts line={line} title="Who was it?">
+      <ul class="entries">
+        for resident in Resident.all { <Suspect line={line} resident={resident}/> }
+      </ul>
+    </Parts>
+    <footer>
+      if line.is_complete {
+        <button class="primary" on.click={on.verdict(game.accuse(line.accused))}>
+          "Accuse {listed(line.accused.map(it => "{cast.name(it)}"))}"
+        </button>
+      } else if line.picks[line.part] is not none {
+        <button on.click={line.open_at(1 - line.part)}>
+          "Now name pupil {part_letter(1 - line.part)}"
+        </button>
+      } else {
+        <button disabled>"Point at a suspect"</button>
+      }
+    </footer>
+  </aside>
+}
+
+// The notebook's heading. A duet has a tab for each pupil, and `children` is that pupil's page.
+pub view Parts(line: lineup, title: Str, children: view()) {
+  if game.seen.is_duet() {
+    <header>
+      <tabs.Tabs
+        id="parts"
+        class="parts"
+        aria-label="Pupils"
+        items={[0, 1]}
+        selected={line.part}
+        on.select={line.open_at(value)}
+      >
+        view label(part) {
+          <span class="part">
+            "Pupil {part_letter(part)} "<small><Footwear part={part}/></small>
+          </span>
+        }
+      </tabs.Tabs>
+    </header>
+    <tabs.Panel id="parts">children()</tabs.Panel>
+  } else {
+    <header><h2>{title}</h2><p><Footwear part={0}/></p></header>
+    children()
+  }
+}
+
+view Footwear(part: Int) {
+  shoes = game.seen.shoes.get(part) else return
+
+  <span class="footwear">
+    <span aria-hidden="true"><Sole tread={shoes.tread}/></span>
+    " {if shoes.is_borrowed { "borrowed" } else { "own" }} {shoes.tread.name} soles"
+  </span>
+}
+
+view Suspect(line: lineup, resident: Resident) {
+  live is_picked = line.picks[line.part] == resident
+  live is_struck = game.notes.strikes.has(Strike { part: line.part, resident })
+
+  <Entry resident={resident} is_chosen={@is_picked} is_struck={@is_struck}>
+    <button
+      class="icon small"
+      aria-label="Cross off {cast.name(resident)}"
+      data-tip="Cross off"
+      aria-pressed={@is_struck}
+      on.click={line.toggle_strike(resident)}
+    >
+      <Icon name={icons.x}/>
+    </button>
+    <button
+      class="icon small"
+      aria-label="Point at {cast.name(resident)}"
+      data-tip="Point the finger"
+      aria-pressed={@is_picked}
+      disabled={@is_struck}
+      on.click={line.pick(resident)}
+    >
+      <Icon name={icons.pointer} class="finger"/>
+    </button>
+  </Entry>
+}

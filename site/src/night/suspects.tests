@@ -1,0 +1,60 @@
+import test_tabs { css }
+import ../playing { accuse, caption, circled, open_night, thump }
+
+with test_tabs
+
+test "a false accusation is answered with the footprint that disproves it" {
+  tab = open_night(2)
+  accuse(tab, ["Mrs. Hush"])
+  expect tab.is_visible("You owe an apology")
+  tab.click("Show me")
+  expect caption(tab)
+    .starts_with("Only furniture would make Mrs. Hush swerve at step 13. But step 11 shows")
+  expect circled(tab) == ["2,0", "3,1"]
+  expect tab.attribute(css(".gap"), "transform") == "translate(250 150)"
+}
+
+test "without the broom, the guilty and the innocent give the same answer" {
+  tab = open_night(3)
+  for name in ["Dr. Pym", "Admiral Buoy"] {
+    accuse(tab, [name])
+    expect tab.is_visible("It could be. But can you prove it?")
+    tab.press("escape")
+  }
+
+  thump(tab, 8, 5)
+  tab.click("Before")
+  tab.click("Accuse Admiral Buoy")
+  tab.click("Show me")
+  expect caption(tab).starts_with(
+    "Only furniture would make Admiral Buoy swerve at step 2 (after the thump). But with the cat elsewhere"
+  )
+  expect circled(tab) == ["0,1"] and tab.attribute("After the thump", "aria-pressed") == "true"
+}
+
+test "crossing off a suspect withdraws the finger, and is saved" {
+  tab = open_night(1)
+  tab.click("Point at Miss Crake")
+  tab.click("Cross off Miss Crake")
+  expect tab.is_disabled("Point at a suspect")
+  tab.reload()
+  expect tab.texts(css(".struck .name")) == ["Miss Crake"]
+  tab.click("Cross off Miss Crake")
+  expect tab.count(css(".struck")) == 0
+}
+
+test "a duet needs two different names, and each part has its own crossings-off" {
+  tab = open_night(6)
+  expect tab.texts(css(".footwear")) == ["own ribbed soles", "borrowed studded soles"]
+  tab.click("Cross off Dr. Pym")
+  tab.click("Point at Miss Crake")
+  tab.click("Now name pupil B")
+  expect tab.count(css(".struck")) == 0
+  tab.click("Point at Miss Crake")
+  tab.click("Now name pupil A")
+  tab.click("Point at Mr. Tally")
+
+  tab.click("Study Mr. Tally on the stairs")
+  tab.click("Go to bed")
+  expect tab.is_visible("Accuse Mr. Tally and Miss Crake")
+}
