@@ -9,12 +9,14 @@ import ./night/suspects { lineup }
 import ./night/vigil { vigil }
 import ./state/game
 import ./state/scene { Time }
+import ./week { Week }
 import ./words/story
 
 view Page() {
   <div class="house light at-{scene.time.name}">
     <header id="masthead" class="masthead">
       <h1>"Who Is Tapping Upstairs"</h1>
+      <Week/>
     </header>
     <Episode key={game.night}/>
     <ink.Patterns/>

@@ -22,3 +22,15 @@
 .outraged .right .arm { rotate: 125deg; }
 .outraged .neck { rotate: -6deg; }
 .beaming .arm { rotate: 55deg; }
+
+/* Anybody who's beaming can't keep their feet still. */
+.beaming { --beat: 0.5s; animation: bounce var(--beat) ease-in-out infinite; }
+.beaming .leg { animation: kick calc(var(--beat) * 2) ease-in-out infinite; }
+.beaming .arm { animation: wave calc(var(--beat) * 2) ease-in-out infinite; }
+.beaming .neck { animation: nod calc(var(--beat) * 2) ease-in-out infinite; }
+.beaming .right :is(.leg, .arm) { animation-delay: calc(var(--beat) * -1); }
+
+@keyframes bounce { 50% { translate: 0 -2.5%; } }
+@keyframes kick { 25% { rotate: 32deg; translate: 0 -5px; } 50% { rotate: 0deg; translate: 0 0; } }
+@keyframes wave { 0%, 100% { rotate: 30deg; } 50% { rotate: 115deg; } }
+@keyframes nod { 0%, 100% { rotate: -5deg; } 50% { rotate: 5deg; } }

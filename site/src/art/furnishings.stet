@@ -19,11 +19,14 @@ pub view Furnishing(placed: Placed, is_penciled: Bool = false) {
   x = placed.corner.column * grid.size + placed.width() * grid.size / 2
   y = placed.corner.row * grid.size + placed.height() * grid.size / 2
 
+  (length, depth) = (placed.piece.length * grid.size - 8, placed.piece.depth * grid.size - 8)
+
   <g
     class={if is_penciled { "penciled" } else { "solid" }}
     data-piece={placed.piece.name}
     transform="translate({x} {y}) rotate({if placed.is_turned { -90 } else { 0 }})"
   >
+    <rect class="extent" x={-length / 2} y={-depth / 2} width={length} height={depth} rx="8"/>
     <path class="outline" d={outline(placed.piece)}/>
     if is_penciled {
       <path class="first-try" d={outline(placed.piece)} transform="rotate(1.5) translate(2 -2)"/>

@@ -7,7 +7,7 @@ pub view Ring(spot: Tile) {
     class="ring"
     transform={grid.at(spot)}
     pathLength="1"
-    d="M22-46C-30-62-56-24-51 10S-10 58 20 49S60-4 44-30S-6-54-22-44"
+    d="M14-46C-46-53-53-50-51-2S-44 51 2 50S52 40 50-4S40-52-14-51"
   />
 }
 

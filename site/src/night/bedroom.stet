@@ -18,7 +18,7 @@ pub view Bedroom(bed: vigil) {
     <Ceiling bed={bed}/>
     <div class="controls">
       <Replay bed={bed}/>
-      <Pencils bed={bed}/>
+      if not game.notes.is_solved { <Pencils bed={bed}/> }
       <Broom bed={bed}/>
     </div>
     <div class="controls">
@@ -84,7 +84,7 @@ view Drafting(bed: vigil, piece: Piece) {
   }
   <button
     class="small"
-    disabled={game.notes.sketch.outline_of(piece) is none}
+    disabled={game.sketch.outline_of(piece) is none}
     on.click={game.rub_out(piece)}
   >
     <Icon name={icons.eraser}/>"Rub out"
@@ -102,6 +102,8 @@ view Thought(bed: vigil) {
     if not exhibit.gaps.is_empty() { " (Bare tiles are shaded.)" }
   } else if bed.examined_clue is some(clue) {
     "Step {step_label(game.seen, clue)}: {describe(clue.print)}.{sketch_remark(clue.print)}"
+  } else if game.notes.is_solved {
+    "All is quiet upstairs. Your notebook has the proof."
   } else if bed.round == :after_broom {
     "THUMP. The cat bolts. “Ignore the peasant!” cries Madame Zizi. “From the top!” The furniture hasn’t moved, so any change is the cat’s doing."
   } else {
@@ -110,7 +112,7 @@ view Thought(bed: vigil) {
 }
 
 fn sketch_remark(print: Footprint) -> Text {
-  match game.notes.sketch.bearing_on(print) {
+  match game.sketch.bearing_on(print) {
     some(:explains(piece)) => " Your {piece.name} would explain the swerve."
     some(:contradicts(piece)) => " So the {piece.name} can’t be where you’ve drawn it."
     none => ""

@@ -22,7 +22,8 @@ pub view Ceiling(bed: vigil) {
           }
         }
       />
-      for placed in game.notes.sketch.pieces key placed.piece {
+      for placed in game.revealed key placed.piece { <Furnishing placed={placed}/> }
+      for placed in game.sketch.pieces key placed.piece {
         <Furnishing placed={placed} is_penciled={true}/>
       }
       if bed.preview is some(placed) {
@@ -34,7 +35,7 @@ pub view Ceiling(bed: vigil) {
       <ink.Cat spot={bed.cat}/>
       if bed.tool == :broom { <Aiming aim={bed.aim}/> }
       for clue in bed.clues key clue.print.step.tile {
-        bearing = game.notes.sketch.bearing_on(clue.print) else continue
+        bearing = game.sketch.bearing_on(clue.print) else continue
         <pencil.Check spot={clue.print.step.tile} is_good={bearing is :explains(_)}/>
       }
       if bed.examined_clue is some(clue) {

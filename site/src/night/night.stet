@@ -5,6 +5,7 @@ import ../state/game
 import ../words/exhibits { Exhibit }
 import ./bedroom { Bedroom }
 import ./rebuff
+import ./solution { Solution }
 import ./suspects { Suspects, lineup }
 import ./vigil { vigil }
 
@@ -15,10 +16,15 @@ pub view Night(bed: vigil, line: lineup) {
 
   fn hear(verdict: Verdict) {
     match verdict {
-      :proved => {}
+      :proved => {
+        line.open_at(0)
+        bed.present(exhibits.solution(game.seen, 0, line.accused[0])[0])
+        Window.focus("solution")
+      }
       :unproved => @setback = :unproved(line.accused[0])
       :refuted(finding) => {
         objection = finding.objection else panic("a refusal has a reason")
+        line.open_at(finding.part)
         @setback = :refuted(
           finding.suspect,
           exhibits.against(game.seen, finding.part, finding.suspect, objection),
@@ -34,7 +40,11 @@ pub view Night(bed: vigil, line: lineup) {
 
   <div class="spread">
     <Bedroom bed={bed}/>
-    <Suspects line={line} on.verdict={hear(value)}/>
+    if game.notes.is_solved {
+      <Solution bed={bed} line={line}/>
+    } else {
+      <Suspects line={line} on.verdict={hear(value)}/>
+    }
   </div>
   match @setback {
     some(:refuted(suspect, exhibit)) => <rebuff.Refuted

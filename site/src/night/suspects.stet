@@ -108,14 +108,13 @@ view Suspect(line: lineup, resident: Resident) {
       <Icon name={icons.x}/>
     </button>
     <button
-      class="icon small"
+      class="small point"
       aria-label="Point at {cast.name(resident)}"
-      data-tip="Point the finger"
       aria-pressed={@is_picked}
       disabled={@is_struck}
       on.click={line.pick(resident)}
     >
-      <Icon name={icons.pointer} class="finger"/>
+      "Point"
     </button>
   </Entry>
 }

@@ -27,7 +27,7 @@ test "without the broom, the guilty and the innocent give the same answer" {
   tab.click("Accuse Admiral Buoy")
   tab.click("Show me")
   expect caption(tab).starts_with(
-    "Only furniture would make Admiral Buoy swerve at step 2 (after the thump). But with the cat elsewhere"
+    "Only furniture would make Admiral Buoy swerve at step 2 after the thump. But with the cat elsewhere"
   )
   expect circled(tab) == ["0,1"] and tab.attribute("After the thump", "aria-pressed") == "true"
 }

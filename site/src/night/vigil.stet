@@ -29,7 +29,10 @@ pub helper vigil(starts_playing: Bool) {
   pub live examined_clue: Clue? = @clues.first_where(clue => clue.print.step.tile == @examined)
 
   var held = Tool.eyes
-  pub live tool: Tool = if @held == :broom and not game.notes.can_thump() { :eyes } else { @held }
+
+  // Another tab may have used the broom or closed the case.
+  live is_usable = if @held == :broom { game.notes.can_thump() } else { not game.notes.is_solved }
+  pub live tool: Tool = if @is_usable { @held } else { :eyes }
   var is_turned = false
 
   // The tile that the pointer or the keyboard is on.
@@ -49,13 +52,13 @@ pub helper vigil(starts_playing: Bool) {
     @examined = none
     @exhibit = none
     if wanted is :pencil(piece) {
-      @is_turned = game.notes.sketch.outline_of(piece)?.is_turned else false
+      @is_turned = game.sketch.outline_of(piece)?.is_turned else false
     }
   }
 
   pub fn turn(piece: Piece) {
     @is_turned = not @is_turned
-    drawn = game.notes.sketch.outline_of(piece) else return
+    drawn = game.sketch.outline_of(piece) else return
     game.pencil_in(place(piece, drawn.corner, is_turned: @is_turned))
   }
 

@@ -4,6 +4,7 @@ import ./composer
 import ./floor { compass, phrase, tile }
 import ./footprints { Room }
 import ./furniture { place }
+import ./habits { Resident }
 import ./lessons { Lesson, Part }
 
 pub const nights_in_week = 7
@@ -13,6 +14,12 @@ pub type Night = Int where it >= 1
 pub fn case_for(night: Night) -> Case {
   lesson = week.get(night - 1) else return composer.compose(night)
   Case.check(lesson) else panic("a lesson in the casebook isn't fair")
+}
+
+pub fn pupils_on(night: Night) -> List<Resident> {
+  require night <= nights_in_week
+
+  week[night - 1].pupils()
 }
 
 const week: List<Lesson> = [monday, tuesday, wednesday, thursday, friday, saturday, sunday]

@@ -1,21 +1,29 @@
 // The saved game, and tonight's case.
 import storage
-import ../rules/casebook
+import ../rules/casebook { Night }
 import ../rules/cases { Verdict }
 import ../rules/floor { Tile }
 import ../rules/furniture { Piece, Placed }
 import ../rules/habits { Resident }
 import ../rules/progress { Progress, Sighting, Strike }
+import ../rules/sketch { Sketch }
 
 live saved = storage.slot("progress", Progress())
 
 pub live night = @saved.value.night
+pub live frontier = @saved.value.frontier()
 pub live sightings = @saved.value.sightings
 
 pub live case = casebook.case_for(@night)
 pub live notes = @saved.value.notes(@night)
 pub live broom = @notes.broom
 pub live seen = @case.evidence(@broom)
+
+// Once the case is closed, the real furniture takes the place of your sketch.
+pub live sketch = if @notes.is_solved { Sketch() } else { @notes.sketch }
+pub live revealed: List<Placed> = if @notes.is_solved { @case.lesson.room.furniture } else { [] }
+
+pub fn go_to(wanted: Night) { @saved.change(it => it.go_to(wanted)) }
 
 pub fn note(sighting: Sighting) { @saved.change(it => it.note(sighting)) }
 

@@ -23,3 +23,14 @@ pub table retort(resident: Resident) -> Str {
   :librarian    => "I BEG YOUR PARDON? Oh, now look what you’ve made me do."
   :auditor      => "What an imagination. Do you use it on your tax return?"
 }
+
+pub table confession(resident: Resident) -> Str {
+  :judge        => "Guilty. Thirty years of “all rise,” and nobody once let me join in."
+  :undertaker   => "It was I. One likes to stand on a wooden surface that answers back."
+  :headmistress => "Very well, I own up. I have let down the school, and I have never felt better."
+  :dentist      => "All right! I wanted to make one noise that people are glad to hear."
+  :admiral      => "I strike my colors. The floor keeps so still ashore that somebody has to move."
+  :bishop       => "I confess. Goodness, so this is what it’s like from the other side."
+  :librarian    => "Yes! It was me! It was SO LOUD! Wasn’t it marvelous?"
+  :auditor      => "I wish to declare some joy that I left off last year’s return."
+}

@@ -14,6 +14,41 @@ pub fn Exhibit.round(self) -> Round {
   if @cited.any(clue => clue.round == :after_broom) { :after_broom } else { :before_broom }
 }
 
+// The whole argument for one part: what points to the pupil, and what clears everybody else.
+pub fn solution(seen: Evidence, part: Int, pupil: Resident) -> List<Exhibit> {
+  var argument: List<Exhibit> = [signature(seen, part, pupil)]
+  var wrongly_shod = List<Resident>()
+  for finding in deduction.findings(seen).filter(it => it.part == part) {
+    match finding.objection {
+      some(:wrong_shoes) => wrongly_shod.push(finding.suspect)
+      some(objection) => argument.push(against(seen, part, finding.suspect, objection))
+      none => {}
+    }
+  }
+
+  argument + [shoes(seen, part, wrongly_shod)]
+}
+
+fn signature(seen: Evidence, part: Int, pupil: Resident) -> Exhibit {
+  own = seen.clues.filter(clue => clue.part == part)
+  var phrases = List<Text>(), cited = List<Clue>()
+  for habit in pupil.habits() {
+    shown = once_each(own.filter(clue => habit.slip(clue.print.cues) is not none))
+    if shown.is_empty() { continue }
+    phrases.push("{habit_name(habit)} ({steps(seen, shown)})")
+    cited += shown
+  }
+
+  if cited.is_empty() {
+    text =
+      "Nothing in this dance would set off {cast.name(pupil)}’s habits, and nobody else is left."
+    return Exhibit { about: [pupil], text, cited: once_each(own) }
+  }
+
+  text = "{cast.name(pupil)} {listed(phrases)}, just as on the stairs."
+  Exhibit { about: [pupil], text, cited: once_each(cited) }
+}
+
 pub fn against(seen: Evidence, part: Int, suspect: Resident, objection: Objection) -> Exhibit {
   match objection {
     :wrong_shoes => shoes(seen, part, [suspect])
@@ -27,11 +62,12 @@ pub fn against(seen: Evidence, part: Int, suspect: Resident, objection: Objectio
 
 fn shoes(seen: Evidence, part: Int, suspects: [Resident]) -> Exhibit {
   pair = seen.shoes[part]
+  whose = if seen.is_duet() { "Pupil {part_letter(part)}’s" } else { "The pupil’s" }
   names = listed(suspects.map(it => "{cast.name(it)}"))
   text = if pair.is_borrowed {
-    "The {pair.tread.name} soles were borrowed. That clears {names}, who wouldn’t need to borrow them."
+    "{whose} {pair.tread.name} soles are borrowed. That clears {names}, who own some."
   } else {
-    "The soles are {pair.tread.name}, and they’re the pupil’s own. That clears {names}."
+    "{whose} own soles are {pair.tread.name}. That clears {names}."
   }
 
   Exhibit {
@@ -125,7 +161,7 @@ fn once_each(clues: [Clue]) -> List<Clue> {
 fn steps(seen: Evidence, clues: [Clue]) -> Text {
   labels = clues.map(
     clue => step_label(seen, clue)
-      + if clue.round == :after_broom { " (after the thump)" } else { "" }
+      + if clue.round == :after_broom { " after the thump" } else { "" }
   )
   "{if clues.size == 1 { "step" } else { "steps" }} {listed(labels)}"
 }

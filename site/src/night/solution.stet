@@ -1,0 +1,59 @@
+// The notebook once a case is closed: a confession, and the footprints that prove it.
+import icons { Icon }
+import ../art/faces { Portrait }
+import ../art/figures { Figure }
+import ../state/game
+import ../state/scene
+import ../words/cast
+import ../words/exhibits
+import ./suspects { Parts, lineup }
+import ./vigil { vigil }
+
+pub view Solution(bed: vigil, line: lineup) {
+  live pupil = game.case.lesson.parts[line.part].pupil
+  live argument = exhibits.solution(game.seen, line.part, @pupil)
+
+  <aside id="solution" class="notebook" aria-label="The solution" tabindex="-1">
+    <Parts line={line} title="Case closed">
+      <div class="confession" key={@pupil}>
+        <div class="pupil"><Figure resident={@pupil} mood={:beaming}/></div>
+        <blockquote class="speech">
+          <cite>{cast.name(@pupil)}</cite><p>{cast.confession(@pupil)}</p>
+        </blockquote>
+        <strong class="stamp">"Caught"</strong>
+      </div>
+      <p class="hint">"Choose a line of the proof to circle its footprints."</p>
+      <ol class="entries">
+        for index, exhibit in @argument key index {
+          <li>
+            <button
+              class="plain exhibit"
+              aria-pressed={bed.exhibit == exhibit}
+              on.click={bed.present(exhibit)}
+            >
+              <span class="faces" class.crowd={exhibit.about.size > 1}>
+                for resident in exhibit.about {
+                  <Portrait
+                    resident={resident}
+                    mood={if resident == @pupil { :beaming } else { :prim }}
+                  />
+                }
+              </span>
+              {exhibit.text}
+            </button>
+          </li>
+        }
+      </ol>
+    </Parts>
+    <footer>
+      <button class="primary" on.click={wake_up()}>
+        <Icon name={icons.sun}/>"Sleep until morning"
+      </button>
+    </footer>
+  </aside>
+}
+
+fn wake_up() {
+  scene.begin_day()
+  game.go_to(game.night + 1)
+}

@@ -1,0 +1,65 @@
+import test_tabs { css }
+import ../playing { accuse, circled, open_night, press_tile, thump }
+
+with test_tabs
+
+test "Monday's solution gives the judge's habits, and clears the other seven" {
+  tab = open_night(1)
+  accuse(tab, ["Judge Oakum"])
+  expect tab.texts(css(".exhibit")) == [
+    "Judge Oakum drags a heel after turning (steps 4, 8 and 13) and veers toward a wall (steps 1, 2 and 3), just as on the stairs.",
+    "Mr. Sallow always veers toward the cat. At step 11, the pupil didn’t.",
+    "There’s a dragged heel at step 4, and Miss Crake has no such habit.",
+    "The pupil’s own soles are ribbed. That clears Dr. Pym, Admiral Buoy, Bishop Tuck, Mrs. Hush and Mr. Tally.",
+  ]
+  expect circled(tab) == ["3,1", "7,2", "2,4", "0,5", "1,5", "2,5"]
+  tab.click(css("li:nth-child(2) > .exhibit"))
+  expect circled(tab) == ["6,1"]
+}
+
+test "the real furniture is hidden until the case is closed, and then replaces the sketch" {
+  tab = open_night(4)
+  tab.click("Pencil in the sofa")
+  press_tile(tab, 0, 0)
+  expect tab.count(css(".solid")) == 0
+  accuse(tab, ["Mr. Sallow", "Mrs. Hush"])
+  expect tab.attribute(css(".solid[data-piece=sofa]"), "transform")
+    == "translate(650 450) rotate(0)"
+  expect tab.count(css(".penciled")) == 0 and not tab.is_visible("Broom")
+
+  tab.click(css("li:nth-child(2) > .exhibit"))
+  expect playing.caption(tab)
+    .starts_with("Only furniture would make Judge Oakum swerve at steps A2 and A5. However")
+  expect circled(tab) == ["2,3", "5,3"] and tab.count(css(".gap")) == 2
+  tab.click(css("#solution [role=tab][aria-selected=false]"))
+  expect tab.texts(css(".confession cite")) == ["Mrs. Hush"]
+}
+
+test "the right pair in the wrong parts is a false accusation" {
+  tab = open_night(6)
+  thump(tab, 0, 0)
+  accuse(tab, ["Judge Oakum", "Miss Crake"])
+  expect tab.texts(css(".reason"))
+    == ["Judge Oakum always drags a heel after turning. At step A4, the pupil didn’t."]
+}
+
+test "solving a night opens the next, and you can look back" {
+  tab = open_night(1)
+  expect tab.is_disabled("Tuesday")
+  accuse(tab, ["Judge Oakum"])
+  tab.click("Sleep until morning")
+  expect tab.texts(css(".chapter h2")) == ["Tuesday A Habit, or a Piano?"]
+    and tab.is_disabled("Wednesday")
+  tab.click("Go to bed")
+  expect tab.is_visible("Pause") and tab.is_disabled("Point at a suspect")
+  tab.click("Monday")
+  expect tab.is_visible("Case closed")
+}
+
+test "going back from a duet's second pupil to a solo starts at the first" {
+  tab = open_night(4)
+  accuse(tab, ["Mr. Sallow", "Mrs. Hush"])
+  tab.click(css("#solution [role=tab][aria-selected=false]"))
+  tab.click("Tuesday")
+  expect tab.texts(css(".confession cite")) == ["Mr. Tally"] and circled(tab).is_empty()
+}

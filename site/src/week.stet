@@ -1,0 +1,29 @@
+// The row of nights at the top of the page. A solved night shows who was caught.
+import ./art/faces { Portrait }
+import ./rules/casebook { Night, nights_in_week }
+import ./state/game
+import ./words/story
+
+pub view Week() {
+  <nav class="week" aria-label="Nights">
+    for night in 1..=nights_in_week { <Weekday night={night}/> }
+  </nav>
+}
+
+view Weekday(night: Night) {
+  live day = story.chapter(night).day
+
+  <button
+    aria-label={@day}
+    aria-current={if night == game.night { "step" } else { "false" }}
+    disabled={night > game.frontier}
+    on.click={game.go_to(night)}
+  >
+    if night < game.frontier {
+      <span class="caught">
+        for pupil in casebook.pupils_on(night) { <Portrait resident={pupil} mood={:beaming}/> }
+      </span>
+    }
+    {@day.first_bytes(3)}
+  </button>
+}
