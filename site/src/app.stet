@@ -1,9 +1,11 @@
 // Who Is Tapping Upstairs: a mystery that's told in misprinted footsteps.
 import icons { Icon }
+import widgets/dialog
 import widgets/tabs
 import widgets/tooltips
 import ./art/ink
 import ./day/day { Day }
+import ./finale/landing { Landing }
 import ./night/night { Night }
 import ./night/suspects { lineup }
 import ./night/vigil { vigil }
@@ -18,9 +20,10 @@ view Page() {
       <h1>"Who Is Tapping Upstairs"</h1>
       <Week/>
     </header>
-    <Episode key={game.night}/>
+    if scene.is_at_show { <Landing/> } else { <Episode key={game.night}/> }
     <ink.Patterns/>
     <tooltips.Tooltips/>
+    <dialog.ConfirmDialog/>
   </div>
 }
 

@@ -1,12 +1,22 @@
 // The row of nights at the top of the page. A solved night shows who was caught.
+import icons { Icon }
 import ./art/faces { Portrait }
 import ./rules/casebook { Night, nights_in_week }
 import ./state/game
+import ./state/scene
 import ./words/story
 
 pub view Week() {
   <nav class="week" aria-label="Nights">
     for night in 1..=nights_in_week { <Weekday night={night}/> }
+    <button
+      aria-label="The show"
+      aria-current={if scene.is_at_show { "step" } else { "false" }}
+      disabled={not game.has_named_everyone}
+      on.click={scene.open_door()}
+    >
+      <Icon name={icons.sparkles}/>"Show"
+    </button>
   </nav>
 }
 
@@ -15,9 +25,9 @@ view Weekday(night: Night) {
 
   <button
     aria-label={@day}
-    aria-current={if night == game.night { "step" } else { "false" }}
+    aria-current={if night == game.night and not scene.is_at_show { "step" } else { "false" }}
     disabled={night > game.frontier}
-    on.click={game.go_to(night)}
+    on.click={scene.visit(night)}
   >
     if night < game.frontier {
       <span class="caught">

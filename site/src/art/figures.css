@@ -1,20 +1,23 @@
 .figure { display: block; width: 100%; overflow: visible; fill: none; stroke: var(--ink); stroke-width: 2; stroke-linecap: round; stroke-linejoin: round; }
 
-.cloth { fill: var(--cloth); }
+.flannels { position: absolute; width: 0; height: 0; }
+
+.cloth, .dyed { fill: var(--cloth); }
+.pajamas .cloth { fill: var(--flannel); }
 .hand { fill: var(--skin); }
 .boot { fill: var(--ink); }
 .white { fill: #fffdf6; }
 .pink { fill: var(--pink); }
 .yellow { fill: var(--yellow); }
 
-.judge { --cloth: #f0476b; }
-.undertaker { --cloth: #3c3470; }
-.headmistress { --cloth: #4fa57a; }
-.dentist { --cloth: #dcebff; }
-.admiral { --cloth: var(--blue); }
-.bishop { --cloth: #8a45c4; }
-.librarian { --cloth: var(--gold); }
-.auditor { --cloth: #9a93b5; }
+.judge { --cloth: #f0476b; --flannel: url(#flannel-judge); }
+.undertaker { --cloth: #3c3470; --flannel: url(#flannel-undertaker); }
+.headmistress { --cloth: #4fa57a; --flannel: url(#flannel-headmistress); }
+.dentist { --cloth: #8fd3ea; --flannel: url(#flannel-dentist); }
+.admiral { --cloth: var(--blue); --flannel: url(#flannel-admiral); }
+.bishop { --cloth: #8a45c4; --flannel: url(#flannel-bishop); }
+.librarian { --cloth: var(--gold); --flannel: url(#flannel-librarian); }
+.auditor { --cloth: #9a93b5; --flannel: url(#flannel-auditor); }
 
 .arm { transform-origin: -26px 38px; transition: rotate 0.3s; }
 .leg { transform-origin: -13px 100px; }

@@ -5,11 +5,16 @@ import ./faces { Head, Mood }
 const gown = "M-16 26Q-34 32-35 60L-42 128H42L35 60Q34 32 16 26z"
 const jacket = "M-16 26Q-31 30-32 56L-31 104H31L32 56Q31 30 16 26z"
 
-pub view Figure(resident: Resident, mood: Mood = :prim) {
-  <svg class="figure {resident.name} {mood.name}" viewBox="-65 -64 130 228" aria-hidden="true">
+pub view Figure(resident: Resident, mood: Mood = :prim, is_in_pajamas: Bool = false) {
+  <svg
+    class="figure {resident.name} {mood.name}"
+    class.pajamas={is_in_pajamas}
+    viewBox="-65 -64 130 228"
+    aria-hidden="true"
+  >
     <g class="left"><Leg/></g>
     <g class="right" transform="scale(-1 1)"><Leg/></g>
-    <DayClothes resident={resident}/>
+    if is_in_pajamas { <Pajamas/> } else { <DayClothes resident={resident}/> }
     <g class="left"><Arm/></g>
     <g class="right" transform="scale(-1 1)"><Arm/></g>
     <g class="neck"><Head resident={resident} mood={mood}/></g>
@@ -28,6 +33,34 @@ view Arm() {
     <circle class="hand" cx="-38" cy="94" r="7"/>
     <path class="cloth" d="M-22 32Q-36 30-40 52L-46 88L-30 90L-22 48"/>
   </g>
+}
+
+view Pajamas() {
+  <path class="cloth" d={jacket}/>
+  <path class="white" d="M0 46L-17 26L-22 38L-10 50zM0 46L17 26L22 38L10 50zM-4 46h8v58h-8z"/>
+  <path stroke-width="4" d="M0 60h0M0 76h0M0 92h0"/>
+}
+
+// The cloth that pajamas are cut from. Whatever shows them draws this once.
+pub view Flannels() {
+  <svg class="flannels" aria-hidden="true">
+    for resident in Resident.all {
+      <pattern
+        id="flannel-{resident.name}"
+        class={resident.name}
+        width="12"
+        height="12"
+        patternUnits="userSpaceOnUse"
+      >
+        <rect class="dyed" width="12" height="12"/>
+        if Int(resident) % 2 == 0 {
+          <rect class="white" width="5" height="12"/>
+        } else {
+          <circle class="white" cx="6" cy="6" r="2.8"/>
+        }
+      </pattern>
+    }
+  </svg>
 }
 
 view DayClothes(resident: Resident) {

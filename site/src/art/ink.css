@@ -2,10 +2,11 @@
 .ground { fill: var(--blue); }
 .specks { stroke: var(--paper); stroke-width: 1.5; stroke-linecap: round; opacity: 0.75; }
 
-/* Nothing is painted purple. It comes from one ink lying on the other. */
+/* On the ceiling, purple comes only from one ink lying on the other. */
 .blue { fill: url(#blue-grain); animation: stamp 0.18s ease-out; }
 .pink { fill: var(--pink); mix-blend-mode: multiply; animation: stamp 0.18s ease-out; }
 
+.perfect { fill: var(--purple); }
 .sparks, .tiptoe { fill: none; stroke: var(--pink); stroke-width: 3.5; stroke-linecap: round; }
 .tiptoe { stroke-dasharray: 0 6.5; }
 .tread { fill: none; stroke: var(--paper); stroke-width: 2.8; stroke-linecap: round; }

@@ -62,6 +62,8 @@ pub view PinkPrint(print: Footprint, number: Int, tread: Tread) {
   </g>
 }
 
+pub view PerfectPrint() { <path class="perfect" d="{sole}{heel}"/> }
+
 table tread_path(tread: Tread) -> Str {
   :ribbed  => "M-7-21H6M-9-13H10M-7-5H10M-4 3H7"
   :studded => "M-1-23h0M-7-13h0M8-13h0M-4-1h0M7-1h0"

@@ -2,6 +2,7 @@
 import icons { Icon }
 import ../art/faces { Portrait }
 import ../art/figures { Figure }
+import ../rules/casebook { nights_in_week }
 import ../state/game
 import ../state/scene
 import ../words/cast
@@ -46,9 +47,16 @@ pub view Solution(bed: vigil, line: lineup) {
       </ol>
     </Parts>
     <footer>
-      <button class="primary" on.click={wake_up()}>
-        <Icon name={icons.sun}/>"Sleep until morning"
-      </button>
+      if game.night == nights_in_week {
+        <p class="knock">"That’s everybody. Somebody is knocking, in perfect time."</p>
+        <button class="primary" on.click={scene.open_door()}>
+          <Icon name={icons.door_open}/>"Answer the door"
+        </button>
+      } else {
+        <button class="primary" on.click={wake_up()}>
+          <Icon name={icons.sun}/>"Sleep until morning"
+        </button>
+      }
     </footer>
   </aside>
 }

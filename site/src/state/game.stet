@@ -12,6 +12,8 @@ live saved = storage.slot("progress", Progress())
 
 pub live night = @saved.value.night
 pub live frontier = @saved.value.frontier()
+pub live has_named_everyone = @saved.value.has_named_everyone()
+pub live apologies = @saved.value.apologies()
 pub live sightings = @saved.value.sightings
 
 pub live case = casebook.case_for(@night)
@@ -51,3 +53,5 @@ pub fn accuse(accused: [Resident]) -> Verdict {
   (tonight, mystery) = (@night, @case)
   @saved.change(it => it.page_for(tonight).accuse(mystery, accused))
 }
+
+pub fn start_over() { @saved.set(Progress()) }

@@ -1,4 +1,5 @@
-// Whether you're on the stairs or in bed, and who is coming down.
+// Whether you're in bed, on the stairs or at the show.
+import ../rules/casebook { Night }
 import ../rules/habits { Resident }
 import ./game
 
@@ -6,6 +7,19 @@ pub type Time = day | night
 
 pub var time = Time.night
 pub var on_stairs = Resident.judge
+
+var is_door_open = false
+pub live is_at_show = @is_door_open and game.has_named_everyone
+
+pub fn open_door() {
+  @is_door_open = true
+  go_to(:night)
+}
+
+pub fn visit(night: Night) {
+  @is_door_open = false
+  game.go_to(night)
+}
 
 pub fn go_to(next: Time) {
   @time = next
@@ -22,5 +36,6 @@ pub fn watch(resident: Resident) {
 pub fn begin_day() {
   stranger = Resident.all.min_by(resident => game.sightings.count(it => it.resident == resident))
   @on_stairs = stranger else panic("the building is empty")
+  @is_door_open = false
   go_to(:day)
 }

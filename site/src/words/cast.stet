@@ -34,3 +34,15 @@ pub table confession(resident: Resident) -> Str {
   :librarian    => "Yes! It was me! It was SO LOUD! Wasn’t it marvelous?"
   :auditor      => "I wish to declare some joy that I left off last year’s return."
 }
+
+// What they call out during their solo on the landing.
+pub table flourish(resident: Resident) -> Str {
+  :judge        => "Disorder! Disorder in the court!"
+  :undertaker   => "Look at me! I’m the life of the party!"
+  :headmistress => "I am running in the corridor!"
+  :dentist      => "Everybody smile! Wider! Oh, lovely molars."
+  :admiral      => "All jazz hands on deck!"
+  :bishop       => "Forward! Sideways! I can go any way I like!"
+  :librarian    => "LOUDER, EVERYBODY!"
+  :auditor      => "I’ve lost count, and I don’t care!"
+}

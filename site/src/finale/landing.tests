@@ -1,0 +1,53 @@
+import test_tabs { BrowserTab, css, open_tab }
+import ../playing { accuse, open_night, thump }
+import ../rules/casebook
+
+with test_tabs
+
+const answers: List<List<Text>> = [
+  ["Judge Oakum"], ["Mr. Tally"], ["Dr. Pym"], ["Mr. Sallow", "Mrs. Hush"], ["Admiral Buoy"],
+  ["Miss Crake", "Judge Oakum"], ["Bishop Tuck", "Dr. Pym"],
+]
+
+test "a whole week, with one mistake, ends with all eight in their pajamas" {
+  set_time_limit(120s)
+  tab = open_tab("/")
+  accuse(tab, ["Miss Crake"])
+  tab.click("Show me")
+  for index, names in answers {
+    expect tab.is_disabled("The show")
+    if index > 0 { tab.click("Go to bed") }
+    thump(tab, index, 5)
+    accuse(tab, names)
+    tab.click(if index < 6 { "Sleep until morning" } else { "Answer the door" })
+  }
+
+  expect tab.count(css(".figure.pajamas")) == 8
+  expect tab.is_visible("You named all eight, and owe 1 apology.")
+  tab.click("Give Admiral Buoy a solo")
+  expect tab.is_visible("All jazz hands on deck!") and tab.count(css(".solo .figure.admiral")) == 1
+}
+
+test "an encore is a new case, and leads to another" {
+  tab = open_night(8)
+  tab.click("Monday")
+  tab.click("The show")
+  expect tab.is_visible("You named all eight, and never wronged a soul.")
+  tab.click("Encore! Another case")
+  thump(tab, 4, 4)
+  accuse(tab, casebook.case_for(8).lesson.pupils().map(it => "{cast.name(it)}"))
+  tab.click("Sleep until morning")
+  expect tab.texts(css(".chapter small")) == ["Encore 2"]
+}
+
+test "starting again asks first, and then erases the week" {
+  tab = open_night(8)
+  tab.click("The show")
+  tab.click("Start the week again")
+  tab.click("Cancel")
+  expect not tab.is_disabled("Tuesday")
+  tab.click("Start the week again")
+  tab.click("Erase")
+  expect tab.texts(css(".chapter small")) == ["Monday"] and tab.is_disabled("Tuesday")
+  expect tab.is_visible("Broom")
+}
