@@ -9,6 +9,7 @@ import ./finale/landing { Landing }
 import ./night/night { Night }
 import ./night/suspects { lineup }
 import ./night/vigil { vigil }
+import ./sound
 import ./state/game
 import ./state/scene { Time }
 import ./week { Week }
@@ -19,12 +20,21 @@ view Page() {
     <header id="masthead" class="masthead">
       <h1>"Who Is Tapping Upstairs"</h1>
       <Week/>
+      <div class="controls"><SoundSwitch/></div>
     </header>
     if scene.is_at_show { <Landing/> } else { <Episode key={game.night}/> }
     <ink.Patterns/>
     <tooltips.Tooltips/>
     <dialog.ConfirmDialog/>
   </div>
+}
+
+view SoundSwitch() {
+  live label = "Turn the sound {if sound.is_on { "off" } else { "on" }}"
+
+  <button class="icon" aria-label={@label} data-tip={@label} on.click={sound.toggle()}>
+    <Icon name={if sound.is_on { icons.volume_2 } else { icons.volume_x }}/>
+  </button>
 }
 
 // One day and its night.

@@ -11,6 +11,7 @@ import ../rules/footprints { Footprint }
 import ../rules/habits { Resident }
 import ../rules/progress { Sighting }
 import ../rules/stairs
+import ../sound
 import ../state/game
 import ../state/playback
 import ../words/alibis { alibi }
@@ -19,7 +20,8 @@ import ../words/prints { describe, habit_name }
 
 pub view Stairwell(resident: Resident) {
   live walk = stairs.walk(resident)
-  live descent = playback.playhead(@walk.size, 150ms, true)
+  live descent =
+    playback.playhead(@walk.size, 150ms, true, on.beat: sound.pupil_step(@walk[value - 1]))
   var studied: Int? = none
   live is_found_out =
     @studied is some(index) and stairs.habit_shown(resident, @walk[index]) is not none

@@ -2,6 +2,7 @@
 import widgets/dialog
 import ../art/figures { Figure, Flannels }
 import ../rules/habits { Resident }
+import ../sound
 import ../state/game
 import ../state/scene
 import ../words/cast
@@ -9,6 +10,8 @@ import ./scenery { Scenery }
 
 pub view Landing() {
   var soloist: Resident? = none
+
+  task accompany { await sound.play_rag() }
 
   <main class="finale" tabindex="-1" autofocus>
     <Flannels/>

@@ -1,6 +1,7 @@
 // The nighttime screen.
 import ../rules/cases { Verdict }
 import ../rules/habits { Resident }
+import ../sound
 import ../state/game
 import ../words/exhibits { Exhibit }
 import ./bedroom { Bedroom }
@@ -17,6 +18,7 @@ pub view Night(bed: vigil, line: lineup) {
   fn hear(verdict: Verdict) {
     match verdict {
       :proved => {
+        sound.fanfare()
         line.open_at(0)
         bed.present(exhibits.solution(game.seen, 0, line.accused[0])[0])
         Window.focus("solution")

@@ -2,6 +2,7 @@
 import ../rules/evidence { Clue, Round }
 import ../rules/floor { Tile }
 import ../rules/furniture { Piece, Placed, place }
+import ../sound
 import ../state/game
 import ../state/playback
 import ../state/scene
@@ -21,8 +22,13 @@ pub helper vigil(starts_playing: Bool) {
   // The teacher shows each part in turn, and then the pupils dance theirs together.
   pub live length = @clues.size + (@clues.map(clue => clue.number).max() else 0)
 
-  pub live replay =
-    playback.playhead(@length, 210ms, starts_playing, is_in_sight: scene.time == :night)
+  pub live replay = playback.playhead(
+    @length,
+    210ms,
+    starts_playing,
+    is_in_sight: scene.time == :night,
+    on.beat: hear(value),
+  )
 
   pub var exhibit: Exhibit? = none
   var examined: Tile? = none
@@ -42,6 +48,13 @@ pub helper vigil(starts_playing: Bool) {
     @aim.map(spot => place(piece, spot, is_turned: @is_turned))
   } else {
     none
+  }
+
+  fn hear(beat: Int) {
+    if @clues.get(beat - 1) is some(clue) { sound.teacher_step(clue.print) }
+    for clue in @clues.filter(it => it.number == beat - @clues.size) {
+      sound.pupil_step(clue.print)
+    }
   }
 
   pub fn aim_at(spot: Tile?) { @aim = spot }
@@ -88,6 +101,7 @@ pub helper vigil(starts_playing: Bool) {
   // The teacher's prints stay, and the pupils start again.
   fn strike(spot: Tile) {
     game.thump(spot)
+    sound.thump()
     @held = :eyes
     @chosen_round = :after_broom
     @replay.play_from(@clues.size)

@@ -1,5 +1,11 @@
 // Counts out the beats of a dance or a walk. At rest, all of them have been played.
-pub helper playhead(length: Int, pace: Duration, starts_playing: Bool, is_in_sight: Bool = true) {
+pub helper playhead(
+  length: Int,
+  pace: Duration,
+  starts_playing: Bool,
+  is_in_sight: Bool = true,
+  on.beat: Int,
+) {
   pub var beat = if starts_playing { 0 } else { length }
   pub var is_playing = starts_playing
 
@@ -25,6 +31,7 @@ pub helper playhead(length: Int, pace: Duration, starts_playing: Bool, is_in_sig
     while @beat < length {
       await sleep(pace)
       @beat += 1
+      await on.beat(@beat)
     }
 
     @is_playing = false

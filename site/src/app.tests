@@ -1,0 +1,11 @@
+import test_tabs { css, open_tab }
+
+with test_tabs
+
+test "sound stays off after a reload" {
+  tab = open_tab("/")
+  tab.click("Turn the sound off")
+  tab.reload()
+  tab.click("Turn the sound on")
+  expect tab.is_visible("Turn the sound off")
+}
