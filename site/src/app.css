@@ -14,10 +14,10 @@
 .at-day { --wall: #ffe98a; --stripe: #fbf4e455; --writing: var(--ink); --accent-writing: var(--deep-pink); }
 
 /* The page narrows in a short window, so that the picture and its controls fit together. */
-.masthead, main { max-width: clamp(64rem, 150dvh, 92rem); margin-inline: auto; }
+.masthead, main { max-width: clamp(64rem, 150dvh - 2.75rem, 92rem); margin-inline: auto; }
 
 .masthead { display: flex; flex-wrap: wrap; gap: 0.5rem 1rem; align-items: center; }
-h1 { margin: 0 auto 0 0; font-size: clamp(1.45rem, 2.9vw, 2.3rem); font-style: italic; font-weight: 800; letter-spacing: -0.03em; text-shadow: 2px 2px 0 var(--pink), -2px -1px 0 var(--blue); }
+h1 { flex: 1; margin: 0; font-size: clamp(1.25rem, 2.9vw, 2.3rem); font-style: italic; font-weight: 800; letter-spacing: -0.03em; text-shadow: 2px 2px 0 var(--pink), -2px -1px 0 var(--blue); }
 .at-day h1 { text-shadow: 2px 2px 0 #ff8ccb; }
 
 .chapter { display: flex; gap: 0.5rem 1.5rem; align-items: center; min-height: 3.9rem; margin: 0.3rem 0 0.6rem; }

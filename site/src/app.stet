@@ -6,6 +6,7 @@ import widgets/tooltips
 import ./art/ink
 import ./day/day { Day }
 import ./finale/landing { Landing }
+import ./help { Help }
 import ./night/night { Night }
 import ./night/suspects { lineup }
 import ./night/vigil { vigil }
@@ -20,7 +21,7 @@ view Page() {
     <header id="masthead" class="masthead">
       <h1>"Who Is Tapping Upstairs"</h1>
       <Week/>
-      <div class="controls"><SoundSwitch/></div>
+      <div class="controls"><Help/><SoundSwitch/></div>
     </header>
     if scene.is_at_show { <Landing/> } else { <Episode key={game.night}/> }
     <ink.Patterns/>

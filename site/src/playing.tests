@@ -16,6 +16,9 @@ pub fn open_night(night: Night) -> BrowserTab {
 
   saved.go_to(night)
   tab = open_tab("/")
+
+  // Sound would move every test from the simulated browser to Chromium.
+  tab.store(:local, "muted", "true")
   tab.store(:local, "progress", json.encode(saved))
   tab
 }

@@ -5,7 +5,7 @@ button:disabled { border: 1.5px dashed; background: none; color: var(--writing);
 .caught { --portrait: 1.35rem; display: flex; }
 
 @media (max-width: 800px) {
-  .week { order: 1; flex-basis: 100%; }
+  .week { order: 1; flex-basis: 100%; min-width: 0; }
   button { flex: 1; }
   .caught { --portrait: 1.1rem; }
 }

@@ -43,7 +43,16 @@ pub view PinkPrint(print: Footprint, number: Int, tread: Tread) {
   <g class="pink-print" data-step={number} transform={facing(print.step)}>
     <g class="shoe" transform="{swerve(print)} {foot(number)}">
       if print.slips.has(:drag) {
-        <path class="pink drag" d="M-11 26H12L13 54H9L7 41L6 62H1L0 44L-2 58H-6L-7 40L-8 51H-12Z"/>
+        <g class="drag">
+          for skid in [9, 18, 27] {
+            <path
+              class="pink"
+              d={heel}
+              transform="translate(0 {skid})"
+              fill-opacity="{120 - skid * 3}%"
+            />
+          }
+        </g>
       }
       if print.slips.has(:double_tap) {
         <g class="double-tap" transform="translate(0 -21)">

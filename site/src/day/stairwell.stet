@@ -7,6 +7,7 @@ import ../art/grid
 import ../art/ink
 import ../art/pencil { Ring }
 import ../art/tile_button { TileButton }
+import ../help { Legend }
 import ../rules/footprints { Footprint }
 import ../rules/habits { Resident }
 import ../rules/progress { Sighting }
@@ -72,6 +73,7 @@ pub view Stairwell(resident: Resident) {
         }
       </p>
     </div>
+    <Legend/>
   </section>
 }
 

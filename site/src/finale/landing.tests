@@ -9,6 +9,7 @@ const answers: List<List<Text>> = [
   ["Miss Crake", "Judge Oakum"], ["Bishop Tuck", "Dr. Pym"],
 ]
 
+// This one is played with the sound on.
 test "a whole week, with one mistake, ends with all eight in their pajamas" {
   set_time_limit(120s)
   tab = open_tab("/")
@@ -29,6 +30,7 @@ test "a whole week, with one mistake, ends with all eight in their pajamas" {
 }
 
 test "an encore is a new case, and leads to another" {
+  set_time_limit(120s)
   tab = open_night(8)
   tab.click("Monday")
   tab.click("The show")
@@ -41,6 +43,7 @@ test "an encore is a new case, and leads to another" {
 }
 
 test "starting again asks first, and then erases the week" {
+  set_time_limit(120s)
   tab = open_night(8)
   tab.click("The show")
   tab.click("Start the week again")

@@ -1,10 +1,12 @@
 // The ceiling, what you think of it, and the controls beside your bed.
 import icons { Icon }
 import ../art/sleeper { Sleeper }
+import ../help { Legend }
 import ../rules/footprints { Footprint }
 import ../rules/furniture { Piece }
 import ../state/game
 import ../words/prints { describe, step_label }
+import ../words/story
 import ./ceiling { Ceiling }
 import ./vigil { vigil }
 
@@ -26,6 +28,7 @@ pub view Bedroom(bed: vigil) {
       <p class="caption" role="status"><Thought bed={bed}/></p>
       if bed.tool is :pencil(piece) { <Drafting bed={bed} piece={piece}/> }
     </div>
+    <Legend/>
   </section>
 }
 
@@ -107,7 +110,7 @@ view Thought(bed: vigil) {
   } else if bed.round == :after_broom {
     "THUMP. The cat bolts. “Ignore the peasant!” cries Madame Zizi. “From the top!” The furniture hasn’t moved, so any change is the cat’s doing."
   } else {
-    "Choose any footprint for a closer look. Then see who makes the same slips on the stairs."
+    {story.chapter(game.night).advice}
   }
 }
 
