@@ -74,3 +74,21 @@ test "a footprint is described when it's chosen, by pointer or by keys" {
     == "Step 13: a swerve to the right, just after a left turn, with the wall on the right."
   expect tab.attribute(css(".ring"), "transform") == "translate(250 50)"
 }
+
+test "Friday's prints have the borrowed tread, and the admiral's own double taps" {
+  tab = open_night(5)
+  expect tab.count(css(".ceiling .ribbed")) == 15
+  expect slips_drawn(tab) == "4 double-tap, 6 right, 8 right, 9 right, 10 left, 14 double-tap"
+  expect tab.count(
+    css(".creak[transform='translate(250 50)'], .creak[transform='translate(850 450)']")
+  ) == 2
+}
+
+test "the drawing changes with the cat, and changes back" {
+  tab = open_night(3)
+  playing.thump(tab, 0, 0)
+  wait(5s)
+  expect slips_drawn(tab) == "2 double-tap, 5 double-tap, 7 right, 9 right, 10 right, 13 right"
+  tab.click("Before")
+  expect slips_drawn(tab) == "2 double-tap, 5 double-tap, 7 right, 9 right, 10 right"
+}

@@ -94,7 +94,7 @@ fn lone_swerve(seen: Evidence, suspect: Resident, dodge: Dodge) -> Exhibit {
     seen,
     suspect,
     [dodge],
-    "None will fit there, among the tiles that are known to be bare.",
+    "But it can’t be arranged to reach that tile and keep off the bare ones.",
   )
 
   if witness.print.step == dodge.clue.print.step {

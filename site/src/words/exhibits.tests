@@ -1,4 +1,8 @@
 import ../rules/casebook { case_for }
+import ../rules/floor { compass, phrase, tile }
+import ../rules/footprints { Room }
+import ../rules/furniture { place }
+import ../rules/lessons { Lesson, Part }
 
 test "every solution deals with each neighbor once, and every line of it cites a footprint" {
   set_time_limit(120s)
@@ -15,4 +19,29 @@ test "every solution deals with each neighbor once, and every line of it cites a
       }
     }
   }
+}
+
+fn line_about(suspect: Resident, lesson: Lesson) -> Text {
+  argument = solution(lesson.evidence(none), 0, lesson.parts[0].pupil)
+  argument.filter(exhibit => exhibit.about.has(suspect)).map(exhibit => exhibit.text).join("")
+}
+
+test "a cat between the dancer and the wall can't be on a piano" {
+  room = Room { furniture: [place(:piano, tile(6, 0))], creaks: [tile(1, 4)], cat: tile(2, 5) }
+  lead = Part { pupil: :dentist, steps: phrase(tile(1, 4), compass("E")) }
+  expect line_about(:admiral, Lesson { room, parts: [lead], haunts: [] })
+    == "Only furniture would make Admiral Buoy swerve at step 2. But it can’t be arranged to reach that tile and keep off the bare ones."
+}
+
+test "a suspect can be cleared by what the other part needs" {
+  room = Room { furniture: [place(:piano, tile(6, 0))], creaks: [tile(1, 4)], cat: tile(2, 3) }
+  lead = Part { pupil: :dentist, steps: phrase(tile(1, 4), compass("E")) }
+  partner = Part { pupil: :judge, steps: phrase(tile(7, 2), compass("ES")) }
+  var duet = Lesson { room, parts: [lead, partner], haunts: [] }
+  expect line_about(:admiral, duet)
+    == "Only furniture would make Admiral Buoy swerve at step A2. Put it there, and nobody else fits pupil B’s prints."
+
+  duet.parts[0] = Part { pupil: :undertaker, steps: phrase(tile(1, 1), compass("E")) }
+  expect line_about(:judge, duet)
+    == "Only Judge Oakum fits pupil B’s prints, and nobody can dance both parts."
 }
