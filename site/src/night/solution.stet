@@ -49,17 +49,20 @@ pub view Solution(bed: vigil, line: lineup) {
     <footer>
       if game.night == nights_in_week {
         <p class="knock">"That’s everybody. Somebody is knocking, in perfect time."</p>
-        <button class="primary" on.click={scene.open_door()}>
+        <button class="primary" on.click={if is_meant(event) { scene.open_door() }}>
           <Icon name={icons.door_open}/>"Answer the door"
         </button>
       } else {
-        <button class="primary" on.click={wake_up()}>
+        <button class="primary" on.click={if is_meant(event) { wake_up() }}>
           <Icon name={icons.sun}/>"Sleep until morning"
         </button>
       }
     </footer>
   </aside>
 }
+
+// These buttons appear where Accuse was, and a double click on that mustn't skip the solution.
+fn is_meant(event: PointerEvent) -> Bool { event.click_count < 2 }
 
 fn wake_up() {
   scene.begin_day()
