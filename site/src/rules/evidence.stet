@@ -83,14 +83,6 @@ fn Evidence.placements(self) -> List<Placed> {
 // Every way to arrange the furniture that no footprint contradicts.
 pub fn Evidence.layouts(self) -> List<List<Placed>> { furniture.layouts(@pieces, @placements()) }
 
-proof fn allows_the_truth(print: Footprint, resident: Resident, layout: [Placed]) {
-  require is_print_of(print, resident, layout) and not is_covered(layout, print.step.tile)
-  claim every placed in layout { allows(print, placed) }
-
-  prove print.slips.has(:swerve_left) or not is_covered(layout, print.step.beside(:right))
-  prove print.slips.has(:swerve_right) or not is_covered(layout, print.step.beside(:left))
-}
-
 // `Evidence.layouts` leaves out no layout that could account for the evidence.
 pub proof fn is_considered(seen: Evidence, cast: [Resident], layout: [Placed]) {
   require accounts_for(seen, cast, layout)
@@ -101,9 +93,7 @@ pub proof fn is_considered(seen: Evidence, cast: [Resident], layout: [Placed]) {
     every placed in layout { allows(clue.print, placed) }
   } by {
     prove dances(seen, clue.part, cast[clue.part], layout)
-    allows_the_truth(clue.print, cast[clue.part], layout)
   }
 
-  prove every placed in layout { seen.has_room_for(placed) }
   furniture.is_found(layout, seen.pieces, seen.placements())
 }

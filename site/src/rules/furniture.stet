@@ -103,11 +103,7 @@ pub proof fn is_found(layout: [Placed], pieces: [Piece], allowed: [Placed]) {
   require every placed in layout { allowed.has(placed) }
   claim any found in layouts(pieces, allowed) { found == layout }
 
-  if not layout.is_empty() {
-    is_found(layout[1..], pieces[1..], allowed)
-    prove layout == [layout[0]] + layout[1..]
-    prove allowed.has(layout[0])
-  }
+  if not layout.is_empty() { is_found(layout[1..], pieces[1..], allowed) }
 }
 
 pub proof fn holds_its_pieces(layout: [Placed], pieces: [Piece]) {
