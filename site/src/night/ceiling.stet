@@ -1,55 +1,57 @@
-// The drawing of the ceiling, and the buttons that lie over its tiles.
+// The drawing of the ceiling.
 import ../art/furnishings { Furnishing }
 import ../art/grid
 import ../art/ink
 import ../art/pencil
-import ../art/tile_button { TileButton }
 import ../rules/evidence { Clue }
-import ../rules/floor { Heading, Tile, tile }
+import ../rules/floor { Tile }
 import ../state/game
-import ../words/prints { describe, step_label }
+import ../words/prints { step_label }
+import ./tiles { Tiles }
 import ./vigil { vigil }
 
 pub view Ceiling(bed: vigil) {
-  <div id="ceiling" class="ceiling sheet" class.shaken={bed.is_shaking}>
+  live is_about_furniture = bed.exhibit is some(exhibit) and not exhibit.gaps.is_empty()
+
+  <div class="ceiling sheet" class.shaken={bed.is_shaking}>
     <svg viewBox={grid.view_box} aria-hidden="true">
-      <Plaster
-        shaded={
-          if bed.exhibit is some(it) and not it.gaps.is_empty() {
-            game.seen.bare_tiles()
-          } else {
-            []
-          }
-        }
-      />
-      for placed in game.revealed key placed.piece { <Furnishing placed={placed}/> }
-      for placed in game.sketch.pieces key placed.piece {
-        <Furnishing placed={placed} is_penciled={true}/>
-      }
-      if bed.preview is some(placed) {
-        <g class="preview"><Furnishing placed={placed} is_penciled={true}/></g>
-      }
+      <Plaster shaded={if @is_about_furniture { game.seen.bare_tiles() } else { [] }}/>
+      <Furniture bed={bed}/>
       for spot in game.case.lesson.room.creaks key spot { <ink.Creak spot={spot}/> }
       if bed.thump is some(spot) { <ink.Thump spot={spot}/> }
       <Dance clues={bed.clues} beat={bed.replay.beat}/>
       <ink.Cat spot={bed.cat}/>
+      <Annotations bed={bed}/>
       if bed.tool == :broom { <Aiming aim={bed.aim}/> }
-      for clue in bed.clues key clue.print.step.tile {
-        bearing = game.sketch.bearing_on(clue.print) else continue
-        <pencil.Check spot={clue.print.step.tile} is_good={bearing is :explains(_)}/>
-      }
-      if bed.examined_clue is some(clue) {
-        <pencil.Ring key={clue.print.step.tile} spot={clue.print.step.tile}/>
-      }
-      if bed.exhibit is some(exhibit) {
-        for clue in exhibit.cited key clue.print.step.tile {
-          <pencil.Ring spot={clue.print.step.tile}/>
-        }
-        for spot in exhibit.gaps key spot { <pencil.Gap spot={spot}/> }
-      }
     </svg>
     <Tiles bed={bed}/>
   </div>
+}
+
+view Furniture(bed: vigil) {
+  for placed in game.revealed key placed.piece { <Furnishing placed={placed}/> }
+  for placed in game.sketch.pieces key placed.piece {
+    <Furnishing placed={placed} is_penciled={true}/>
+  }
+  if bed.preview is some(placed) {
+    <g class="preview"><Furnishing placed={placed} is_penciled={true}/></g>
+  }
+}
+
+view Annotations(bed: vigil) {
+  for clue in bed.clues key clue.print.step.tile {
+    bearing = game.sketch.bearing_on(clue.print) else continue
+    <pencil.Check spot={clue.print.step.tile} is_good={bearing is :explains(_)}/>
+  }
+  if bed.examined_clue is some(clue) {
+    <pencil.Ring key={clue.print.step.tile} spot={clue.print.step.tile}/>
+  }
+  if bed.exhibit is some(exhibit) {
+    for clue in exhibit.cited key clue.print.step.tile {
+      <pencil.Ring spot={clue.print.step.tile}/>
+    }
+    for spot in exhibit.gaps key spot { <pencil.Gap spot={spot}/> }
+  }
 }
 
 view Plaster(shaded: List<Tile>) {
@@ -100,48 +102,4 @@ view Aiming(aim: Tile?) {
       <path class="binding" d="M-15 38h30l-4 16h-22z"/>
     </g>
   }
-}
-
-table arrow_heading(key: Str) -> Heading? {
-  "ArrowUp"    => :north
-  "ArrowRight" => :east
-  "ArrowDown"  => :south
-  "ArrowLeft"  => :west
-  else         => none
-}
-
-// The Tab key stops at only one tile, and the arrows move among them.
-view Tiles(bed: vigil) {
-  var cursor = tile(0, 0)
-
-  fn move_cursor(event: KeyEvent) {
-    next = @cursor.next(arrow_heading(event.key) else return)
-    event.prevent_default()
-    if next.is_in_room() { Window.focus("tile-{next.column}-{next.row}") }
-  }
-
-  <div role="group" aria-label="Ceiling tiles" on.keydown={move_cursor(event)}>
-    for spot in floor.tiles() key spot {
-      <TileButton
-        id="tile-{spot.column}-{spot.row}"
-        spot={spot}
-        label="{contents(spot, bed.clues, bed.cat)}. Row {spot.row + 1}, column {spot.column + 1}"
-        tabindex={if spot == @cursor { 0 } else { -1 }}
-        on.focus={
-          @cursor = spot
-          bed.aim_at(spot)
-        }
-        on.blur={bed.aim_at(none)}
-        on.pointerenter={bed.aim_at(spot)}
-        on.pointerleave={bed.aim_at(none)}
-        on.click={bed.press(spot)}
-      />
-    }
-  </div>
-}
-
-fn contents(spot: Tile, clues: [Clue], cat: Tile) -> Text {
-  if spot == cat { return "The cat" }
-  clue = clues.first_where(it => it.print.step.tile == spot) else return "No print"
-  "Step {step_label(game.seen, clue)}: {describe(clue.print)}, facing {clue.print.step.heading.name}"
 }

@@ -31,7 +31,7 @@ pub helper playhead(
     while @beat < length {
       await sleep(pace)
       @beat += 1
-      await on.beat(@beat)
+      on.beat(@beat)
     }
 
     @is_playing = false
