@@ -54,3 +54,20 @@ pub fn circled(tab: BrowserTab) -> List<Text> {
   )
   ringed.map(it => "{it.column},{it.row}")
 }
+
+// Reads one person's pink prints back from the drawing, and lists the slipped ones, as in "4 drag".
+pub fn slips_drawn(tab: BrowserTab) -> Text {
+  var found = List<Text>()
+  for number in 1..=tab.count(css(".sheet .pink-print")) {
+    print = ".sheet [data-step='{number}']"
+    for mark in ["drag", "double-tap", "tiptoe"] {
+      if tab.count(css("{print} .{mark}")) > 0 { found.push("{number} {mark}") }
+    }
+
+    shift = tab.attribute(css("{print} .shoe"), "transform") else panic("the shoe isn't placed")
+    if shift.starts_with("translate(-22)") { found.push("{number} left") }
+    if shift.starts_with("translate(22)") { found.push("{number} right") }
+  }
+
+  found.join(", ")
+}

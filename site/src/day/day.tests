@@ -1,5 +1,5 @@
 import test_tabs { BrowserTab, css, open_tab, wait }
-import ../playing { caption, choose_step }
+import ../playing { caption, choose_step, slips_drawn }
 
 with test_tabs
 
@@ -46,4 +46,5 @@ test "each neighbor walks down from the top, even if the last one hadn't finishe
   expect tab.is_visible("I have never made a noise in my life.")
   wait(5s)
   expect tab.count(css(".sheet .pink-print .ringed")) == 19
+  expect slips_drawn(tab) == "7 tiptoe, 8 left, 11 right, 12 right, 15 left"
 }

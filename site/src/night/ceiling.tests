@@ -1,24 +1,7 @@
 import test_tabs { BrowserTab, css, wait }
-import ../playing { caption, choose_step, open_night }
+import ../playing { caption, choose_step, open_night, slips_drawn }
 
 with test_tabs
-
-// Reads a solo's pink prints back from the drawing, and lists the slipped ones, as in "4 drag".
-fn slips_drawn(tab: BrowserTab) -> Text {
-  var found = List<Text>()
-  for number in 1..=tab.count(css(".ceiling .pink-print")) {
-    print = ".ceiling [data-step='{number}']"
-    for mark in ["drag", "double-tap", "tiptoe"] {
-      if tab.count(css("{print} .{mark}")) > 0 { found.push("{number} {mark}") }
-    }
-
-    shift = tab.attribute(css("{print} .shoe"), "transform") else panic("the shoe isn't placed")
-    if shift.starts_with("translate(-22)") { found.push("{number} left") }
-    if shift.starts_with("translate(22)") { found.push("{number} right") }
-  }
-
-  found.join(", ")
-}
 
 test "the ceiling prints Tuesday's steps, slips and tread" {
   tab = open_night(2)
@@ -91,4 +74,15 @@ test "the drawing changes with the cat, and changes back" {
   expect slips_drawn(tab) == "2 double-tap, 5 double-tap, 7 right, 9 right, 10 right, 13 right"
   tab.click("Before")
   expect slips_drawn(tab) == "2 double-tap, 5 double-tap, 7 right, 9 right, 10 right"
+}
+
+test "a good step lands just on the teacher's" {
+  tab = open_night(5)
+  tab.type("Beat", "16")
+  expect tab.attribute(css(".ceiling .pink-print"), "transform") == "translate(150 250) rotate(0)"
+  tab.type("Beat", "30")
+  expect tab.count(css(".blue[transform='translate(850 250) rotate(90) translate(4)']")) == 1
+  expect tab.attribute(css("[data-step='12']"), "transform") == "translate(850 250) rotate(90)"
+  expect tab.attribute(css("[data-step='12'] .shoe"), "transform")
+    == "translate(0) rotate(0) translate(4)"
 }

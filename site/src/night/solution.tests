@@ -45,8 +45,9 @@ test "the right pair in the wrong parts is a false accusation" {
 
 test "solving a night opens the next, and you can look back" {
   tab = open_night(1)
-  expect tab.is_disabled("Tuesday")
+  expect tab.is_disabled("Tuesday") and tab.count(css(".week .head")) == 0
   accuse(tab, ["Judge Oakum"])
+  expect tab.count(css(".week .head")) == 1 and tab.count(css(".week .head.judge")) == 1
   tab.click("Sleep until morning")
   expect tab.texts(css(".chapter h2")) == ["Tuesday A Habit, or a Piano?"]
     and tab.is_disabled("Wednesday")

@@ -12,6 +12,8 @@ test "a false accusation is answered with the footprint that disproves it" {
     .starts_with("Only furniture would make Mrs. Hush swerve at step 13. But step 11 shows")
   expect circled(tab) == ["2,0", "3,1"]
   expect tab.attribute(css(".gap"), "transform") == "translate(250 150)"
+  expect tab.count(css(".bare[transform='translate(250 150)']")) == 1
+  expect tab.count(css(".bare[transform='translate(450 150)']")) == 0
 }
 
 test "without the broom, the guilty and the innocent give the same answer" {
