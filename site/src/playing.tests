@@ -2,7 +2,7 @@
 import json
 import test_tabs { BrowserTab, css, open_tab }
 import ./rules/casebook { Night, case_for }
-import ./rules/floor { tile }
+import ./rules/floor { Tile, tile }
 import ./rules/progress { Progress }
 
 // Opens the page with every earlier night solved.
@@ -46,14 +46,15 @@ pub fn accuse(tab: BrowserTab, names: [Text]) {
   tab.click("Accuse {names.join(" and ")}")
 }
 
-// The tiles that have a ring around them, in reading order, each as "column,row".
-pub fn circled(tab: BrowserTab) -> List<Text> {
-  ringed = floor.tiles().filter(
+// The tiles that have a ring around them, in reading order.
+pub fn ringed(tab: BrowserTab) -> List<Tile> {
+  floor.tiles().filter(
     it => tab.count(css(".ring[transform='translate({it.column * 100 + 50} {it.row * 100 + 50})']"))
       > 0
   )
-  ringed.map(it => "{it.column},{it.row}")
 }
+
+pub fn circled(tab: BrowserTab) -> List<Text> { ringed(tab).map(it => "{it.column},{it.row}") }
 
 // Reads one person's pink prints back from the drawing, and lists the slipped ones, as in "4 drag".
 pub fn slips_drawn(tab: BrowserTab) -> Text {

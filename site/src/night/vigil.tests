@@ -1,0 +1,79 @@
+import test_tabs { BrowserTab, css }
+import ../playing { accuse, caption, open_night, ringed, thump }
+
+with test_tabs
+
+fn step_on(tab: BrowserTab, spot: Tile) -> Text? {
+  label = try tab.attribute(css("#tile-{spot.column}-{spot.row}"), "aria-label")
+  "{try label.cut(':').0.strip_prefix("Step ")}"
+}
+
+// The steps that are circled, in the order that they're danced, as in "A2 A7".
+fn rings(tab: BrowserTab) -> Text {
+  steps = ringed(tab).map(spot => step_on(tab, spot) else panic("a ring has no print in it"))
+  steps.sorted_by(it => (it.size, it[..])).join(" ")
+}
+
+// Presses "Before" and then "After the thump", and reads the rings in each.
+fn rings_by_dance(tab: BrowserTab) -> (Text, Text) {
+  line = caption(tab)
+  tab.click("Before")
+  before = rings(tab)
+  tab.click("After the thump")
+  expect caption(tab) == line
+  (before, rings(tab))
+}
+
+test "Thursday's rings follow the cat from one dance to the other, for each pupil" {
+  tab = open_night(4)
+  thump(tab, 3, 0)
+  accuse(tab, ["Mr. Sallow", "Mrs. Hush"])
+  expect rings_by_dance(tab) == ("A2 A7 A9", "A3 A7 A9")
+  expect tab.texts(css(".exhibit[aria-pressed=true]")) == [
+    "Mr. Sallow drags a heel after turning (steps A7 and A9) and veers toward the cat (step A2 before the thump, and step A3 after it), just as on the stairs.",
+  ]
+
+  tab.click(css("#solution [role=tab][aria-selected=false]"))
+  tab.click(css("li:nth-child(1) > .exhibit"))
+  expect caption(tab)
+    .contains("tiptoes past the cat (step B4 before the thump, and step B3 after it)")
+  expect rings_by_dance(tab) == ("B4 B8", "B3 B8")
+}
+
+test "Tuesday's tiptoe is circled only where the cat was" {
+  tab = open_night(2)
+  thump(tab, 8, 5)
+  accuse(tab, ["Mr. Tally"])
+  expect rings_by_dance(tab) == ("11 13 15", "10 13 15")
+}
+
+test "a step that's compared is circled in both dances, but a swerve from the piano isn't a habit" {
+  tab = open_night(3)
+  thump(tab, 8, 5)
+  accuse(tab, ["Admiral Buoy"])
+  tab.click("Show me")
+  expect rings_by_dance(tab) == ("2", "2")
+
+  accuse(tab, ["Dr. Pym"])
+  expect caption(tab).contains(
+    "shies away from the cat (steps 7 and 9 before the thump, and steps 2 and 4 after it)"
+  )
+  expect rings_by_dance(tab) == ("2 5 7 9", "2 4 5")
+}
+
+test "a habit that's missing after the thump isn't circled before it" {
+  tab = open_night(5)
+  thump(tab, 0, 0)
+  accuse(tab, ["Dr. Pym"])
+  tab.click("Show me")
+  expect tab.attribute("After the thump", "aria-pressed") == "true" and rings(tab) == "12"
+  expect rings_by_dance(tab) == ("", "12")
+}
+
+test "without a thump, no dance is named" {
+  tab = open_night(4)
+  accuse(tab, ["Mr. Sallow", "Mrs. Hush"])
+  expect caption(tab)
+    == "Mr. Sallow drags a heel after turning (steps A7 and A9) and veers toward the cat (step A2), just as on the stairs."
+  expect rings(tab) == "A2 A7 A9"
+}
