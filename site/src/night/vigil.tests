@@ -1,5 +1,8 @@
 import test_tabs { BrowserTab, css }
 import ../playing { accuse, caption, open_night, ringed, thump }
+import ../rules/casebook { case_for }
+import ../words/cast
+import ../words/reading { expect_borne_out }
 
 with test_tabs
 
@@ -76,4 +79,32 @@ test "without a thump, no dance is named" {
   expect caption(tab)
     == "Mr. Sallow drags a heel after turning (steps A7 and A9) and veers toward the cat (step A2), just as on the stairs."
   expect rings(tab) == "A2 A7 A9"
+}
+
+test "whichever line is chosen, the rings drawn in each dance bear it out" {
+  set_time_limit(120s)
+  night = each(1..=8)
+  case = case_for(night)
+  seen = case.evidence(floor.tile(8, 5))
+  tab = open_night(night)
+  thump(tab, 8, 5)
+  accuse(tab, case.lesson.pupils().map(it => "{cast.name(it)}"))
+  for part, pupil in case.lesson.pupils() {
+    if part == 1 { tab.click(css("#solution [role=tab][aria-selected=false]")) }
+    for index, line in exhibits.solution(seen, part, pupil) {
+      tab.click(css("li:nth-child({index + 1}) > .exhibit"))
+      expect tab.count(css(".ring")) > 0
+      var drawn = List<Clue>()
+      for round in Round.all {
+        tab.click(if round == :before_broom { "Before" } else { "After the thump" })
+        expect tab.texts(css(".exhibit[aria-pressed=true]")) == [line.text]
+        spots = ringed(tab)
+        prints = seen.clues.filter(it => it.round == round and spots.has(it.print.step.tile))
+        expect prints.size == tab.count(css(".ring"))
+        drawn += prints
+      }
+
+      expect_borne_out(seen, part, line, drawn)
+    }
+  }
 }

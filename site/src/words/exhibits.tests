@@ -1,8 +1,11 @@
+import random
 import ../rules/casebook { case_for }
 import ../rules/floor { compass, phrase, tile }
 import ../rules/footprints { Room }
 import ../rules/furniture { place }
-import ../rules/lessons { Lesson, Part }
+import ../rules/habits { Tread }
+import ../rules/lessons { Lesson, Part, trodden }
+import ./reading { expect_borne_out }
 
 test "every solution deals with each neighbor once, and every line of it cites a footprint" {
   set_time_limit(120s)
@@ -19,6 +22,49 @@ test "every solution deals with each neighbor once, and every line of it cites a
       }
     }
   }
+}
+
+// Reads the whole solution, and the answer to each false accusation.
+fn expect_every_line_borne_out(lesson: Lesson, refuge: Tile?) {
+  seen = lesson.evidence(refuge)
+  findings = deduction.findings(seen)
+  for part, pupil in lesson.pupils() {
+    rebuffs = findings
+      .filter(it => it.part == part)
+      .filter_map(it => against(seen, part, it.suspect, try it.objection))
+    for line in solution(seen, part, pupil) + rebuffs {
+      expect_borne_out(seen, part, line, seen.clues.filter(it => line.cited.has(it)))
+      expect line.cited.any(it => it.round == line.round())
+    }
+  }
+}
+
+test "every line cites just the prints that bear it out, and puts each in its own dance" {
+  set_time_limit(120s)
+
+  // The later nights have arguments that the first forty don't.
+  lesson = case_for(each(each(1..=40), 138, 169, 493, 1965, 3353, 5378)).lesson
+  expect_every_line_borne_out(lesson, none)
+  for haunt in lesson.haunts { expect_every_line_borne_out(lesson, haunt) }
+}
+
+type Weeknight = Int where 1 <= it <= 7
+
+test "every line is borne out, whoever dances and wherever the cat goes" (
+  night: Weeknight,
+  seed: Int,
+) {
+  set_time_limit(120s)
+  var lesson = case_for(night).lesson, rng = random.new(seed)
+  for part, pupil in rng.sample(Resident.all, lesson.parts.size) {
+    tread = rng.choice(Tread.all)
+    lesson.parts[part].pupil = pupil
+    lesson.parts[part].borrowed = if tread == pupil.tread { none } else { tread }
+  }
+
+  cats = rng.sample(floor.tiles().filter(it => not trodden(lesson.parts).has(it)), 2)
+  lesson.room.cat = cats[0]
+  expect_every_line_borne_out(lesson, cats[1])
 }
 
 fn line_about(suspect: Resident, lesson: Lesson) -> Text {

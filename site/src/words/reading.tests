@@ -1,0 +1,108 @@
+// Checks a line of an argument as a player would. It finds the prints that the sentence names, and
+// looks at whether they show what it says, and whether they're the ones that are circled.
+import ../rules/evidence { Clue, Evidence, Round }
+import ../rules/floor { Side }
+import ../rules/footprints { Footprint }
+import ../rules/habits { Habit, Slip, swerve }
+import ./exhibits { Exhibit }
+import ./prints { habit_name, slip_name, step_label }
+
+// What a sentence can say about a step.
+type Point = kept(Habit) | lacked(Habit) | foreign(Slip) | dodge | bare
+
+fn shows(print: Footprint, point: Point, line: Exhibit) -> Bool {
+  suspect = line.about[0]
+  dodges =
+    Side.all.filter(it => line.gaps.has(print.step.beside(it))).map(it => swerve(it.other()))
+  match point {
+    :kept(habit) => habit.slip(print.cues) is some(slip) and print.slips.has(slip)
+    :lacked(habit) => habit.slip(print.cues) is some(slip) and not print.slips.has(slip)
+    :foreign(slip) => print.slips.has(slip) and not suspect.makes(slip, print.cues)
+    :dodge => dodges.any(slip => print.slips.has(slip) and not suspect.makes(slip, print.cues))
+    :bare => line.gaps.has(print.step.tile) or dodges.any(slip => not print.slips.has(slip))
+  }
+}
+
+fn between(text: Str, opening: Str, closing: Str) -> Text? {
+  "{(try text.cut_text(opening).1).cut_text(closing).0}"
+}
+
+// Reads "step 2" or "steps 2, 4 and 5", and nothing else.
+fn listed_in(seen: Evidence, rounds: [Round], phrase: Str) -> List<Clue> {
+  (noun, some(rest)) = phrase.cut(' ') else panic("no step is named")
+  labels = rest.replace(" and ", ",").split(',').list().map(it => "{it.trim()}")
+  expect noun == if labels.size == 1 { "step" } else { "steps" }
+  named = seen.clues.filter(it => rounds.has(it.round) and labels.has(step_label(seen, it)))
+  expect named.filter(it => it.round == rounds[0]).map(it => step_label(seen, it)) == labels
+  named
+}
+
+// A phrase that names neither dance reads as true of both.
+fn named_by(seen: Evidence, phrase: Str) -> List<Clue> {
+  if phrase.cut_text(" before the thump, and ") is (before, some(rest)) {
+    after = rest.strip_suffix(" after it") else panic("the second dance isn't named")
+    expect before != after
+    listed_in(seen, [:before_broom], before) + listed_in(seen, [:after_broom], after)
+  } else if phrase.strip_suffix(" before the thump") is some(before) {
+    expect seen.clues.any(it => it.round == :after_broom)
+    listed_in(seen, [:before_broom], before)
+  } else if phrase.strip_suffix(" after the thump") is some(after) {
+    listed_in(seen, [:after_broom], after)
+  } else {
+    listed_in(seen, Round.all, phrase)
+  }
+}
+
+// Each point that the sentence makes, with the words that say where.
+fn points(text: Str) -> List<(Point, Text)> {
+  var sought: List<(Point, Text?)> = [
+    (:dodge, between(text, " swerve at ", ".")),
+    (:bare, between(text, "But step", " shows that the tile is bare").map(it => "step{it}")),
+  ]
+  for habit in Habit.all {
+    sought.push((:kept(habit), between(text, "{habit_name(habit)} (", ")")))
+    sought.push((:lacked(habit), between(text, "{habit_name(habit)}. At ", ", the pupil didn’t")))
+  }
+
+  for slip in Slip.all {
+    phrase = between(text, "There’s {slip_name(slip)} at ", ", and ")
+    sought.push((:foreign(slip), phrase))
+  }
+
+  sought.filter_map(((point, phrase)) => (point, try phrase))
+}
+
+// The prints that a line speaks of without giving their numbers.
+fn implied_by(seen: Evidence, part: Int, line: Exhibit, named: [Clue]) -> List<Clue> {
+  own = seen.clues.filter(it => it.part == part)
+  if line.text.contains("the same step has no such swerve") {
+    others = own.filter(it => it.number == named[0].number and not named.has(it))
+    expect others.size == 1 and shows(others[0].print, :bare, line)
+    others
+  } else if line.text.contains("Nothing in this dance would set off") {
+    expect not own.any(it => Slip.all.any(slip => line.about[0].makes(slip, it.print.cues)))
+    own
+  } else if line.text.contains("soles are") {
+    own.filter(it => it.number == 1)
+  } else if line.text.contains("nobody can dance both parts") {
+    seen.clues.filter(it => it.part != part and not it.print.slips.is_empty())
+  } else {
+    []
+  }
+}
+
+// `circled` has the prints of either dance that have a ring while that dance is showing.
+pub fn expect_borne_out(seen: Evidence, part: Int, line: Exhibit, circled: [Clue]) {
+  var meant = List<Clue>()
+  for (point, phrase) in points(line.text) {
+    named = named_by(seen, phrase)
+
+    // The pupil's habit is cited wherever it shows. Any other point needs only its own steps.
+    rivals = seen.clues.filter(clue => if point is :kept(_) { clue.part == part } else { named.any(it => it.print.step == clue.print.step) })
+    expect named == rivals.filter(it => shows(it.print, point, line))
+    meant += named
+  }
+
+  meant += implied_by(seen, part, line, meant)
+  expect circled == seen.clues.filter(it => meant.has(it))
+}
