@@ -46,10 +46,8 @@ view Annotations(bed: vigil) {
   if bed.examined_clue is some(clue) {
     <pencil.Ring key={clue.print.step.tile} spot={clue.print.step.tile}/>
   }
+  for clue in bed.circled key clue.print.step.tile { <pencil.Ring spot={clue.print.step.tile}/> }
   if bed.exhibit is some(exhibit) {
-    for clue in exhibit.cited key clue.print.step.tile {
-      <pencil.Ring spot={clue.print.step.tile}/>
-    }
     for spot in exhibit.gaps key spot { <pencil.Gap spot={spot}/> }
   }
 }

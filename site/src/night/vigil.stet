@@ -31,6 +31,8 @@ pub helper vigil(starts_playing: Bool) {
   )
 
   pub var exhibit: Exhibit? = none
+  pub live circled = @clues.filter(clue => @exhibit is some(shown) and shown.cited.has(clue))
+
   var examined: Tile? = none
   pub live examined_clue: Clue? = @clues.first_where(clue => clue.print.step.tile == @examined)
 

@@ -1,6 +1,6 @@
 // What you can know about a lesson from your bed. It doesn't say who danced, or where the furniture
 // stands, so code that has only this can't cheat.
-import ./floor { Tile }
+import ./floor { Step, Tile }
 import ./footprints { Footprint, dodged_tile, is_print_of }
 import ./furniture { Piece, Placed, is_covered, is_layout_of }
 import ./habits { Resident, Slip, Tread }
@@ -44,6 +44,13 @@ pub spec fn dances(seen: Evidence, part: Int, resident: Resident, layout: [Place
 
 pub fn Evidence.is_duet(self) -> Bool { @shoes.size > 1 }
 
+pub fn Evidence.is_thumped(self) -> Bool { @clues.any(clue => clue.round == :after_broom) }
+
+// A step leaves one print in each round.
+pub fn Evidence.prints_of(self, step: Step) -> List<Clue> {
+  @clues.filter(clue => clue.print.step == step)
+}
+
 // The tiles that were trodden on, or passed without a swerve.
 pub fn Evidence.bare_tiles(self) -> List<Tile> {
   floor.tiles().filter(spot => @clues.any(clue => shows_bare(clue.print, spot)))
@@ -53,7 +60,7 @@ pub fn Evidence.witness_to_bare(self, spot: Tile) -> Clue? {
   @clues.first_where(clue => shows_bare(clue.print, spot))
 }
 
-fn shows_bare(print: Footprint, spot: Tile) -> Bool {
+pub fn shows_bare(print: Footprint, spot: Tile) -> Bool {
   print.step.tile == spot
     or Slip.all.any(slip => dodged_tile(print.step, slip) == spot and not print.slips.has(slip))
 }

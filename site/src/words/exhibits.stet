@@ -1,17 +1,26 @@
 // Turns deduction's findings into sentences, and into footprints to circle.
 import ../rules/deduction { Dodge, Objection, other_part }
-import ../rules/evidence { Clue, Evidence, Round }
+import ../rules/evidence { Clue, Evidence, Round, shows_bare }
 import ../rules/floor { Tile }
+import ../rules/footprints { dodged_tile }
 import ../rules/habits { Resident, Slip }
 import ./cast
 import ./prints { habit_name, listed, part_letter, slip_name, step_label }
 
+// A cited print is circled only in its own round, so a step that counts in both is cited twice.
 // `gaps` are the tiles where the suspect would need there to be furniture.
 pub data Exhibit { about: List<Resident>, text: Text, cited: List<Clue>, gaps: List<Tile> = [] }
 
-// The round in which to look for the cited prints.
+// The round that a line opens on. It's the later one if any step is first cited there.
 pub fn Exhibit.round(self) -> Round {
-  if @cited.any(clue => clue.round == :after_broom) { :after_broom } else { :before_broom }
+  claim @cited.is_empty() or @cited.any(clue => clue.round == result)
+
+  for index, clue in @cited {
+    is_repeat = @cited[..index].any(it => it.print.step == clue.print.step)
+    if clue.round == :after_broom and not is_repeat { return :after_broom }
+  }
+
+  :before_broom
 }
 
 // The whole argument for one part: what points to the pupil, and what clears everybody else.
@@ -33,7 +42,7 @@ fn signature(seen: Evidence, part: Int, pupil: Resident) -> Exhibit {
   own = seen.clues.filter(clue => clue.part == part)
   var phrases = List<Text>(), cited = List<Clue>()
   for habit in pupil.habits() {
-    shown = once_each(own.filter(clue => habit.slip(clue.print.cues) is not none))
+    shown = own.filter(clue => habit.slip(clue.print.cues) is not none)
     if shown.is_empty() { continue }
     phrases.push("{habit_name(habit)} ({steps(seen, shown)})")
     cited += shown
@@ -42,11 +51,11 @@ fn signature(seen: Evidence, part: Int, pupil: Resident) -> Exhibit {
   if cited.is_empty() {
     text =
       "Nothing in this dance would set off {cast.name(pupil)}’s habits, and nobody else is left."
-    return Exhibit { about: [pupil], text, cited: once_each(own) }
+    return Exhibit { about: [pupil], text, cited: own }
   }
 
   text = "{cast.name(pupil)} {listed(phrases)}, just as on the stairs."
-  Exhibit { about: [pupil], text, cited: once_each(cited) }
+  Exhibit { about: [pupil], text, cited: Set.of(cited).keys() }
 }
 
 pub fn against(seen: Evidence, part: Int, suspect: Resident, objection: Objection) -> Exhibit {
@@ -73,20 +82,24 @@ fn shoes(seen: Evidence, part: Int, suspects: [Resident]) -> Exhibit {
   Exhibit {
     about: suspects.list(),
     text,
-    cited: seen.clues.filter(it => it.part == part).first_items(1).list(),
+    cited: seen.clues.filter(it => it.part == part and it.number == 1),
   }
 }
 
 fn missing_habit(seen: Evidence, suspect: Resident, clue: Clue, slip: Slip) -> Exhibit {
   habit = suspect.habit_behind(slip, clue.print.cues) else panic("only a habit can be missing")
+  cited = seen.prints_of(clue.print.step)
+    .filter(it => habit.slip(it.print.cues) is some(due) and not it.print.slips.has(due))
   text =
-    "{cast.name(suspect)} always {habit_name(habit)}. At {steps(seen, [clue])}, the pupil didn’t."
-  Exhibit { about: [suspect], text, cited: [clue] }
+    "{cast.name(suspect)} always {habit_name(habit)}. At {steps(seen, cited)}, the pupil didn’t."
+  Exhibit { about: [suspect], text, cited }
 }
 
 fn foreign_slip(seen: Evidence, suspect: Resident, clue: Clue, slip: Slip) -> Exhibit {
-  text = "There’s {slip_name(slip)} at {steps(seen, [clue])}, and {cast.name(suspect)} has no such habit."
-  Exhibit { about: [suspect], text, cited: [clue] }
+  cited = seen.prints_of(clue.print.step).filter(it => it.print.slips.has(slip))
+  text =
+    "There’s {slip_name(slip)} at {steps(seen, cited)}, and {cast.name(suspect)} has no such habit."
+  Exhibit { about: [suspect], text, cited }
 }
 
 fn lone_swerve(seen: Evidence, suspect: Resident, dodge: Dodge) -> Exhibit {
@@ -97,22 +110,15 @@ fn lone_swerve(seen: Evidence, suspect: Resident, dodge: Dodge) -> Exhibit {
     "But it can’t be arranged to reach that tile and keep off the bare ones.",
   )
 
-  if witness.print.step == dodge.clue.print.step {
-    return needing_furniture(
-      seen,
-      suspect,
-      [dodge],
-      "But with the cat elsewhere, the same step has no such swerve.",
-    )
+  witnesses = seen.prints_of(witness.print.step).filter(it => shows_bare(it.print, dodge.tile))
+  snag = if witness.print.step == dodge.clue.print.step {
+    "But with the cat elsewhere, the same step has no such swerve."
+  } else {
+    "But {steps(seen, witnesses)} shows that the tile is bare."
   }
 
-  var exhibit = needing_furniture(
-    seen,
-    suspect,
-    [dodge],
-    "But {steps(seen, [witness])} shows that the tile is bare.",
-  )
-  exhibit.cited.push(witness)
+  var exhibit = needing_furniture(seen, suspect, [dodge], snag)
+  exhibit.cited += witnesses
   exhibit
 }
 
@@ -131,14 +137,14 @@ fn stranded_partner(seen: Evidence, part: Int, suspect: Resident, dodges: [Dodge
   if dodges.is_empty() {
     text = "Only {cast.name(suspect)} fits {partner}’s prints, and nobody can dance both parts."
     cited = seen.clues.filter(it => it.part != part and not it.print.slips.is_empty())
-    return Exhibit { about: [suspect], text, cited: once_each(cited) }
+    return Exhibit { about: [suspect], text, cited }
   }
 
   needing_furniture(seen, suspect, dodges, "Put it there, and nobody else fits {partner}’s prints.")
 }
 
 fn needing_furniture(seen: Evidence, suspect: Resident, dodges: [Dodge], snag: Str) -> Exhibit {
-  cited = once_each(dodges.map(dodge => dodge.clue))
+  cited = seen.clues.filter(clue => dodges.any(dodge => shows_dodge(clue, dodge, suspect)))
   text = "Only furniture would make {cast.name(suspect)} swerve at {steps(seen, cited)}. {snag}"
   Exhibit {
     about: [suspect],
@@ -148,20 +154,29 @@ fn needing_furniture(seen: Evidence, suspect: Resident, dodges: [Dodge], snag: S
   }
 }
 
-// A step that's danced in both rounds is cited only for the first.
-fn once_each(clues: [Clue]) -> List<Clue> {
-  var kept = List<Clue>()
-  for clue in clues {
-    if not kept.any(it => it.print.step == clue.print.step) { kept.push(clue) }
-  }
-
-  kept
+// Whether this print has the dodge's swerve, with no habit of the suspect's to account for it.
+fn shows_dodge(clue: Clue, dodge: Dodge, suspect: Resident) -> Bool {
+  print = clue.print
+  print.step == dodge.clue.print.step
+    and print.slips.any(
+      slip => dodged_tile(print.step, slip) == dodge.tile and not suspect.makes(slip, print.cues)
+    )
 }
 
+// Says which dance the steps are in, unless they're the same in every dance that there's been.
 fn steps(seen: Evidence, clues: [Clue]) -> Text {
-  labels = clues.map(
-    clue => step_label(seen, clue)
-      + if clue.round == :after_broom { " after the thump" } else { "" }
-  )
-  "{if clues.size == 1 { "step" } else { "steps" }} {listed(labels)}"
+  (before, after) = (steps_in(seen, clues, :before_broom), steps_in(seen, clues, :after_broom))
+  match (before, after) {
+    (some(first), _) if before == after or not seen.is_thumped() => first
+    (some(first), some(second)) => "{first} before the thump, and {second} after it"
+    (some(first), none) => "{first} before the thump"
+    (none, some(second)) => "{second} after the thump"
+    (none, none) => panic("there's no step to name")
+  }
+}
+
+fn steps_in(seen: Evidence, clues: [Clue], round: Round) -> Text? {
+  labels = clues.filter(clue => clue.round == round).map(clue => step_label(seen, clue))
+  if labels.is_empty() { return none }
+  "{if labels.size == 1 { "step" } else { "steps" }} {listed(labels)}"
 }

@@ -17,7 +17,7 @@ test "every solution deals with each neighbor once, and every line of it cites a
       named = argument.flat_map(exhibit => exhibit.about)
       expect named[0] == pupil and named.size == 8 and Set.of(named).size == 8
       for exhibit in argument {
-        expect not exhibit.cited.is_empty() and once_each(exhibit.cited) == exhibit.cited
+        expect not exhibit.cited.is_empty() and Set.of(exhibit.cited).size == exhibit.cited.size
         expect exhibit.cited.all(clue => seen.clues.has(clue))
       }
     }

@@ -12,8 +12,12 @@ type Point = kept(Habit) | lacked(Habit) | foreign(Slip) | dodge | bare
 
 fn shows(print: Footprint, point: Point, line: Exhibit) -> Bool {
   suspect = line.about[0]
-  dodges =
-    Side.all.filter(it => line.gaps.has(print.step.beside(it))).map(it => swerve(it.other()))
+
+  // Furniture that would have to be inside the wall has no tile to mark as a gap.
+  sides = Side.all.filter(
+    it => line.gaps.has(print.step.beside(it)) or (line.gaps.is_empty() and print.cues.wall == it)
+  )
+  dodges = sides.map(it => swerve(it.other()))
   match point {
     :kept(habit) => habit.slip(print.cues) is some(slip) and print.slips.has(slip)
     :lacked(habit) => habit.slip(print.cues) is some(slip) and not print.slips.has(slip)
@@ -98,7 +102,12 @@ pub fn expect_borne_out(seen: Evidence, part: Int, line: Exhibit, circled: [Clue
     named = named_by(seen, phrase)
 
     // The pupil's habit is cited wherever it shows. Any other point needs only its own steps.
-    rivals = seen.clues.filter(clue => if point is :kept(_) { clue.part == part } else { named.any(it => it.print.step == clue.print.step) })
+    rivals = seen.clues.filter(clue => if point is :kept(_) {
+      clue.part == part
+    } else {
+      named.any(it => it.print.step == clue.print.step)
+    })
+
     expect named == rivals.filter(it => shows(it.print, point, line))
     meant += named
   }
