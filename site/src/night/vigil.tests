@@ -108,3 +108,19 @@ test "whichever line is chosen, the rings drawn in each dance bear it out" {
     }
   }
 }
+
+test "in a replay after a thump, a ring is drawn just when its pink print is" {
+  set_time_limit(120s)
+  tab = open_night(4)
+  thump(tab, 3, 0)
+  accuse(tab, ["Mr. Sallow", "Mrs. Hush"])
+  (dance, cited) = each(("Before", [2, 7, 9]), ("After the thump", [3, 7, 9]))
+  tab.click(dance)
+  for beat in 0..=30 {
+    tab.type("Beat", "{beat}")
+    printed = cited.filter(it => tab.count(css(".ceiling .pink-print[data-step='{it}']")) > 0)
+    expect rings(tab) == printed.map(it => "A{it}").join(" ")
+  }
+
+  expect tab.count(css(".ring")) == 3
+}
