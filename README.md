@@ -23,6 +23,7 @@ It's written in Stet, whose pages are experimental. It has been tried only in Ch
    - A print is circled only in a dance where it shows what the line cites it for, and in both if it shows that in both. A swerve from furniture alone doesn't show a habit. A step that's compared in the two dances is circled in both.
    - The rings follow "Before" and "After the thump", and the line stays chosen. It opens on a dance in which it has a ring.
    - After a thump, a sentence says which dance its steps are in, unless they're the same in both. It names each dance once for each habit.
+   - In a replay after a thump, each ring waits for its pink print. With no thump, the rings stay up throughout.
 4. The broom lands once in a lesson. The cat runs to whichever of its three haunts is farthest from the thump, and the prints from before stay readable.
 5. Every pupil swerves away from furniture on the next tile to their left or right. A cat or a wall also counts only there. The cat may sit on the furniture.
 6. Borrowed shoes never have the wearer's own tread, and you're told when they're borrowed. A duet takes two different neighbors, and anybody may come back for another lesson.

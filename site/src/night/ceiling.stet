@@ -19,7 +19,7 @@ pub view Ceiling(bed: vigil) {
       <Furniture bed={bed}/>
       for spot in game.case.lesson.room.creaks key spot { <ink.Creak spot={spot}/> }
       if bed.thump is some(spot) { <ink.Thump spot={spot}/> }
-      <Dance clues={bed.clues} beat={bed.replay.beat}/>
+      <Dance bed={bed}/>
       <ink.Cat spot={bed.cat}/>
       <Annotations bed={bed}/>
       if bed.tool == :broom { <Aiming aim={bed.aim}/> }
@@ -67,9 +67,8 @@ view Plaster(shaded: List<Tile>) {
   }
 }
 
-view Dance(clues: List<Clue>, beat: Int) {
-  live taught = clues.first_items(beat).list()
-  live repeated = clues.filter(clue => clue.number <= beat - clues.size)
+view Dance(bed: vigil) {
+  live taught = bed.clues.first_items(bed.replay.beat).list()
 
   for part in 0..game.seen.shoes.size {
     <ink.Trail steps={@taught.filter(it => it.part == part).map(it => it.print.step)}/>
@@ -77,7 +76,7 @@ view Dance(clues: List<Clue>, beat: Int) {
   for clue in @taught key clue.print.step.tile {
     <ink.BluePrint step={clue.print.step} number={clue.number} label={step_label(game.seen, clue)}/>
   }
-  for clue in @repeated key clue.print.step.tile {
+  for clue in bed.repeated key clue.print.step.tile {
     <ink.PinkPrint
       print={clue.print}
       number={clue.number}

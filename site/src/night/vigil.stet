@@ -30,8 +30,14 @@ pub helper vigil(starts_playing: Bool) {
     on.beat: hear(value),
   )
 
+  // The steps whose pink prints the replay has reached.
+  pub live repeated = @clues.filter(clue => clue.number <= @replay.beat - @clues.size)
+
   pub var exhibit: Exhibit? = none
-  pub live circled = @clues.filter(clue => @exhibit is some(shown) and shown.cited.has(clue))
+
+  // Once there's been a thump, a ring follows the dance that's showing, and waits for its print.
+  live markable = if game.broom is none { @clues } else { @repeated }
+  pub live circled = @markable.filter(clue => @exhibit is some(shown) and shown.cited.has(clue))
 
   var examined: Tile? = none
   pub live examined_clue: Clue? = @clues.first_where(clue => clue.print.step.tile == @examined)

@@ -79,6 +79,8 @@ test "without a thump, no dance is named" {
   expect caption(tab)
     == "Mr. Sallow drags a heel after turning (steps A7 and A9) and veers toward the cat (step A2), just as on the stairs."
   expect rings(tab) == "A2 A7 A9"
+  tab.type("Beat", "0")
+  expect rings(tab) == "A2 A7 A9"
 }
 
 test "whichever line is chosen, the rings drawn in each dance bear it out" {
