@@ -1,4 +1,4 @@
-import test_tabs { BrowserTab, css }
+import test_tabs { BrowserTab, css, open_tab }
 import ../playing { accuse, caption, open_night, ringed, thump }
 import ../rules/casebook { case_for }
 import ../words/cast
@@ -125,4 +125,25 @@ test "in a replay after a thump, a ring is drawn just when its pink print is" {
   }
 
   expect tab.count(css(".ring")) == 3
+}
+
+test "a thump from another tab puts the chosen line away, as one from this tab does" {
+  tab = open_night(1)
+  other = open_tab("/")
+  accuse(tab, ["Mr. Sallow"])
+  tab.click("Show me")
+  expect rings(tab) == "11"
+  thump(each(tab, other), 0, 0)
+  expect rings(tab) == "" and not caption(tab).contains("Mr. Sallow")
+}
+
+test "a rebuff that's still open takes in a thump from another tab" {
+  tab = open_night(1)
+  other = open_tab("/")
+  accuse(tab, ["Mr. Sallow"])
+  thump(other, 0, 0)
+  line = "Mr. Sallow always veers toward the cat. At step 11 before the thump, the pupil didn’t."
+  expect tab.texts(css(".reason")) == [line]
+  tab.click("Show me")
+  expect caption(tab) == line and rings_by_dance(tab) == ("11", "")
 }
