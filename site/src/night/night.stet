@@ -1,16 +1,17 @@
 // The nighttime screen.
 import ../rules/cases { Verdict }
+import ../rules/deduction { Objection }
 import ../rules/habits { Resident }
 import ../sound
 import ../state/game
-import ../words/exhibits { Exhibit }
+import ../words/exhibits
 import ./bedroom { Bedroom }
 import ./rebuff
 import ./solution { Solution }
 import ./suspects { Suspects, lineup }
 import ./vigil { vigil }
 
-type Setback = refuted(Resident, Exhibit) | unproved(Resident)
+type Setback = refuted(part: Int, suspect: Resident, objection: Objection) | unproved(Resident)
 
 pub view Night(bed: vigil, line: lineup) {
   var setback: Setback? = none
@@ -27,16 +28,16 @@ pub view Night(bed: vigil, line: lineup) {
       :refuted(finding) => {
         objection = finding.objection else panic("a refusal has a reason")
         line.open_at(finding.part)
-        @setback = :refuted(
-          finding.suspect,
-          exhibits.against(game.seen, finding.part, finding.suspect, objection),
-        )
+        @setback = :refuted(finding.part, finding.suspect, objection)
       }
     }
   }
 
   fn retreat() {
-    if @setback is some(:refuted(_, exhibit)) { bed.present(exhibit) }
+    if @setback is some(:refuted(part, suspect, objection)) {
+      bed.present(exhibits.against(game.seen, part, suspect, objection))
+    }
+
     @setback = none
   }
 
@@ -49,9 +50,9 @@ pub view Night(bed: vigil, line: lineup) {
     }
   </div>
   match @setback {
-    some(:refuted(suspect, exhibit)) => <rebuff.Refuted
+    some(:refuted(part, suspect, objection)) => <rebuff.Refuted
       suspect={suspect}
-      exhibit={exhibit}
+      exhibit={exhibits.against(game.seen, part, suspect, objection)}
       on.close={retreat()}
     />
     some(:unproved(suspect)) => <rebuff.Unproved suspect={suspect} on.close={retreat()}/>

@@ -106,6 +106,13 @@ pub helper vigil(starts_playing: Bool) {
     Window.scroll_into_view("bedroom")
   }
 
+  // A line is worded for the dances that there had been, and another tab may thump after that.
+  task put_line_away {
+    restart on game.broom
+
+    @exhibit = none
+  }
+
   // The teacher's prints stay, and the pupils start again.
   fn strike(spot: Tile) {
     game.thump(spot)
