@@ -91,3 +91,12 @@ test "a suspect can be cleared by what the other part needs" {
   expect line_about(:judge, duet)
     == "Only Judge Oakum fits pupil B’s prints, and nobody can dance both parts."
 }
+
+test "a line about a partner who never slips still has prints to circle" {
+  room = Room { furniture: [], creaks: [tile(5, 3)], cat: tile(6, 4) }
+  lead = Part { pupil: :undertaker, steps: phrase(tile(1, 1), compass("E")) }
+  partner = Part { pupil: :judge, steps: phrase(tile(5, 3), compass("E")) }
+  duet = Lesson { room, parts: [lead, partner], haunts: [] }
+  expect line_about(:judge, duet).starts_with("Only Judge Oakum fits pupil B’s prints")
+  expect_every_line_borne_out(duet, tile(8, 5))
+}
