@@ -136,8 +136,13 @@ fn stranded_partner(seen: Evidence, part: Int, suspect: Resident, dodges: [Dodge
   partner = "pupil {part_letter(other_part(part))}"
   if dodges.is_empty() {
     text = "Only {cast.name(suspect)} fits {partner}’s prints, and nobody can dance both parts."
-    cited = seen.clues.filter(it => it.part != part and not it.print.slips.is_empty())
-    return Exhibit { about: [suspect], text, cited }
+    theirs = seen.clues.filter(it => it.part != part)
+    slipped = theirs.filter(it => not it.print.slips.is_empty())
+    return Exhibit {
+      about: [suspect],
+      text,
+      cited: if slipped.is_empty() { theirs } else { slipped },
+    }
   }
 
   needing_furniture(seen, suspect, dodges, "Put it there, and nobody else fits {partner}’s prints.")
