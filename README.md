@@ -37,6 +37,7 @@ These hold for every lesson that the page can set, including the encores, in cal
 - With or without the broom, only the real pupils close a case, and naming them is never called false.
 - On the stairs and upstairs alike, a print has just the slips that its maker's habits give for that step's cues, and the swerves that furniture forces. Finding a step's cues (a turn, a creak, a cat or a wall), and what each habit does, are only tested.
 - A footprint that deduction cites against a suspect is in the evidence, and either lacks their habit or has a slip that isn't theirs. Putting that into words and rings is only tested, and so is choosing the prints that show the pupil's own habits.
+- A line that cites any footprint opens on a dance in which it cites one. That every line cites one, and that the page then shows that dance, are only tested.
 - A second thump changes nothing in a night's notes, and an accusation doesn't give the broom back. Saving those notes is only tested.
 
 The first rests on a check that's made whenever a case is loaded: `Case.check` solves the lesson for each haunt, and refuses it unless only the pupils are left. What's proved is that passing this check is enough.
@@ -45,6 +46,7 @@ The first rests on a check that's made whenever a case is loaded: `Case.check` s
 
 - That the seven nights pass the check, and that the composer finds an encore that does. The first 33 encores are tried.
 - That before the thump, deduction clears everybody who can be cleared. It's compared with brute force on the week, and on twelve composed cases.
+- That each sentence puts its steps in the right dance, and circles just the prints that show what it says. A test reads every line back, for each haunt of the week and of 39 encores, and for lessons with random pupils and cats.
 - That the stairs show every habit, with only one possible cause for each misprint.
 - The page itself. Tests read back its drawings and sentences, play a whole week, use two tabs at once, and fit it to a phone.
 
