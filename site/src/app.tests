@@ -1,5 +1,5 @@
 import test_tabs { css, open_tab }
-import ./playing { open_night, thump }
+import ./playing { accuse, open_night, slips_drawn, thump }
 
 with test_tabs
 
@@ -24,6 +24,28 @@ test "a save that can't be read starts the week afresh" {
   tab.store(:local, "progress", each("nonsense", `{"night": 0}`))
   tab.reload()
   expect tab.texts(css(".chapter small")) == ["Monday"]
+}
+
+// This is part way through the first encore, with a thump, a sketch and a neighbor crossed off.
+const saved_game: Str = embed "saved_game.json"
+
+test "a game that was saved during an encore opens on the same case, with all its notes" {
+  tab = open_night(1)
+  tab.store(:local, "progress", saved_game)
+  tab.reload()
+  expect tab.texts(css(".chapter small")) == ["Encore 1"]
+  expect slips_drawn(tab)
+    == "1 right, 2 double-tap, 2 right, 3 right, 4 right, 6 right, 9 double-tap, 9 right, 10 right, 13 right, 14 right"
+  expect tab.attribute(css(".tile[aria-label^='The cat']"), "id") == "tile-6-3"
+  expect tab.count(css(".tick")) == 2 and tab.count(css(".cross")) == 0
+  expect tab.texts(css(".struck .name")) == ["Mr. Tally"]
+  expect tab.is_visible("drags a heel after turning")
+  accuse(tab, ["Miss Crake"])
+  expect tab.is_visible("Case closed")
+
+  // Monday has two apologies, and Sunday has one. The encore's isn't counted.
+  tab.click("The show")
+  expect tab.is_visible("You named all eight, and owe 3 apologies.")
 }
 
 test "every screen fits a phone" {

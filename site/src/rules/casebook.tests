@@ -1,4 +1,5 @@
 import ./cases { verdict }
+import ./floor { Tile }
 import ./habits { Resident }
 import ./model
 
@@ -23,4 +24,40 @@ test "everybody dances, and somebody is left to name until Sunday" {
 test "the broom is needed on Wednesday, and from Friday on" {
   expect week.map(lesson => cases.is_settled(lesson, none))
     == [true, true, false, true, false, false, false]
+}
+
+fn spots(tiles: [Tile]) -> Text { tiles.map(it => "{it.column},{it.row}").join(" ") }
+
+// Writes out a whole lesson on one line.
+fn notation(lesson: Lesson) -> Text {
+  var items = List<Text>()
+  for part in lesson.parts {
+    (start, moves) = (part.steps[0].tile, part.steps[1..].map(it => it.heading))
+    expect part.steps == phrase(start, moves)
+    shoes = if part.borrowed is some(tread) { " in {tread.name}" } else { "" }
+    letters = moves.map(it => "{it.letter}").join("")
+    items.push("{part.pupil.name}{shoes} {spots([start])} {letters}")
+  }
+
+  for placed in lesson.room.furniture {
+    turned = if placed.is_turned { " turned" } else { "" }
+    items.push("{placed.piece.name} {spots([placed.corner])}{turned}")
+  }
+
+  items.push("creaks {spots(lesson.room.creaks)}")
+  items.push("cat {spots([lesson.room.cat])}")
+  items.push("haunts {spots(lesson.haunts)}")
+  items.join("; ")
+}
+
+const pinned: Str = embed "nights.txt"
+
+// A saved game holds only a night's number. If this fails, somebody's thump, sketch and
+// crossings-off now belong to another case, so don't mend it by rewriting nights.txt.
+test "every night is still the case that saved games were played on" {
+  set_time_limit(120s)
+  lines = pinned.lines()
+  (number, some(lesson)) = lines[each(0..lines.size)].cut_text(": ") else panic("it has no night")
+  night = number.to_int() else panic("that isn't a night")
+  expect notation(case_for(night).lesson) == lesson
 }
