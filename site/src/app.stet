@@ -8,6 +8,7 @@ import ./day/day { Day }
 import ./finale/landing { Landing }
 import ./help { Help }
 import ./night/night { Night }
+import ./night/solution
 import ./night/suspects { lineup }
 import ./night/vigil { vigil }
 import ./sound
@@ -15,6 +16,10 @@ import ./state/game
 import ./state/scene { Time }
 import ./week { Week }
 import ./words/story
+
+// The second half of a double click never leaves the solution.
+claim before solution.wake_up() { solution.is_meant returned true }
+claim before solution.answer_door() { solution.is_meant returned true }
 
 view Page() {
   <div class="house light at-{scene.time.name}">

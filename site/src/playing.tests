@@ -37,12 +37,15 @@ pub fn thump(tab: BrowserTab, column: Int, row: Int) {
   press_tile(tab, column, row)
 }
 
-pub fn accuse(tab: BrowserTab, names: [Text]) {
+pub fn point_at(tab: BrowserTab, names: [Text]) {
   for part, name in names {
     if part == 1 { tab.click("Now name pupil B") }
     tab.click("Point at {name}")
   }
+}
 
+pub fn accuse(tab: BrowserTab, names: [Text]) {
+  point_at(tab, names)
   tab.click("Accuse {names.join(" and ")}")
 }
 

@@ -49,7 +49,7 @@ pub view Solution(bed: vigil, line: lineup) {
     <footer>
       if game.night == nights_in_week {
         <p class="knock">"That’s everybody. Somebody is knocking, in perfect time."</p>
-        <button class="primary" on.click={if is_meant(event) { scene.open_door() }}>
+        <button class="primary" on.click={if is_meant(event) { answer_door() }}>
           <Icon name={icons.door_open}/>"Answer the door"
         </button>
       } else {
@@ -62,9 +62,15 @@ pub view Solution(bed: vigil, line: lineup) {
 }
 
 // These buttons appear where Accuse was, and a double click on that mustn't skip the solution.
-fn is_meant(event: PointerEvent) -> Bool { event.click_count < 2 }
+pub fn is_meant(event: PointerEvent) -> Bool { event.click_count < 2 }
 
-fn wake_up() {
+// A key counts as no clicks.
+expect is_meant(PointerEvent { click_count: each(0, 1) })
+expect not is_meant(PointerEvent { click_count: each(2, 3) })
+
+pub fn answer_door() { scene.open_door() }
+
+pub fn wake_up() {
   scene.begin_day()
   game.go_to(game.night + 1)
 }

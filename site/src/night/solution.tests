@@ -1,5 +1,6 @@
-import test_tabs { css }
-import ../playing { accuse, circled, open_night, press_tile, thump }
+import test_tabs { css, wait }
+import ../playing { accuse, circled, open_night, point_at, press_tile, thump }
+import ../rules/casebook { case_for }
 
 with test_tabs
 
@@ -63,4 +64,24 @@ test "going back from a duet's second pupil to a solo starts at the first" {
   tab.click(css("#solution [role=tab][aria-selected=false]"))
   tab.click("Tuesday")
   expect tab.texts(css(".confession cite")) == ["Mr. Tally"] and circled(tab).is_empty()
+}
+
+// Stet drops the second click too, if it comes within half a second. A slower double click is left
+// to `is_meant`.
+test "a double click on Accuse doesn't press the button that takes its place" {
+  set_time_limit(120s)
+  (night, way_out) = each((1, "Sleep until morning"), (7, "Answer the door"))
+  tab = open_night(night)
+  tab.resize(390, 800)
+  thump(tab, 0, 0)
+  point_at(tab, case_for(night).lesson.pupils().map(it => "{cast.name(it)}"))
+  button = css(".notebook footer button")
+  tab.hover(button)
+  pressed = tab.bounding_box(button)
+  tab.double_click(button)
+  expect tab.count(css("#solution")) == 1 and tab.bounding_box(way_out).overlaps(pressed)
+
+  wait(1s)
+  if each(true, false) { tab.click(way_out) } else { tab.press_in(way_out, "enter") }
+  expect tab.count(css("#solution")) == 0
 }

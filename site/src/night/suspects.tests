@@ -60,3 +60,17 @@ test "a duet needs two different names, and each part has its own crossings-off"
   tab.click("Go to bed")
   expect tab.is_visible("Accuse Mr. Tally and Miss Crake")
 }
+
+test "a double click on Accuse leaves the rebuff open" {
+  (name, rebuff) =
+    each(("Bishop Tuck", "You owe an apology"), ("Dr. Pym", "It could be. But can you prove it?"))
+  tab = open_night(3)
+  tab.click("Point at {name}")
+  pressed = tab.bounding_box("Accuse {name}")
+  tab.double_click("Accuse {name}")
+  expect tab.is_visible(rebuff)
+
+  // The second click was outside the dialog, where a single one would close it.
+  box = tab.bounding_box(css("dialog"))
+  expect box.x + box.width < pressed.x + pressed.width / 2.0
+}
