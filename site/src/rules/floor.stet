@@ -61,14 +61,46 @@ pub table turned(heading: Heading, side: Side) -> Heading {
 // `turn` is set on the first step in a new direction.
 pub data Step { tile: Tile, heading: Heading, turn: Side? = none }
 
-pub fn Step.beside(self, side: Side) -> Tile { @tile.next(turned(@heading, side)) }
+pub fn Step.beside(self, side: Side) -> Tile {
+  claim if @tile.is_in_room() {
+    (result.column - @tile.column, result.row - @tile.row) == toward_hand(@heading, side)
+  }
+
+  @tile.next(turned(@heading, side))
+}
+
+// How far across and down the ceiling it is to the tile at a dancer's hand.
+spec fn toward_hand(heading: Heading, side: Side) -> (Int, Int) {
+  match (heading, side) {
+    (:north, :left) | (:south, :right) => (-1, 0)
+    (:north, :right) | (:south, :left) => (1, 0)
+    (:east, :left) | (:west, :right) => (0, -1)
+    (:east, :right) | (:west, :left) => (0, 1)
+  }
+}
+
+// A step is marked as a turn just when it heads toward a hand of the step before it.
+pub spec fn has_true_turns(steps: [Step]) -> Bool {
+  every index, step in steps {
+    every side: Side {
+      (step.turn == side)
+        == (index > 0
+          and (step.heading.across, step.heading.down)
+            == toward_hand(steps[index - 1].heading, side))
+    }
+  }
+}
 
 // A phrase begins on `start`, facing the way that it's about to go, and has a further step for each
 // move.
 pub fn phrase(start: Tile, moves: [Heading]) -> List<Step> {
+  claim result.size == moves.size + 1 and has_true_turns(result)
+
   var last = Step { tile: start, heading: moves.first() else :north }
   var steps: List<Step> = [last]
   for heading in moves {
+    invariant has_true_turns(steps) and steps.last() == last
+
     turn = Side.all.first_where(side => turned(last.heading, side) == heading)
     last = Step { tile: last.tile.next(heading), heading, turn }
     steps.push(last)

@@ -24,7 +24,26 @@ pub type Habit =
 
 pub Habit is Json
 
+// The notebook read backward, from a slip to the habits that could be behind it.
+spec fn calls_for(habit: Habit, cues: Cues, slip: Slip) -> Bool {
+  match slip {
+    :drag => habit == :drags_after_turns and cues.turn is not none
+    :double_tap => habit == :tests_creaks and cues.is_creaky
+    :tiptoe => habit == :tiptoes_past_cats and cues.cat is not none
+    :swerve_left => (habit == :hugs_walls and cues.wall == :left)
+      or (habit == :leans_to_cats and cues.cat == :left)
+      or (habit == :shies_from_cats and cues.cat == :right)
+      or (habit == :dodges_creaks and cues.is_creaky)
+    :swerve_right => (habit == :hugs_walls and cues.wall == :right)
+      or (habit == :leans_to_cats and cues.cat == :right)
+      or (habit == :shies_from_cats and cues.cat == :left)
+      or (habit == :swings_wide and cues.turn == :left)
+  }
+}
+
 pub fn Habit.slip(self, cues: Cues) -> Slip? {
+  claim every slip: Slip { (result == slip) == calls_for(self, cues, slip) }
+
   match self {
     :drags_after_turns if cues.turn is not none => :drag
     :swings_wide if cues.turn == :left => :swerve_right
