@@ -22,6 +22,12 @@ test "the cat runs to the haunt that's farthest from the broom" {
   expect lesson.refuge(tile(0, 0)) == tile(6, 3) and lesson.refuge(tile(4, 3)) == tile(1, 3)
 }
 
+// Only the thump is saved, so breaking a tie another way would move the cat in a saved game.
+test "of two haunts that are equally far, the cat takes the first" {
+  expect past_the_piano(:dentist, haunts: [tile(1, 3), tile(7, 3)]).refuge(tile(4, 0)) == tile(1, 3)
+  expect past_the_piano(:dentist, haunts: [tile(7, 3), tile(1, 3)]).refuge(tile(4, 0)) == tile(7, 3)
+}
+
 test "an accusation is proved only once everybody else is cleared" {
   case = Case.check(past_the_piano(:dentist, haunts: good_haunts)) else panic("it's fair")
   (before, after) = (case.evidence(none), case.evidence(tile(0, 0)))

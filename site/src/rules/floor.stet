@@ -29,6 +29,8 @@ pub fn Tile.next(self, heading: Heading) -> Tile {
 }
 
 pub fn Tile.squared_distance(self, other: Tile) -> Int {
+  claim result == (@column - other.column).pow(2) + (@row - other.row).pow(2)
+
   (across, down) = (@column - other.column, @row - other.row)
   across * across + down * down
 }

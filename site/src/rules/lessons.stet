@@ -36,6 +36,9 @@ pub fn Lesson.is_danceable(self) -> Bool {
 // The cat runs to the haunt that's farthest from the thump.
 pub fn Lesson.refuge(self, broom: Tile) -> Tile {
   claim @haunts.is_empty() or @haunts.has(result)
+  claim every haunt in @haunts {
+    haunt.squared_distance(broom) <= result.squared_distance(broom)
+  }
 
   @haunts.max_by(haunt => haunt.squared_distance(broom)) else @room.cat
 }
