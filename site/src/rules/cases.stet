@@ -2,8 +2,9 @@
 import ./deduction { Finding, findings }
 import ./evidence { Evidence, accounts_for }
 import ./floor { Tile }
+import ./footprints { Room }
 import ./habits { Resident }
-import ./lessons { Lesson }
+import ./lessons { Lesson, holds_dance, is_in_order }
 
 pub type Case { pub readonly lesson: Lesson }
   claim @lesson.is_danceable() and not @lesson.haunts.is_empty()
@@ -27,6 +28,23 @@ pub fn is_settled(lesson: Lesson, refuge: Tile?) -> Bool {
 // `broom` is where the broom has landed, if it has.
 pub fn Case.evidence(self, broom: Tile?) -> Evidence {
   claim accounts_for(result, @lesson.pupils(), @lesson.room.furniture)
+  claim is_in_order(result.clues)
+  claim every clue in result.clues { clue.print.step.tile.is_in_room() }
+
+  // The first dance is the same with or without a thump, and the second has the cat at its refuge.
+  claim holds_dance(result.clues, :before_broom, @lesson.parts, @lesson.room)
+  claim if broom is none { not result.is_thumped() }
+  claim if broom is some(spot) {
+    holds_dance(result.clues, :after_broom, @lesson.parts, Room {
+      ..@lesson.room,
+      cat: @lesson.refuge(spot),
+    })
+  }
+
+  // You're told that shoes are borrowed just when their tread isn't the wearer's own.
+  claim every part, shoes in result.shoes {
+    shoes.is_borrowed == (shoes.tread != @lesson.parts[part].pupil.tread)
+  }
 
   @lesson.evidence(broom.map(spot => @lesson.refuge(spot)))
 }

@@ -1,7 +1,7 @@
 // What really happens upstairs, and the evidence that it leaves.
 import ./evidence { Clue, Evidence, Round, Shoes }
 import ./floor { Step, Tile }
-import ./footprints { Room, is_print_of }
+import ./footprints { Room, is_made_in, is_print_of }
 import ./furniture { Piece, Placed, is_covered, is_layout_of }
 import ./habits { Resident, Tread }
 
@@ -53,6 +53,13 @@ pub fn Lesson.evidence(self, refuge: Tile?) -> Evidence {
   claim every clue in result.clues { is_left_by(clue, @parts, @room.furniture) }
   claim result.pieces == @pieces() and result.shoes.size == @parts.size
   claim every part in 0..@parts.size { result.shoes[part] == @parts[part].shoes() }
+  claim holds_dance(result.clues, :before_broom, @parts, @room)
+  claim match refuge {
+    some(cat) => holds_dance(result.clues, :after_broom, @parts, Room { ..@room, cat })
+    none => every clue in result.clues { clue.round == :before_broom }
+  }
+
+  claim is_in_order(result.clues)
 
   var clues = dance(@parts, @room, :before_broom)
   if refuge is some(cat) { clues += dance(@parts, Room { ..@room, cat }, :after_broom) }
@@ -66,8 +73,48 @@ spec fn is_left_by(clue: Clue, parts: [Part], layout: [Placed]) -> Bool {
     and is_print_of(clue.print, parts[clue.part].pupil, layout)
 }
 
+// Whether this round's clues are a print for every step that's danced in this room, and no others.
+pub spec fn holds_dance(clues: [Clue], round: Round, parts: [Part], room: Room) -> Bool {
+  (every clue in clues {
+    if clue.round == round { is_danced_in(clue, parts, room) }
+  })
+    and every part in 0..parts.size {
+      every index in 0..parts[part].steps.size {
+        any clue in clues {
+          clue.round == round and clue.part == part and clue.number == index + 1
+        }
+      }
+    }
+}
+
+// Every step of a lesson that's danceable is in the room.
+spec fn is_danced_in(clue: Clue, parts: [Part], room: Room) -> Bool {
+  0 <= clue.part < parts.size
+    and parts[clue.part].steps.get(clue.number - 1) == clue.print.step
+    and if clue.print.step.tile.is_in_room() {
+      is_made_in(clue.print, parts[clue.part].pupil, room)
+    }
+}
+
+// Clues go by round, part and number, so no step has two prints in a round.
+pub spec fn is_in_order(clues: [Clue]) -> Bool {
+  every later in 0..clues.size {
+    every earlier in 0..later { precedes(clues[earlier], clues[later]) }
+  }
+}
+
+spec fn precedes(one: Clue, other: Clue) -> Bool {
+  if one.round != other.round { return one.round == :before_broom }
+  one.part < other.part or (one.part == other.part and one.number < other.number)
+}
+
 fn dance(parts: [Part], room: Room, round: Round) -> List<Clue> {
-  claim every clue in result { is_left_by(clue, parts, room.furniture) }
+  claim every clue in result {
+    is_left_by(clue, parts, room.furniture) and clue.round == round
+  }
+
+  claim holds_dance(result, round, parts, room)
+  claim is_in_order(result)
 
   var clues = List<Clue>()
   for part, dancer in parts {
