@@ -29,6 +29,25 @@ test "a whole week, with one mistake, ends with all eight in their pajamas" {
   expect tab.is_visible("All jazz hands on deck!") and tab.count(css(".solo .figure.admiral")) == 1
 }
 
+test "the finale counts each neighbor who was wronged in either tab, and no mere guess" {
+  set_time_limit(120s)
+  tab = open_night(7)
+  other = open_tab("/")
+  accuse(tab, ["Mrs. Hush", "Dr. Pym"])
+  accuse(other, ["Bishop Tuck", "Mr. Tally"])
+  other.reload()
+  accuse(other, ["Bishop Tuck", "Mrs. Hush"])
+  expect other.is_visible("You owe an apology")
+  tab.reload()
+  accuse(tab, ["Bishop Tuck", "Dr. Pym"])
+  tab.click("Back to bed")
+
+  thump(tab, 0, 0)
+  tab.click("Accuse Bishop Tuck and Dr. Pym")
+  tab.click("Answer the door")
+  expect tab.is_visible("You named all eight, and owe 2 apologies.")
+}
+
 test "an encore is a new case, and leads to another" {
   set_time_limit(120s)
   tab = open_night(8)

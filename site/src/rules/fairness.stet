@@ -1,7 +1,7 @@
 // The game's promises, proved for every Case. None of this runs.
 import ./cases { Case, verdict }
 import ./deduction { findings }
-import ./evidence { accounts_for }
+import ./evidence { Evidence, accounts_for }
 import ./floor { Tile }
 import ./furniture { Placed }
 import ./habits { Resident }
@@ -34,4 +34,37 @@ pub proof fn the_guilty_are_never_cleared(case: Case, broom: Tile?) {
   claim verdict(case.evidence(broom), case.lesson.pupils()) is not :refuted(_)
 
   deduction.is_sound(case.evidence(broom), case.lesson.pupils(), case.lesson.room.furniture)
+}
+
+// An apology only ever goes to somebody who was accused of a part that they didn't dance.
+pub proof fn only_the_innocent_are_wronged(case: Case, broom: Tile?, accused: [Resident]) {
+  require accused.size == case.lesson.parts.size
+  claim if verdict(case.evidence(broom), accused) is :refuted(finding) {
+    finding.suspect == accused[finding.part]
+      and finding.suspect != case.lesson.parts[finding.part].pupil
+  }
+
+  deduction.is_sound(case.evidence(broom), case.lesson.pupils(), case.lesson.room.furniture)
+}
+
+// After a thump, every accusation but the true one is called false.
+pub proof fn a_falsehood_loses(case: Case, broom: Tile, accused: [Resident]) {
+  require accused.size == case.lesson.parts.size and accused != case.lesson.pupils()
+  claim verdict(case.evidence(broom), accused) is :refuted(_)
+}
+
+// While two casts fit the prints, accusing either is "not proved", whichever of them really danced.
+pub proof fn a_guess_is_not_proved(
+  seen: Evidence,
+  accused: [Resident],
+  layout: [Placed],
+  others: [Resident],
+  other_layout: [Placed],
+) {
+  require accounts_for(seen, accused, layout) and accounts_for(seen, others, other_layout)
+  require accused != others
+  claim verdict(seen, accused) == :unproved
+
+  deduction.is_sound(seen, accused, layout)
+  deduction.is_sound(seen, others, other_layout)
 }

@@ -26,6 +26,8 @@ pub fn Notes.thump(edit self, spot: Tile) {
   // The broom lands only once in a lesson.
   claim if old @broom is not none { identical(self, old self) }
   claim if old @broom is none and not @is_solved { @broom == spot }
+  claim if old @is_solved { identical(self, old self) }
+  claim identical(self, Notes { ..old self, broom: @broom })
 
   if @can_thump() { @broom = spot }
 }
@@ -35,7 +37,23 @@ pub fn Notes.accuse(edit self, case: Case, accused: [Resident]) -> Verdict {
   claim @broom == old @broom
   claim if @is_solved { old @is_solved or accused == case.lesson.pupils() }
   claim if @broom is not none and accused == case.lesson.pupils() { @is_solved }
+  claim result == cases.verdict(case.evidence(@broom), accused)
 
+  // A false accusation costs one apology, unless that neighbor is owed one for tonight already.
+  // "Not proved" costs nothing, and nor does closing the case.
+  claim match result {
+    :refuted(finding) if not (old @wronged).has(finding.suspect) =>
+      @wronged == old @wronged + [finding.suspect]
+    else => @wronged == old @wronged
+  }
+
+  claim @is_solved == (old @is_solved or result == :proved)
+  claim identical(self, Notes { ..old self, is_solved: @is_solved, wronged: @wronged })
+
+  // Nobody ever has to apologize for the truth.
+  claim if accused == case.lesson.pupils() { @wronged == old @wronged }
+
+  proof fairness.only_the_innocent_are_wronged(case, @broom, accused)
   verdict = cases.verdict(case.evidence(@broom), accused)
   match verdict {
     :proved => {
@@ -50,6 +68,12 @@ pub fn Notes.accuse(edit self, case: Case, accused: [Resident]) -> Verdict {
 }
 
 pub fn Notes.toggle(edit self, strike: Strike) {
+  claim every other: Strike {
+    @strikes.has(other) == ((old @strikes).has(other) != (other == strike))
+  }
+
+  claim identical(self, Notes { ..old self, strikes: @strikes })
+
   if @strikes.has(strike) { @strikes.retain(it => it != strike) } else { @strikes.push(strike) }
 }
 
@@ -91,6 +115,8 @@ pub fn Progress.has_named_everyone(self) -> Bool { @frontier() > nights_in_week 
 
 // You owe one for each night of the week on which you wronged each neighbor.
 pub fn Progress.apologies(self) -> Int {
+  claim result == range_list(1, 8).sum(night => @notes(night).wronged.size)
+
   var total = 0
   for night in 1..=nights_in_week { total += @notes(night).wronged.size }
 
