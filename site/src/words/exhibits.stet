@@ -25,6 +25,8 @@ pub fn Exhibit.round(self) -> Round {
 
 // The whole argument for one part: what points to the pupil, and what clears everybody else.
 pub fn solution(seen: Evidence, part: Int, pupil: Resident) -> List<Exhibit> {
+  claim result.first() is some(line) and is_signature(line, seen, part, pupil)
+
   var argument: List<Exhibit> = [signature(seen, part, pupil)]
   var wrongly_shod = List<Resident>()
   for finding in deduction.findings(seen).filter(it => it.part == part) {
@@ -38,10 +40,34 @@ pub fn solution(seen: Evidence, part: Int, pupil: Resident) -> List<Exhibit> {
   argument + [shoes(seen, part, wrongly_shod)]
 }
 
+// Whether one of this neighbor's habits is due at this print.
+pub spec fn is_telling(clue: Clue, resident: Resident) -> Bool {
+  any slip: Slip { resident.makes(slip, clue.print.cues) }
+}
+
+// The pupil's line cites just the prints of their part that tell on them, or all of them if none
+// does.
+pub spec fn is_signature(line: Exhibit, seen: Evidence, part: Int, pupil: Resident) -> Bool {
+  has_any = any clue in seen.clues { clue.part == part and is_telling(clue, pupil) }
+  line.about == [pupil] and every clue: Clue {
+    line.cited.has(clue)
+      == (seen.clues.has(clue) and clue.part == part and (is_telling(clue, pupil) or not has_any))
+  }
+}
+
 fn signature(seen: Evidence, part: Int, pupil: Resident) -> Exhibit {
+  claim is_signature(result, seen, part, pupil)
+
   own = seen.clues.filter(clue => clue.part == part)
   var phrases = List<Text>(), cited = List<Clue>()
-  for habit in pupil.habits() {
+  for done, habit in pupil.habits() {
+    invariant every clue: Clue {
+      cited.has(clue)
+        == (own.has(clue)
+          and ((done > 0 and pupil.first_habit.slip(clue.print.cues) is not none)
+            or (done > 1 and pupil.second_habit.slip(clue.print.cues) is not none)))
+    }
+
     shown = own.filter(clue => habit.slip(clue.print.cues) is not none)
     if shown.is_empty() { continue }
     phrases.push("{habit_name(habit)} ({steps(seen, shown)})")
