@@ -21,7 +21,7 @@ pub type Objection =
   | no_partner(dodges: List<Dodge>)
 
 // Whether the footprints that an objection cites are in the evidence, and show what it says.
-spec fn is_borne_out(found: Objection, seen: Evidence, part: Int, suspect: Resident) -> Bool {
+pub spec fn is_borne_out(found: Objection, seen: Evidence, part: Int, suspect: Resident) -> Bool {
   match found {
     :wrong_shoes => seen.shoes.get(part) is some(shoes) and not shoes.could_be_on(suspect)
     :missing(clue, _) | :foreign(clue, _) =>

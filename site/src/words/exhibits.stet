@@ -1,5 +1,5 @@
 // Turns deduction's findings into sentences, and into footprints to circle.
-import ../rules/deduction { Dodge, Objection, other_part }
+import ../rules/deduction { Dodge, Objection, is_borne_out, other_part }
 import ../rules/evidence { Clue, Evidence, Round, shows_bare }
 import ../rules/floor { Tile }
 import ../rules/footprints { dodged_tile }
@@ -84,7 +84,46 @@ fn signature(seen: Evidence, part: Int, pupil: Resident) -> Exhibit {
   Exhibit { about: [pupil], text, cited: Set.of(cited).keys() }
 }
 
+// Whether a print shows something that this objection says.
+spec fn supports(clue: Clue, objection: Objection, part: Int, suspect: Resident) -> Bool {
+  print = clue.print
+  match objection {
+    :wrong_shoes => clue.part == part
+    :missing(first, _) => print.step == first.print.step and any slip: Slip {
+      suspect.makes(slip, print.cues) and not print.slips.has(slip)
+    }
+    :foreign(first, slip) => print.step == first.print.step and print.slips.has(slip)
+    :no_room(dodges) => any dodge in dodges {
+      needs_furniture_on(dodge.tile, clue, suspect) or shows_bare(print, dodge.tile)
+    }
+    :no_partner([]) => clue.part != part
+    :no_partner(dodges) => any dodge in dodges { needs_furniture_on(dodge.tile, clue, suspect) }
+  }
+}
+
+spec fn needs_furniture_on(spot: Tile, clue: Clue, suspect: Resident) -> Bool {
+  any slip in clue.print.slips {
+    dodged_tile(clue.print.step, slip) == spot and not suspect.makes(slip, clue.print.cues)
+  }
+}
+
+// Whether a line cites every print that deduction's objection rests on.
+spec fn cites_grounds(line: Exhibit, objection: Objection) -> Bool {
+  match objection {
+    :wrong_shoes => true
+    :missing(clue, _) | :foreign(clue, _) => line.cited.has(clue)
+    :no_room(dodges) | :no_partner(dodges) => every dodge in dodges { line.cited.has(dodge.clue) }
+  }
+}
+
 pub fn against(seen: Evidence, part: Int, suspect: Resident, objection: Objection) -> Exhibit {
+  claim result.about == [suspect]
+  claim every clue in result.cited {
+    seen.clues.has(clue) and supports(clue, objection, part, suspect)
+  }
+
+  claim if is_borne_out(objection, seen, part, suspect) { cites_grounds(result, objection) }
+
   match objection {
     :wrong_shoes => shoes(seen, part, [suspect])
     :missing(clue, slip) => missing_habit(seen, suspect, clue, slip)
