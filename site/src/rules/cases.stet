@@ -1,6 +1,6 @@
 // A case is a lesson that's fair to set, and that can judge an accusation.
 import ./deduction { Finding, findings }
-import ./evidence { Evidence, accounts_for }
+import ./evidence { Evidence, accounts_for, has_first_steps }
 import ./floor { Tile }
 import ./footprints { Room }
 import ./habits { Resident }
@@ -28,7 +28,7 @@ pub fn is_settled(lesson: Lesson, refuge: Tile?) -> Bool {
 // `broom` is where the broom has landed, if it has.
 pub fn Case.evidence(self, broom: Tile?) -> Evidence {
   claim accounts_for(result, @lesson.pupils(), @lesson.room.furniture)
-  claim is_in_order(result.clues)
+  claim is_in_order(result.clues) and has_first_steps(result)
   claim every clue in result.clues { clue.print.step.tile.is_in_room() }
 
   // The first dance is the same with or without a thump, and the second has the cat at its refuge.

@@ -17,6 +17,12 @@ test "a lesson is refused if it treads on the cat or the furniture" {
   expect not lesson.is_danceable() and Case.check(lesson) is none
 }
 
+test "a lesson is refused if a pupil takes no steps" {
+  var lesson = past_the_piano(:dentist, haunts: good_haunts)
+  lesson.parts[0].steps = []
+  expect not lesson.is_danceable()
+}
+
 test "the cat runs to the haunt that's farthest from the broom" {
   lesson = past_the_piano(:dentist, haunts: good_haunts)
   expect lesson.refuge(tile(0, 0)) == tile(6, 3) and lesson.refuge(tile(4, 3)) == tile(1, 3)

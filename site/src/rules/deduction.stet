@@ -56,6 +56,7 @@ spec fn is_dodge(dodge: Dodge, seen: Evidence, part: Int, suspect: Resident) -> 
 fn objection(seen: Evidence, layouts: [List<Placed>], part: Int, suspect: Resident) -> Objection? {
   claim if result is some(found) { is_borne_out(found, seen, part, suspect) }
   claim if result is some(:no_room(cited)) { not any_explains(layouts, cited) }
+  claim if result is some(:no_partner(_)) { seen.is_duet() }
 
   if plain_objection(seen, part, suspect) is some(found) { return found }
 
@@ -177,6 +178,30 @@ fn findings_among(seen: Evidence, layouts: [List<Placed>]) -> List<Finding> {
   }
 
   found
+}
+
+// Whether an objection is borne out, and has some print to point to.
+pub spec fn has_grounds(found: Objection, seen: Evidence, part: Int, suspect: Resident) -> Bool {
+  0 <= part < seen.shoes.size and is_borne_out(found, seen, part, suspect) and match found {
+    :no_room(needed) => not needed.is_empty()
+    :no_partner(_) => seen.is_duet()
+    else => true
+  }
+}
+
+pub spec fn all_have_grounds(found: [Finding], seen: Evidence) -> Bool {
+  every finding in found {
+    if finding.objection is some(reason) {
+      has_grounds(reason, seen, finding.part, finding.suspect)
+    }
+  }
+}
+
+pub proof fn is_grounded(seen: Evidence, cast: [Resident], layout: [Placed]) {
+  require accounts_for(seen, cast, layout)
+  claim if findings(seen) returns found { all_have_grounds(found, seen) }
+
+  evidence.is_considered(seen, cast, layout)
 }
 
 // Nobody is cleared who could have left the prints.

@@ -42,6 +42,12 @@ pub spec fn dances(seen: Evidence, part: Int, resident: Resident, layout: [Place
     }
 }
 
+pub spec fn has_first_steps(seen: Evidence) -> Bool {
+  every part in 0..seen.shoes.size {
+    any clue in seen.clues { clue.part == part and clue.number == 1 }
+  }
+}
+
 pub fn Evidence.is_duet(self) -> Bool { @shoes.size > 1 }
 
 pub fn Evidence.is_thumped(self) -> Bool { @clues.any(clue => clue.round == :after_broom) }

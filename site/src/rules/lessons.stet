@@ -27,7 +27,7 @@ pub fn Lesson.is_danceable(self) -> Bool {
   used = trodden(@parts) + [@room.cat] + @haunts
   is_layout_of(@room.furniture, @pieces())
     and (@parts.size == 1 or (@parts.size == 2 and @parts[0].pupil != @parts[1].pupil))
-    and @parts.all(part => part.borrowed != part.pupil.tread)
+    and @parts.all(part => not part.steps.is_empty() and part.borrowed != part.pupil.tread)
     and @parts.all(part => part.steps.all(step => not is_covered(@room.furniture, step.tile)))
     and used.all(spot => spot.is_in_room())
     and Set.of(used).size == used.size

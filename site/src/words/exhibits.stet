@@ -1,6 +1,8 @@
 // Turns deduction's findings into sentences, and into footprints to circle.
-import ../rules/deduction { Dodge, Objection, is_borne_out, other_part }
-import ../rules/evidence { Clue, Evidence, Round, shows_bare }
+import ../rules/deduction {
+  Dodge, Objection, all_have_grounds, has_grounds, is_borne_out, other_part,
+}
+import ../rules/evidence { Clue, Evidence, Round, has_first_steps, shows_bare }
 import ../rules/floor { Tile }
 import ../rules/footprints { dodged_tile }
 import ../rules/habits { Resident, Slip }
@@ -26,10 +28,37 @@ pub fn Exhibit.round(self) -> Round {
 // The whole argument for one part: what points to the pupil, and what clears everybody else.
 pub fn solution(seen: Evidence, part: Int, pupil: Resident) -> List<Exhibit> {
   claim result.first() is some(line) and is_signature(line, seen, part, pupil)
+  claim every line in result {
+    every clue in line.cited { seen.clues.has(clue) }
+  }
+
+  claim if 0 <= part < seen.shoes.size
+      and has_first_steps(seen)
+      and all_have_grounds(deduction.findings(seen), seen) {
+    every line in result { not line.cited.is_empty() }
+  }
+
+  // Everybody whom deduction clears has a line that makes its case.
+  claim every finding in deduction.findings(seen) {
+    if finding.part == part and finding.objection is some(objection) {
+      any line in result { argues(line, objection, seen, part, finding.suspect) }
+    }
+  }
 
   var argument: List<Exhibit> = [signature(seen, part, pupil)]
   var wrongly_shod = List<Resident>()
-  for finding in deduction.findings(seen).filter(it => it.part == part) {
+  findings = deduction.findings(seen).filter(it => it.part == part)
+  for done, finding in findings {
+    invariant every earlier in findings[..done] {
+      match earlier.objection {
+        some(:wrong_shoes) => wrongly_shod.has(earlier.suspect)
+        some(objection) => any line in argument {
+          argues(line, objection, seen, part, earlier.suspect)
+        }
+        none => true
+      }
+    }
+
     match finding.objection {
       some(:wrong_shoes) => wrongly_shod.push(finding.suspect)
       some(objection) => argument.push(against(seen, part, finding.suspect, objection))
@@ -116,6 +145,18 @@ spec fn cites_grounds(line: Exhibit, objection: Objection) -> Bool {
   }
 }
 
+pub spec fn argues(
+  line: Exhibit,
+  objection: Objection,
+  seen: Evidence,
+  part: Int,
+  suspect: Resident,
+) -> Bool {
+  line.about.has(suspect)
+    and (every clue in line.cited { supports(clue, objection, part, suspect) })
+    and if is_borne_out(objection, seen, part, suspect) { cites_grounds(line, objection) }
+}
+
 pub fn against(seen: Evidence, part: Int, suspect: Resident, objection: Objection) -> Exhibit {
   claim result.about == [suspect]
   claim every clue in result.cited {
@@ -123,6 +164,9 @@ pub fn against(seen: Evidence, part: Int, suspect: Resident, objection: Objectio
   }
 
   claim if is_borne_out(objection, seen, part, suspect) { cites_grounds(result, objection) }
+  claim if has_first_steps(seen) and has_grounds(objection, seen, part, suspect) {
+    not result.cited.is_empty()
+  }
 
   match objection {
     :wrong_shoes => shoes(seen, part, [suspect])
@@ -135,6 +179,13 @@ pub fn against(seen: Evidence, part: Int, suspect: Resident, objection: Objectio
 }
 
 fn shoes(seen: Evidence, part: Int, suspects: [Resident]) -> Exhibit {
+  claim result.about == suspects
+  claim every clue: Clue {
+    result.cited.has(clue) == (seen.clues.has(clue) and clue.part == part and clue.number == 1)
+  }
+
+  claim if has_first_steps(seen) { not result.cited.is_empty() }
+
   pair = seen.shoes[part]
   whose = if seen.is_duet() { "Pupil {part_letter(part)}’s" } else { "The pupil’s" }
   names = listed(suspects.map(it => "{cast.name(it)}"))
