@@ -1,5 +1,6 @@
-import ./floor { tile }
+import ./floor { compass, phrase, tile }
 import ./furniture { place }
+import ./lessons { Part }
 import ./samples { past_the_piano }
 
 const good_haunts: List<Tile> = [tile(1, 3), tile(6, 3)]
@@ -21,6 +22,38 @@ test "a lesson is refused if a pupil takes no steps" {
   var lesson = past_the_piano(:dentist, haunts: good_haunts)
   lesson.parts[0].steps = []
   expect not lesson.is_danceable()
+}
+
+// The dentist (A) shies from the cat (c), and the bishop (B) hops on a creak. The admiral would
+// need the trunk under the cat, and the undertaker would need it at x, so they can't both have
+// danced.
+//   . B B .
+//   . . x .
+//   . . . .
+//   . A A .
+//   . . c .
+test "a duet is refused if a pair that the prints rule out would be only not proved" {
+  lesson = Lesson {
+    room: Room {
+      furniture: [place(:trunk, tile(7, 0))],
+      creaks: [tile(1, 3), tile(2, 0)],
+      cat: tile(2, 4),
+    },
+    parts: [
+      Part { pupil: :dentist, steps: phrase(tile(1, 3), compass("E")) },
+      Part { pupil: :bishop, steps: phrase(tile(1, 0), compass("E")), borrowed: :ringed },
+    ],
+    haunts: [tile(1, 1)],
+  }
+
+  expect lesson.is_danceable() and is_settled(lesson, tile(1, 1))
+  expect verdict(lesson.evidence(none), [:admiral, :undertaker]) == :unproved
+  expect Case.check(lesson) is none
+
+  // With a sofa as well, they could have.
+  var furnished = lesson
+  furnished.room.furniture.push(place(:sofa, tile(6, 5)))
+  expect Case.check(furnished) is not none
 }
 
 test "the cat runs to the haunt that's farthest from the broom" {

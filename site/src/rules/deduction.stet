@@ -180,6 +180,30 @@ fn findings_among(seen: Evidence, layouts: [List<Placed>]) -> List<Finding> {
   found
 }
 
+// Findings go part by part, so they'd miss two suspects who each fit, but who need the same
+// furniture in different places.
+pub fn has_clashing_pair(seen: Evidence) -> Bool {
+  if not seen.is_duet() { return false }
+  layouts = seen.layouts()
+  leads = Resident.all.filter(it => objection(seen, layouts, 0, it) is none)
+  partners = Resident.all.filter(it => objection(seen, layouts, 1, it) is none)
+  leads.any(
+    lead => partners.any(
+      partner => lead != partner and not fit_together(seen, layouts, lead, partner)
+    )
+  )
+}
+
+fn fit_together(
+  seen: Evidence,
+  layouts: [List<Placed>],
+  lead: Resident,
+  partner: Resident,
+) -> Bool {
+  (first, second) = (dodges(seen, 0, lead), dodges(seen, 1, partner))
+  layouts.any(layout => explains(layout, first) and explains(layout, second))
+}
+
 // Whether an objection is borne out, and has some print to point to.
 pub spec fn has_grounds(found: Objection, seen: Evidence, part: Int, suspect: Resident) -> Bool {
   0 <= part < seen.shoes.size and is_borne_out(found, seen, part, suspect) and match found {

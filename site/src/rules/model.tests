@@ -1,6 +1,6 @@
 // A slow and obvious solver to compare deduction with. It has every possible cast dance among every
 // possible layout, and sees which of them print the same ceiling.
-import ./cases { Case }
+import ./cases { Case, verdict }
 import ./deduction { findings }
 import ./floor { Tile }
 import ./footprints { Room }
@@ -40,17 +40,16 @@ fn doubles(lesson: Lesson, part: Part, cats: [Tile], layout: [Placed]) -> List<R
   found
 }
 
-fn possible(lesson: Lesson, layouts: [List<Placed>], cats: [Tile]) -> Set<(Int, Resident)> {
-  var found = Set<(Int, Resident)>()
+fn possible(lesson: Lesson, layouts: [List<Placed>], cats: [Tile]) -> Set<List<Resident>> {
+  var found = Set<List<Resident>>()
   for layout in layouts {
     for lead in doubles(lesson, lesson.parts[0], cats, layout) {
       if lesson.parts.get(1) is some(second) {
         for partner in doubles(lesson, second, cats, layout).filter(it => it != lead) {
-          found.add((0, lead))
-          found.add((1, partner))
+          found.add([lead, partner])
         }
       } else {
-        found.add((0, lead))
+        found.add([lead])
       }
     }
   }
@@ -58,16 +57,29 @@ fn possible(lesson: Lesson, layouts: [List<Placed>], cats: [Tile]) -> Set<(Int, 
   found
 }
 
+// Each possible lead with each possible partner, whether or not they're possible together.
+fn likely_casts(casts: [List<Resident>]) -> List<List<Resident>> {
+  mixed = casts.flat_map(one => casts.map(other => one[..1] + other[1..]))
+  Set.of(mixed.filter(cast => not cast[1..].has(cast[0]))).keys()
+}
+
 pub fn expect_fair(case: Case) {
   lesson = case.lesson
   layouts = every_layout(lesson)
   before = possible(lesson, layouts, [lesson.room.cat])
   for finding in findings(lesson.evidence(none)) {
-    expect (finding.objection is none) == before.has((finding.part, finding.suspect))
+    expect (finding.objection is none)
+      == before.keys().any(cast => cast[finding.part] == finding.suspect)
+  }
+
+  for accused in likely_casts(before.keys()) {
+    found = verdict(lesson.evidence(none), accused)
+    expect (found is :refuted(_)) == not before.has(accused)
+    expect (found == :proved) == (before.has(accused) and before.size == 1)
   }
 
   for haunt in lesson.haunts {
     after = possible(lesson, layouts, [lesson.room.cat, haunt])
-    expect after.size == lesson.parts.size
+    expect after.keys() == [lesson.pupils()]
   }
 }
