@@ -1,5 +1,5 @@
 // A case is a lesson that's fair to set, and that can judge an accusation.
-import ./deduction { Finding, findings, has_clashing_pair }
+import ./deduction { Finding, findings, has_clashing_pair, pairs_fit }
 import ./evidence { Evidence, accounts_for, has_first_steps }
 import ./floor { Tile }
 import ./footprints { Room }
@@ -9,7 +9,11 @@ import ./lessons { Lesson, holds_dance, is_in_order }
 pub type Case { pub readonly lesson: Lesson }
   claim @lesson.is_danceable() and not @lesson.haunts.is_empty()
   claim every haunt in @lesson.haunts { is_settled(@lesson, haunt) }
-  claim not has_clashing_pair(@lesson.evidence(none))
+  claim has_only_fitting_pairs(@lesson.evidence(none))
+
+spec fn has_only_fitting_pairs(seen: Evidence) -> Bool {
+  pairs_fit(findings(seen), seen, seen.layouts())
+}
 
 // This is none unless the lesson can be solved wherever the cat runs, and judged before it does.
 pub fn Case.check(take lesson: Lesson) -> Case? {

@@ -52,11 +52,39 @@ spec fn is_dodge(dodge: Dodge, seen: Evidence, part: Int, suspect: Resident) -> 
   }
 }
 
+// Whether the shoes and the prints would do for this suspect, leaving aside swerves that aren't
+// theirs.
+spec fn is_plausible(seen: Evidence, part: Int, suspect: Resident) -> Bool {
+  seen.shoes.get(part) is some(shoes) and shoes.could_be_on(suspect) and every clue in seen.clues {
+    if clue.part == part { is_in_character(clue, suspect) }
+  }
+}
+
+// Whether there's furniture behind every swerve that isn't the suspect's own.
+spec fn covers_swerves(seen: Evidence, part: Int, suspect: Resident, layout: [Placed]) -> Bool {
+  every clue in seen.clues {
+    every slip in clue.print.slips {
+      if clue.part == part
+          and not suspect.makes(slip, clue.print.cues)
+          and dodged_tile(clue.print.step, slip) is some(tile) {
+        is_covered(layout, tile)
+      }
+    }
+  }
+}
+
+spec fn suits(seen: Evidence, part: Int, suspect: Resident, layout: [Placed]) -> Bool {
+  is_plausible(seen, part, suspect) and covers_swerves(seen, part, suspect, layout)
+}
+
 // `layouts` has to be `seen.layouts()`, which is worth working out only once.
 fn objection(seen: Evidence, layouts: [List<Placed>], part: Int, suspect: Resident) -> Objection? {
   claim if result is some(found) { is_borne_out(found, seen, part, suspect) }
   claim if result is some(:no_room(cited)) { not any_explains(layouts, cited) }
   claim if result is some(:no_partner(_)) { seen.is_duet() }
+  claim if result is none {
+    any layout in layouts { suits(seen, part, suspect, layout) }
+  }
 
   if plain_objection(seen, part, suspect) is some(found) { return found }
 
@@ -93,6 +121,8 @@ fn plain_objection(seen: Evidence, part: Int, suspect: Resident) -> Objection? {
     if dances(seen, part, suspect, layout) { result is none }
   }
 
+  claim if result is none { is_plausible(seen, part, suspect) }
+
   if not seen.shoes[part].could_be_on(suspect) { return :wrong_shoes }
   for clue in seen.clues {
     if clue.part == part and mismatch(clue, suspect) is some(found) { return found }
@@ -101,7 +131,20 @@ fn plain_objection(seen: Evidence, part: Int, suspect: Resident) -> Objection? {
   none
 }
 
+// Whether a print has all of a suspect's habits, and otherwise only swerves.
+spec fn is_in_character(clue: Clue, suspect: Resident) -> Bool {
+  print = clue.print
+  every slip: Slip {
+    if suspect.makes(slip, print.cues) {
+      print.slips.has(slip)
+    } else {
+      not print.slips.has(slip) or slip is :swerve_left | :swerve_right
+    }
+  }
+}
+
 fn mismatch(clue: Clue, suspect: Resident) -> Objection? {
+  claim (result is none) == is_in_character(clue, suspect)
   claim if result is some(found) { is_mismatch(found, clue, suspect) }
 
   print = clue.print
@@ -120,6 +163,10 @@ fn dodges(seen: Evidence, part: Int, suspect: Resident) -> List<Dodge> {
   claim every dodge in result { is_dodge(dodge, seen, part, suspect) }
   claim every layout: List<Placed> {
     if dances(seen, part, suspect, layout) { explains(layout, result) }
+  }
+
+  claim every layout: List<Placed> {
+    if explains(layout, result) { covers_swerves(seen, part, suspect, layout) }
   }
 
   var found = List<Dodge>()
@@ -170,6 +217,12 @@ fn findings_among(seen: Evidence, layouts: [List<Placed>]) -> List<Finding> {
     every suspect: Resident { result.any(it => it.part == part and it.suspect == suspect) }
   }
 
+  claim every finding in result {
+    if finding.objection is none {
+      any layout in layouts { suits(seen, finding.part, finding.suspect, layout) }
+    }
+  }
+
   var found = List<Finding>()
   for part in 0..seen.shoes.size {
     for suspect in Resident.all {
@@ -180,18 +233,58 @@ fn findings_among(seen: Evidence, layouts: [List<Placed>]) -> List<Finding> {
   found
 }
 
+spec fn share_a_layout(
+  seen: Evidence,
+  layouts: [List<Placed>],
+  lead: Resident,
+  partner: Resident,
+) -> Bool {
+  opaque
+  any layout in layouts {
+    covers_swerves(seen, 0, lead, layout) and covers_swerves(seen, 1, partner, layout)
+  }
+}
+
+// Whether any two neighbors who are left, one in each part, could have danced together.
+pub spec fn pairs_fit(found: [Finding], seen: Evidence, layouts: [List<Placed>]) -> Bool {
+  every lead in found {
+    every partner in found {
+      if are_left_together(lead, partner) {
+        share_a_layout(seen, layouts, lead.suspect, partner.suspect)
+      }
+    }
+  }
+}
+
+fn are_left_together(lead: Finding, partner: Finding) -> Bool {
+  lead.part == 0
+    and partner.part == 1
+    and lead.suspect != partner.suspect
+    and lead.objection is none
+    and partner.objection is none
+}
+
 // Findings go part by part, so they'd miss two suspects who each fit, but who need the same
 // furniture in different places.
 pub fn has_clashing_pair(seen: Evidence) -> Bool {
+  claim result or pairs_fit(findings(seen), seen, seen.layouts())
+
   if not seen.is_duet() { return false }
   layouts = seen.layouts()
-  leads = Resident.all.filter(it => objection(seen, layouts, 0, it) is none)
-  partners = Resident.all.filter(it => objection(seen, layouts, 1, it) is none)
-  leads.any(
-    lead => partners.any(
-      partner => lead != partner and not fit_together(seen, layouts, lead, partner)
-    )
-  )
+  any_clash(findings_among(seen, layouts), seen, layouts)
+}
+
+fn any_clash(found: [Finding], seen: Evidence, layouts: [List<Placed>]) -> Bool {
+  claim result or pairs_fit(found, seen, layouts)
+
+  for lead in found {
+    for partner in found {
+      if not are_left_together(lead, partner) { continue }
+      if not fit_together(seen, layouts, lead.suspect, partner.suspect) { return true }
+    }
+  }
+
+  false
 }
 
 fn fit_together(
@@ -200,6 +293,8 @@ fn fit_together(
   lead: Resident,
   partner: Resident,
 ) -> Bool {
+  claim if result { share_a_layout(seen, layouts, lead, partner) }
+
   (first, second) = (dodges(seen, 0, lead), dodges(seen, 1, partner))
   layouts.any(layout => explains(layout, first) and explains(layout, second))
 }
@@ -257,4 +352,50 @@ proof fn has_no_objection(
   require accounts_for(seen, cast, layout) and 0 <= part < cast.size
   require any found in layouts { found == layout }
   claim objection(seen, layouts, part, cast[part]) is none
+}
+
+// Whether deduction has nothing against any of these neighbors in their parts.
+pub spec fn is_uncleared(found: [Finding], cast: [Resident]) -> Bool {
+  every finding in found {
+    if cast.get(finding.part) == finding.suspect { finding.objection is none }
+  }
+}
+
+// Everybody is cleared who can be: a cast that's left could have made the prints.
+pub proof fn is_complete(seen: Evidence, cast: [Resident]) {
+  require cast.size == seen.shoes.size
+    and (cast.size == 1 or (cast.size == 2 and cast[0] != cast[1]))
+  require every clue in seen.clues { 0 <= clue.part < cast.size }
+  require findings(seen) returns _ and is_uncleared(findings(seen), cast)
+  require pairs_fit(findings(seen), seen, seen.layouts())
+  claim any layout: List<Placed> { accounts_for(seen, cast, layout) }
+
+  spec layouts = seen.layouts()
+  spec last = cast.size - 1
+  prove any layout in layouts { suits(seen, 0, cast[0], layout) }
+  prove any layout in layouts { suits(seen, last, cast[last], layout) }
+  prove if last == 1 { share_a_layout(seen, layouts, cast[0], cast[1]) }
+  prove is_plausible(seen, 0, cast[0]) and is_plausible(seen, last, cast[last])
+  prove any layout in layouts {
+    suits(seen, 0, cast[0], layout) and suits(seen, last, cast[last], layout)
+  }
+
+  prove every layout in layouts {
+    if suits(seen, 0, cast[0], layout) and suits(seen, last, cast[last], layout) {
+      accounts_for(seen, cast, layout)
+    }
+  } by {
+    evidence.is_possible(seen, layout)
+    could_have_danced(seen, 0, cast[0], layout)
+    could_have_danced(seen, last, cast[last], layout)
+  }
+}
+
+proof fn could_have_danced(seen: Evidence, part: Int, suspect: Resident, layout: [Placed]) {
+  require suits(seen, part, suspect, layout)
+  require every clue in seen.clues {
+    every placed in layout { evidence.allows(clue.print, placed) }
+  }
+
+  claim dances(seen, part, suspect, layout)
 }

@@ -89,6 +89,8 @@ fn Evidence.placements(self) -> List<Placed> {
     }
   }
 
+  claim every placed in result { placed.is_in_room() and @has_room_for(placed) }
+
   anywhere = @pieces.flat_map(piece => furniture.placements(piece))
   anywhere.filter(placed => @has_room_for(placed))
 }
@@ -109,4 +111,15 @@ pub proof fn is_considered(seen: Evidence, cast: [Resident], layout: [Placed]) {
   }
 
   furniture.is_found(layout, seen.pieces, seen.placements())
+}
+
+// And no footprint contradicts a layout that it gives.
+pub proof fn is_possible(seen: Evidence, layout: [Placed]) {
+  require any found in seen.layouts() { found == layout }
+  claim is_layout_of(layout, seen.pieces)
+  claim every clue in seen.clues {
+    every placed in layout { allows(clue.print, placed) }
+  }
+
+  furniture.is_genuine(layout, seen.pieces, seen.placements())
 }

@@ -53,6 +53,15 @@ pub proof fn a_falsehood_loses(case: Case, broom: Tile, accused: [Resident]) {
   claim verdict(case.evidence(broom), accused) is :refuted(_)
 }
 
+// Before a thump, an accusation is called false unless some layout would bear it out.
+pub proof fn a_contradiction_loses(case: Case, accused: [Resident]) {
+  require accused.size == case.lesson.parts.size and accused.get(1) != accused.get(0)
+  require verdict(case.evidence(none), accused) is not :refuted(_)
+  claim any layout: List<Placed> { accounts_for(case.evidence(none), accused, layout) }
+
+  deduction.is_complete(case.evidence(none), accused)
+}
+
 // While two casts fit the prints, accusing either is "not proved", whichever of them really danced.
 pub proof fn a_guess_is_not_proved(
   seen: Evidence,

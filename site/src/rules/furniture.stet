@@ -64,7 +64,7 @@ pub fn is_layout_of(layout: [Placed], pieces: [Piece]) -> Bool {
 // Everywhere that a piece could stand in an empty room.
 pub fn placements(piece: Piece) -> List<Placed> {
   claim every placed: Placed {
-    if placed.piece == piece and placed.is_in_room() { result.has(placed) }
+    result.has(placed) == (placed.piece == piece and placed.is_in_room())
   }
 
   across = floor.tiles().map(corner => Placed { piece, corner, is_turned: false })
@@ -87,6 +87,14 @@ fn with_one_more(smaller: [List<Placed>], piece: Piece, allowed: [Placed]) -> Li
     }
   }
 
+  claim every layout in result {
+    layout.size > 0
+      and allowed.has(layout[0])
+      and layout[0].piece == piece
+      and layout[0].is_clear_of(layout[1..])
+      and any rest in smaller { rest == layout[1..] }
+  }
+
   var found = List<List<Placed>>()
   for rest in smaller {
     for first in allowed {
@@ -104,6 +112,15 @@ pub proof fn is_found(layout: [Placed], pieces: [Piece], allowed: [Placed]) {
   claim any found in layouts(pieces, allowed) { found == layout }
 
   if not layout.is_empty() { is_found(layout[1..], pieces[1..], allowed) }
+}
+
+// And it finds nothing else.
+pub proof fn is_genuine(layout: [Placed], pieces: [Piece], allowed: [Placed]) {
+  require any found in layouts(pieces, allowed) { found == layout }
+  require every placed in allowed { placed.is_in_room() }
+  claim is_layout_of(layout, pieces) and every placed in layout { allowed.has(placed) }
+
+  if not pieces.is_empty() { is_genuine(layout[1..], pieces[1..], allowed) }
 }
 
 pub proof fn holds_its_pieces(layout: [Placed], pieces: [Piece]) {
