@@ -30,6 +30,13 @@ pub fn Placed.is_in_room(self) -> Bool {
 }
 
 pub fn Placed.overlaps(self, other: Placed) -> Bool {
+  claim result == any spot: Tile { @covers(spot) and other.covers(spot) }
+
+  spec corner = tile(max(@corner.column, other.corner.column), max(@corner.row, other.corner.row))
+  prove if @covers(corner) and other.covers(corner) {
+    any spot: Tile { @covers(spot) and other.covers(spot) }
+  }
+
   @corner.column < other.corner.column + other.width()
     and other.corner.column < @corner.column + @width()
     and @corner.row < other.corner.row + other.height()

@@ -96,11 +96,15 @@ pub fn Progress.page_for(edit self, night: Night) -> edit Notes {
 }
 
 pub fn Progress.note(edit self, sighting: Sighting) {
+  claim identical(self, Progress { ..old self, sightings: @sightings })
+
   if not @sightings.has(sighting) { @sightings.push(sighting) }
 }
 
 // The first night that's still unsolved. No later one is open yet.
 pub fn Progress.frontier(self) -> Night {
+  claim not @notes(result).is_solved and every earlier in 1..result { @notes(earlier).is_solved }
+
   var night = 1
   while @notes(night).is_solved { night += 1 }
 
@@ -108,6 +112,10 @@ pub fn Progress.frontier(self) -> Night {
 }
 
 pub fn Progress.go_to(edit self, night: Night) {
+  // A night opens once those before it are solved. Coming and going never gives a broom back.
+  spec is_open = every earlier in 1..night { (old self).notes(earlier).is_solved }
+  claim identical(self, Progress { ..old self, night: if is_open { night } else { old @night } })
+
   if night <= @frontier() { @night = night }
 }
 
