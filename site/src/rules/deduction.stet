@@ -5,6 +5,8 @@ import ./footprints { dodged_tile }
 import ./furniture { Placed, is_covered }
 import ./habits { Resident, Slip }
 
+part proofs/deduction
+
 // A swerve that isn't one of the suspect's habits, so that there'd have to be furniture on `tile`.
 pub data Dodge { clue: Clue, tile: Tile }
 
@@ -316,86 +318,9 @@ pub spec fn all_have_grounds(found: [Finding], seen: Evidence) -> Bool {
   }
 }
 
-pub proof fn is_grounded(seen: Evidence, cast: [Resident], layout: [Placed]) {
-  require accounts_for(seen, cast, layout)
-  claim if findings(seen) returns found { all_have_grounds(found, seen) }
-
-  evidence.is_considered(seen, cast, layout)
-}
-
-// Nobody is cleared who could have left the prints.
-pub proof fn is_sound(seen: Evidence, cast: [Resident], layout: [Placed]) {
-  require accounts_for(seen, cast, layout)
-  claim if findings(seen) returns found {
-    every finding in found {
-      if finding.suspect == cast[finding.part] { finding.objection is none }
-    }
-  }
-
-  evidence.is_considered(seen, cast, layout)
-  if findings(seen) returns found {
-    prove every finding in found {
-      if finding.suspect == cast[finding.part] { finding.objection is none }
-    } by {
-      has_no_objection(seen, seen.layouts(), cast, layout, finding.part)
-    }
-  }
-}
-
-proof fn has_no_objection(
-  seen: Evidence,
-  layouts: [List<Placed>],
-  cast: [Resident],
-  layout: [Placed],
-  part: Int,
-) {
-  require accounts_for(seen, cast, layout) and 0 <= part < cast.size
-  require any found in layouts { found == layout }
-  claim objection(seen, layouts, part, cast[part]) is none
-}
-
 // Whether deduction has nothing against any of these neighbors in their parts.
 pub spec fn is_uncleared(found: [Finding], cast: [Resident]) -> Bool {
   every finding in found {
     if cast.get(finding.part) == finding.suspect { finding.objection is none }
   }
-}
-
-// Everybody is cleared who can be: a cast that's left could have made the prints.
-pub proof fn is_complete(seen: Evidence, cast: [Resident]) {
-  require cast.size == seen.shoes.size
-    and (cast.size == 1 or (cast.size == 2 and cast[0] != cast[1]))
-  require every clue in seen.clues { 0 <= clue.part < cast.size }
-  require findings(seen) returns _ and is_uncleared(findings(seen), cast)
-  require pairs_fit(findings(seen), seen, seen.layouts())
-  claim any layout: List<Placed> { accounts_for(seen, cast, layout) }
-
-  spec layouts = seen.layouts()
-  spec last = cast.size - 1
-  prove any layout in layouts { suits(seen, 0, cast[0], layout) }
-  prove any layout in layouts { suits(seen, last, cast[last], layout) }
-  prove if last == 1 { share_a_layout(seen, layouts, cast[0], cast[1]) }
-  prove is_plausible(seen, 0, cast[0]) and is_plausible(seen, last, cast[last])
-  prove any layout in layouts {
-    suits(seen, 0, cast[0], layout) and suits(seen, last, cast[last], layout)
-  }
-
-  prove every layout in layouts {
-    if suits(seen, 0, cast[0], layout) and suits(seen, last, cast[last], layout) {
-      accounts_for(seen, cast, layout)
-    }
-  } by {
-    evidence.is_possible(seen, layout)
-    could_have_danced(seen, 0, cast[0], layout)
-    could_have_danced(seen, last, cast[last], layout)
-  }
-}
-
-proof fn could_have_danced(seen: Evidence, part: Int, suspect: Resident, layout: [Placed]) {
-  require suits(seen, part, suspect, layout)
-  require every clue in seen.clues {
-    every placed in layout { evidence.allows(clue.print, placed) }
-  }
-
-  claim dances(seen, part, suspect, layout)
 }
