@@ -74,6 +74,7 @@ pub proof fn a_guess_is_not_proved(
   require accused != others
   claim verdict(seen, accused) == :unproved
 
+  // The accused aren't cleared, so it isn't false. Nor are the others, so it isn't proved.
   deduction.is_sound(seen, accused, layout)
   deduction.is_sound(seen, others, other_layout)
 }

@@ -51,30 +51,18 @@ pub proof fn is_complete(seen: Evidence, cast: [Resident]) {
 
   spec layouts = seen.layouts()
   spec last = cast.size - 1
+
+  // Some layout suits each of them, and in a duet, one suits both.
   prove any layout in layouts { suits(seen, 0, cast[0], layout) }
   prove any layout in layouts { suits(seen, last, cast[last], layout) }
   prove if last == 1 { share_a_layout(seen, layouts, cast[0], cast[1]) }
-  prove is_plausible(seen, 0, cast[0]) and is_plausible(seen, last, cast[last])
-  prove any layout in layouts {
-    suits(seen, 0, cast[0], layout) and suits(seen, last, cast[last], layout)
-  }
 
+  // No print contradicts such a layout, so it forces no swerve that isn't there.
   prove every layout in layouts {
     if suits(seen, 0, cast[0], layout) and suits(seen, last, cast[last], layout) {
       accounts_for(seen, cast, layout)
     }
   } by {
     evidence.is_possible(seen, layout)
-    could_have_danced(seen, 0, cast[0], layout)
-    could_have_danced(seen, last, cast[last], layout)
   }
-}
-
-proof fn could_have_danced(seen: Evidence, part: Int, suspect: Resident, layout: [Placed]) {
-  require suits(seen, part, suspect, layout)
-  require every clue in seen.clues {
-    every placed in layout { evidence.allows(clue.print, placed) }
-  }
-
-  claim dances(seen, part, suspect, layout)
 }
