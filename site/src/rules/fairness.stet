@@ -51,6 +51,10 @@ pub proof fn only_the_innocent_are_wronged(case: Case, broom: Tile?, accused: [R
 pub proof fn a_falsehood_loses(case: Case, broom: Tile, accused: [Resident]) {
   require accused.size == case.lesson.parts.size and accused != case.lesson.pupils()
   claim verdict(case.evidence(broom), accused) is :refuted(_)
+
+  // One of them didn't dance that part, and the case is settled, so they've been cleared.
+  prove any part in 0..accused.size { accused[part] != case.lesson.parts[part].pupil }
+  prove cases.is_settled(case.lesson, case.lesson.refuge(broom))
 }
 
 // Before a thump, an accusation is called false unless some layout would bear it out.

@@ -38,6 +38,14 @@ proof fn has_no_objection(
   require accounts_for(seen, cast, layout) and 0 <= part < cast.size
   require any found in layouts { found == layout }
   claim objection(seen, layouts, part, cast[part]) is none
+
+  // They fit their own part, and in a duet, their real partner fits the other.
+  prove dances(seen, part, cast[part], layout)
+
+  spec other = other_part(part)
+  prove if seen.is_duet() {
+    cast[other] != cast[part] and dances(seen, other, cast[other], layout)
+  }
 }
 
 // Everybody is cleared who can be: a cast that's left could have made the prints.
