@@ -28,27 +28,43 @@ It's written in Stet, whose pages are experimental. It has been tried only in Ch
 5. Every pupil swerves away from furniture on the next tile to their left or right. A cat or a wall also counts only there. The cat may sit on the furniture.
 6. Borrowed shoes never have the wearer's own tread, and you're told when they're borrowed. A duet takes two different neighbors, and anybody may come back for another lesson.
 7. An accusation is judged on the prints alone. While somebody else still fits, even a right one is only "not proved". One that the prints contradict costs an apology, which the finale counts, and you may try again.
+   - The apology goes to the first of the accused who doesn't fit. Each neighbor is owed at most one a night, and the finale leaves out the encores.
+8. A night opens once those before it are solved, and always has the same case, since a saved game holds only its number.
+9. A double click on Accuse doesn't skip the solution.
 
 ## What's proved
 
-These hold for every lesson that the page can set, including the encores, in calls that return. The first two are in rules/fairness.stet.
+These hold for every lesson that the page can set, including the encores, in calls that return. The promises about a whole case are in rules/fairness.stet and words/citations.stet, and the rest are on the functions that keep them.
 
-- Wherever the broom lands, no other neighbors could have left the prints, however the furniture might be arranged, and naming the real pupils wins.
-- With or without the broom, only the real pupils close a case, and naming them is never called false.
-- On the stairs and upstairs alike, a print has just the slips that its maker's habits give for that step's cues, and the swerves that furniture forces. Finding a step's cues (a turn, a creak, a cat or a wall), and what each habit does, are only tested.
-- A footprint that deduction cites against a suspect is in the evidence, and either lacks their habit or has a slip that isn't theirs. Putting that into words and rings is only tested, and so is choosing the prints that show the pupil's own habits.
-- A line that cites any footprint opens on a dance in which it cites one. That every line cites one, and that the page then shows that dance, are only tested.
-- A second thump changes nothing in a night's notes, and an accusation doesn't give the broom back. Saving those notes is only tested.
+| Rule | Proved | Where the proof stops |
+|-|-|-|
+| 1 | Wherever the broom lands, no other neighbors could have left the prints, however the furniture might be arranged, and naming the real pupils wins. | It rests on `Case.check`, below. |
+| 2, 5 | On the stairs and upstairs alike, a print has just the slips that its maker's habits call for, and a swerve away from any furniture at either hand. A cat or a wall counts just when it's on the next tile to the left or right, and a creak just when it's underfoot. A phrase marks just its left and right turns. | Who has which habit, the size of each piece, and that every lesson's steps are a phrase, are only tested. |
+| 2 | A habit that's read from a print on the stairs is that neighbor's, and the print shows it. | That the stairs show every habit, with only one possible cause for each misprint, is only tested. |
+| 3 | The pupil's line cites just the prints of their part that show one of their habits, or all of them if none does. Everybody who's cleared has a line. It cites every print that the objection to them names, and those lack the suspect's habit or have a slip that isn't theirs. | Which other prints such a line cites is only tested, beyond that each is in the evidence and bears on the objection. |
+| 3 | Every line, and every answer to a false accusation, cites a print in the dance that it opens on. | The sentences, the rings, and that the page then shows that dance, are only tested. |
+| 4 | The cat runs to a haunt, and no haunt is farther from the thump. Each dance has one print for each step, in order, and no others. The first has the cat where it began, with or without a thump. The second comes only with a thump, and has the cat at that haunt. | That there are three haunts, that a tie goes to the first, and where the cat is drawn, are only tested. |
+| 4 | A second thump changes nothing in a night's notes. Accusing, crossing off and visiting another night don't give the broom back. | Saving those notes is only tested. |
+| 6 | The evidence calls shoes borrowed just when their tread isn't the wearer's own. A duet has two different pupils. | That you can't accuse one neighbor of both parts is only tested. |
+| 7 | Only the real pupils close a case. An accusation is called false just when no arrangement of the furniture would bear it out. While two casts fit, accusing either is "not proved". | This takes a duet's accused to be two different neighbors. Which dialog the page then shows is only tested. |
+| 7 | A false accusation costs one apology, to somebody who didn't dance the part that they were accused of, unless they're owed one for that night already. Any other costs none. The finale's count is the sum for the seven nights. | Saving and showing the count are only tested. |
+| 8 | You can go to a night just when those before it are solved. | That a night keeps its case is only tested. |
+| 9 | "Sleep until morning" and "Answer the door" act only once `is_meant` has passed the click. | That it refuses a second click is only tested. This proof uses Stet's experimental model of a page. |
 
-The first rests on a check that's made whenever a case is loaded: `Case.check` solves the lesson for each haunt, and refuses it unless only the pupils are left. What's proved is that passing this check is enough.
+## What's checked as it runs
+
+`Case.check` is run whenever a case is loaded. It solves the lesson for each haunt, and refuses it unless only the pupils are left. It also refuses a lesson that breaks rule 6, and a duet in which two suspects each fit a part but couldn't have danced together. What's proved of rules 1, 6 and 7 is that passing this check is enough.
 
 ## What's only tested
 
-- That the seven nights pass the check, and that the composer finds an encore that does. The first 33 encores are tried.
-- That before the thump, deduction clears everybody who can be cleared. It's compared with brute force on the week, and on twelve composed cases.
+Besides the last column above:
+
+- That the seven nights pass the check, that some need the broom, and that the composer finds an encore that passes.
+- That a night keeps its case. rules/nights.txt has the whole lesson for the week, the first 33 encores and seven later ones, and a game that was saved during an encore is opened on the page. A change to the habits or to deduction can alter an encore, as one to the composer can.
 - That each sentence puts its steps in the right dance, and circles just the prints that show what it says. A test reads every line back, for each haunt of the week and of 39 encores, and for lessons with random pupils and cats.
-- That the stairs show every habit, with only one possible cause for each misprint.
-- The page itself. Tests read back its drawings and sentences, play a whole week, use two tabs at once, and fit it to a phone.
+- The page itself. Tests read back its drawings and sentences, play a whole week, use two tabs at once, double-click Accuse, and fit it to a phone.
+
+Deduction is also compared with brute force on the week, and on twelve composed cases.
 
 Colors and layout were checked by eye, in still pictures. The sounds are played in tests, but nobody has listened to them.
 
