@@ -147,3 +147,16 @@ test "a rebuff that's still open takes in a thump from another tab" {
   tab.click("Show me")
   expect caption(tab) == line and rings_by_dance(tab) == ("11", "")
 }
+
+test "a neighbor who's needed for the other part is cleared by that part's prints" {
+  set_time_limit(120s)
+
+  // In Encore 22 the judge would fit pupil A, but only he could be pupil B.
+  tab = open_night(29)
+  accuse(tab, ["Judge Oakum", "Bishop Tuck"])
+  tab.click("Show me")
+  expect rings(tab) == "B1 B2 B3 B4 B5 B6 B7 B8 B9 B10"
+  expect caption(tab)
+    == "Only Judge Oakum fits pupil B’s prints, and nobody can dance both parts. (Bare tiles are shaded.)"
+  expect tab.count(css(".gap")) == 0 and tab.count(css(".bare")) == 33
+}
