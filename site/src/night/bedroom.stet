@@ -102,7 +102,7 @@ view Thought(bed: vigil) {
     "You get one thump, so choose a tile. The cat will bolt to the paw mark that’s farthest from it, and the dance will begin again."
   } else if bed.exhibit is some(exhibit) {
     {exhibit.text}
-    if not exhibit.gaps.is_empty() { " (Bare tiles are shaded.)" }
+    if not exhibit.bare.is_empty() { " (Bare tiles are shaded.)" }
   } else if bed.examined_clue is some(clue) {
     "Step {step_label(game.seen, clue)}: {describe(clue.print)}.{sketch_remark(clue.print)}"
   } else if game.notes.is_solved {

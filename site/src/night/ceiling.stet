@@ -11,11 +11,9 @@ import ./tiles { Tiles }
 import ./vigil { vigil }
 
 pub view Ceiling(bed: vigil) {
-  live is_about_furniture = bed.exhibit is some(exhibit) and not exhibit.gaps.is_empty()
-
   <div class="ceiling sheet" class.shaken={bed.is_shaking}>
     <svg viewBox={grid.view_box} aria-hidden="true">
-      <Plaster shaded={if @is_about_furniture { game.seen.bare_tiles() } else { [] }}/>
+      <Plaster shaded={bed.exhibit?.bare else []}/>
       <Furniture bed={bed}/>
       for spot in game.case.lesson.room.creaks key spot { <ink.Creak spot={spot}/> }
       if bed.thump is some(spot) { <ink.Thump spot={spot}/> }

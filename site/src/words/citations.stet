@@ -1,8 +1,9 @@
 // What the solution and "Show me" promise to point out, proved for every Case. None of this runs.
 import ../rules/cases { Case, verdict }
 import ../rules/deduction
-import ../rules/evidence { Clue, Evidence }
+import ../rules/evidence { Clue, Evidence, accounts_for }
 import ../rules/floor { Tile }
+import ../rules/furniture { Placed, is_covered }
 import ../rules/habits { Resident }
 import ./exhibits { Exhibit, against, is_telling, solution }
 
@@ -43,4 +44,42 @@ pub proof fn a_habit_shows_where_it_is_due(case: Case, broom: Tile?, clue: Clue)
   spec pupil = case.lesson.parts[clue.part].pupil
   claim is_telling(clue, pupil)
     == any slip in clue.print.slips { pupil.makes(slip, clue.print.cues) }
+}
+
+// Whether this cast and furniture would do, for a reader who looks only at the shoes and at what a
+// line circles and shades.
+spec fn gets_past(line: Exhibit, seen: Evidence, cast: [Resident], layout: [Placed]) -> Bool {
+  accounts_for(Evidence { ..seen, clues: line.cited }, cast, layout)
+    and every spot in line.bare { not is_covered(layout, spot) }
+}
+
+// In a case that's closed, everybody else has a line whose marks alone rule them out of a part,
+// whoever their partner might be and however the furniture might be arranged.
+pub proof fn the_solution_is_enough(
+  case: Case,
+  broom: Tile?,
+  part: Int,
+  cast: [Resident],
+  layout: [Placed],
+) {
+  require 0 <= part < case.lesson.parts.size and cast.size == case.lesson.parts.size
+  require cast[part] != case.lesson.parts[part].pupil
+  require verdict(case.evidence(broom), case.lesson.pupils()) == :proved
+
+  spec seen = case.evidence(broom)
+  claim any line in solution(seen, part, case.lesson.parts[part].pupil) {
+    line.about.has(cast[part]) and not gets_past(line, seen, cast, layout)
+  }
+}
+
+// What "Show me" marks is enough to rule out a false accusation.
+pub proof fn a_rebuff_is_enough(case: Case, broom: Tile?, accused: [Resident], layout: [Placed]) {
+  require accused.size == case.lesson.parts.size
+
+  spec seen = case.evidence(broom)
+  claim if verdict(seen, accused) is :refuted(finding)
+      and finding.objection is some(objection)
+      and against(seen, finding.part, finding.suspect, objection) returns line {
+    not gets_past(line, seen, accused, layout)
+  }
 }

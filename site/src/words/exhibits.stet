@@ -10,8 +10,15 @@ import ./cast
 import ./prints { habit_name, listed, part_letter, slip_name, step_label }
 
 // A cited print is circled only in its own round, so a step that counts in both is cited twice.
-// `gaps` are the tiles where the suspect would need there to be furniture.
-pub data Exhibit { about: List<Resident>, text: Text, cited: List<Clue>, gaps: List<Tile> = [] }
+// `gaps` are the tiles where the suspect would need there to be furniture, and `bare` are those
+// that are shaded to show that there's none.
+pub data Exhibit {
+  about: List<Resident>,
+  text: Text,
+  cited: List<Clue>,
+  gaps: List<Tile> = [],
+  bare: List<Tile> = [],
+}
 
 // The round that a line opens on. It's the later one if any step is first cited there.
 pub fn Exhibit.round(self) -> Round {
@@ -267,12 +274,9 @@ fn stranded_partner(seen: Evidence, part: Int, suspect: Resident, dodges: [Dodge
 fn needing_furniture(seen: Evidence, suspect: Resident, dodges: [Dodge], snag: Str) -> Exhibit {
   cited = seen.clues.filter(clue => dodges.any(dodge => shows_dodge(clue, dodge, suspect)))
   text = "Only furniture would make {cast.name(suspect)} swerve at {steps(seen, cited)}. {snag}"
-  Exhibit {
-    about: [suspect],
-    text,
-    cited,
-    gaps: floor.tiles().filter(spot => dodges.any(it => it.tile == spot)),
-  }
+  gaps = floor.tiles().filter(spot => dodges.any(it => it.tile == spot))
+  bare = if dodges.all(it => it.tile.is_in_room()) { seen.bare_tiles() } else { [] }
+  Exhibit { about: [suspect], text, cited, gaps, bare }
 }
 
 // Whether this print has the dodge's swerve, with no habit of the suspect's to account for it.
