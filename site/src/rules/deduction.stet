@@ -19,7 +19,8 @@ pub type Objection =
   | foreign(clue: Clue, slip: Slip)
   // The furniture can't be arranged to explain all of these.
   | no_room(dodges: List<Dodge>)
-  // It can, but then nobody else fits the other part of the duet.
+  // It can, but then nobody else fits the other part of the duet. There are no dodges if nobody
+  // else would fit it anyway.
   | no_partner(dodges: List<Dodge>)
 
 // Whether the footprints that an objection cites are in the evidence, and show what it says.
@@ -83,6 +84,7 @@ spec fn suits(seen: Evidence, part: Int, suspect: Resident, layout: [Placed]) ->
 fn objection(seen: Evidence, layouts: [List<Placed>], part: Int, suspect: Resident) -> Objection? {
   claim if result is some(found) { is_borne_out(found, seen, part, suspect) }
   claim if result is some(:no_room(cited)) { not any_explains(layouts, cited) }
+  claim if result is some(:no_partner(cited)) { strands(cited, seen, layouts, part, suspect) }
   claim if result is some(:no_partner(_)) { seen.is_duet() }
   claim if result is none {
     any layout in layouts { suits(seen, part, suspect, layout) }
@@ -94,8 +96,25 @@ fn objection(seen: Evidence, layouts: [List<Placed>], part: Int, suspect: Reside
   fitting = layouts.filter(layout => explains(layout, needed))
   if fitting.is_empty() { return :no_room(fewest(needed, layouts)) }
 
-  if seen.is_duet() and not has_partner(seen, fitting, part, suspect) { return :no_partner(needed) }
-  none
+  if not seen.is_duet() or has_partner(seen, fitting, part, suspect) { return none }
+  :no_partner(if has_partner(seen, layouts, part, suspect) { needed } else { [] })
+}
+
+// Whether furniture that explains these swerves leaves nobody else to dance the other part.
+spec fn strands(
+  needed: [Dodge],
+  seen: Evidence,
+  layouts: [List<Placed>],
+  part: Int,
+  suspect: Resident,
+) -> Bool {
+  every layout in layouts {
+    every other: Resident {
+      if other != suspect and explains(layout, needed) {
+        not dances(seen, other_part(part), other, layout)
+      }
+    }
+  }
 }
 
 fn has_partner(seen: Evidence, layouts: [List<Placed>], part: Int, suspect: Resident) -> Bool {
@@ -322,5 +341,30 @@ pub spec fn all_have_grounds(found: [Finding], seen: Evidence) -> Bool {
 pub spec fn is_uncleared(found: [Finding], cast: [Resident]) -> Bool {
   every finding in found {
     if cast.get(finding.part) == finding.suspect { finding.objection is none }
+  }
+}
+
+// Whether these prints and bare tiles include all that an objection rests on.
+pub spec fn rests_on(
+  found: Objection,
+  seen: Evidence,
+  part: Int,
+  cited: [Clue],
+  bare: [Tile],
+) -> Bool {
+  match found {
+    :wrong_shoes => true
+    :missing(clue, _) | :foreign(clue, _) => cited.has(clue)
+    :no_room(needed) => (every dodge in needed { cited.has(dodge.clue) })
+      and (bare == seen.bare_tiles() or any dodge in needed { not dodge.tile.is_in_room() })
+    :no_partner(needed) => (every dodge in needed { cited.has(dodge.clue) })
+      and (every clue in seen.clues { clue.part == part or cited.has(clue) })
+      and bare == seen.bare_tiles()
+  }
+}
+
+pub spec fn is_cleared(found: [Finding], part: Int, suspect: Resident) -> Bool {
+  any finding in found {
+    finding.part == part and finding.suspect == suspect and finding.objection is not none
   }
 }

@@ -123,3 +123,45 @@ pub proof fn is_possible(seen: Evidence, layout: [Placed]) {
 
   furniture.is_genuine(layout, seen.pieces, seen.placements())
 }
+
+// Furniture that keeps off the bare tiles contradicts no footprint, and so is among the layouts.
+pub proof fn is_allowed(seen: Evidence, layout: [Placed]) {
+  require is_layout_of(layout, seen.pieces)
+  require every spot in seen.bare_tiles() { not is_covered(layout, spot) }
+  claim any found in seen.layouts() { found == layout }
+
+  furniture.holds_its_pieces(layout, seen.pieces)
+  prove every spot: Tile {
+    every clue in seen.clues {
+      if shows_bare(clue.print, spot) { not is_covered(layout, spot) }
+    }
+  } by {
+    prove if spot.is_in_room() { floor.tiles().has(spot) }
+  }
+
+  prove every clue in seen.clues {
+    every placed in layout { allows(clue.print, placed) }
+  } by {
+    prove shows_bare(clue.print, clue.print.step.tile)
+    prove clue.print.slips.has(:swerve_right)
+      or shows_bare(clue.print, clue.print.step.beside(:left))
+    prove clue.print.slips.has(:swerve_left)
+      or shows_bare(clue.print, clue.print.step.beside(:right))
+  }
+
+  furniture.is_found(layout, seen.pieces, seen.placements())
+}
+
+// And furniture that accounts for the evidence does keep off them.
+pub proof fn is_really_bare(seen: Evidence, cast: [Resident], layout: [Placed]) {
+  require accounts_for(seen, cast, layout)
+  claim every spot in seen.bare_tiles() { not is_covered(layout, spot) }
+
+  prove every clue in seen.clues {
+    every spot: Tile {
+      if shows_bare(clue.print, spot) { not is_covered(layout, spot) }
+    }
+  } by {
+    prove dances(seen, clue.part, cast[clue.part], layout)
+  }
+}

@@ -1,11 +1,11 @@
 // What the solution and "Show me" promise to point out, proved for every Case. None of this runs.
 import ../rules/cases { Case, verdict }
-import ../rules/deduction
+import ../rules/deduction { Finding, findings, is_cleared }
 import ../rules/evidence { Clue, Evidence, accounts_for }
 import ../rules/floor { Tile }
 import ../rules/furniture { Placed, is_covered }
 import ../rules/habits { Resident }
-import ./exhibits { Exhibit, against, is_telling, solution }
+import ./exhibits { Exhibit, against, argues, is_telling, solution }
 
 spec fn opens_on_a_print(line: Exhibit, seen: Evidence) -> Bool {
   any clue in line.cited { seen.clues.has(clue) and clue.round == line.round() }
@@ -65,11 +65,15 @@ pub proof fn the_solution_is_enough(
   require 0 <= part < case.lesson.parts.size and cast.size == case.lesson.parts.size
   require cast[part] != case.lesson.parts[part].pupil
   require verdict(case.evidence(broom), case.lesson.pupils()) == :proved
+  require solution(case.evidence(broom), part, case.lesson.parts[part].pupil) returns _
 
   spec seen = case.evidence(broom)
   claim any line in solution(seen, part, case.lesson.parts[part].pupil) {
     line.about.has(cast[part]) and not gets_past(line, seen, cast, layout)
   }
+
+  deduction.has_finding(seen, part, cast[part])
+  has_a_line(seen, part, case.lesson.parts[part].pupil, cast, layout)
 }
 
 // What "Show me" marks is enough to rule out a false accusation.
@@ -81,5 +85,70 @@ pub proof fn a_rebuff_is_enough(case: Case, broom: Tile?, accused: [Resident], l
       and finding.objection is some(objection)
       and against(seen, finding.part, finding.suspect, objection) returns line {
     not gets_past(line, seen, accused, layout)
+  }
+
+  arguments_are_enough(seen, accused, layout)
+}
+
+// A line can't get there by shading a tile that really has furniture on it.
+pub proof fn shading_is_honest(case: Case, broom: Tile?) {
+  claim every spot in case.evidence(broom).bare_tiles() {
+    not is_covered(case.lesson.room.furniture, spot)
+  }
+
+  evidence.is_really_bare(case.evidence(broom), case.lesson.pupils(), case.lesson.room.furniture)
+}
+
+proof fn has_a_line(
+  seen: Evidence,
+  part: Int,
+  pupil: Resident,
+  cast: [Resident],
+  layout: [Placed],
+) {
+  require 0 <= part < cast.size and solution(seen, part, pupil) returns _
+  require findings(seen) returns _ and is_cleared(findings(seen), part, cast[part])
+  claim any line in solution(seen, part, pupil) {
+    line.about.has(cast[part]) and not gets_past(line, seen, cast, layout)
+  }
+
+  arguments_are_enough(seen, cast, layout)
+}
+
+proof fn arguments_are_enough(seen: Evidence, cast: [Resident], layout: [Placed]) {
+  require findings(seen) returns _
+  claim every finding in findings(seen) {
+    every line: Exhibit { stops(line, finding, seen, cast, layout) }
+  }
+
+  prove every finding in findings(seen) {
+    every line: Exhibit { stops(line, finding, seen, cast, layout) }
+  } by {
+    if finding.objection is some(objection)
+        and argues(line, objection, seen, finding.part, finding.suspect)
+        and gets_past(line, seen, cast, layout) {
+      deduction.is_enough(
+        seen,
+        finding,
+        Evidence { ..seen, clues: line.cited },
+        line.bare,
+        cast,
+        layout,
+      )
+    }
+  }
+}
+
+spec fn stops(
+  line: Exhibit,
+  finding: Finding,
+  seen: Evidence,
+  cast: [Resident],
+  layout: [Placed],
+) -> Bool {
+  if finding.objection is some(objection)
+      and cast.get(finding.part) == finding.suspect
+      and argues(line, objection, seen, finding.part, finding.suspect) {
+    not gets_past(line, seen, cast, layout)
   }
 }

@@ -1,6 +1,6 @@
 // Turns deduction's findings into sentences, and into footprints to circle.
 import ../rules/deduction {
-  Dodge, Objection, all_have_grounds, has_grounds, is_borne_out, other_part,
+  Dodge, Objection, all_have_grounds, has_grounds, is_borne_out, other_part, rests_on,
 }
 import ../rules/evidence { Clue, Evidence, Round, has_first_steps, shows_bare }
 import ../rules/floor { Tile }
@@ -39,6 +39,8 @@ pub fn solution(seen: Evidence, part: Int, pupil: Resident) -> List<Exhibit> {
     every clue in line.cited { seen.clues.has(clue) }
   }
 
+  claim every line in result { shades_only_bare_tiles(line, seen) }
+
   claim if 0 <= part < seen.shoes.size
       and has_first_steps(seen)
       and all_have_grounds(deduction.findings(seen), seen) {
@@ -76,6 +78,10 @@ pub fn solution(seen: Evidence, part: Int, pupil: Resident) -> List<Exhibit> {
   argument + [shoes(seen, part, wrongly_shod)]
 }
 
+spec fn shades_only_bare_tiles(line: Exhibit, seen: Evidence) -> Bool {
+  line.bare.is_empty() or line.bare == seen.bare_tiles()
+}
+
 // Whether one of this neighbor's habits is due at this print.
 pub spec fn is_telling(clue: Clue, resident: Resident) -> Bool {
   any slip: Slip { resident.makes(slip, clue.print.cues) }
@@ -92,7 +98,7 @@ pub spec fn is_signature(line: Exhibit, seen: Evidence, part: Int, pupil: Reside
 }
 
 fn signature(seen: Evidence, part: Int, pupil: Resident) -> Exhibit {
-  claim is_signature(result, seen, part, pupil)
+  claim is_signature(result, seen, part, pupil) and result.bare.is_empty()
 
   own = seen.clues.filter(clue => clue.part == part)
   var phrases = List<Text>(), cited = List<Clue>()
@@ -132,23 +138,14 @@ spec fn supports(clue: Clue, objection: Objection, part: Int, suspect: Resident)
     :no_room(dodges) => any dodge in dodges {
       needs_furniture_on(dodge.tile, clue, suspect) or shows_bare(print, dodge.tile)
     }
-    :no_partner([]) => clue.part != part
-    :no_partner(dodges) => any dodge in dodges { needs_furniture_on(dodge.tile, clue, suspect) }
+    :no_partner(dodges) => clue.part != part
+      or any dodge in dodges { needs_furniture_on(dodge.tile, clue, suspect) }
   }
 }
 
 spec fn needs_furniture_on(spot: Tile, clue: Clue, suspect: Resident) -> Bool {
   any slip in clue.print.slips {
     dodged_tile(clue.print.step, slip) == spot and not suspect.makes(slip, clue.print.cues)
-  }
-}
-
-// Whether a line cites every print that deduction's objection rests on.
-spec fn cites_grounds(line: Exhibit, objection: Objection) -> Bool {
-  match objection {
-    :wrong_shoes => true
-    :missing(clue, _) | :foreign(clue, _) => line.cited.has(clue)
-    :no_room(dodges) | :no_partner(dodges) => every dodge in dodges { line.cited.has(dodge.clue) }
   }
 }
 
@@ -161,16 +158,22 @@ pub spec fn argues(
 ) -> Bool {
   line.about.has(suspect)
     and (every clue in line.cited { supports(clue, objection, part, suspect) })
-    and if is_borne_out(objection, seen, part, suspect) { cites_grounds(line, objection) }
+    and if is_borne_out(objection, seen, part, suspect) {
+      rests_on(objection, seen, part, line.cited, line.bare)
+    }
 }
 
 pub fn against(seen: Evidence, part: Int, suspect: Resident, objection: Objection) -> Exhibit {
   claim result.about == [suspect]
+  claim shades_only_bare_tiles(result, seen)
   claim every clue in result.cited {
     seen.clues.has(clue) and supports(clue, objection, part, suspect)
   }
 
-  claim if is_borne_out(objection, seen, part, suspect) { cites_grounds(result, objection) }
+  claim if is_borne_out(objection, seen, part, suspect) {
+    rests_on(objection, seen, part, result.cited, result.bare)
+  }
+
   claim if has_first_steps(seen) and has_grounds(objection, seen, part, suspect) {
     not result.cited.is_empty()
   }
@@ -186,7 +189,7 @@ pub fn against(seen: Evidence, part: Int, suspect: Resident, objection: Objectio
 }
 
 fn shoes(seen: Evidence, part: Int, suspects: [Resident]) -> Exhibit {
-  claim result.about == suspects
+  claim result.about == suspects and result.bare.is_empty()
   claim every clue: Clue {
     result.cited.has(clue) == (seen.clues.has(clue) and clue.part == part and clue.number == 1)
   }
@@ -255,20 +258,19 @@ fn scattered_swerves(seen: Evidence, suspect: Resident, dodges: [Dodge]) -> Exhi
   )
 }
 
+// A good step can rule a partner out as well as a slip can, so this cites all of the other part.
 fn stranded_partner(seen: Evidence, part: Int, suspect: Resident, dodges: [Dodge]) -> Exhibit {
   partner = "pupil {part_letter(other_part(part))}"
-  if dodges.is_empty() {
+  exhibit = if dodges.is_empty() {
     text = "Only {cast.name(suspect)} fits {partner}’s prints, and nobody can dance both parts."
-    theirs = seen.clues.filter(it => it.part != part)
-    slipped = theirs.filter(it => not it.print.slips.is_empty())
-    return Exhibit {
-      about: [suspect],
-      text,
-      cited: if slipped.is_empty() { theirs } else { slipped },
-    }
+    Exhibit { about: [suspect], text, cited: [] }
+  } else {
+    snag = "Put it there, and nobody else fits {partner}’s prints."
+    needing_furniture(seen, suspect, dodges, snag)
   }
 
-  needing_furniture(seen, suspect, dodges, "Put it there, and nobody else fits {partner}’s prints.")
+  theirs = seen.clues.filter(it => it.part != part)
+  Exhibit { ..exhibit, cited: exhibit.cited + theirs, bare: seen.bare_tiles() }
 }
 
 fn needing_furniture(seen: Evidence, suspect: Resident, dodges: [Dodge], snag: Str) -> Exhibit {

@@ -86,6 +86,7 @@ test "a suspect can be cleared by what the other part needs" {
   var duet = Lesson { room, parts: [lead, partner], haunts: [] }
   expect line_about(:admiral, duet)
     == "Only furniture would make Admiral Buoy swerve at step A2. Put it there, and nobody else fits pupil B’s prints."
+  expect_every_line_borne_out(duet, none)
 
   duet.parts[0] = Part { pupil: :undertaker, steps: phrase(tile(1, 1), compass("E")) }
   expect line_about(:judge, duet)

@@ -88,9 +88,8 @@ fn implied_by(seen: Evidence, part: Int, line: Exhibit, named: [Clue]) -> List<C
     own
   } else if line.text.contains("soles are") {
     own.filter(it => it.number == 1)
-  } else if line.text.contains("nobody can dance both parts") {
-    is_faultless = seen.clues.all(it => it.part == part or it.print.slips.is_empty())
-    seen.clues.filter(it => it.part != part and (is_faultless or not it.print.slips.is_empty()))
+  } else if between(line.text, "fits pupil ", "’s prints") is some(letter) {
+    seen.clues.filter(it => step_label(seen, it).starts_with(letter))
   } else {
     []
   }

@@ -74,3 +74,49 @@ pub proof fn is_complete(seen: Evidence, cast: [Resident]) {
     evidence.is_possible(seen, layout)
   }
 }
+
+// What an objection rests on is enough to rule its suspect out, without the rest of the evidence.
+pub proof fn is_enough(
+  seen: Evidence,
+  finding: Finding,
+  shown: Evidence,
+  bare: [Tile],
+  cast: [Resident],
+  layout: [Placed],
+) {
+  require findings(seen) returns _ and findings(seen).has(finding)
+  require finding.objection is some(found)
+    and rests_on(found, seen, finding.part, shown.clues, bare)
+  require shown.pieces == seen.pieces and shown.shoes == seen.shoes
+  require accounts_for(shown, cast, layout) and every spot in bare { not is_covered(layout, spot) }
+  claim cast.get(finding.part) != finding.suspect
+
+  spec part = finding.part
+  prove finding.objection == objection(seen, seen.layouts(), part, finding.suspect)
+  prove dances(shown, part, cast[part], layout)
+  furniture.holds_its_pieces(layout, seen.pieces)
+  if bare == seen.bare_tiles() { evidence.is_allowed(seen, layout) }
+
+  spec other = other_part(part)
+  prove if finding.objection is some(:no_partner(_)) {
+    cast[other] != cast[part]
+      and dances(shown, other, cast[other], layout)
+      and dances(seen, other, cast[other], layout)
+  }
+
+  prove if cast[part] == finding.suspect and finding.objection is some(:no_room(needed)) {
+    explains(layout, needed)
+  }
+
+  prove if cast[part] == finding.suspect and finding.objection is some(:no_partner(needed)) {
+    explains(layout, needed)
+  }
+}
+
+// Nobody is overlooked.
+pub proof fn has_finding(seen: Evidence, part: Int, suspect: Resident) {
+  require 0 <= part < seen.shoes.size
+  claim if findings(seen) returns found {
+    any finding in found { finding.part == part and finding.suspect == suspect }
+  }
+}
