@@ -74,3 +74,15 @@ test "a double click on Accuse leaves the rebuff open" {
   box = tab.bounding_box(css("dialog"))
   expect box.x + box.width < pressed.x + pressed.width / 2.0
 }
+
+test "a swerve that would need furniture inside the wall is put down to the wall" {
+  set_time_limit(120s)
+
+  // In Encore 12, the bishop hops off a creak and away from the wall.
+  tab = open_night(19)
+  accuse(tab, ["Mr. Sallow"])
+  tab.click("Show me")
+  expect circled(tab) == ["2,0"] and tab.count(css(".gap, .bare")) == 0
+  expect caption(tab)
+    == "Only furniture would make Mr. Sallow swerve at step 2. But it would have to be inside the wall."
+}
