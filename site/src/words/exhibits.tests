@@ -50,7 +50,7 @@ test "every line cites just the prints that bear it out, and puts each in its ow
 
 type Weeknight = Int where 1 <= it <= 7
 
-test "every line is borne out, whoever dances and wherever the cat goes" (
+test "every line is borne out, whoever dances and wherever the creaks and the cat are" (
   night: Weeknight,
   seed: Int,
 ) {
@@ -64,6 +64,7 @@ test "every line is borne out, whoever dances and wherever the cat goes" (
 
   cats = rng.sample(floor.tiles().filter(it => not trodden(lesson.parts).has(it)), 2)
   lesson.room.cat = cats[0]
+  lesson.room.creaks = rng.sample(trodden(lesson.parts), 2)
   expect_every_line_borne_out(lesson, cats[1])
 }
 

@@ -13,9 +13,10 @@ type Point = kept(Habit) | lacked(Habit) | foreign(Slip) | dodge | bare
 fn shows(print: Footprint, point: Point, line: Exhibit) -> Bool {
   suspect = line.about[0]
 
-  // Furniture that would have to be inside the wall has no tile to mark as a gap.
+  // A line has to show where the furniture would be, by marking the tile or by naming the wall.
+  names_wall = line.text.contains("the wall")
   sides = Side.all.filter(
-    it => line.gaps.has(print.step.beside(it)) or (line.gaps.is_empty() and print.cues.wall == it)
+    it => line.gaps.has(print.step.beside(it)) or (names_wall and print.cues.wall == it)
   )
   dodges = sides.map(it => swerve(it.other()))
   match point {
@@ -95,8 +96,19 @@ fn implied_by(seen: Evidence, part: Int, line: Exhibit, named: [Clue]) -> List<C
   }
 }
 
+// The tiles that a sentence speaks of are there to see.
+fn expect_tiles_marked(line: Exhibit) {
+  text = line.text
+  if text.contains("that tile") or text.contains("the tile") { expect line.gaps.size == 1 }
+  if text.contains("both places") { expect line.gaps.size == 2 }
+  if text.contains("all those places") { expect line.gaps.size > 2 }
+  if text.contains("bare") { expect not line.bare.is_empty() }
+}
+
 // `circled` has the prints of either dance that have a ring while that dance is showing.
 pub fn expect_borne_out(seen: Evidence, part: Int, line: Exhibit, circled: [Clue]) {
+  expect_tiles_marked(line)
+
   var meant = List<Clue>()
   for (point, phrase) in points(line.text) {
     named = named_by(seen, phrase)
