@@ -229,6 +229,10 @@ fn foreign_slip(seen: Evidence, suspect: Resident, clue: Clue, slip: Slip) -> Ex
 }
 
 fn lone_swerve(seen: Evidence, suspect: Resident, dodge: Dodge) -> Exhibit {
+  if not dodge.tile.is_in_room() {
+    return needing_furniture(seen, suspect, [dodge], "But it would have to be inside the wall.")
+  }
+
   witness = seen.witness_to_bare(dodge.tile) else return needing_furniture(
     seen,
     suspect,
