@@ -1,5 +1,5 @@
 import test_tabs { css }
-import ../playing { accuse, caption, circled, open_night, thump }
+import ../playing { accuse, caption, circled, open_night, press_tile, thump }
 
 with test_tabs
 
@@ -85,4 +85,20 @@ test "a swerve that would need furniture inside the wall is put down to the wall
   expect circled(tab) == ["2,0"] and tab.count(css(".gap, .bare")) == 0
   expect caption(tab)
     == "Only furniture would make Mr. Sallow swerve at step 2. But it would have to be inside the wall."
+}
+
+test "furniture that would reach both swerves is ruled out by the bare tiles" {
+  tab = open_night(4)
+  tab.click("Pencil in the piano")
+  press_tile(tab, 1, 1)
+  tab.click("Pencil in the sofa")
+  press_tile(tab, 5, 4)
+  for middle in ["250 350", "550 350"] {
+    expect tab.count(css(".tick[transform='translate({middle})']")) == 1
+  }
+
+  accuse(tab, ["Judge Oakum", "Mrs. Hush"])
+  expect tab.texts(css(".reason")) == [
+    "Only furniture would make Judge Oakum swerve at steps A2 and A5. However it’s arranged, it won’t reach both places and keep off the bare tiles.",
+  ]
 }
