@@ -3,6 +3,7 @@
 import ../rules/evidence { Clue, Evidence, Round }
 import ../rules/floor { Side }
 import ../rules/footprints { Footprint }
+import ../rules/furniture
 import ../rules/habits { Habit, Slip, swerve }
 import ./exhibits { Exhibit }
 import ./prints { habit_name, slip_name, step_label }
@@ -105,9 +106,20 @@ fn expect_tiles_marked(line: Exhibit) {
   if text.contains("bare") { expect not line.bare.is_empty() }
 }
 
+// Tries to do what a sentence says that the furniture can't, on just the terms that it gives.
+fn expect_out_of_reach(seen: Evidence, line: Exhibit) {
+  trodden = seen.clues.map(it => it.print.step.tile)
+  barred = if line.text.contains("keep off the bare") { line.bare } else { trodden }
+  anywhere = seen.pieces.flat_map(piece => furniture.placements(piece))
+  free = anywhere.filter(it => not barred.any(spot => it.covers(spot)))
+  layouts = furniture.layouts(seen.pieces, free)
+  expect layouts.first_where(it => line.gaps.all(spot => furniture.is_covered(it, spot))) is none
+}
+
 // `circled` has the prints of either dance that have a ring while that dance is showing.
 pub fn expect_borne_out(seen: Evidence, part: Int, line: Exhibit, circled: [Clue]) {
   expect_tiles_marked(line)
+  if line.text.contains(" reach ") { expect_out_of_reach(seen, line) }
 
   var meant = List<Clue>()
   for (point, phrase) in points(line.text) {
