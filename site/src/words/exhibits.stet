@@ -258,7 +258,7 @@ fn scattered_swerves(seen: Evidence, suspect: Resident, dodges: [Dodge]) -> Exhi
     seen,
     suspect,
     dodges,
-    "However it’s arranged, it won’t reach {places} at once.",
+    "However it’s arranged, it won’t reach {places} and keep off the bare tiles.",
   )
 }
 
