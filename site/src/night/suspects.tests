@@ -102,3 +102,10 @@ test "furniture that would reach both swerves is ruled out by the bare tiles" {
     "Only furniture would make Judge Oakum swerve at steps A2 and A5. However it’s arranged, it won’t reach both places and keep off the bare tiles.",
   ]
 }
+
+test "one neighbor who's cleared by borrowed shoes is spoken of as one" {
+  tab = open_night(5)
+  accuse(tab, ["Judge Oakum"])
+  expect tab.texts(css(".reason"))
+    == ["The pupil’s ribbed soles are borrowed. That clears Judge Oakum, who owns some."]
+}
