@@ -1,10 +1,11 @@
 // Checks a line of an argument as a player would. It finds the prints that the sentence names, and
 // looks at whether they show what it says, and whether they're the ones that are circled.
-import ../rules/evidence { Clue, Evidence, Round }
+import ../rules/evidence { Clue, Evidence, Round, Shoes }
 import ../rules/floor { Side }
 import ../rules/footprints { Footprint }
 import ../rules/furniture
-import ../rules/habits { Habit, Slip, swerve }
+import ../rules/habits { Habit, Resident, Slip, Tread, swerve }
+import ./cast
 import ./exhibits { Exhibit }
 import ./prints { habit_name, slip_name, step_label }
 
@@ -116,9 +117,22 @@ fn expect_out_of_reach(seen: Evidence, line: Exhibit) {
   expect layouts.first_where(it => line.gaps.all(spot => furniture.is_covered(it, spot))) is none
 }
 
+// A line about shoes describes the right pair, and names just the neighbors whom it clears.
+fn expect_true_of_shoes(pair: Shoes, line: Exhibit) {
+  text = line.text
+  expect Tread.all.filter(it => text.contains(it.name)) == [pair.tread]
+  expect text.contains("borrowed") == pair.is_borrowed
+  expect Resident.all.filter(it => text.contains(cast.name(it))) == line.about
+  expect line.about.all(it => (it.tread == pair.tread) == pair.is_borrowed)
+  if between(text, ", who ", " ") is some(verb) {
+    expect verb.ends_with("s") == (line.about.size == 1)
+  }
+}
+
 // `circled` has the prints of either dance that have a ring while that dance is showing.
 pub fn expect_borne_out(seen: Evidence, part: Int, line: Exhibit, circled: [Clue]) {
   expect_tiles_marked(line)
+  if line.text.contains("soles are") { expect_true_of_shoes(seen.shoes[part], line) }
   if line.text.contains(" reach ") { expect_out_of_reach(seen, line) }
 
   var meant = List<Clue>()
