@@ -200,7 +200,8 @@ fn shoes(seen: Evidence, part: Int, suspects: [Resident]) -> Exhibit {
   whose = if seen.is_duet() { "Pupil {part_letter(part)}’s" } else { "The pupil’s" }
   names = listed(suspects.map(it => "{cast.name(it)}"))
   text = if pair.is_borrowed {
-    "{whose} {pair.tread.name} soles are borrowed. That clears {names}, who own some."
+    own = if suspects.size == 1 { "owns" } else { "own" }
+    "{whose} {pair.tread.name} soles are borrowed. That clears {names}, who {own} some."
   } else {
     "{whose} own soles are {pair.tread.name}. That clears {names}."
   }
