@@ -36,6 +36,23 @@ test "a sofa can be turned against the wall, and rubbed out" {
   expect tab.count(css(".penciled")) == 0 and marks(tab) == (0, 0)
 }
 
+test "a sofa that's drawn or turned into the piano doesn't rub it out" {
+  tab = open_night(4)
+  tab.click("Pencil in the piano")
+  press_tile(tab, 5, 1)
+  tab.click("Pencil in the sofa")
+  press_tile(tab, 5, 0)
+  if each(true, false) { tab.click("Turn") } else { press_tile(tab, 3, 1) }
+  expect tab.count(css("svg > .penciled")) == 2
+  expect outline(tab, :piano) == "translate(600 200) rotate(0)"
+  expect outline(tab, :sofa) == "translate(650 50) rotate(0)"
+  expect caption(tab)
+    == "Your piano is in the way. Choose another tile for the sofa, or move the piano."
+
+  press_tile(tab, 0, 0)
+  expect caption(tab).starts_with("Where is the sofa?")
+}
+
 test "Escape puts the pencil down" {
   tab = open_night(2)
   tab.click("Pencil in the piano")
