@@ -13,13 +13,26 @@ pub fn Sketch.outline_of(self, piece: Piece) -> Placed? {
   @pieces.first_where(it => it.piece == piece)
 }
 
+// Working on one piece never costs you another.
+spec fn keeps_the_rest(before: [Placed], after: [Placed], piece: Piece) -> Bool {
+  every other: Placed {
+    if other.piece != piece { after.has(other) == before.has(other) }
+  }
+}
+
 // Drawing a piece rubs out its old outline, and any other that's in the way.
 pub fn Sketch.draw(edit self, placed: Placed) {
+  claim keeps_the_rest(old @pieces, @pieces, placed.piece)
+
   @pieces.retain(other => other.piece != placed.piece and not other.overlaps(placed))
   @pieces.push(placed)
 }
 
-pub fn Sketch.rub_out(edit self, piece: Piece) { @pieces.retain(other => other.piece != piece) }
+pub fn Sketch.rub_out(edit self, piece: Piece) {
+  claim keeps_the_rest(old @pieces, @pieces, piece) and @outline_of(piece) is none
+
+  @pieces.retain(other => other.piece != piece)
+}
 
 pub type Bearing = explains(Piece) | contradicts(Piece)
 
