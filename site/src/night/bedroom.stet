@@ -96,7 +96,9 @@ view Drafting(bed: vigil, piece: Piece) {
 }
 
 view Thought(bed: vigil) {
-  if bed.tool is :pencil(piece) {
+  if bed.tool is :pencil(piece) and bed.obstacle is some(other) {
+    "Your {other.name} is in the way. Choose another tile for the {piece.name}, or move the {other.name}."
+  } else if bed.tool is :pencil(piece) {
     "Where is the {piece.name}? It covers {piece.length} tiles by {piece.depth}. Swerves that it explains get a tick, and prints that deny it get a cross."
   } else if bed.tool == :broom {
     "You get one thump, so choose a tile. The cat will bolt to the paw mark that’s farthest from it, and the dance will begin again."

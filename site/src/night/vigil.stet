@@ -49,6 +49,9 @@ pub helper vigil(starts_playing: Bool) {
   pub live tool: Tool = if @is_usable { @held } else { :eyes }
   var is_turned = false
 
+  // The piece that has just stopped the pencil from drawing.
+  pub var obstacle: Piece? = none
+
   // The tile that the pointer or the keyboard is on.
   pub var aim: Tile? = none
 
@@ -71,6 +74,7 @@ pub helper vigil(starts_playing: Bool) {
   pub fn pick_up(wanted: Tool) {
     @held = if @tool == wanted { :eyes } else { wanted }
     @examined = none
+    @obstacle = none
     @exhibit = none
     if wanted is :pencil(piece) {
       @is_turned = game.sketch.outline_of(piece)?.is_turned else false
@@ -80,7 +84,7 @@ pub helper vigil(starts_playing: Bool) {
   pub fn turn(piece: Piece) {
     @is_turned = not @is_turned
     drawn = game.sketch.outline_of(piece) else return
-    game.pencil_in(place(piece, drawn.corner, is_turned: @is_turned))
+    @obstacle = game.pencil_in(place(piece, drawn.corner, is_turned: @is_turned))
   }
 
   pub fn press(spot: Tile) {
@@ -88,7 +92,7 @@ pub helper vigil(starts_playing: Bool) {
     @exhibit = none
     match @tool {
       :eyes => @examined = spot
-      :pencil(piece) => game.pencil_in(place(piece, spot, is_turned: @is_turned))
+      :pencil(piece) => @obstacle = game.pencil_in(place(piece, spot, is_turned: @is_turned))
       :broom => strike(spot)
     }
   }

@@ -20,12 +20,21 @@ spec fn keeps_the_rest(before: [Placed], after: [Placed], piece: Piece) -> Bool 
   }
 }
 
-// Drawing a piece rubs out its old outline, and any other that's in the way.
-pub fn Sketch.draw(edit self, placed: Placed) {
+// Drawing a piece rubs out its old outline. If another piece is in the way, this returns that one
+// and draws nothing.
+pub fn Sketch.draw(edit self, placed: Placed) -> Piece? {
   claim keeps_the_rest(old @pieces, @pieces, placed.piece)
+  claim if result is none { @outline_of(placed.piece) == placed } else { identical(self, old self) }
+  claim (result is none)
+    == every other in old @pieces { other.piece == placed.piece or not other.overlaps(placed) }
 
-  @pieces.retain(other => other.piece != placed.piece and not other.overlaps(placed))
+  for other in @pieces {
+    if other.piece != placed.piece and other.overlaps(placed) { return other.piece }
+  }
+
+  @rub_out(placed.piece)
   @pieces.push(placed)
+  none
 }
 
 pub fn Sketch.rub_out(edit self, piece: Piece) {

@@ -29,7 +29,8 @@ pub fn go_to(wanted: Night) { @saved.change(it => it.go_to(wanted)) }
 
 pub fn note(sighting: Sighting) { @saved.change(it => it.note(sighting)) }
 
-pub fn pencil_in(placed: Placed) {
+// Returns the piece that's in the way, if there is one.
+pub fn pencil_in(placed: Placed) -> Piece? {
   tonight = @night
   @saved.change(it => it.page_for(tonight).sketch.draw(placed))
 }
