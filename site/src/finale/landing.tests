@@ -73,3 +73,25 @@ test "starting again asks first, and then erases the week" {
   expect tab.texts(css(".chapter small")) == ["Monday"] and tab.is_disabled("Tuesday")
   expect tab.is_visible("Broom")
 }
+
+test "a tab that was at the show when the week was erased still gets Sunday's solution" {
+  set_time_limit(120s)
+  tab = open_night(8)
+  other = open_tab("/")
+  other.click("The show")
+  tab.click("The show")
+  tab.click("Start the week again")
+  tab.click("Erase")
+  for names in answers[..6] {
+    thump(tab, 0, 0)
+    accuse(tab, names)
+    tab.click("Sleep until morning")
+    tab.click("Go to bed")
+  }
+
+  thump(other, 0, 0)
+  accuse(other, answers[6])
+  expect other.count(css("#solution")) == 1
+  other.click("Answer the door")
+  expect other.count(css(".figure.pajamas")) == 8
+}
