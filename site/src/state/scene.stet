@@ -11,6 +11,9 @@ pub var on_stairs = Resident.judge
 var is_door_open = false
 pub live is_at_show = @is_door_open and game.has_named_everyone
 
+// A door that was open any sooner would start the show in place of Sunday's solution.
+tested claim if @is_door_open { game.has_named_everyone }
+
 pub fn open_door() {
   @is_door_open = true
   go_to(:night)
