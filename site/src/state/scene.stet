@@ -14,6 +14,13 @@ pub live is_at_show = @is_door_open and game.has_named_everyone
 // A door that was open any sooner would start the show in place of Sunday's solution.
 tested claim if @is_door_open { game.has_named_everyone }
 
+// Another tab may start the week again.
+task shut_door {
+  run while not game.has_named_everyone
+
+  @is_door_open = false
+}
+
 pub fn open_door() {
   @is_door_open = true
   go_to(:night)
