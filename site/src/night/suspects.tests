@@ -1,5 +1,5 @@
-import test_tabs { css }
-import ../playing { accuse, caption, circled, open_night, press_tile, thump }
+import test_tabs { css, open_tab }
+import ../playing { accuse, caption, circled, open_night, point_at, press_tile, thump }
 
 with test_tabs
 
@@ -43,6 +43,16 @@ test "crossing off a suspect withdraws the finger, and is saved" {
   expect tab.texts(css(".struck .name")) == ["Miss Crake"]
   tab.click("Cross off Miss Crake")
   expect tab.count(css(".struck")) == 0
+}
+
+test "crossing off in another tab withdraws the finger too, but only for that part" {
+  tab = open_night(6)
+  other = open_tab("/")
+  point_at(tab, ["Mr. Sallow", "Judge Oakum"])
+  other.click("Cross off Judge Oakum")
+  expect tab.texts(css(".notebook footer")) == ["Accuse Mr. Sallow and Judge Oakum"]
+  other.click("Cross off Mr. Sallow")
+  expect tab.texts(css(".notebook footer")) == ["Now name pupil A"]
 }
 
 test "a duet needs two different names, and each part has its own crossings-off" {
