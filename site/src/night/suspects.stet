@@ -17,6 +17,11 @@ pub helper lineup() {
   pub live is_complete = @picks.all(it => it is not none)
   pub live accused = @picks.filter_map(it => it)
 
+  // You never point at somebody whom you've crossed off for that part.
+  tested claim every strike in game.notes.strikes {
+    @picks.get(strike.part) != some(some(strike.resident))
+  }
+
   pub fn open_at(wanted: Int) { @part = wanted }
 
   // Nobody dances both parts, so this takes them out of the other.
