@@ -34,9 +34,14 @@ pub helper lineup() {
     if not was_picked { @picks[@part] = resident }
   }
 
-  pub fn toggle_strike(resident: Resident) {
-    if @picks[@part] == resident { @picks[@part] = none }
-    game.toggle(Strike { part: @part, resident })
+  // This follows the saved game, since the crossing off may be done in another tab.
+  task withdraw_finger {
+    restart on game.notes.strikes
+
+    for index in 0..@picks.size {
+      resident = @picks[index] else continue
+      if game.notes.strikes.has(Strike { part: index, resident }) { @picks[index] = none }
+    }
   }
 }
 
@@ -100,7 +105,8 @@ view Footwear(part: Int) {
 
 view Suspect(line: lineup, resident: Resident) {
   live is_picked = line.picks[line.part] == resident
-  live is_struck = game.notes.strikes.has(Strike { part: line.part, resident })
+  live strike = Strike { part: line.part, resident }
+  live is_struck = game.notes.strikes.has(@strike)
 
   <Entry resident={resident} is_chosen={@is_picked} is_struck={@is_struck}>
     <button
@@ -108,7 +114,7 @@ view Suspect(line: lineup, resident: Resident) {
       aria-label="Cross off {cast.name(resident)}"
       data-tip="Cross off"
       aria-pressed={@is_struck}
-      on.click={line.toggle_strike(resident)}
+      on.click={game.toggle(@strike)}
     >
       <Icon name={icons.x}/>
     </button>
