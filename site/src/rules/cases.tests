@@ -24,6 +24,18 @@ test "a lesson is refused if a pupil takes no steps" {
   expect not lesson.is_danceable()
 }
 
+test "a lesson is refused if it has two of a piece, or a turn that isn't taken" {
+  var lesson = past_the_piano(:admiral, haunts: good_haunts)
+  expect Case.check(lesson) is not none
+  if each(true, false) {
+    lesson.room.furniture.push(place(:piano, tile(7, 4)))
+  } else {
+    lesson.parts[0].steps[3].turn = :left
+  }
+
+  expect Case.check(lesson) is none
+}
+
 // The dentist (A) shies from the cat (c), and the bishop (B) hops on a creak. The admiral would
 // need the trunk under the cat, and the undertaker would need it at x, so they can't both have
 // danced.
