@@ -1,8 +1,9 @@
 // A case is a lesson that's fair to set, and that can judge an accusation.
 import ./deduction { Finding, findings, has_clashing_pair, pairs_fit }
 import ./evidence { Evidence, accounts_for, has_first_steps }
-import ./floor { Tile }
+import ./floor { Tile, has_true_turns }
 import ./footprints { Room }
+import ./furniture { Piece }
 import ./habits { Resident }
 import ./lessons { Lesson, holds_dance, is_in_order }
 
@@ -10,6 +11,10 @@ pub type Case { pub readonly lesson: Lesson }
   claim @lesson.is_danceable() and not @lesson.haunts.is_empty()
   claim every haunt in @lesson.haunts { is_settled(@lesson, haunt) }
   claim has_only_fitting_pairs(@lesson.evidence(none))
+  // Deduction knows no more than you do: there's one of each piece, and a turn is one that you can
+  // see.
+  claim every piece: Piece { @lesson.pieces().count(it => it == piece) <= 1 }
+  claim every part in @lesson.parts { has_true_turns(part.steps) }
 
 spec fn has_only_fitting_pairs(seen: Evidence) -> Bool {
   pairs_fit(findings(seen), seen, seen.layouts())
