@@ -111,6 +111,13 @@ pub fn phrase(start: Tile, moves: [Heading]) -> List<Step> {
   steps
 }
 
+pub fn is_phrase(steps: [Step]) -> Bool {
+  claim if result { not steps.is_empty() and has_true_turns(steps) }
+
+  first = steps.first() else return false
+  steps == phrase(first.tile, steps[1..].map(step => step.heading))
+}
+
 // Reads moves that are written in the source as compass letters, such as "EENW".
 pub fn compass(letters: Str) -> List<Heading> {
   var moves = List<Heading>()

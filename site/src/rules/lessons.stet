@@ -1,6 +1,6 @@
 // What really happens upstairs, and the evidence that it leaves.
 import ./evidence { Clue, Evidence, Round, Shoes }
-import ./floor { Step, Tile }
+import ./floor { Step, Tile, is_phrase }
 import ./footprints { Room, is_made_in, is_print_of }
 import ./furniture { Piece, Placed, is_covered, is_layout_of }
 import ./habits { Resident, Tread }
@@ -27,7 +27,8 @@ pub fn Lesson.is_danceable(self) -> Bool {
   used = trodden(@parts) + [@room.cat] + @haunts
   is_layout_of(@room.furniture, @pieces())
     and (@parts.size == 1 or (@parts.size == 2 and @parts[0].pupil != @parts[1].pupil))
-    and @parts.all(part => not part.steps.is_empty() and part.borrowed != part.pupil.tread)
+    and Piece.all.all(piece => @pieces().count(it => it == piece) <= 1)
+    and @parts.all(part => is_phrase(part.steps) and part.borrowed != part.pupil.tread)
     and @parts.all(part => part.steps.all(step => not is_covered(@room.furniture, step.tile)))
     and used.all(spot => spot.is_in_room())
     and Set.of(used).size == used.size
