@@ -15,6 +15,8 @@ pub type Case { pub readonly lesson: Lesson }
   // see.
   claim every piece: Piece { @lesson.pieces().count(it => it == piece) <= 1 }
   claim every part in @lesson.parts { has_true_turns(part.steps) }
+  // A thump startles the cat to a new spot.
+  claim not @lesson.haunts.has(@lesson.room.cat)
 
 spec fn has_only_fitting_pairs(seen: Evidence) -> Bool {
   pairs_fit(findings(seen), seen, seen.layouts())

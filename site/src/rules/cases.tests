@@ -18,6 +18,11 @@ test "a lesson is refused if it treads on the cat or the furniture" {
   expect not lesson.is_danceable() and Case.check(lesson) is none
 }
 
+test "a lesson is refused if a thump could leave the cat where it is" {
+  expect Case.check(past_the_piano(:headmistress, haunts: good_haunts)) is not none
+  expect Case.check(past_the_piano(:headmistress, haunts: good_haunts + [tile(2, 1)])) is none
+}
+
 test "a lesson is refused if a pupil takes no steps" {
   var lesson = past_the_piano(:dentist, haunts: good_haunts)
   lesson.parts[0].steps = []
