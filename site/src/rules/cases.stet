@@ -59,6 +59,8 @@ pub fn Case.evidence(self, broom: Tile?) -> Evidence {
     shoes.is_borrowed == (shoes.tread != @lesson.parts[part].pupil.tread)
   }
 
+  // A danceable lesson keeps its steps in the room, and so its prints.
+  proof lessons.stays_in_room(@lesson)
   @lesson.evidence(broom.map(spot => @lesson.refuge(spot)))
 }
 

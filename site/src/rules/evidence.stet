@@ -135,14 +135,12 @@ pub proof fn is_allowed(seen: Evidence, layout: [Placed]) {
     every clue in seen.clues {
       if shows_bare(clue.print, spot) { not is_covered(layout, spot) }
     }
-  } by {
-    prove if spot.is_in_room() { floor.tiles().has(spot) }
   }
 
   prove every clue in seen.clues {
     every placed in layout { allows(clue.print, placed) }
   } by {
-    prove shows_bare(clue.print, clue.print.step.tile)
+    // The tile at each hand is either swerved from or bare.
     prove clue.print.slips.has(:swerve_right)
       or shows_bare(clue.print, clue.print.step.beside(:left))
     prove clue.print.slips.has(:swerve_left)

@@ -34,6 +34,15 @@ pub fn Lesson.is_danceable(self) -> Bool {
     and Set.of(used).size == used.size
 }
 
+pub proof fn stays_in_room(lesson: Lesson) {
+  require lesson.is_danceable()
+  claim every part in lesson.parts {
+    every step in part.steps { step.tile.is_in_room() }
+  }
+
+  prove every spot in trodden(lesson.parts) { spot.is_in_room() }
+}
+
 // The cat runs to the haunt that's farthest from the thump.
 pub fn Lesson.refuge(self, broom: Tile) -> Tile {
   claim @haunts.is_empty() or @haunts.has(result)

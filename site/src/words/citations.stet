@@ -139,6 +139,7 @@ proof fn arguments_are_enough(seen: Evidence, cast: [Resident], layout: [Placed]
   }
 }
 
+// Whether this line, if it argues this finding, keeps the suspect out of that part.
 spec fn stops(
   line: Exhibit,
   finding: Finding,

@@ -57,7 +57,20 @@ pub fn solution(seen: Evidence, part: Int, pupil: Resident) -> List<Exhibit> {
   var argument: List<Exhibit> = [signature(seen, part, pupil)]
   var wrongly_shod = List<Resident>()
   findings = deduction.findings(seen).filter(it => it.part == part)
+
+  // The pupil's line has at least a first step to cite, and the others have their grounds.
+  spec is_grounded = 0 <= part < seen.shoes.size
+    and has_first_steps(seen)
+    and all_have_grounds(deduction.findings(seen), seen)
+  prove if is_grounded {
+    not argument[0].cited.is_empty() and all_have_grounds(findings, seen)
+  }
+
   for done, finding in findings {
+    invariant if is_grounded {
+      every line in argument { not line.cited.is_empty() }
+    }
+
     invariant every earlier in findings[..done] {
       match earlier.objection {
         some(:wrong_shoes) => wrongly_shod.has(earlier.suspect)
@@ -99,6 +112,7 @@ pub spec fn is_signature(line: Exhibit, seen: Evidence, part: Int, pupil: Reside
 
 fn signature(seen: Evidence, part: Int, pupil: Resident) -> Exhibit {
   claim is_signature(result, seen, part, pupil) and result.bare.is_empty()
+  claim if 0 <= part < seen.shoes.size and has_first_steps(seen) { not result.cited.is_empty() }
 
   own = seen.clues.filter(clue => clue.part == part)
   var phrases = List<Text>(), cited = List<Clue>()

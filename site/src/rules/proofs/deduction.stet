@@ -94,9 +94,12 @@ pub proof fn is_enough(
   spec part = finding.part
   prove finding.objection == objection(seen, seen.layouts(), part, finding.suspect)
   prove dances(shown, part, cast[part], layout)
+
+  // Furniture stays out of the wall, and deduction has tried any that keeps off the bare tiles.
   furniture.holds_its_pieces(layout, seen.pieces)
   if bare == seen.bare_tiles() { evidence.is_allowed(seen, layout) }
 
+  // A partner who fits what's shown of the other part fits all of it.
   spec other = other_part(part)
   prove if finding.objection is some(:no_partner(_)) {
     cast[other] != cast[part]
@@ -104,6 +107,7 @@ pub proof fn is_enough(
       and dances(seen, other, cast[other], layout)
   }
 
+  // The suspect fits the cited swerves only if there's furniture behind them.
   prove if cast[part] == finding.suspect and finding.objection is some(:no_room(needed)) {
     explains(layout, needed)
   }
