@@ -15,12 +15,24 @@ Seven nights bring a piano, duets and borrowed shoes, and end with a show on you
 
 It's written in Stet, whose pages are experimental. It has been tried only in Chromium.
 
+## Open questions
+
+The spec doesn't settle these.
+
+- **Should the finale count the encores?** It says that you "never wronged a soul" even after an encore has cost an apology.
+- **Should a duet's answer deal with both pupils?** Two wrong names cost one apology, and "not proved" always shows pupil A, even when the doubt is all about B.
+- **Must a pupil show a habit?** In about one encore in a hundred, one of them may show none, and is caught only by clearing everybody else.
+- **Should the broom be harder to waste?** Escape doesn't put it down while the focus is in the notebook. If the pointer and the focus are on different tiles, the paw mark is for whichever moved last. A double click skips the second dance's replay.
+- **Should you be told when a saved game can't be read?** The week starts afresh without a word.
+- **Should each tab have its own night?** They share one, so looking back in one tab moves the others.
+
 ## The rules that it keeps
 
 1. Every case can be solved by reasoning, wherever the broom lands. Some can't be solved without it.
 2. A neighbor's habits are the same on the stairs as on the dance floor, and they never fail.
 3. The solution points out the footprints that prove it, and so does "Show me" after a false accusation.
    - A print is circled only in a dance where it shows what the line cites it for, and in both if it shows that in both. A swerve from furniture alone doesn't show a habit. A step that's compared in the two dances is circled in both.
+   - A line that clears somebody for want of a partner circles all of the other part. One that depends on where the furniture could stand shades the bare tiles.
    - The rings follow "Before" and "After the thump", and the line stays chosen. It opens on a dance in which it has a ring.
    - After a thump, a sentence says which dance its steps are in, unless they're the same in both. It names each dance once for each habit.
    - In a replay after a thump, each ring waits for its pink print. With no thump, the rings stay up throughout.
@@ -31,6 +43,7 @@ It's written in Stet, whose pages are experimental. It has been tried only in Ch
    - The apology goes to the first of the accused who doesn't fit. Each neighbor is owed at most one a night, and the finale leaves out the encores.
 8. A night opens once those before it are solved, and always has the same case, since a saved game holds only its number.
 9. A double click on Accuse doesn't skip the solution.
+10. Penciling or turning one piece never rubs out another. If they'd overlap, you're told which is in the way.
 
 ## What's proved
 
@@ -39,21 +52,23 @@ These hold for every lesson that the page can set, including the encores, in cal
 | Rule | Proved | Where the proof stops |
 |-|-|-|
 | 1 | Wherever the broom lands, no other neighbors could have left the prints, however the furniture might be arranged, and naming the real pupils wins. | It rests on `Case.check`, below. |
-| 2, 5 | On the stairs and upstairs alike, a print has just the slips that its maker's habits call for, and a swerve away from any furniture at either hand. A cat or a wall counts just when it's on the next tile to the left or right, and a creak just when it's underfoot. A phrase marks just its left and right turns. | Who has which habit, the size of each piece, and that every lesson's steps are a phrase, are only tested. |
+| 2, 5 | On the stairs and upstairs alike, a print has just the slips that its maker's habits call for, and a swerve away from any furniture at either hand. A cat or a wall counts just when it's on the next tile to the left or right, and a creak just when it's underfoot. A lesson marks just its left and right turns, and has at most one of each piece. | Who has which habit, and the size of each piece, are only tested. |
 | 2 | A habit that's read from a print on the stairs is that neighbor's, and the print shows it. | That the stairs show every habit, with only one possible cause for each misprint, is only tested. |
-| 3 | The pupil's line cites just the prints of their part that show one of their habits, or all of them if none does. Everybody who's cleared has a line. It cites every print that the objection to them names, and those lack the suspect's habit or have a slip that isn't theirs. | Which other prints such a line cites is only tested, beyond that each is in the evidence and bears on the objection. |
+| 3 | Once a case is closed, any other neighbor in a part, with any partner and any arrangement of the furniture, is ruled out by the shoes and by what a line about that neighbor circles and shades. So is a false accusation, by its answer. No shaded tile really has furniture on it. | That the sentence gives the same reason is only tested. A line may circle more than it needs. |
+| 3 | The pupil's line cites just the prints of their part that show one of their habits, or all of them if none does. Everybody who's cleared has a line. It cites every print of their part that the objection to them names, and those lack the suspect's habit or have a slip that isn't theirs. | Which other prints such a line cites is only tested, beyond that each is in the evidence and bears on the objection. |
 | 3 | Every line, and every answer to a false accusation, cites a print in the dance that it opens on. | The sentences, the rings, and that the page then shows that dance, are only tested. |
-| 4 | The cat runs to a haunt, and no haunt is farther from the thump. Each dance has one print for each step, in order, and no others. The first has the cat where it began, with or without a thump. The second comes only with a thump, and has the cat at that haunt. | That there are three haunts, that a tie goes to the first, and where the cat is drawn, are only tested. |
-| 4 | A second thump changes nothing in a night's notes. Accusing, crossing off and visiting another night don't give the broom back. | Saving those notes is only tested. |
+| 4 | The cat runs to a haunt, which isn't where it began, and no haunt is farther from the thump. Each dance has one print for each step, in order, and no others. The first has the cat where it began, with or without a thump. The second comes only with a thump, and has the cat at that haunt. | That there are three haunts, that a tie goes to the first, and where the cat is drawn, are only tested. |
+| 4 | A second thump changes nothing in a night's notes. Accusing, crossing off and visiting another night don't give the broom back. | Finding a night's notes in the saved game, and saving them, are only tested. |
 | 6 | The evidence calls shoes borrowed just when their tread isn't the wearer's own. A duet has two different pupils. | That you can't accuse one neighbor of both parts is only tested. |
-| 7 | Only the real pupils close a case. An accusation is called false just when no arrangement of the furniture would bear it out. While two casts fit, accusing either is "not proved". | This takes a duet's accused to be two different neighbors. Which dialog the page then shows is only tested. |
+| 7 | Only the real pupils close a case. An accusation is called false just when no arrangement of the furniture would bear it out. While two casts fit, accusing either is "not proved". | This takes a duet's accused to be two different neighbors. That a case can be closed without the broom, and which dialog the page shows, are only tested. |
 | 7 | A false accusation costs one apology, to somebody who didn't dance the part that they were accused of, unless they're owed one for that night already. Any other costs none. The finale's count is the sum for the seven nights. | Saving and showing the count are only tested. |
 | 8 | You can go to a night just when those before it are solved. | That a night keeps its case is only tested. |
-| 9 | "Sleep until morning" and "Answer the door" act only once `is_meant` has passed the click. | That it refuses a second click is only tested. This proof uses Stet's experimental model of a page. |
+| 9 | `wake_up` and `answer_door` run only once `is_meant` has passed the click. | That it refuses a second click is only tested. A button that left the solution by another function wouldn't be covered. This proof uses Stet's experimental model of a page. |
+| 10 | Drawing or rubbing out a piece leaves the others as they were. A drawing is refused just when it would overlap another piece. | Which piece you're told about, and the ticks and crosses, are only tested. |
 
 ## What's checked as it runs
 
-`Case.check` is run whenever a case is loaded. It solves the lesson for each haunt, and refuses it unless only the pupils are left. It also refuses a lesson that breaks rule 6, and a duet in which two suspects each fit a part but couldn't have danced together. What's proved of rules 1, 6 and 7 is that passing this check is enough.
+`Case.check` is run whenever a case is loaded. It solves the lesson for each haunt, and refuses it unless only the pupils are left. It also refuses a lesson that breaks rule 6, has two of a piece or has steps that aren't a phrase, and a duet in which two suspects each fit a part but couldn't have danced together. What's proved of rules 1, 6 and 7 is that passing this check is enough.
 
 ## What's only tested
 
@@ -61,7 +76,8 @@ Besides the last column above:
 
 - That the seven nights pass the check, that some need the broom, and that the composer finds an encore that passes.
 - That a night keeps its case. rules/nights.txt has the whole lesson for the week, the first 33 encores and seven later ones, and a game that was saved during an encore is opened on the page. A change to the habits or to deduction can alter an encore, as one to the composer can.
-- That each sentence puts its steps in the right dance, and circles just the prints that show what it says. A test reads every line back, for each haunt of the week and of 39 encores, and for lessons with random pupils and cats.
+- That each sentence puts its steps in the right dance, circles just the prints that show what it says, marks the tiles that it speaks of, and is right about the shoes and about what the furniture can't reach. A test reads every line back, for each haunt of the week and of 39 encores, and for lessons with random pupils, creaks and cats.
+- That you never point at somebody who's crossed off, and that the door to the show isn't open before everyone is named. Both are checked after every event in the page tests.
 - The page itself. Tests read back its drawings and sentences, play a whole week, use two tabs at once, double-click Accuse, and fit it to a phone.
 
 Deduction is also compared with brute force on the week, and on twelve composed cases.
