@@ -15,23 +15,13 @@ Seven nights bring a piano, duets and borrowed shoes, and end with a show on you
 
 It's written in Stet, whose pages are experimental. It has been tried only in Chromium.
 
-## Open questions
-
-The spec doesn't settle these.
-
-- **Should the finale count the encores?** It says that you "never wronged a soul" even after an encore has cost an apology.
-- **Should a duet's answer deal with both pupils?** Two wrong names cost one apology, and "not proved" always shows pupil A, even when the doubt is all about B.
-- **Must a pupil show a habit?** In about one encore in a hundred, one of them may show none, and is caught only by clearing everybody else.
-- **Should the broom be harder to waste?** Escape doesn't put it down while the focus is in the notebook. If the pointer and the focus are on different tiles, the paw mark is for whichever moved last. A double click skips the second dance's replay.
-- **Should you be told when a saved game can't be read?** The week starts afresh without a word.
-- **Should each tab have its own night?** They share one, so looking back in one tab moves the others.
-
 ## The rules that it keeps
 
 1. Every case can be solved by reasoning, wherever the broom lands. Some can't be solved without it.
 2. A neighbor's habits are the same on the stairs as on the dance floor, and they never fail.
 3. The solution points out the footprints that prove it, and so does "Show me" after a false accusation.
    - A print is circled only in a dance where it shows what the line cites it for, and in both if it shows that in both. A swerve from furniture alone doesn't show a habit. A step that's compared in the two dances is circled in both.
+   - A pupil may show no habit, and be caught by clearing everybody else. Their line says so.
    - A line that clears somebody for want of a partner circles all of the other part. One that depends on where the furniture could stand shades the bare tiles.
    - The rings follow "Before" and "After the thump", and the line stays chosen. It opens on a dance in which it has a ring.
    - After a thump, a sentence says which dance its steps are in, unless they're the same in both. It names each dance once for each habit.
@@ -40,10 +30,12 @@ The spec doesn't settle these.
 5. Every pupil swerves away from furniture on the next tile to their left or right. A cat or a wall also counts only there. The cat may sit on the furniture.
 6. Borrowed shoes never have the wearer's own tread, and you're told when they're borrowed. A duet takes two different neighbors, and anybody may come back for another lesson.
 7. An accusation is judged on the prints alone. While somebody else still fits, even a right one is only "not proved". One that the prints contradict costs an apology, which the finale counts, and you may try again.
-   - The apology goes to the first of the accused who doesn't fit. Each neighbor is owed at most one a night, and the finale leaves out the encores.
+   - An accusation costs one apology at most, even with two wrong names. It goes to the first of the accused who doesn't fit. Each neighbor is owed at most one a night, and the finale leaves out the encores.
+   - The answer to a false accusation may give away the other pupil, where that's the reason.
 8. A night opens once those before it are solved, and always has the same case, since a saved game holds only its number.
 9. A double click on Accuse doesn't skip the solution.
 10. Penciling or turning one piece never rubs out another. If they'd overlap, you're told which is in the way.
+11. Tabs share one game, and one night.
 
 ## What's proved
 
