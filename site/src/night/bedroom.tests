@@ -100,3 +100,13 @@ test "a broom that's put down again isn't spent" {
   press_tile(tab, 8, 5)
   expect cat(tab) == "tile-4-1" and tab.is_visible("Broom")
 }
+
+test "Escape puts the broom down after you've crossed somebody off" {
+  tab = open_night(3)
+  tab.click("Broom")
+  tab.click("Cross off Judge Oakum")
+  tab.press("escape")
+  choose_step(tab, "5")
+  expect caption(tab).starts_with("Step 5: a double tap")
+  expect cat(tab) == "tile-4-1" and tab.attribute("Broom", "aria-pressed") == "false"
+}
