@@ -1,5 +1,5 @@
 import test_tabs { BrowserTab, css, open_tab, wait }
-import ../playing { caption, choose_step, open_night, press_tile }
+import ../playing { accuse, caption, choose_step, open_night, press_tile }
 
 with test_tabs
 
@@ -109,4 +109,63 @@ test "Escape puts the broom down after you've crossed somebody off" {
   choose_step(tab, "5")
   expect caption(tab).starts_with("Step 5: a double tap")
   expect cat(tab) == "tile-4-1" and tab.attribute("Broom", "aria-pressed") == "false"
+}
+
+fn holds(tab: BrowserTab, tool: Str) -> Bool { tab.attribute(tool, "aria-pressed") == "true" }
+
+const tools: List<Text> = ["Broom", "Pencil in the sofa"]
+
+test "Escape puts any tool down from every stop of the Tab key, even under a tooltip" {
+  set_time_limit(120s)
+  tool = tools[each(0..tools.size)]
+  tab = open_night(4)
+  tab.focus("Monday")
+  for _ in 0..100 {
+    // Unlike a real click, this leaves the focus where it is.
+    tab.fire_event(tool, "click")
+    wait(1s)
+    expect holds(tab, tool)
+    tab.press("escape")
+    expect not holds(tab, tool)
+    if tab.is_focused("Point at Mr. Tally") { return }
+    tab.press("tab")
+  }
+
+  panic("Tab never reached the last control")
+}
+
+test "Escape puts any tool down with nothing focused, and from the stairs" {
+  tool = tools[each(0..tools.size)]
+  tab = open_night(4)
+  tab.click(tool)
+  tab.click(each(css("h1"), "The stairs"))
+  tab.press("escape")
+  tab.click("The ceiling")
+  expect not holds(tab, tool)
+}
+
+test "with a dialog open, Escape only closes the dialog" {
+  tool = tools[each(0..tools.size)]
+  tab = open_night(6)
+  tab.click(tool)
+  if each(true, false) {
+    tab.click("How to play")
+  } else {
+    accuse(tab, ["Miss Crake", "Judge Oakum"])
+  }
+
+  expect tab.count(css("dialog")) == 1
+  tab.press("escape")
+  expect tab.count(css("dialog")) == 0 and holds(tab, tool)
+  tab.press("escape")
+  expect not holds(tab, tool)
+}
+
+test "with no tool in hand, Escape puts a line away only from the bedroom" {
+  tab = open_night(1)
+  accuse(tab, ["Judge Oakum"])
+  tab.press("escape")
+  expect tab.count(css(".ring")) == 6
+  tab.press_in("Replay", "escape")
+  expect tab.count(css(".ring")) == 0
 }
