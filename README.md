@@ -6,7 +6,7 @@ A detective game that's printed on your bedroom ceiling. The tap teacher upstair
 - **By night,** replay the lesson, look closely at any print, and pencil in the furniture. Once a lesson you may thump with the broom, which moves the cat and restarts the dance.
 - **Cross off** those who don't fit, and accuse whoever is left. Each line of the solution circles its footprints.
 
-Seven nights bring a piano, duets and borrowed shoes, and end with a show on your landing. After that, the page composes as many encores as you like. Your game is saved in the browser. On the ceiling, the arrow keys move, Enter chooses, and Escape puts a tool down.
+Seven nights bring a piano, duets and borrowed shoes, and end with a show on your landing. After that, the page composes as many encores as you like. Your game is saved in the browser. On the ceiling, the arrow keys move and Enter chooses. Escape puts a tool down.
 
     stet run --watch    # serves it at http://127.0.0.1:8080
     stet prove          # proves the claims
@@ -36,6 +36,7 @@ It's written in Stet, whose pages are experimental. It has been tried only in Ch
 9. A double click on Accuse doesn't skip the solution.
 10. Penciling or turning one piece never rubs out another. If they'd overlap, you're told which is in the way.
 11. Tabs share one game, and one night.
+12. Escape puts down any tool, wherever the focus is. With a dialog open, it only closes the dialog.
 
 ## What's proved
 

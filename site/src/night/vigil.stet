@@ -1,4 +1,5 @@
 // How you're looking at tonight's ceiling. None of this is saved.
+import browser
 import ../rules/evidence { Clue, Round }
 import ../rules/floor { Tile }
 import ../rules/furniture { Piece, Placed, place }
@@ -79,6 +80,15 @@ pub helper vigil(starts_playing: Bool) {
     if wanted is :pencil(piece) {
       @is_turned = game.sketch.outline_of(piece)?.is_turned else false
     }
+  }
+
+  // A tooltip would keep Escape from any handler in the markup, so this hears it first.
+  task listen_for_escape {
+    window.on_keydown(event => if event.key == "Escape" { escape() }, capture: true)
+  }
+
+  fn escape() {
+    if @tool != :eyes and Window.find("dialog[open]", "id").is_empty() { pick_up(:eyes) }
   }
 
   pub fn turn(piece: Piece) {
