@@ -27,6 +27,8 @@ It's written in Stet, whose pages are experimental. It has been tried only in Ch
    - After a thump, a sentence says which dance its steps are in, unless they're the same in both. It names each dance once for each habit.
    - In a replay after a thump, each ring waits for its pink print. With no thump, the rings stay up throughout.
 4. The broom lands once in a lesson. The cat runs to whichever of its three haunts is farthest from the thump, and the prints from before stay readable.
+   - It lands where it's drawn, by key or click, so the cat runs to the paw mark that's lit. A finger thumps the tile that it taps.
+   - It's drawn at whichever of the pointer and the focus moved last. If one of them leaves the ceiling, it's drawn at the other, if that's on a tile. A pencil is aimed in the same way.
 5. Every pupil swerves away from furniture on the next tile to their left or right. A cat or a wall also counts only there. The cat may sit on the furniture.
 6. Borrowed shoes never have the wearer's own tread, and you're told when they're borrowed. A duet takes two different neighbors, and anybody may come back for another lesson.
 7. An accusation is judged on the prints alone. While somebody else still fits, even a right one is only "not proved". One that the prints contradict costs an apology, which the finale counts, and you may try again.

@@ -1,4 +1,5 @@
 // The buttons that lie over the ceiling's tiles.
+import browser
 import ../art/tile_button { TileButton }
 import ../rules/evidence { Clue }
 import ../rules/floor { Heading, Tile, tile }
@@ -17,6 +18,30 @@ table arrow_heading(key: Str) -> Heading? {
 // The Tab key stops at only one tile, and the arrows move among them.
 pub view Tiles(bed: vigil) {
   var cursor = tile(0, 0)
+  var focused: Tile? = none
+  var pointed: Tile? = none
+
+  // Nothing is heard of the pointer or the focus while you're on the stairs.
+  task forget_aim { bed.aim_at(none) }
+
+  fn focus_on(spot: Tile?) {
+    // Going to another window and coming back doesn't move the focus.
+    if spot == @focused or (spot is none and not document.has_focus()) { return }
+    @focused = spot
+    bed.aim_at(spot else @pointed)
+  }
+
+  fn point_at(spot: Tile?) {
+    @pointed = spot
+    bed.aim_at(spot else @focused)
+  }
+
+  // A tool lands where it's drawn. A finger has already left the tile when its tap is heard, so
+  // that lands on the tile itself.
+  fn target(pressed: Tile) -> Tile {
+    is_aimed = bed.tool != :eyes and (pressed == @pointed or pressed == @focused)
+    if is_aimed and bed.aim is some(aim) { aim } else { pressed }
+  }
 
   fn move_cursor(event: KeyEvent) {
     next = @cursor.next(arrow_heading(event.key) else return)
@@ -33,12 +58,15 @@ pub view Tiles(bed: vigil) {
         tabindex={if spot == @cursor { 0 } else { -1 }}
         on.focus={
           @cursor = spot
-          bed.aim_at(spot)
+          focus_on(spot)
         }
-        on.blur={bed.aim_at(none)}
-        on.pointerenter={bed.aim_at(spot)}
-        on.pointerleave={bed.aim_at(none)}
-        on.click={bed.press(spot)}
+        on.blur={focus_on(none)}
+        on.pointerenter={point_at(spot)}
+        on.pointermove={if event.dx != 0.0 or event.dy != 0.0 { point_at(spot) }}
+        on.pointerleave={point_at(none)}
+        // Taking the focus would move the tool just before it lands.
+        on.mousedown={if target(spot) != spot { event.prevent_default() }}
+        on.click={bed.press(target(spot))}
       />
     }
   </div>

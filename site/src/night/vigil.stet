@@ -53,7 +53,7 @@ pub helper vigil(starts_playing: Bool) {
   // The piece that has just stopped the pencil from drawing.
   pub var obstacle: Piece? = none
 
-  // The tile that the pointer or the keyboard is on.
+  // Where a tool is drawn. It follows whichever of the pointer and the focus moved last.
   pub var aim: Tile? = none
 
   pub live preview: Placed? = if @tool is :pencil(piece) {
