@@ -38,35 +38,51 @@ table Corner   | spot: Tile {
 expect Set.of(Corner.all.map(it => casebook.case_for(3).lesson.refuge(it.spot))).size == 3
 
 type Move = point(Corner) | point_away | focus(Corner) | focus_away | visit_stairs
-type Blow = enter | space | click | tap(Corner)
+type Moves = List<Move> where it.size <= 8
+type Blow = enter | space | click
 
-// Makes these moves with the broom in hand, and then thumps if that's possible.
-fn expect_lands_where_drawn(moves: [Move], blow: Blow) {
+fn expect_to_land(tab: BrowserTab, blow: Blow, broom: Tile?) {
+  expect drawn_on(tab, ".broom") == broom
+  paw = drawn_on(tab, ".paw.chosen")
+  if blow == :click {
+    tab.pointer_down()
+    expect drawn_on(tab, ".broom") == broom
+    tab.pointer_up()
+  } else {
+    tab.press(blow.name)
+  }
+
+  expect drawn_on(tab, ".thump") == broom
+  expect paw is some(spot) and has_cat(tab, spot)
+}
+
+test "the broom follows the pointer and the focus, and lands where it's drawn" (
+  moves: Moves,
+  blow: Blow,
+) {
+  set_time_limit(120s)
   tab = open_night(3)
   tab.click("Broom")
   var pointer: Tile? = none, focus: Tile? = none, broom: Tile? = none
-  for index, move in moves {
+  for move in moves {
     match move {
       :point(corner) => {
-        // It's a new point each time, so the pointer may move within one tile.
-        tab.point_at(button(corner.spot), 10.0 + F64(index), 10.0)
-        pointer = corner.spot
-        broom = pointer
+        if pointer == corner.spot { continue }
+        tab.hover(button(corner.spot))
+        (pointer, broom) = (corner.spot, corner.spot)
       }
       :point_away => {
         tab.hover(css("h1"))
-        pointer = none
-        broom = focus
+        (pointer, broom) = (none, focus)
       }
       :focus(corner) => {
+        if focus == corner.spot { continue }
         tab.focus(button(corner.spot))
-        if focus != corner.spot { broom = corner.spot }
-        focus = corner.spot
+        (focus, broom) = (corner.spot, corner.spot)
       }
       :focus_away => {
         tab.focus("Broom")
-        focus = none
-        broom = pointer
+        (focus, broom) = (none, pointer)
       }
       :visit_stairs => {
         tab.press_in("The stairs", "enter")
@@ -78,42 +94,35 @@ fn expect_lands_where_drawn(moves: [Move], blow: Blow) {
     expect drawn_on(tab, ".broom") == broom
   }
 
-  paw = drawn_on(tab, ".paw.chosen")
-  match blow {
-    :enter if focus is not none => tab.press("enter")
-    :space if focus is not none => tab.press("space")
-    :click if pointer is not none => {
-      tab.pointer_down()
-      expect drawn_on(tab, ".broom") == broom
-      tab.pointer_up()
-    }
-    :tap(corner) => {
-      tab.tap(button(corner.spot))
-      expect drawn_on(tab, ".thump") == corner.spot
-      return
-    }
-    else => return
-  }
-
-  expect drawn_on(tab, ".thump") == broom
-  expect paw is some(spot) and has_cat(tab, spot)
+  presser = if blow == :click { pointer } else { focus }
+  if presser is not none { expect_to_land(tab, blow, broom) }
 }
 
-type Moves = List<Move> where it.size <= 8
-
-test "the broom lands where it's drawn, and a finger thumps the tile that it taps" (
-  moves: Moves,
-  blow: Blow,
-) {
-  set_time_limit(120s)
-  expect_lands_where_drawn(moves, blow)
+// These need Chromium, which is too slow for generated moves.
+fn with_pointer_and_focus_apart() -> BrowserTab {
+  tab = open_night(3)
+  tab.click("Broom")
+  tab.focus(button(tile(1, 0)))
+  tab.point_at(button(tile(8, 5)), 10.0, 10.0)
+  tab.press("left")
+  tab
 }
 
-test "that holds for each way to thump, whichever of the pointer and the focus moved last" {
+test "an arrow key takes the broom from a resting pointer, until that stirs" {
   set_time_limit(120s)
-  moves: List<Move> = [:point(:bottom_right), :focus(:top_left), :point(:bottom_right)]
-  blow = each(Blow.enter, :space, :click, :tap(:top_left), :tap(:top_right), :tap(:bottom_right))
-  expect_lands_where_drawn(moves[..each(2, 3)], blow)
+  tab = with_pointer_and_focus_apart()
+  (stirs, broom) = each((false, tile(0, 0)), (true, tile(8, 5)))
+  if stirs { tab.point_at(button(tile(8, 5)), 14.0, 10.0) }
+  expect_to_land(tab, each(Blow.enter, :space, :click), broom)
+}
+
+test "a finger thumps the tile that it taps, wherever the broom is drawn" {
+  set_time_limit(120s)
+  tab = with_pointer_and_focus_apart()
+  if each(true, false) { tab.point_at(button(tile(8, 5)), 14.0, 10.0) }
+  spot = each(Corner.top_left, :top_right, :bottom_right).spot
+  tab.tap(button(spot))
+  expect drawn_on(tab, ".thump") == spot
 }
 
 test "a pencil draws where its outline is shown, but a closer look is at the tile that's pressed" {
