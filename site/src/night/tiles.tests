@@ -1,6 +1,6 @@
-import test_tabs { BrowserTab, css }
+import test_tabs { BrowserTab, css, wait }
 import ../art/grid
-import ../playing { open_night }
+import ../playing { caption, open_night }
 import ../rules/casebook
 
 with test_tabs
@@ -136,5 +136,18 @@ test "a pencil draws where its outline is shown, but a closer look is at the til
 
   tab.press("escape")
   tab.press("enter")
-  expect playing.caption(tab).starts_with("Step 3:")
+  expect caption(tab).starts_with("Step 3:")
+}
+
+test "a double click with the broom still plays the second dance" {
+  tab = open_night(3)
+  tab.click("Broom")
+  tab.double_click(button(tile(0, 0)))
+  expect tab.is_visible("Pause") and tab.count(css(".ceiling .pink-print")) == 0
+  expect caption(tab).starts_with("THUMP.") and has_cat(tab, tile(8, 3))
+
+  // A click that comes later is meant.
+  wait(1s)
+  tab.click(button(tile(0, 0)))
+  expect tab.is_visible("Replay") and caption(tab).starts_with("Step 3:")
 }
