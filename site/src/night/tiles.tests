@@ -151,3 +151,23 @@ test "a double click with the broom still plays the second dance" {
   tab.click(button(tile(0, 0)))
   expect tab.is_visible("Replay") and caption(tab).starts_with("Step 3:")
 }
+
+test "with any tool, on any kind of tile, a double click does just what one click does" {
+  set_time_limit(120s)
+  tool = each("Broom", "Pencil in the piano", "Replay")
+
+  // These have a print, the cat and nothing.
+  spot = each(tile(0, 0), tile(4, 1), tile(3, 4))
+  tab = open_night(3)
+  untouched = tab.stored(:local, "progress")
+  var outcomes = List<(Text, Text?)>()
+  for is_double in [false, true] {
+    tab.store(:local, "progress", untouched)
+    tab.reload()
+    tab.click(tool)
+    if is_double { tab.double_click(button(spot)) } else { tab.click(button(spot)) }
+    outcomes.push((tab.screen(), tab.stored(:local, "progress")))
+  }
+
+  expect outcomes[0] == outcomes[1]
+}
