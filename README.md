@@ -35,7 +35,7 @@ It's written in Stet, whose pages are experimental. It has been tried only in Ch
    - An accusation costs one apology at most, even with two wrong names. It goes to the first of the accused who doesn't fit. Each neighbor is owed at most one a night, and the finale leaves out the encores.
    - The answer to a false accusation may give away the other pupil, where that's the reason.
 8. A night opens once those before it are solved, and always has the same case, since a saved game holds only its number.
-9. A double click on Accuse doesn't skip the solution.
+9. A double click on Accuse doesn't skip the solution, and one with the broom does just what one click does.
 10. Penciling or turning one piece never rubs out another. If they'd overlap, you're told which is in the way.
 11. Tabs share one game, and one night.
 12. Escape puts down any tool, wherever the focus is. With a dialog open, it only closes the dialog.

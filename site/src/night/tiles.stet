@@ -20,6 +20,7 @@ pub view Tiles(bed: vigil) {
   var cursor = tile(0, 0)
   var focused: Tile? = none
   var pointed: Tile? = none
+  var has_just_thumped = false
 
   // Nothing is heard of the pointer or the focus while you're on the stairs.
   task forget_aim { bed.aim_at(none) }
@@ -41,6 +42,13 @@ pub view Tiles(bed: vigil) {
   fn target(pressed: Tile) -> Tile {
     is_aimed = bed.tool != :eyes and (pressed == @pointed or pressed == @focused)
     if is_aimed and bed.aim is some(aim) { aim } else { pressed }
+  }
+
+  // A thump puts the broom down, so the rest of a double click would be taken for a closer look.
+  fn click(spot: Tile, event: PointerEvent) {
+    if @has_just_thumped and event.click_count > 1 { return }
+    @has_just_thumped = bed.tool == :broom
+    bed.press(target(spot))
   }
 
   fn move_cursor(event: KeyEvent) {
@@ -66,7 +74,7 @@ pub view Tiles(bed: vigil) {
         on.pointerleave={point_at(none)}
         // Taking the focus would move the tool just before it lands.
         on.mousedown={if target(spot) != spot { event.prevent_default() }}
-        on.click={bed.press(target(spot))}
+        on.click={click(spot, event)}
       />
     }
   </div>
