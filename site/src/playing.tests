@@ -5,14 +5,13 @@ import ./rules/casebook { Night, case_for }
 import ./rules/floor { Tile, tile }
 import ./rules/progress { Progress }
 
-// Opens the page with every earlier night solved.
+// Opens the page with every earlier night solved. They all get a copy of Monday's notes, since
+// composing hundreds of encores is slow.
 pub fn open_night(night: Night) -> BrowserTab {
-  var saved = Progress()
-  for earlier in 1..night {
-    case = case_for(earlier)
-    saved.page_for(earlier).thump(tile(0, 0))
-    _ = saved.page_for(earlier).accuse(case, case.lesson.pupils())
-  }
+  var saved = Progress(), solved = Progress().notes(1)
+  solved.thump(tile(0, 0))
+  expect solved.accuse(case_for(1), [:judge]) == :proved
+  for earlier in 1..night { saved.page_for(earlier) = solved }
 
   saved.go_to(night)
   tab = open_tab("/")
@@ -21,6 +20,10 @@ pub fn open_night(night: Night) -> BrowserTab {
   tab.store(:local, "muted", "true")
   tab.store(:local, "progress", json.encode(saved))
   tab
+}
+
+pub fn saved_game(tab: BrowserTab) -> Progress {
+  json.decode<Progress>(tab.stored(:local, "progress") else panic("nothing is saved"))
 }
 
 pub fn choose_step(tab: BrowserTab, label: Str) {

@@ -1,5 +1,5 @@
-import test_tabs { css, open_tab }
-import ../playing { accuse, caption, circled, open_night, point_at, press_tile, thump }
+import test_tabs { BrowserTab, css, open_tab }
+import ../playing { accuse, caption, circled, open_night, point_at, press_tile, saved_game, thump }
 
 with test_tabs
 
@@ -118,4 +118,35 @@ test "one neighbor who's cleared by borrowed shoes is spoken of as one" {
   accuse(tab, ["Judge Oakum"])
   expect tab.texts(css(".reason"))
     == ["The pupil’s ribbed soles are borrowed. That clears Judge Oakum, who owns some."]
+}
+
+fn expect_not_proved(tab: BrowserTab, shown: Resident, parts: Str) {
+  expect tab.texts(css("dialog cite")) == [cast.name(shown)]
+  expect tab.count(css("dialog .figure.{shown.name}")) == 1
+  expect tab.texts(css(".reason")) == [
+    "Somebody else would have left the very same prints{parts}. Thump the ceiling with the broom, and see what changes.",
+  ]
+}
+
+test "not proved names each part in doubt, and shows whoever was accused of the first" {
+  set_time_limit(120s)
+
+  // These are Saturday, Encore 9 and Encore 486.
+  (night, lead, partner, shown, parts) = each(
+    (6, "Miss Crake", "Judge Oakum", Resident.judge, " as pupil B"),
+    (6, "Miss Crake", "Mr. Sallow", Resident.undertaker, " as pupil B"),
+    (16, "Dr. Pym", "Judge Oakum", Resident.dentist, " as pupil A"),
+    (493, "Admiral Buoy", "Bishop Tuck", Resident.admiral, " as pupil A, and as pupil B"),
+  )
+  tab = open_night(night)
+  accuse(tab, [lead, partner])
+  expect_not_proved(tab, shown, parts)
+  expect saved_game(tab).notes(night).wronged.is_empty()
+}
+
+test "in a solo, not proved names no part" {
+  tab = open_night(3)
+  suspect = each(Resident.dentist, :admiral)
+  accuse(tab, [cast.name(suspect)])
+  expect_not_proved(tab, suspect, "")
 }
