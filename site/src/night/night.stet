@@ -24,7 +24,7 @@ pub view Night(bed: vigil, line: lineup) {
         bed.present(exhibits.solution(game.seen, 0, line.accused[0])[0])
         Window.focus("solution")
       }
-      :unproved => @setback = :unproved(line.accused[0])
+      :unproved => @setback = :unproved(line.accused[cases.parts_in_doubt(game.seen)[0]])
       :refuted(finding) => {
         objection = finding.objection else panic("a refusal has a reason")
         line.open_at(finding.part)

@@ -32,6 +32,13 @@ pub spec fn accounts_for(seen: Evidence, cast: [Resident], layout: [Placed]) -> 
     and (every part in 0..cast.size { dances(seen, part, cast[part], layout) })
 }
 
+// Whether this neighbor could have danced this part, with some partner and some layout.
+pub spec fn could_be(seen: Evidence, part: Int, resident: Resident) -> Bool {
+  any cast: List<Resident> {
+    cast.get(part) == resident and any layout: List<Placed> { accounts_for(seen, cast, layout) }
+  }
+}
+
 pub spec fn dances(seen: Evidence, part: Int, resident: Resident, layout: [Placed]) -> Bool {
   0 <= part < seen.shoes.size
     and seen.shoes[part].could_be_on(resident)

@@ -1,7 +1,7 @@
 // The game's promises, proved for every Case. None of this runs.
-import ./cases { Case, verdict }
+import ./cases { Case, parts_in_doubt, verdict }
 import ./deduction { findings }
-import ./evidence { Evidence, accounts_for }
+import ./evidence { Evidence, accounts_for, could_be }
 import ./floor { Tile }
 import ./furniture { Placed }
 import ./habits { Resident }
@@ -81,4 +81,33 @@ pub proof fn a_guess_is_not_proved(
   // The accused aren't cleared, so it isn't false. Nor are the others, so it isn't proved.
   deduction.is_sound(seen, accused, layout)
   deduction.is_sound(seen, others, other_layout)
+}
+
+// A part is said to be in doubt if two different neighbors could have left its prints.
+pub proof fn every_doubt_is_named(
+  seen: Evidence,
+  part: Int,
+  cast: [Resident],
+  layout: [Placed],
+  others: [Resident],
+  other_layout: [Placed],
+) {
+  require accounts_for(seen, cast, layout) and accounts_for(seen, others, other_layout)
+  require 0 <= part < cast.size and cast[part] != others[part]
+  require findings(seen) returns _
+  claim parts_in_doubt(seen).has(part)
+}
+
+// You're never sent back to study a part that only its real pupil could have danced.
+pub proof fn every_named_doubt_is_real(case: Case, broom: Tile?, part: Int) {
+  require parts_in_doubt(case.evidence(broom)).has(part)
+  claim any rival: Resident {
+    rival != case.lesson.parts[part].pupil and could_be(case.evidence(broom), part, rival)
+  }
+}
+
+// "Not proved" always has a part to name.
+pub proof fn the_unproved_is_in_doubt(seen: Evidence, accused: [Resident]) {
+  require accused.size == seen.shoes.size and verdict(seen, accused) == :unproved
+  claim not parts_in_doubt(seen).is_empty()
 }

@@ -72,6 +72,11 @@ pub fn expect_fair(case: Case) {
       == before.keys().any(cast => cast[finding.part] == finding.suspect)
   }
 
+  expect cases.parts_in_doubt(lesson.evidence(none))
+    == List
+      .filled_by(lesson.parts.size, part => part)
+      .filter(part => Set.of(before.keys().map(it => it[part])).size > 1)
+
   for accused in likely_casts(before.keys()) {
     found = verdict(lesson.evidence(none), accused)
     expect (found is :refuted(_)) == not before.has(accused)
