@@ -34,6 +34,7 @@ It's written in Stet, whose pages are experimental. It has been tried only in Ch
 7. An accusation is judged on the prints alone. While somebody else still fits, even a right one is only "not proved". One that the prints contradict costs an apology, which the finale counts, and you may try again.
    - An accusation costs one apology at most, even with two wrong names. It goes to the first of the accused who doesn't fit. Each neighbor is owed at most one a night, and the finale leaves out the encores.
    - The answer to a false accusation may give away the other pupil, where that's the reason.
+   - A part is in doubt if more than one neighbor still fits it. In a duet, "not proved" names every such part, and shows whoever was accused of the first. It never tells a right guess from a wrong one that fits, and it goes if another tab thumps.
 8. A night opens once those before it are solved, and always has the same case, since a saved game holds only its number.
 9. A double click on Accuse doesn't skip the solution, and one with the broom does just what one click does.
 10. Penciling or turning one piece never rubs out another. If they'd overlap, you're told which is in the way.

@@ -11,7 +11,9 @@ import ./solution { Solution }
 import ./suspects { Suspects, lineup }
 import ./vigil { vigil }
 
-type Setback = refuted(part: Int, suspect: Resident, objection: Objection) | unproved(Resident)
+type Setback =
+  | refuted(part: Int, suspect: Resident, objection: Objection)
+  | unproved(accused: List<Resident>)
 
 pub view Night(bed: vigil, line: lineup) {
   var setback: Setback? = none
@@ -24,7 +26,7 @@ pub view Night(bed: vigil, line: lineup) {
         bed.present(exhibits.solution(game.seen, 0, line.accused[0])[0])
         Window.focus("solution")
       }
-      :unproved => @setback = :unproved(line.accused[cases.parts_in_doubt(game.seen)[0]])
+      :unproved => @setback = :unproved(line.accused)
       :refuted(finding) => {
         objection = finding.objection else panic("a refusal has a reason")
         line.open_at(finding.part)
@@ -55,7 +57,11 @@ pub view Night(bed: vigil, line: lineup) {
       exhibit={exhibits.against(game.seen, part, suspect, objection)}
       on.close={retreat()}
     />
-    some(:unproved(suspect)) => <rebuff.Unproved suspect={suspect} on.close={retreat()}/>
+    some(:unproved(accused)) => <rebuff.Unproved
+      accused={accused}
+      doubts={cases.parts_in_doubt(game.seen)}
+      on.close={retreat()}
+    />
     none => {}
   }
 }

@@ -4,6 +4,7 @@ import ../art/figures { Figure }
 import ../rules/habits { Resident }
 import ../words/cast
 import ../words/exhibits { Exhibit }
+import ../words/prints { part_letter }
 
 pub view Refuted(suspect: Resident, exhibit: Exhibit, on.close) {
   <dialog.Dialog aria-label="A false accusation" on.close={on.close()}>
@@ -20,7 +21,15 @@ pub view Refuted(suspect: Resident, exhibit: Exhibit, on.close) {
 }
 
 // This says the same whether or not the accusation was true.
-pub view Unproved(suspect: Resident, on.close) {
+pub view Unproved(accused: List<Resident>, doubts: List<Int>, on.close) {
+  // A thump in another tab leaves no doubt, and so nothing to say.
+  suspect = accused[doubts.first() else return]
+  parts = if accused.size == 1 {
+    ""
+  } else {
+    doubts.map(it => " as pupil {part_letter(it)}").join(", and")
+  }
+
   <dialog.Dialog aria-label="Not proved" on.close={on.close()}>
     <h2>"It could be. But can you prove it?"</h2>
     <div class="doorstep">
@@ -30,7 +39,7 @@ pub view Unproved(suspect: Resident, on.close) {
       </blockquote>
     </div>
     <p class="reason">
-      "Somebody else would have left the very same prints. Thump the ceiling with the broom, and see what changes."
+      "Somebody else would have left the very same prints{parts}. Thump the ceiling with the broom, and see what changes."
     </p>
     <footer><button class="primary" on.click={on.close()}>"Back to bed"</button></footer>
   </dialog.Dialog>

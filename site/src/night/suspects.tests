@@ -150,3 +150,14 @@ test "in a solo, not proved names no part" {
   accuse(tab, [cast.name(suspect)])
   expect_not_proved(tab, suspect, "")
 }
+
+test "not proved goes when a thump from another tab leaves no part in doubt" {
+  tab = open_night(6)
+  other = open_tab("/")
+  accuse(tab, ["Miss Crake", "Judge Oakum"])
+  expect tab.count(css("dialog")) == 1
+  thump(other, 0, 0)
+  expect tab.count(css("dialog")) == 0
+  tab.click("Accuse Miss Crake and Judge Oakum")
+  expect tab.count(css("#solution")) == 1
+}

@@ -1,5 +1,5 @@
 // A case is a lesson that's fair to set, and that can judge an accusation.
-import ./deduction { Finding, findings, has_clashing_pair, pairs_fit }
+import ./deduction { Finding, findings, has_clashing_pair, has_two_left, pairs_fit }
 import ./evidence { Evidence, accounts_for, has_first_steps }
 import ./floor { Tile, has_true_turns }
 import ./footprints { Room }
@@ -80,5 +80,20 @@ pub fn verdict(seen: Evidence, accused: [Resident]) -> Verdict {
   :proved
 }
 
-// The parts that "not proved" is about.
-pub fn parts_in_doubt(_seen: Evidence) -> List<Int> { [0] }
+// The parts that more than one neighbor still fits. This isn't told who was accused, so it can't
+// tell a right guess from a wrong one.
+pub fn parts_in_doubt(seen: Evidence) -> List<Int> {
+  claim every part: Int {
+    result.has(part) == (0 <= part < seen.shoes.size and has_two_left(findings(seen), part))
+  }
+
+  claim every index in 1..result.size { result[index - 1] < result[index] }
+
+  found = findings(seen)
+  var doubts = List<Int>()
+  for part in 0..seen.shoes.size {
+    if has_two_left(found, part) { doubts.push(part) }
+  }
+
+  doubts
+}

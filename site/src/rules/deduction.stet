@@ -1,5 +1,5 @@
 // Reasoning from the evidence alone, as a player would.
-import ./evidence { Clue, Evidence, accounts_for, dances }
+import ./evidence { Clue, Evidence, accounts_for, could_be, dances }
 import ./floor { Tile }
 import ./footprints { dodged_tile }
 import ./furniture { Placed, is_covered }
@@ -89,6 +89,8 @@ fn objection(seen: Evidence, layouts: [List<Placed>], part: Int, suspect: Reside
   claim if result is none {
     any layout in layouts { suits(seen, part, suspect, layout) }
   }
+
+  claim if result is none and seen.is_duet() { is_partnered(seen, layouts, part, suspect) }
 
   if plain_objection(seen, part, suspect) is some(found) { return found }
 
@@ -244,6 +246,12 @@ fn findings_among(seen: Evidence, layouts: [List<Placed>]) -> List<Finding> {
     }
   }
 
+  claim every finding in result {
+    if finding.objection is none and seen.is_duet() {
+      is_partnered(seen, layouts, finding.part, finding.suspect)
+    }
+  }
+
   var found = List<Finding>()
   for part in 0..seen.shoes.size {
     for suspect in Resident.all {
@@ -252,6 +260,17 @@ fn findings_among(seen: Evidence, layouts: [List<Placed>]) -> List<Finding> {
   }
 
   found
+}
+
+pub fn is_left(found: [Finding], part: Int, suspect: Resident) -> Bool {
+  found.any(it => it.part == part and it.suspect == suspect and it.objection is none)
+}
+
+pub fn has_two_left(found: [Finding], part: Int) -> Bool {
+  Resident.all.any(
+    one => is_left(found, part, one)
+      and Resident.all.any(other => other != one and is_left(found, part, other))
+  )
 }
 
 spec fn share_a_layout(

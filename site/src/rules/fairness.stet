@@ -1,6 +1,6 @@
 // The game's promises, proved for every Case. None of this runs.
 import ./cases { Case, parts_in_doubt, verdict }
-import ./deduction { findings }
+import ./deduction { findings, has_two_left, is_left }
 import ./evidence { Evidence, accounts_for, could_be }
 import ./floor { Tile }
 import ./furniture { Placed }
@@ -96,6 +96,13 @@ pub proof fn every_doubt_is_named(
   require 0 <= part < cast.size and cast[part] != others[part]
   require findings(seen) returns _
   claim parts_in_doubt(seen).has(part)
+
+  // Deduction considers both of them, and clears neither.
+  deduction.is_sound(seen, cast, layout)
+  deduction.is_sound(seen, others, other_layout)
+  deduction.has_finding(seen, part, cast[part])
+  deduction.has_finding(seen, part, others[part])
+  prove is_left(findings(seen), part, cast[part]) and is_left(findings(seen), part, others[part])
 }
 
 // You're never sent back to study a part that only its real pupil could have danced.
@@ -104,10 +111,27 @@ pub proof fn every_named_doubt_is_real(case: Case, broom: Tile?, part: Int) {
   claim any rival: Resident {
     rival != case.lesson.parts[part].pupil and could_be(case.evidence(broom), part, rival)
   }
+
+  spec seen = case.evidence(broom)
+  prove every finding in findings(seen) {
+    if finding.objection is none { could_be(seen, finding.part, finding.suspect) }
+  } by {
+    if finding.objection is none { deduction.has_a_cast(seen, finding) }
+  }
 }
 
 // "Not proved" always has a part to name.
 pub proof fn the_unproved_is_in_doubt(seen: Evidence, accused: [Resident]) {
   require accused.size == seen.shoes.size and verdict(seen, accused) == :unproved
   claim not parts_in_doubt(seen).is_empty()
+
+  // The accused are left in their parts, and so is somebody else in one of them.
+  prove every finding in findings(seen) {
+    if finding.objection is none and finding.suspect != accused[finding.part] {
+      has_two_left(findings(seen), finding.part)
+    }
+  } by {
+    deduction.has_finding(seen, finding.part, accused[finding.part])
+    prove is_left(findings(seen), finding.part, accused[finding.part])
+  }
 }

@@ -75,6 +75,83 @@ pub proof fn is_complete(seen: Evidence, cast: [Resident]) {
   }
 }
 
+// Each neighbor who's left is in some cast that could have made the prints.
+pub proof fn has_a_cast(seen: Evidence, finding: Finding) {
+  require seen.shoes.size <= 2 and every clue in seen.clues { 0 <= clue.part < seen.shoes.size }
+  require findings(seen) returns _ and findings(seen).has(finding) and finding.objection is none
+  claim could_be(seen, finding.part, finding.suspect)
+
+  prove objection(seen, seen.layouts(), finding.part, finding.suspect) is none
+
+  if seen.is_duet() {
+    // There's no objection only if some layout suits both them and a partner.
+    has_a_duet(seen, finding.part, finding.suspect)
+  } else {
+    prove every layout in seen.layouts() {
+      if suits(seen, 0, finding.suspect, layout) { accounts_for(seen, [finding.suspect], layout) }
+    } by {
+      evidence.is_possible(seen, layout)
+    }
+  }
+}
+
+proof fn has_a_duet(seen: Evidence, part: Int, suspect: Resident) {
+  require seen.shoes.size == 2 and every clue in seen.clues { 0 <= clue.part < 2 }
+  require 0 <= part < 2
+  require seen.layouts() returns _ and is_partnered(seen, seen.layouts(), part, suspect)
+  claim could_be(seen, part, suspect)
+
+  prove every layout in seen.layouts() {
+    every other: Resident {
+      if suits_both(seen, part, suspect, other, layout) { could_be(seen, part, suspect) }
+    }
+  } by {
+    if suits_both(seen, part, suspect, other, layout) {
+      if part == 0 {
+        is_suited(seen, [suspect, other], layout)
+      } else {
+        is_suited(seen, [other, suspect], layout)
+      }
+    }
+  }
+}
+
+spec fn is_partnered(
+  seen: Evidence,
+  layouts: [List<Placed>],
+  part: Int,
+  suspect: Resident,
+) -> Bool {
+  any layout in layouts {
+    any other: Resident { suits_both(seen, part, suspect, other, layout) }
+  }
+}
+
+spec fn suits_both(
+  seen: Evidence,
+  part: Int,
+  suspect: Resident,
+  other: Resident,
+  layout: [Placed],
+) -> Bool {
+  other != suspect
+    and suits(seen, part, suspect, layout)
+    and suits(seen, other_part(part), other, layout)
+}
+
+// No print contradicts one of the layouts, so it forces no swerve that isn't there.
+proof fn is_suited(seen: Evidence, cast: [Resident], layout: [Placed]) {
+  require cast.size == seen.shoes.size
+    and (cast.size == 1 or (cast.size == 2 and cast[0] != cast[1]))
+  require every clue in seen.clues { 0 <= clue.part < cast.size }
+  require any found in seen.layouts() { found == layout }
+  require suits(seen, 0, cast[0], layout)
+    and suits(seen, cast.size - 1, cast[cast.size - 1], layout)
+  claim accounts_for(seen, cast, layout)
+
+  evidence.is_possible(seen, layout)
+}
+
 // What an objection rests on is enough to rule its suspect out, without the rest of the evidence.
 pub proof fn is_enough(
   seen: Evidence,
