@@ -47,6 +47,9 @@ pub fn point_at(tab: BrowserTab, names: [Text]) {
   }
 }
 
+// Turns to the other pupil's page of the notebook.
+pub fn turn_page(tab: BrowserTab) { tab.click(css(".notebook [role=tab][aria-selected=false]")) }
+
 pub fn accuse(tab: BrowserTab, names: [Text]) {
   point_at(tab, names)
   tab.click("Accuse {names.join(" and ")}")

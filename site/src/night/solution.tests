@@ -1,5 +1,5 @@
 import test_tabs { css, wait }
-import ../playing { accuse, circled, open_night, point_at, press_tile, thump }
+import ../playing { accuse, circled, open_night, point_at, press_tile, thump, turn_page }
 import ../rules/casebook { case_for }
 
 with test_tabs
@@ -32,7 +32,7 @@ test "the real furniture is hidden until the case is closed, and then replaces t
   expect playing.caption(tab)
     .starts_with("Only furniture would make Judge Oakum swerve at steps A2 and A5. However")
   expect circled(tab) == ["2,3", "5,3"] and tab.count(css(".gap")) == 2
-  tab.click(css("#solution [role=tab][aria-selected=false]"))
+  turn_page(tab)
   expect tab.texts(css(".confession cite")) == ["Mrs. Hush"]
 }
 
@@ -61,7 +61,7 @@ test "solving a night opens the next, and you can look back" {
 test "going back from a duet's second pupil to a solo starts at the first" {
   tab = open_night(4)
   accuse(tab, ["Mr. Sallow", "Mrs. Hush"])
-  tab.click(css("#solution [role=tab][aria-selected=false]"))
+  turn_page(tab)
   tab.click("Tuesday")
   expect tab.texts(css(".confession cite")) == ["Mr. Tally"] and circled(tab).is_empty()
 }

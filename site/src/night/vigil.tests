@@ -1,5 +1,5 @@
 import test_tabs { BrowserTab, css, open_tab }
-import ../playing { accuse, caption, open_night, ringed, thump }
+import ../playing { accuse, caption, open_night, ringed, thump, turn_page }
 import ../rules/casebook { case_for }
 import ../words/cast
 import ../words/reading { expect_borne_out }
@@ -36,7 +36,7 @@ test "Thursday's rings follow the cat from one dance to the other, for each pupi
     "Mr. Sallow drags a heel after turning (steps A7 and A9) and veers toward the cat (step A2 before the thump, and step A3 after it), just as on the stairs.",
   ]
 
-  tab.click(css("#solution [role=tab][aria-selected=false]"))
+  turn_page(tab)
   tab.click(css("li:nth-child(1) > .exhibit"))
   expect caption(tab)
     .contains("tiptoes past the cat (step B4 before the thump, and step B3 after it)")
@@ -92,7 +92,7 @@ test "whichever line is chosen, the rings drawn in each dance bear it out" {
   thump(tab, 8, 5)
   accuse(tab, case.lesson.pupils().map(it => "{cast.name(it)}"))
   for part, pupil in case.lesson.pupils() {
-    if part == 1 { tab.click(css("#solution [role=tab][aria-selected=false]")) }
+    if part == 1 { turn_page(tab) }
     for index, line in exhibits.solution(seen, part, pupil) {
       tab.click(css("li:nth-child({index + 1}) > .exhibit"))
       expect tab.count(css(".ring")) > 0
@@ -159,4 +159,14 @@ test "a neighbor who's needed for the other part is cleared by that part's print
   expect caption(tab)
     == "Only Judge Oakum fits pupil B’s prints, and nobody can dance both parts. (Bare tiles are shaded.)"
   expect tab.count(css(".gap")) == 0 and tab.count(css(".bare")) == 33
+}
+
+test "each of Thursday's pages opens on its own pupil's line" {
+  tab = open_night(4)
+  accuse(tab, ["Mr. Sallow", "Mrs. Hush"])
+  turn_page(tab)
+  expect caption(tab).starts_with("Mrs. Hush tiptoes past the cat") and rings(tab) == "B4 B8"
+  expect tab.texts(css(".exhibit[aria-pressed=true]")) == [caption(tab)]
+  turn_page(tab)
+  expect rings(tab) == "A2 A7 A9"
 }
