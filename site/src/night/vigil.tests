@@ -170,3 +170,52 @@ test "each of Thursday's pages opens on its own pupil's line" {
   turn_page(tab)
   expect rings(tab) == "A2 A7 A9"
 }
+
+fn expect_own_line(tab: BrowserTab) {
+  own = tab.texts(css(".exhibit"))[0]
+  expect own.contains(tab.texts(css(".confession cite"))[0])
+  expect caption(tab) == own and tab.texts(css(".exhibit[aria-pressed=true]")) == [own]
+  letter = tab.texts(css(".notebook [aria-selected=true]"))[0].words().list()[1]
+  expect rings(tab).split(' ').list().all(step => step.starts_with(letter))
+}
+
+test "whatever the ceiling shows, turning a solution's pages chooses that pupil's line" {
+  set_time_limit(120s)
+  night = each(4, 6, 7)
+  tab = open_night(night)
+  thump(tab, 0, 0)
+  accuse(tab, case_for(night).lesson.pupils().map(it => "{cast.name(it)}"))
+  for control in [css("li:last-child > .exhibit"), css("#tile-1-3"), "Replay", "After the thump"] {
+    // Each page is reached both by pointer and by key.
+    for by_key in [false, false, true, true] {
+      tab.click(control)
+      if by_key {
+        tab.press_in(css(".notebook [aria-selected=true]"), "right")
+      } else {
+        turn_page(tab)
+      }
+
+      expect_own_line(tab)
+    }
+  }
+}
+
+test "pages that another tab turns into a solution don't keep the other pupil's line" {
+  tab = open_night(4)
+  accuse(tab, ["Judge Oakum", "Mrs. Hush"])
+  tab.click("Show me")
+  turn_page(tab)
+  accuse(open_tab("/"), ["Mr. Sallow", "Mrs. Hush"])
+  expect_own_line(tab)
+}
+
+test "before the case is closed, turning the pages leaves the ceiling alone" {
+  tab = open_night(4)
+  accuse(tab, ["Judge Oakum", "Mrs. Hush"])
+  tab.click("Show me")
+  line = caption(tab)
+  for _ in 0..2 {
+    turn_page(tab)
+    expect caption(tab) == line and rings(tab) == "A2 A5"
+  }
+}
