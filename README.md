@@ -24,6 +24,7 @@ It's written in Stet, whose pages are experimental. It has been tried only in Ch
    - A pupil may show no habit, and be caught by clearing everybody else. Their line says so.
    - A line that clears somebody for want of a partner circles all of the other part. One that depends on where the furniture could stand shades the bare tiles.
    - The rings follow "Before" and "After the thump", and the line stays chosen. It opens on a dance in which it has a ring.
+   - Turning to either pupil's page of a solution chooses that pupil's own line, without scrolling away from the page. Before the case is closed, turning the pages leaves the ceiling alone.
    - After a thump, a sentence says which dance its steps are in, unless they're the same in both. It names each dance once for each habit.
    - In a replay after a thump, each ring waits for its pink print. With no thump, the rings stay up throughout.
 4. The broom lands once in a lesson. The cat runs to whichever of its three haunts is farthest from the thump, and the prints from before stay readable.

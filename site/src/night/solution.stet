@@ -14,8 +14,15 @@ pub view Solution(bed: vigil, line: lineup) {
   live pupil = game.case.lesson.parts[line.part].pupil
   live argument = exhibits.solution(game.seen, line.part, @pupil)
 
+  fn choose_own_line() { bed.choose(@argument[0]) }
+
+  // Another tab may close the case while the ceiling shows a line about the other pupil.
+  task replace_stray_line {
+    if bed.exhibit is some(shown) and not @argument.has(shown) { choose_own_line() }
+  }
+
   <aside id="solution" class="notebook" aria-label="The solution" tabindex="-1">
-    <Parts line={line} title="Case closed">
+    <Parts line={line} title="Case closed" on.turn={choose_own_line()}>
       <div class="confession" key={@pupil}>
         <div class="pupil"><Figure resident={@pupil} mood={:beaming}/></div>
         <blockquote class="speech">

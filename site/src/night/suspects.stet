@@ -69,7 +69,13 @@ pub view Suspects(line: lineup, on.verdict: Verdict) {
 }
 
 // The notebook's heading. A duet has a tab for each pupil, and `children` is that pupil's page.
-pub view Parts(line: lineup, title: Str, children: view()) {
+pub view Parts(line: lineup, title: Str, children: view(), on.turn) {
+  fn turn_to(part: Int) {
+    if part == line.part { return }
+    line.open_at(part)
+    on.turn()
+  }
+
   if game.seen.is_duet() {
     <header>
       <tabs.Tabs
@@ -78,7 +84,7 @@ pub view Parts(line: lineup, title: Str, children: view()) {
         aria-label="Pupils"
         items={[0, 1]}
         selected={line.part}
-        on.select={line.open_at(value)}
+        on.select={turn_to(value)}
       >
         view label(part) {
           <span class="part">

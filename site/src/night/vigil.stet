@@ -113,10 +113,14 @@ pub helper vigil(starts_playing: Bool) {
   }
 
   // Circles the footprints that an argument rests on.
-  pub fn present(shown: Exhibit) {
+  pub fn choose(shown: Exhibit) {
     pick_up(:eyes)
     show(shown.round())
     @exhibit = shown
+  }
+
+  pub fn present(shown: Exhibit) {
+    choose(shown)
     Window.scroll_into_view("bedroom")
   }
 
