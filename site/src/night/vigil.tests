@@ -1,4 +1,4 @@
-import test_tabs { BrowserTab, css, open_tab }
+import test_tabs { BrowserTab, css, open_tab, wait }
 import ../playing { accuse, caption, open_night, ringed, thump, turn_page }
 import ../rules/casebook { case_for }
 import ../words/cast
@@ -109,6 +109,18 @@ test "whichever line is chosen, the rings drawn in each dance bear it out" {
       expect_borne_out(seen, part, line, drawn)
     }
   }
+}
+
+test "Monday's replay circles no empty tile, though there's been no thump" {
+  tab = open_night(1)
+  accuse(tab, ["Judge Oakum"])
+  tab.click("Replay")
+  wait(210ms * 15 + 50ms)
+  expect tab.count(css(".ceiling .pink-print")) == 0 and rings(tab) == ""
+  wait(210ms * 5)
+  expect tab.count(css(".ceiling .pink-print")) == 5 and rings(tab) == "1 2 3 4"
+  wait(5s)
+  expect rings(tab) == "1 2 3 4 8 13"
 }
 
 test "in a replay after a thump, a ring is drawn just when its pink print is" {
