@@ -80,7 +80,7 @@ test "without a thump, no dance is named" {
     == "Mr. Sallow drags a heel after turning (steps A7 and A9) and veers toward the cat (step A2), just as on the stairs."
   expect rings(tab) == "A2 A7 A9"
   tab.type("Beat", "0")
-  expect rings(tab) == "A2 A7 A9"
+  expect rings(tab) == ""
 }
 
 test "whichever line is chosen, the rings drawn in each dance bear it out" {
@@ -123,13 +123,15 @@ test "Monday's replay circles no empty tile, though there's been no thump" {
   expect rings(tab) == "1 2 3 4 8 13"
 }
 
-test "in a replay after a thump, a ring is drawn just when its pink print is" {
+test "in any replay, a ring is drawn just when its pink print is" {
   set_time_limit(120s)
+  (dance, cited) =
+    each(("No thump", [2, 7, 9]), ("Before", [2, 7, 9]), ("After the thump", [3, 7, 9]))
+  is_thumped = dance != "No thump"
   tab = open_night(4)
-  thump(tab, 3, 0)
+  if is_thumped { thump(tab, 3, 0) }
   accuse(tab, ["Mr. Sallow", "Mrs. Hush"])
-  (dance, cited) = each(("Before", [2, 7, 9]), ("After the thump", [3, 7, 9]))
-  tab.click(dance)
+  if is_thumped { tab.click(dance) }
   for beat in 0..=30 {
     tab.type("Beat", "{beat}")
     printed = cited.filter(it => tab.count(css(".ceiling .pink-print[data-step='{it}']")) > 0)
