@@ -26,7 +26,7 @@ It's written in Stet, whose pages are experimental. It has been tried only in Ch
    - The rings follow "Before" and "After the thump", and the line stays chosen. It opens on a dance in which it has a ring.
    - Turning to either pupil's page of a solution chooses that pupil's own line, without scrolling away from the page. Before the case is closed, turning the pages leaves the ceiling alone.
    - After a thump, a sentence says which dance its steps are in, unless they're the same in both. It names each dance once for each habit.
-   - In a replay after a thump, each ring waits for its pink print. With no thump, the rings stay up throughout.
+   - In a replay, each ring of a line waits for its pink print, with or without a thump.
 4. The broom lands once in a lesson. The cat runs to whichever of its three haunts is farthest from the thump, and the prints from before stay readable.
    - It lands where it's drawn, by key or click, so the cat runs to the paw mark that's lit. A finger thumps the tile that it taps.
    - It's drawn at whichever of the pointer and the focus moved last. If one of them leaves the ceiling, it's drawn at the other, if that's on a tile. A pencil is aimed in the same way.

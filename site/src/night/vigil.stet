@@ -36,9 +36,8 @@ pub helper vigil(starts_playing: Bool) {
 
   pub var exhibit: Exhibit? = none
 
-  // Once there's been a thump, a ring follows the dance that's showing, and waits for its print.
-  live markable = if game.broom is none { @clues } else { @repeated }
-  pub live circled = @markable.filter(clue => @exhibit is some(shown) and shown.cited.has(clue))
+  // A ring follows the dance that's showing, and waits for its print.
+  pub live circled = @repeated.filter(clue => @exhibit is some(shown) and shown.cited.has(clue))
 
   var examined: Tile? = none
   pub live examined_clue: Clue? = @clues.first_where(clue => clue.print.step.tile == @examined)
