@@ -1,5 +1,5 @@
 import test_tabs { BrowserTab, css, open_tab }
-import ../playing { accuse, open_night, thump }
+import ../playing { accuse, caption, open_night, thump }
 import ../rules/casebook
 
 with test_tabs
@@ -24,7 +24,7 @@ test "a whole week, with one mistake, ends with all eight in their pajamas" {
   }
 
   expect tab.count(css(".figure.pajamas")) == 8
-  expect tab.is_visible("You named all eight, and owe 1 apology.")
+  expect tab.is_visible("You named all eight, and owe 1 apology for the week.")
   tab.click("Give Admiral Buoy a solo")
   expect tab.is_visible("All jazz hands on deck!") and tab.count(css(".solo .figure.admiral")) == 1
 }
@@ -45,7 +45,7 @@ test "the finale counts each neighbor who was wronged in either tab, and no mere
   thump(tab, 0, 0)
   tab.click("Accuse Bishop Tuck and Dr. Pym")
   tab.click("Answer the door")
-  expect tab.is_visible("You named all eight, and owe 2 apologies.")
+  expect tab.is_visible("You named all eight, and owe 2 apologies for the week.")
 }
 
 test "an encore is a new case, and leads to another" {
@@ -53,12 +53,29 @@ test "an encore is a new case, and leads to another" {
   tab = open_night(8)
   tab.click("Monday")
   tab.click("The show")
-  expect tab.is_visible("You named all eight, and never wronged a soul.")
+  expect tab.is_visible("You named all eight, and never wronged a soul all week.")
   tab.click("Encore! Another case")
   thump(tab, 4, 4)
   accuse(tab, casebook.case_for(8).lesson.pupils().map(it => "{cast.name(it)}"))
   tab.click("Sleep until morning")
   expect tab.texts(css(".chapter small")) == ["Encore 2"]
+}
+
+test "the finale adds what an unsolved encore has cost" {
+  set_time_limit(120s)
+  tab = open_night(8)
+  tab.click("The show")
+  clean = "You named all eight, and never wronged a soul all week."
+  expect caption(tab) == clean
+  tab.click("Encore! Another case")
+  tab.click("Point at Mr. Tally")
+  for _ in 0..2 {
+    tab.click("Accuse Mr. Tally")
+    tab.click("Show me")
+  }
+
+  tab.click("The show")
+  expect caption(tab) == "{clean} For the encores, you owe 1 apology."
 }
 
 test "starting again asks first, and then erases the week" {
