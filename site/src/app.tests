@@ -45,7 +45,9 @@ test "a game that was saved during an encore opens on the same case, with all it
 
   // Monday has two apologies, and Sunday has one. So does the encore.
   tab.click("The show")
-  expect tab.is_visible("You named all eight, and owe 3 apologies for the week. For the encores, you owe 1 apology.")
+  expect tab.is_visible(
+    "You named all eight, and owe 3 apologies for the week. For the encores, you owe 1 apology."
+  )
 }
 
 test "every screen fits a phone" {

@@ -43,7 +43,7 @@ pub view Landing() {
         }
       </blockquote>
       <div class="controls">
-        <p class="caption">{reckoning(game.apologies)}</p>
+        <p class="caption">{reckoning(game.apologies.week)}</p>
         <button class="primary" on.click={scene.visit(game.frontier)}>
           "Encore! Another case"
         </button>

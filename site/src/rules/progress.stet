@@ -121,12 +121,19 @@ pub fn Progress.go_to(edit self, night: Night) {
 
 pub fn Progress.has_named_everyone(self) -> Bool { @frontier() > nights_in_week }
 
-// You owe one for each night of the week on which you wronged each neighbor.
-pub fn Progress.apologies(self) -> Int {
-  claim result == range_list(1, 8).sum(night => @notes(night).wronged.size)
+pub data Apologies { week: Int, encores: Int }
 
-  var total = 0
-  for night in 1..=nights_in_week { total += @notes(night).wronged.size }
+// You owe one for each night on which you wronged each neighbor, whether or not you solved it.
+pub fn Progress.apologies(self) -> Apologies {
+  claim result.week == range_list(1, 8).sum(night => @notes(night).wronged.size)
+  claim result.encores
+    == @nights.keys().sum(night => if night >= 8 { @notes(night).wronged.size } else { 0 })
 
-  total
+  // No wrong is forgotten.
+  claim every night: Night { @notes(night).wronged.size <= result.week + result.encores }
+
+  var week = 0
+  for night in 1..=nights_in_week { week += @notes(night).wronged.size }
+
+  Apologies { week, encores: 0 }
 }

@@ -12,7 +12,7 @@ test "a night opens only when those before it are solved, and Sunday names every
     progress.go_to(night + 1)
   }
 
-  expect progress.has_named_everyone() and progress.apologies() == 0
+  expect progress.has_named_everyone() and progress.apologies() == Apologies { week: 0, encores: 0 }
   expect json.try_decode<Progress>(json.encode(progress)) == progress
 }
 
@@ -22,7 +22,8 @@ test "a false accusation costs one apology, and an unproved one costs none" {
     _ = progress.page_for(3).accuse(case_for(3), [accused])
   }
 
-  expect progress.apologies() == 2 and not progress.notes(3).is_solved
+  expect progress.apologies() == Apologies { week: 2, encores: 0 }
+    and not progress.notes(3).is_solved
 }
 
 test "each night has its own single thump" {
