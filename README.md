@@ -33,7 +33,8 @@ It's written in Stet, whose pages are experimental. It has been tried only in Ch
 5. Every pupil swerves away from furniture on the next tile to their left or right. A cat or a wall also counts only there. The cat may sit on the furniture.
 6. Borrowed shoes never have the wearer's own tread, and you're told when they're borrowed. A duet takes two different neighbors, and anybody may come back for another lesson.
 7. An accusation is judged on the prints alone. While somebody else still fits, even a right one is only "not proved". One that the prints contradict costs an apology, which the finale counts, and you may try again.
-   - An accusation costs one apology at most, even with two wrong names. It goes to the first of the accused who doesn't fit. Each neighbor is owed at most one a night, and the finale leaves out the encores.
+   - An accusation costs one apology at most, even with two wrong names. It goes to the first of the accused who doesn't fit. Each neighbor is owed at most one a night.
+   - The finale gives the week's count. If the encores, solved or not, have cost any, it adds their total.
    - The answer to a false accusation may give away the other pupil, where that's the reason.
    - A part is in doubt if more than one neighbor still fits it. In a duet, "not proved" names every such part, and shows whoever was accused of the first. It never tells a right guess from a wrong one that fits, and it goes if another tab thumps.
 8. A night opens once those before it are solved, and always has the same case, since a saved game holds only its number.

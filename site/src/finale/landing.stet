@@ -2,6 +2,7 @@
 import widgets/dialog
 import ../art/figures { Figure, Flannels }
 import ../rules/habits { Resident }
+import ../rules/progress { Apologies }
 import ../sound
 import ../state/game
 import ../state/scene
@@ -43,7 +44,7 @@ pub view Landing() {
         }
       </blockquote>
       <div class="controls">
-        <p class="caption">{reckoning(game.apologies.week)}</p>
+        <p class="caption">{reckoning(game.apologies)}</p>
         <button class="primary" on.click={scene.visit(game.frontier)}>
           "Encore! Another case"
         </button>
@@ -53,9 +54,15 @@ pub view Landing() {
   </main>
 }
 
-fn reckoning(apologies: Int) -> Text {
-  if apologies == 0 { return "You named all eight, and never wronged a soul." }
-  "You named all eight, and owe {apologies.with_noun("apology", "apologies")}."
+fn reckoning(owed: Apologies) -> Text {
+  week = if owed.week == 0 {
+    "You named all eight, and never wronged a soul all week."
+  } else {
+    "You named all eight, and owe {owed.week.with_noun("apology", "apologies")} for the week."
+  }
+
+  if owed.encores == 0 { return week }
+  "{week} For the encores, you owe {owed.encores.with_noun("apology", "apologies")}."
 }
 
 fn start_over() {

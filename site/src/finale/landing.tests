@@ -78,6 +78,9 @@ test "the finale adds what an unsolved encore has cost" {
   expect caption(tab) == "{clean} For the encores, you owe 1 apology."
 }
 
+expect reckoning(Apologies { week: 1, encores: 2 })
+  == "You named all eight, and owe 1 apology for the week. For the encores, you owe 2 apologies."
+
 test "starting again asks first, and then erases the week" {
   set_time_limit(120s)
   tab = open_night(8)

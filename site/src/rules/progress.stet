@@ -135,5 +135,6 @@ pub fn Progress.apologies(self) -> Apologies {
   var week = 0
   for night in 1..=nights_in_week { week += @notes(night).wronged.size }
 
-  Apologies { week, encores: 0 }
+  encores = @nights.keys().filter(night => night > nights_in_week)
+  Apologies { week, encores: encores.sum(night => @notes(night).wronged.size) }
 }

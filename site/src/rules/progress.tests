@@ -26,6 +26,21 @@ test "a false accusation costs one apology, and an unproved one costs none" {
     and not progress.notes(3).is_solved
 }
 
+test "the encores' apologies are added up apart from Sunday's, solved or not" {
+  var progress = Progress()
+  for night in 7..=9 {
+    case = case_for(night)
+    wrong = case.lesson.pupils().map(it => Resident.all[(Int(it) + 1) % 8])
+    progress.page_for(night).thump(tile(0, 0))
+    _ = progress.page_for(night).accuse(case, wrong)
+    if night < 9 {
+      expect progress.page_for(night).accuse(case, case.lesson.pupils()) == :proved
+    }
+  }
+
+  expect progress.apologies() == Apologies { week: 1, encores: 2 }
+}
+
 test "each night has its own single thump" {
   var progress = Progress()
   progress.page_for(1).thump(tile(0, 0))
