@@ -1,4 +1,4 @@
-import test_tabs { css, open_tab }
+import test_tabs { BrowserTab, css, open_blank_tab, open_tab }
 import ./playing { accuse, open_night, slips_drawn, thump }
 
 with test_tabs
@@ -24,6 +24,26 @@ test "a save that can't be read starts the week afresh" {
   tab.store(:local, "progress", each("nonsense", `{"night": 0}`))
   tab.reload()
   expect tab.texts(css(".chapter small")) == ["Monday"]
+}
+
+const notice = "Your saved game couldn’t be read, so the week has started again."
+
+fn open_with_save(text: Str) -> BrowserTab {
+  tab = open_blank_tab()
+  tab.store(:local, "muted", "true")
+  tab.store(:local, "progress", text)
+  tab.visit("/")
+  tab
+}
+
+test "you're told that a save couldn't be read, until there's a new one" {
+  tab = open_with_save("nonsense")
+  expect tab.texts(css(".chapter small")) == ["Monday"] and tab.is_visible(notice)
+  tab.click("Cross off Mr. Tally")
+  expect not tab.is_visible(notice)
+  tab.reload()
+  expect not tab.is_visible(notice) and tab.texts(css(".struck .name")) == ["Mr. Tally"]
+  expect tab.stored(:local, "progress.unread") == "nonsense"
 }
 
 // This is part way through the first encore, with a thump, a sketch and a neighbor crossed off.
