@@ -1,4 +1,4 @@
-import test_tabs { BrowserTab, css, open_blank_tab, open_tab }
+import test_tabs { BrowserTab, css, open_blank_tab, open_tab, wait }
 import ./playing { accuse, open_night, slips_drawn, thump }
 
 with test_tabs
@@ -68,6 +68,61 @@ test "a game that was saved during an encore opens on the same case, with all it
   expect tab.is_visible(
     "You named all eight, and owe 3 apologies for the week. For the encores, you owe 1 apology."
   )
+}
+
+test "whatever is wrong with a save, the notice is announced, and stays until it's dismissed" {
+  text = each(
+    "",
+    "[]",
+    saved_game.first_bytes(saved_game.size / 2),
+    saved_game.replace(`"night": 8`, `"night": 0`),
+    saved_game.replace("auditor", "burglar"),
+  )
+  tab = open_with_save(text)
+  wait(10m)
+  expect tab.has_text(css("[aria-live], [role=alert]"), notice) and tab.count(css("dialog")) == 0
+  tab.click("Dismiss")
+  tab.click("The stairs")
+  expect not tab.is_visible(notice) and tab.stored(:local, "progress") == text
+}
+
+test "the notice goes from every tab once a save succeeds, and not before" {
+  tab = open_with_save("nonsense")
+  other = open_tab("/")
+  tab.set_storage_full(true)
+  tab.click("Cross off Mr. Tally")
+  expect tab.is_visible(notice) and other.is_visible(notice)
+  tab.set_storage_full(false)
+  thump(tab, 0, 0)
+  expect not tab.is_visible(notice) and not other.is_visible(notice)
+}
+
+test "there's no notice for a first visit, a good save, or starting the week again" {
+  tab = open_blank_tab()
+  tab.store(:local, "muted", "true")
+  tab.visit("/")
+  always(
+    () => not tab.is_visible(notice),
+    () => {
+      tab.store(:local, "progress", saved_game)
+      tab.reload()
+      for control in ["The show", "Start the week again", "Erase"] { tab.click(control) }
+      tab.reload()
+    },
+  )
+  expect tab.is_disabled("Tuesday")
+}
+
+test "the notice is in the way of no control, on a phone or a laptop" {
+  set_time_limit(120s)
+  tab = open_with_save("nonsense")
+  (width, height) = each((360, 740), (1280, 800))
+  tab.resize(width, height)
+  tab.scroll_by(css("h1"), 0.0, 5000.0)
+  expect tab.is_visible(notice)
+  box = tab.bounding_box(css(".toast"))
+  expect box.x >= 0.0 and box.x + box.width <= F64(width)
+  expect not tab.bounding_boxes(css(".masthead button, main button")).any(it => it.overlaps(box))
 }
 
 test "every screen fits a phone" {
