@@ -42,6 +42,7 @@ It's written in Stet, whose pages are experimental. It has been tried only in Ch
 10. Penciling or turning one piece never rubs out another. If they'd overlap, you're told which is in the way.
 11. Tabs share one game, and one night.
 12. Escape puts down any tool, wherever the focus is. With a dialog open, it only closes the dialog.
+13. If the saved game can't be read, the week starts again, and a notice says so. A screen reader announces it, and it doesn't block play. It goes when it's dismissed, or once a new game is saved, and that save keeps the old text under "progress.unread". A first visit and "Start the week again" never show it.
 
 ## What's proved
 
@@ -91,10 +92,10 @@ Colors and layout were checked by eye, in still pictures. The sounds are played 
 | day/, night/, finale/ | The three screens |
 | art/, words/ | The drawings, and the story, alibis and arguments |
 
-The page uses Stet's look, tabs, dialogs, tooltips and icons. It leaves out these parts:
+The page uses Stet's look, tabs, dialogs, toasts, tooltips and icons. It leaves out these parts:
 
 - **extra/data_table.** The notebook is eight cards in a fixed order, with no columns to sort or filter.
 - **extra/zoomable.** The ceiling fits a phone, and its taps and arrow keys belong to the tiles.
 - **extra/undo.** A sketch has at most three pieces, each of which can be moved or rubbed out.
 - **widgets/shortcuts and widgets/list_keys.** The only keys of its own move across a grid or put a tool down.
-- **widgets/toasts.** Each remark is about a footprint, and has to stay while you look at that.
+- **widgets/toasts, for the remarks.** Each is about a footprint, and has to stay while you look at that.

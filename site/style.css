@@ -34,6 +34,11 @@ dialog { border: 2px solid var(--ink); background: var(--paper); color: var(--in
 dialog::backdrop { background: #140e38b0; }
 dialog h2 { font-size: 1.35rem; font-style: italic; font-weight: 700; }
 
+/* A toast keeps off the notebook, and the page can be scrolled clear of it. */
+.toasts { --toasts-inset: auto auto 0.5rem 1rem; width: min(40rem, 100vw - 2rem); max-width: none; }
+.toast { border: 2px solid var(--ink); background: var(--yellow); color: var(--ink); box-shadow: 4px 4px 0 var(--pink); }
+.house:has(.toast) main { padding-bottom: 6rem; }
+
 [role="tablist"] { flex: none; gap: 0.3rem; margin: 0; border: 0; box-shadow: none; overflow: visible; }
 [role="tab"] { flex: 1 0 auto; padding: 0.5rem 1rem; border-radius: 2rem; }
 [role="tabpanel"] { margin: 0; padding: 0; }

@@ -2,6 +2,7 @@
 import icons { Icon }
 import widgets/dialog
 import widgets/tabs
+import widgets/toasts
 import widgets/tooltips
 import ./art/ink
 import ./day/day { Day }
@@ -21,6 +22,14 @@ import ./words/story
 claim before solution.wake_up() { solution.is_meant returned true }
 claim before solution.answer_door() { solution.is_meant returned true }
 
+// Saving a new game stops this, and only a toast that has a button goes when its caller stops.
+task report_lost_game {
+  run while game.is_save_unreadable
+
+  text = "Your saved game couldn’t be read, so the week has started again."
+  _ = await toasts.show_with_button(text, "Carry on", kind: :warning, duration: 0s)
+}
+
 view Page() {
   <div class="house light at-{scene.time.name}">
     <header id="masthead" class="masthead">
@@ -31,6 +40,7 @@ view Page() {
     if scene.is_at_show { <Landing/> } else { <Episode key={game.night}/> }
     <ink.Patterns/>
     <tooltips.Tooltips/>
+    <toasts.ToastList/>
     <dialog.ConfirmDialog/>
   </div>
 }

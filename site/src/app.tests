@@ -81,7 +81,7 @@ test "whatever is wrong with a save, the notice is announced, and stays until it
   tab = open_with_save(text)
   wait(10m)
   expect tab.has_text(css("[aria-live], [role=alert]"), notice) and tab.count(css("dialog")) == 0
-  tab.click("Dismiss")
+  tab.click(each("Dismiss", "Carry on"))
   tab.click("The stairs")
   expect not tab.is_visible(notice) and tab.stored(:local, "progress") == text
 }

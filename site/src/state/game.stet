@@ -10,6 +10,8 @@ import ../rules/sketch { Sketch }
 
 live saved = storage.slot("progress", Progress())
 
+pub live is_save_unreadable = @saved.is_unreadable
+
 pub live night = @saved.value.night
 pub live frontier = @saved.value.frontier()
 pub live has_named_everyone = @saved.value.has_named_everyone()
