@@ -1,5 +1,7 @@
 import test_tabs { BrowserTab, css, open_blank_tab, open_tab, wait }
 import ./playing { accuse, open_night, slips_drawn, thump }
+import ./rules/casebook
+import ./words/cast
 
 with test_tabs
 
@@ -68,6 +70,25 @@ test "a game that was saved during an encore opens on the same case, with all it
   expect tab.is_visible(
     "You named all eight, and owe 3 apologies for the week. For the encores, you owe 1 apology."
   )
+}
+
+test "what's done in Encore 44 is saved there, and changes no earlier night" {
+  set_time_limit(120s)
+  tab = open_night(51)
+  before = playing.saved_game(tab)
+  thump(tab, 8, 5)
+  tab.click("Cross off Mr. Tally")
+  tab.reload()
+  expect tab.texts(css(".chapter small")) == ["Encore 44"]
+  expect tab.texts(css(".struck .name")) == ["Mr. Tally"]
+  expect tab.is_visible("After the thump") and not tab.is_visible("Broom")
+
+  tab.click("Pencil in the piano")
+  playing.press_tile(tab, 0, 0)
+  accuse(tab, casebook.case_for(51).lesson.pupils().map(it => "{cast.name(it)}"))
+  after = playing.saved_game(tab)
+  expect after.notes(51).is_solved and after.notes(51).sketch.pieces.size == 1
+  for night in 1..=50 { expect after.notes(night) == before.notes(night) }
 }
 
 test "whatever is wrong with a save, the notice is announced, and stays until it's dismissed" {
