@@ -37,7 +37,7 @@ It's written in Stet, whose pages are experimental. It has been tried only in Ch
    - The finale gives the week's count. If the encores, solved or not, have cost any, it adds their total.
    - The answer to a false accusation may give away the other pupil, where that's the reason.
    - A part is in doubt if more than one neighbor still fits it. In a duet, "not proved" names every such part, and shows whoever was accused of the first. It never tells a right guess from a wrong one that fits, and it goes if another tab thumps.
-8. A night opens once those before it are solved, and always has the same case, since a saved game holds only its number.
+8. A night opens once those before it are solved, and always has the same case, since a saved game holds only its number. What you do on one night goes into that night's notes, and changes no other night's.
 9. A double click on Accuse doesn't skip the solution, and one with the broom does just what one click does.
 10. Penciling or turning one piece never rubs out another. If they'd overlap, you're told which is in the way.
 11. Tabs share one game, and one night.

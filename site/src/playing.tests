@@ -11,7 +11,7 @@ pub fn open_night(night: Night) -> BrowserTab {
   var saved = Progress(), solved = Progress().notes(1)
   solved.thump(tile(0, 0))
   expect solved.accuse(case_for(1), [:judge]) == :proved
-  for earlier in 1..night { saved.page_for(earlier) = solved }
+  for earlier in 1..night { _ = saved.swap_page(earlier, solved) }
 
   saved.go_to(night)
   tab = open_tab("/")

@@ -95,6 +95,20 @@ pub fn Progress.page_for(edit self, night: Night) -> edit Notes {
   @nights.get_or_insert(night, Notes {})
 }
 
+// `page_for` returns a place, so it can't have claims of its own. They're here instead, since all
+// that a caller can do with the place is to read what's there and leave something else.
+pub fn Progress.swap_page(edit self, night: Night, take written: Notes) -> Notes {
+  // What you do on one night goes into that night's notes, and changes no other night's.
+  claim result == (old self).notes(night) and @notes(night) == written
+  claim every other: Night {
+    if other != night { @notes(other) == (old self).notes(other) }
+  }
+
+  claim identical(self, Progress { ..old self, nights: @nights })
+
+  replace(edit @page_for(night), written)
+}
+
 pub fn Progress.note(edit self, sighting: Sighting) {
   claim identical(self, Progress { ..old self, sightings: @sightings })
 
