@@ -81,8 +81,6 @@ pub proof fn has_a_cast(seen: Evidence, finding: Finding) {
   require findings(seen) returns _ and findings(seen).has(finding) and finding.objection is none
   claim could_be(seen, finding.part, finding.suspect)
 
-  prove objection(seen, seen.layouts(), finding.part, finding.suspect) is none
-
   if seen.is_duet() {
     // There's no objection only if some layout suits both them and a partner.
     has_a_duet(seen, finding.part, finding.suspect)
@@ -90,6 +88,7 @@ pub proof fn has_a_cast(seen: Evidence, finding: Finding) {
     prove every layout in seen.layouts() {
       if suits(seen, 0, finding.suspect, layout) { accounts_for(seen, [finding.suspect], layout) }
     } by {
+      // No print contradicts the layout that suits them.
       evidence.is_possible(seen, layout)
     }
   }
