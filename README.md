@@ -56,13 +56,15 @@ These hold for every lesson that the page can set, including the encores, in cal
 | 3 | Once a case is closed, any other neighbor in a part, with any partner and any arrangement of the furniture, is ruled out by the shoes and by what a line about that neighbor circles and shades. So is a false accusation, by its answer. No shaded tile really has furniture on it. | That the sentence gives the same reason is only tested. A line may circle more than it needs. |
 | 3 | The pupil's line cites just the prints of their part that show one of their habits, or all of them if none does. Everybody who's cleared has a line. It cites every print of their part that the objection to them names, and those lack the suspect's habit or have a slip that isn't theirs. | Which other prints such a line cites is only tested, beyond that each is in the evidence and bears on the objection. |
 | 3 | Every line, and every answer to a false accusation, cites a print in the dance that it opens on. | The sentences, the rings, and that the page then shows that dance, are only tested. |
-| 4 | The cat runs to a haunt, which isn't where it began, and no haunt is farther from the thump. Each dance has one print for each step, in order, and no others. The first has the cat where it began, with or without a thump. The second comes only with a thump, and has the cat at that haunt. | That there are three haunts, that a tie goes to the first, and where the cat is drawn, are only tested. |
-| 4 | A second thump changes nothing in a night's notes. Accusing, crossing off and visiting another night don't give the broom back. | Finding a night's notes in the saved game, and saving them, are only tested. |
+| 4 | The cat runs to a haunt, which isn't where it began, and no haunt is farther from the thump. Each dance has one print for each step, in order, and no others. The first has the cat where it began, with or without a thump. The second comes only with a thump, and has the cat at that haunt. | That there are three haunts, that a tie goes to the first, where the cat is drawn, and that the broom lands where it's drawn, are only tested. |
+| 4 | A second thump changes nothing in a night's notes. Accusing, crossing off and visiting another night don't give the broom back. | Saving the notes is only tested. |
 | 6 | The evidence calls shoes borrowed just when their tread isn't the wearer's own. A duet has two different pupils. | That you can't accuse one neighbor of both parts is only tested. |
 | 7 | Only the real pupils close a case. An accusation is called false just when no arrangement of the furniture would bear it out. While two casts fit, accusing either is "not proved". | This takes a duet's accused to be two different neighbors. That a case can be closed without the broom, and which dialog the page shows, are only tested. |
-| 7 | A false accusation costs one apology, to somebody who didn't dance the part that they were accused of, unless they're owed one for that night already. Any other costs none. The finale's count is the sum for the seven nights. | Saving and showing the count are only tested. |
+| 7 | A part is listed as in doubt just when two different neighbors could have left its prints, each with some partner and arrangement of the furniture. The list is in order, doesn't depend on who's accused, and isn't empty when an accusation is "not proved". | The sentence, and who's shown at the door, are only tested. |
+| 7 | A false accusation costs one apology, to somebody who didn't dance the part that they were accused of, unless they're owed one for that night already. Any other costs none. The finale's two counts are the sums for the seven nights and for all the later ones. | Saving and showing the counts are only tested. |
 | 8 | You can go to a night just when those before it are solved. | That a night keeps its case is only tested. |
-| 9 | `wake_up` and `answer_door` run only once `is_meant` has passed the click. | That it refuses a second click is only tested. A button that left the solution by another function wouldn't be covered. This proof uses Stet's experimental model of a page. |
+| 4, 8 | Whichever night it is, `page_for` gives that night's notes. What's written there is read back for that night, and changes no other night's. | The claims are on `swap_page`, which only reads and writes through `page_for`. That the page asks for tonight's notes is only tested. |
+| 9 | `wake_up` and `answer_door` run only once `is_meant` has passed the click. | That it refuses a second click is only tested, and so is a double click with the broom. A button that left the solution by another function wouldn't be covered. This proof uses Stet's experimental model of a page. |
 | 10 | Drawing or rubbing out a piece leaves the others as they were. A drawing is refused just when it would overlap another piece. | Which piece you're told about, and the ticks and crosses, are only tested. |
 
 ## What's checked as it runs
@@ -77,11 +79,11 @@ Besides the last column above:
 - That a night keeps its case. rules/nights.txt has the whole lesson for the week, the first 33 encores and seven later ones, and a game that was saved during an encore is opened on the page. A change to the habits or to deduction can alter an encore, as one to the composer can.
 - That each sentence puts its steps in the right dance, circles just the prints that show what it says, marks the tiles that it speaks of, and is right about the shoes and about what the furniture can't reach. A test reads every line back, for each haunt of the week and of 39 encores, and for lessons with random pupils, creaks and cats.
 - That you never point at somebody who's crossed off, and that the door to the show isn't open before everyone is named. Both are checked after every event in the page tests.
-- The page itself. Tests read back its drawings and sentences, play a whole week, use two tabs at once, double-click Accuse, and fit it to a phone.
+- The page itself. Tests read back its drawings and sentences, play a whole week, use two tabs at once, double-click Accuse and the ceiling, and fit it to a phone. They also press Escape at every stop of the Tab key, aim the broom by generated moves of the pointer and the focus, and open damaged saves.
 
 Deduction is also compared with brute force on the week, and on twelve composed cases.
 
-Colors and layout were checked by eye, in still pictures. The sounds are played in tests, but nobody has listened to them.
+Colors and layout were checked by eye, in still pictures. The sounds are played in tests, but nobody has listened to them. Nor has anybody tried a screen reader, so the notice is only known to be in a live region.
 
 ## Where things are
 
@@ -97,5 +99,5 @@ The page uses Stet's look, tabs, dialogs, toasts, tooltips and icons. It leaves 
 - **extra/data_table.** The notebook is eight cards in a fixed order, with no columns to sort or filter.
 - **extra/zoomable.** The ceiling fits a phone, and its taps and arrow keys belong to the tiles.
 - **extra/undo.** A sketch has at most three pieces, each of which can be moved or rubbed out.
-- **widgets/shortcuts and widgets/list_keys.** The only keys of its own move across a grid or put a tool down.
+- **widgets/shortcuts and widgets/list_keys.** The only keys of its own move across a grid or put a tool down, and a tooltip would take Escape before a shortcut heard it.
 - **widgets/toasts, for the remarks.** Each is about a footprint, and has to stay while you look at that.
