@@ -125,6 +125,15 @@ test "a finger thumps the tile that it taps, wherever the broom is drawn" {
   expect drawn_on(tab, ".thump") == spot
 }
 
+test "coming back from another window doesn't take the broom from the pointer" {
+  tab = open_night(3)
+  tab.click("Broom")
+  tab.focus(button(tile(0, 0)))
+  tab.hover(button(tile(8, 5)))
+  tab.fire_event(button(tile(0, 0)), "focus")
+  expect_to_land(tab, :click, tile(8, 5))
+}
+
 test "a pencil draws where its outline is shown, but a closer look is at the tile that's pressed" {
   tab = open_night(3)
   tab.click("Pencil in the piano")
