@@ -148,16 +148,23 @@ test "a pencil draws where its outline is shown, but a closer look is at the til
   expect caption(tab).starts_with("Step 3:")
 }
 
-test "a double click with the broom still plays the second dance" {
+test "a double click or tap with the broom still plays the second dance" {
   tab = open_night(3)
   tab.click("Broom")
-  tab.double_click(button(tile(0, 0)))
+  corner = button(tile(0, 0))
+  by_finger = each(false, true)
+  if by_finger {
+    for _ in 0..2 { tab.tap(corner) }
+  } else {
+    tab.double_click(corner)
+  }
+
   expect tab.is_visible("Pause") and tab.count(css(".ceiling .pink-print")) == 0
   expect caption(tab).starts_with("THUMP.") and has_cat(tab, tile(8, 3))
 
   // A click that comes later is meant.
   wait(1s)
-  tab.click(button(tile(0, 0)))
+  if by_finger { tab.tap(corner) } else { tab.click(corner) }
   expect tab.is_visible("Replay") and caption(tab).starts_with("Step 3:")
 }
 
