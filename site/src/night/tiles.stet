@@ -46,7 +46,9 @@ pub view Tiles(bed: vigil) {
 
   // A thump puts the broom down, so the rest of a double click would be taken for a closer look.
   fn click(spot: Tile, event: PointerEvent) {
-    if @has_just_thumped and event.click_count > 1 { return }
+    // A browser may not count a finger's taps.
+    is_second_tap = event.touch and bed.is_shaking and spot == game.broom
+    if @has_just_thumped and (event.click_count > 1 or is_second_tap) { return }
     @has_just_thumped = bed.tool == :broom
     bed.press(target(spot))
   }
