@@ -5,6 +5,7 @@ A detective game that's printed on your bedroom ceiling. The tap teacher upstair
 - **By day,** watch a neighbor on the stairs, and choose their misprints to note their two habits.
 - **By night,** replay the lesson, look closely at any print, and pencil in the furniture. Once a lesson you may thump with the broom, which moves the cat and restarts the dance.
 - **Cross off** those who don't fit, and accuse whoever is left. Each line of the solution circles its footprints.
+- **If you're stuck,** press Hint, and again for each further step. A case that's closed with no counted hint and no apology earns a star.
 
 Seven nights bring a piano, duets and borrowed shoes, and end with a show on your landing. After that, the page composes as many encores as you like. Your game is saved in the browser. On the ceiling, the arrow keys move and Enter chooses. Escape puts a tool down.
 
@@ -14,6 +15,10 @@ Seven nights bring a piano, duets and borrowed shoes, and end with a show on you
     stet release        # writes the site to site/dist
 
 It's written in Stet, whose pages are experimental. It has been tried only in Chromium.
+
+## An open question
+
+Should "Study Mr. Sallow on the stairs first." cost a hint? It does now, since it's the first step of a hint that counts, and it gives away whom to think about. The full hint about him is then free.
 
 ## The rules that it keeps
 
@@ -43,6 +48,26 @@ It's written in Stet, whose pages are experimental. It has been tried only in Ch
 11. Tabs share one game, and one night.
 12. Escape puts down any tool, wherever the focus is. With a dialog open, it only closes the dialog.
 13. If the saved game can't be read, the week starts again, and a notice says so. A screen reader announces it, and it doesn't block play. It goes when it's dismissed, or once a new game is saved, and that save keeps the old text under "progress.unread". A first visit and "Start the week again" never show it.
+14. A hint is true, and rests only on your notebook and on what the ceiling has shown. It never tells the real pupil from somebody else who still fits. From any notebook, doing as the hints say closes any case with no new apology, wherever the broom lands.
+15. By night, until the case is closed, Hint gives the first of these that applies to the notebook's open page, with ties in the notebook's order. In a duet it's labeled with that pupil. Each press shows its next step, and the last step stays.
+    1. You've crossed off somebody who still fits.
+    2. The shoes clear somebody whom you've left. It ends with the solution's line about shoes, naming just those.
+    3. A print clears somebody whom you've left, by a missing habit or by a slip that neither they nor furniture would cause. It names them, then shows the rings and shading of their line, and then adds its sentence and any tiles that the sentence speaks of.
+    4. The furniture can't explain the swerves of somebody whom you've left. It goes as 3 does.
+    5. The other page has one of 1 to 4, so turn to it.
+    6. Somebody whom you've left is cleared only for want of a partner. It goes as 3 does, or as 5 if only the other page has such a neighbor.
+    7. A part is in doubt, so reach for the broom.
+    8. Make your accusation.
+
+    Until you've noted both of that neighbor's habits, 3, 4 and 6 only send you to the stairs. Otherwise the last step of 1 to 4 and 6 has a button that puts back or crosses off those whom it names.
+16. A hint's rings keep rule 3. The hint and its rings stay while you look at prints, replay or pencil, and Escape leaves them too.
+    - It goes when you dismiss it, accuse, turn the page or leave the ceiling, and when any tab changes tonight's crosses, thumps or closes the case. The next press starts from a first step.
+    - A press puts away any other ring, and leaves your tool in your hand.
+    - A screen reader announces each step. On a phone, the hint and the ceiling are in sight together.
+17. Asking for a hint changes nothing in your saved game but the count. Hints 1 to 4 and 6 count from their first step, and the others are free.
+    - On one night, each page's shoes count once at most, and so does each neighbor on each page, whatever the reason. A game that was saved before there were hints opens with none.
+    - After its apologies, the finale adds the week's hints and the encores', solved or not, each only if there were any.
+    - A case that's closed with no counted hint and no apology has a star, on its solution and on its button in the week. A screen reader can tell.
 
 ## What's proved
 
