@@ -77,6 +77,10 @@ pub fn Notes.toggle(edit self, strike: Strike) {
   if @strikes.has(strike) { @strikes.retain(it => it != strike) } else { @strikes.push(strike) }
 }
 
+pub fn Notes.cross_off(edit self, strike: Strike) {
+  if not @strikes.has(strike) { @toggle(strike) }
+}
+
 pub data Sighting { resident: Resident, habit: Habit }
 
 pub type Progress {

@@ -1,0 +1,139 @@
+import random
+import ./casebook { case_for }
+import ./cases { Case }
+import ./floor { Tile, tile }
+import ./progress { Progress }
+
+pub fn every_habit() -> List<Sighting> {
+  Resident.all.flat_map(resident => resident.habits().map(habit => Sighting { resident, habit }))
+}
+
+pub fn all_but(left: [Resident], part: Int = 0) -> List<Strike> {
+  Resident.all.filter(it => not left.has(it)).map(resident => Strike { part, resident })
+}
+
+test "the shoes clear just those whom you've left" {
+  seen = case_for(1).evidence(none)
+  expect choose(seen, [Strike { part: 0, resident: :dentist }], [], 0)
+    == :shoes([:admiral, :bishop, :librarian, :auditor])
+}
+
+test "it takes both of a neighbor's own habits to be told more about them" {
+  seen = case_for(1).evidence(none)
+  strikes = all_but([:judge, :undertaker, :headmistress])
+  unseen = Sighting { resident: :undertaker, habit: each(:drags_after_turns, :leans_to_cats) }
+  expect choose(seen, strikes, every_habit().filter(it => it != unseen), 0) == :study(:undertaker)
+  expect choose(seen, strikes, every_habit(), 0) is :think_about(:undertaker, :missing(_, _))
+}
+
+test "whichever of two who fit is crossed off is put back, and the first if both are" {
+  seen = case_for(3).evidence(none)
+  expect choose(seen, all_but([:admiral]), [], 0) == :put_back(:dentist)
+  expect choose(seen, all_but([:dentist]), [], 0) == :put_back(:admiral)
+  expect choose(seen, all_but([]), [], 0) == :put_back(:dentist)
+  expect choose(seen, all_but([:dentist, :admiral]), [], 0) == :broom
+}
+
+test "following a hint twice does no more than following it once" {
+  var notes = Progress().notes(1)
+  notes.strikes = [Strike { part: 1, resident: :judge }, Strike { part: 0, resident: :judge }]
+  for _ in 0..2 {
+    follow(edit notes, 0, :put_back(:judge))
+    follow(edit notes, 1, :shoes([:judge, :bishop]))
+    expect notes.strikes
+      == [Strike { part: 1, resident: :judge }, Strike { part: 1, resident: :bishop }]
+  }
+}
+
+// The ticket's list, read from the top.
+fn by_the_list(found: [Finding], strikes: [Strike], noted: [Sighting], part: Int) -> Hint {
+  (here, there) = (found.filter(it => it.part == part), found.filter(it => it.part != part))
+  if early_hint(here, strikes, noted) is some(hint) { return hint }
+  if early_hint(there, strikes, noted) is not none { return :turn_page }
+  if left_on(here, strikes).first_where(it => it.objection is some(:no_partner(_))) is some(it) {
+    return hint_about(it, noted)
+  }
+
+  if left_on(there, strikes).any(it => it.objection is some(:no_partner(_))) { return :turn_page }
+  if [here, there].any(page => page.count(it => it.objection is none) > 1) { return :broom }
+  :accuse
+}
+
+fn early_hint(page: [Finding], strikes: [Strike], noted: [Sighting]) -> Hint? {
+  left = left_on(page, strikes)
+  for resident in Resident.all {
+    fits = page.any(it => it.suspect == resident and it.objection is none)
+    if fits and not left.any(it => it.suspect == resident) { return :put_back(resident) }
+  }
+
+  shod = left.filter(it => it.objection is some(:wrong_shoes))
+  if not shod.is_empty() { return :shoes(shod.map(it => it.suspect)) }
+
+  by_print = left.filter(it => it.objection is some(:missing(_, _) | :foreign(_, _)))
+  by_furniture = left.filter(it => it.objection is some(:no_room(_)))
+  hint_about(try (by_print + by_furniture).first(), noted)
+}
+
+fn left_on(page: [Finding], strikes: [Strike]) -> List<Finding> {
+  page
+    .filter(
+      it => not strikes.any(strike => (strike.part, strike.resident) == (it.part, it.suspect))
+    )
+    .sorted_by(it => Int(it.suspect))
+}
+
+fn hint_about(finding: Finding, noted: [Sighting]) -> Hint {
+  if noted.count(it => it.resident == finding.suspect) < 2 { return :study(finding.suspect) }
+  :think_about(finding.suspect, finding.objection else panic("they aren't cleared"))
+}
+
+// Starts from a notebook that's filled in at random, and does whatever it's told.
+fn expect_led_to_the_end(case: Case, seed: Int) {
+  var rng = random.new(seed), notes = Progress().notes(1)
+  parts = case.lesson.parts.size
+  strikes = List.filled_by(parts, part => all_but([], part: part)).flat_map(it => it)
+  notes.strikes = rng.sample(strikes, rng.between(0, strikes.size))
+  var noted = rng.sample(every_habit(), rng.between(0, 16)), part = rng.below(parts)
+  spot = tile(rng.below(floor.columns), rng.below(floor.rows))
+  if rng.below(4) == 0 { notes.thump(spot) }
+
+  for _ in 0..100 {
+    seen = case.evidence(notes.broom)
+    hint = choose(seen, notes.strikes, noted, part)
+    expect hint == by_the_list(findings(seen), notes.strikes, noted, part)
+    match hint {
+      :study(suspect) => noted = every_habit().filter(it => noted.has(it) or it.resident == suspect)
+      :turn_page => part = 1 - part
+      :broom => {
+        expect notes.can_thump()
+        notes.thump(spot)
+      }
+      :accuse => {
+        left = strikes.filter(it => not notes.strikes.has(it))
+        expect left.map(it => it.part) == List.filled_by(parts, it => it)
+        expect notes.accuse(case, left.map(it => it.resident)) == :proved
+        expect notes.wronged.is_empty()
+        return
+      }
+      else => follow(edit notes, part, hint)
+    }
+  }
+
+  panic("the hints go round in circles")
+}
+
+test "the hints go by the ticket's list, and close every case" {
+  set_time_limit(120s)
+
+  // The later nights have arguments that the first forty don't.
+  night = each(each(1..=40), 138, 169, 493, 1965, 3353, 5378)
+  case = case_for(night)
+  for seed in 0..3 { expect_led_to_the_end(case, night * 3 + seed) }
+}
+
+type Weeknight = Int where 1 <= it <= 7
+
+test "they do so from any notebook, wherever the broom lands" (night: Weeknight, seed: Int) {
+  set_time_limit(120s)
+  expect_led_to_the_end(case_for(night), seed)
+}
