@@ -202,7 +202,7 @@ pub fn against(seen: Evidence, part: Int, suspect: Resident, objection: Objectio
   }
 }
 
-fn shoes(seen: Evidence, part: Int, suspects: [Resident]) -> Exhibit {
+pub fn shoes(seen: Evidence, part: Int, suspects: [Resident]) -> Exhibit {
   claim result.about == suspects and result.bare.is_empty()
   claim every clue: Clue {
     result.cited.has(clue) == (seen.clues.has(clue) and clue.part == part and clue.number == 1)

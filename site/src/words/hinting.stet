@@ -1,0 +1,47 @@
+// A hint in words, a step at a time.
+import ../rules/deduction { other_part }
+import ../rules/evidence { Evidence }
+import ../rules/hints { Hint }
+import ./cast
+import ./exhibits { Exhibit }
+import ./prints { part_letter }
+
+// `marks` are drawn on the ceiling, and `button` is the label of one that does what the step says.
+pub data Nudge { text: Text, marks: Exhibit? = none, button: Text? = none }
+
+// There's a nudge for each press of Hint.
+pub fn nudges(hint: Hint, seen: Evidence, part: Int) -> List<Nudge> {
+  match hint {
+    :put_back(resident) => [
+      Nudge { text: "You’ve crossed off somebody who still fits." },
+      Nudge { text: "{cast.name(resident)} still fits.", button: "Put {cast.name(resident)} back" },
+    ]
+    :shoes(cleared) => [
+      Nudge { text: "Look at the soles." },
+      conclusion(exhibits.shoes(seen, part, cleared)),
+    ]
+    :think_about(suspect, objection) => {
+      line = exhibits.against(seen, part, suspect, objection)
+      lead = if objection is :no_room(_) { "Pencil in the furniture, and think" } else { "Think" }
+
+      // The tiles that would need furniture wait for the sentence that speaks of them.
+      [
+        Nudge { text: "{lead} about {cast.name(suspect)}." },
+        Nudge { text: "Look at the circled prints.", marks: Exhibit { ..line, gaps: [] } },
+        conclusion(line),
+      ]
+    }
+    :study(suspect) => {
+      name = cast.name(suspect)
+      [Nudge { text: "Study {name} on the stairs first.", button: "Watch {name}" }]
+    }
+    :turn_page => [Nudge { text: "Turn to pupil {part_letter(other_part(part))}." }]
+    :broom => [Nudge { text: "These prints can tell you no more. Reach for the broom." }]
+    :accuse => [Nudge { text: "You have all that you need. Make your accusation." }]
+  }
+}
+
+fn conclusion(line: Exhibit) -> Nudge {
+  whom = if line.about is [only] { cast.name(only) } else { "them" }
+  Nudge { text: line.text, marks: line, button: "Cross {whom} off" }
+}
