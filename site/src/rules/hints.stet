@@ -1,9 +1,10 @@
 // Which hint to give. It's chosen from the evidence and your notebook, so it can't know who danced.
-import ./cases { parts_in_doubt }
+import ./casebook { Night }
+import ./cases { Case, parts_in_doubt }
 import ./deduction { Finding, Objection, findings }
 import ./evidence { Evidence }
 import ./habits { Resident }
-import ./progress { Notes, Sighting, Strike }
+import ./progress { Notes, Progress, Sighting, Strike, Topic }
 
 pub type Hint =
   | put_back(resident: Resident)
@@ -53,6 +54,23 @@ table rank(is_on_open_page: Bool, objection: Objection?) -> Int {
 
 fn is_studied(resident: Resident, sightings: [Sighting]) -> Bool {
   resident.habits().all(habit => sightings.has(Sighting { resident, habit }))
+}
+
+// This is none for a hint that's free.
+fn Hint.topic(self, part: Int) -> Topic? {
+  match self {
+    :shoes(_) => :shoes(part)
+    :put_back(resident) | :think_about(resident, _) | :study(resident) => :neighbor(part, resident)
+    :turn_page | :broom | :accuse => none
+  }
+}
+
+// Chooses a hint, and counts it.
+pub fn ask(edit progress: Progress, night: Night, case: Case, part: Int) -> Hint {
+  notes = progress.notes(night)
+  hint = choose(case.evidence(notes.broom), notes.strikes, progress.sightings, part)
+  if hint.topic(part) is some(topic) { progress.page_for(night).count_hint(topic) }
+  hint
 }
 
 // Puts back or crosses off those whom a hint names. It doesn't toggle them, since another tab may

@@ -1,8 +1,7 @@
+import json
 import random
 import ./casebook { case_for }
-import ./cases { Case }
 import ./floor { Tile, tile }
-import ./progress { Progress }
 
 pub fn every_habit() -> List<Sighting> {
   Resident.all.flat_map(resident => resident.habits().map(habit => Sighting { resident, habit }))
@@ -43,6 +42,53 @@ test "following a hint twice does no more than following it once" {
     expect notes.strikes
       == [Strike { part: 1, resident: :judge }, Strike { part: 1, resident: :bishop }]
   }
+}
+
+test "each page's shoes count once, and so does each neighbor on each page, whatever the reason" {
+  var progress = Progress()
+  case = case_for(4)
+  for part in [0, 1, 0, 1] {
+    progress.page_for(4).strikes = []
+    expect ask(edit progress, 4, case, part) is :shoes(_)
+    progress.page_for(4).strikes = all_but([:undertaker, :auditor], part: part)
+    expect ask(edit progress, 4, case, part) is :shoes(_) | :put_back(:librarian)
+  }
+
+  expect progress.notes(4).hinted == [Topic.shoes(0), :shoes(1), :neighbor(1, :librarian)]
+
+  progress.page_for(4).strikes = all_but([:undertaker, :judge])
+  expect ask(edit progress, 4, case, 0) == :study(:judge) and progress.notes(4).hinted.size == 4
+  for sighting in every_habit() { progress.note(sighting) }
+
+  expect ask(edit progress, 4, case, 0) is :think_about(:judge, _)
+  expect progress.notes(4).hinted.size == 4 and progress.notes(3).hinted.is_empty()
+  expect json.try_decode<Progress>(json.encode(progress)) == progress
+}
+
+test "a neighbor who's hinted at on both pages counts twice" {
+  var progress = Progress()
+  progress.page_for(6).strikes = all_but([:headmistress, :judge]) + all_but([], part: 1)
+  expect ask(edit progress, 6, case_for(6), 0) == :study(:judge)
+  expect ask(edit progress, 6, case_for(6), 1) == :put_back(:judge)
+  expect progress.notes(6).hinted.size == 2
+}
+
+test "turning the page, the broom and the accusation are free" {
+  (night, left, hint) = each(
+    (4, [Resident.undertaker].list(), Hint.turn_page),
+    (3, [Resident.dentist, :admiral].list(), Hint.broom),
+    (1, [Resident.judge].list(), Hint.accuse),
+  )
+  var progress = Progress()
+  progress.page_for(night).strikes = all_but(left)
+  before = progress
+  expect ask(edit progress, night, case_for(night), 0) == hint and progress == before
+}
+
+test "a hint that's asked for just after the case is closed doesn't count" {
+  var progress = Progress()
+  expect progress.page_for(1).accuse(case_for(1), [:judge]) == :proved
+  expect ask(edit progress, 1, case_for(1), 0) is :shoes(_) and progress.notes(1).hinted.is_empty()
 }
 
 // The ticket's list, read from the top.

@@ -10,10 +10,14 @@ import ./sketch { Sketch }
 // A neighbor whom you've crossed off for one part.
 pub data Strike { part: Int, resident: Resident }
 
+// What a hint that counts was about.
+pub type Topic = shoes(part: Int) | neighbor(part: Int, resident: Resident)
+
 pub type Notes {
   pub readonly broom: Tile? = none,
   pub readonly is_solved: Bool = false,
   pub readonly wronged: List<Resident> = [],
+  pub readonly hinted: List<Topic> = [],
   pub sketch: Sketch = Sketch(),
   pub strikes: List<Strike> = [],
 }
@@ -79,6 +83,11 @@ pub fn Notes.toggle(edit self, strike: Strike) {
 
 pub fn Notes.cross_off(edit self, strike: Strike) {
   if not @strikes.has(strike) { @toggle(strike) }
+}
+
+// A tab may ask just after another has closed the case, and that costs nothing.
+pub fn Notes.count_hint(edit self, topic: Topic) {
+  if not @is_solved and not @hinted.has(topic) { @hinted.push(topic) }
 }
 
 pub data Sighting { resident: Resident, habit: Habit }
