@@ -3,7 +3,10 @@ import json
 import test_tabs { BrowserTab, css, open_tab }
 import ./rules/casebook { Night, case_for }
 import ./rules/floor { Tile, tile }
+import ./rules/habits { Resident }
+import ./rules/hints
 import ./rules/progress { Progress }
+import ./words/cast
 
 // Opens the page with every earlier night solved. They all get a copy of Monday's notes, since
 // composing hundreds of encores is slow.
@@ -18,6 +21,16 @@ pub fn open_night(night: Night) -> BrowserTab {
 
   // Sound would move every test from the simulated browser to Chromium.
   tab.store(:local, "muted", "true")
+  tab.store(:local, "progress", json.encode(saved))
+  tab
+}
+
+// Opens a night as `open_night` does, with every habit noted.
+pub fn open_studied(night: Night) -> BrowserTab {
+  tab = open_night(night)
+  var saved = saved_game(tab)
+  for sighting in hints.every_habit() { saved.note(sighting) }
+
   tab.store(:local, "progress", json.encode(saved))
   tab
 }
@@ -47,6 +60,32 @@ pub fn point_at(tab: BrowserTab, names: [Text]) {
   }
 }
 
+// Crosses off everybody else on the open page.
+pub fn leave_just(tab: BrowserTab, names: [Text]) {
+  struck = tab.texts(css(".struck .name"))
+  for name in Resident.all.map(it => "{cast.name(it)}") {
+    if not names.has(name) and not struck.has(name) { tab.click("Cross off {name}") }
+  }
+}
+
+// The step of a hint that's showing, which is empty if there's none.
+pub fn nudge(tab: BrowserTab) -> Text { tab.texts(css("#hint [role=status] .nudge")).join("") }
+
+pub fn ask(tab: BrowserTab) -> Text {
+  tab.click("Hint")
+  nudge(tab)
+}
+
+// Takes every step of a hint, and presses its button if it has one. Returns the first step.
+pub fn take_hint(tab: BrowserTab) -> Text {
+  first = ask(tab)
+  for _ in 0..2 { tab.click("Hint") }
+
+  button = css("#hint button:not(.icon)")
+  if tab.count(button) > 0 { tab.click(button) }
+  first
+}
+
 // Turns to the other pupil's page of the notebook.
 pub fn turn_page(tab: BrowserTab) { tab.click(css(".notebook [role=tab][aria-selected=false]")) }
 
@@ -64,6 +103,17 @@ pub fn ringed(tab: BrowserTab) -> List<Tile> {
 }
 
 pub fn circled(tab: BrowserTab) -> List<Text> { ringed(tab).map(it => "{it.column},{it.row}") }
+
+fn step_on(tab: BrowserTab, spot: Tile) -> Text? {
+  label = try tab.attribute(css("#tile-{spot.column}-{spot.row}"), "aria-label")
+  "{try label.cut(':').0.strip_prefix("Step ")}"
+}
+
+// The steps that are circled, in the order that they're danced, as in "A2 A7".
+pub fn rings(tab: BrowserTab) -> Text {
+  steps = ringed(tab).map(spot => step_on(tab, spot) else panic("a ring has no print in it"))
+  steps.sorted_by(it => (it.size, it[..])).join(" ")
+}
 
 // Reads one person's pink prints back from the drawing, and lists the slipped ones, as in "4 drag".
 pub fn slips_drawn(tab: BrowserTab) -> Text {

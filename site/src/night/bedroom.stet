@@ -8,20 +8,25 @@ import ../state/game
 import ../words/prints { describe, step_label }
 import ../words/story
 import ./ceiling { Ceiling }
+import ./prompter { HintButton, HintCard, prompter }
 import ./vigil { vigil }
 
-pub view Bedroom(bed: vigil) {
+pub view Bedroom(bed: vigil, hint: prompter) {
   <section
     id="bedroom"
     class="stage"
     aria-label="Your bedroom"
     on.keydown.escape={bed.pick_up(:eyes)}
   >
-    <Ceiling bed={bed}/>
-    <div class="controls">
-      <Replay bed={bed}/>
-      if not game.notes.is_solved { <Pencils bed={bed}/> }
-      <Broom bed={bed}/>
+    <div id="overhead" class="overhead" class.hinting={hint.nudge is not none}>
+      <Ceiling bed={bed} marks={if hint.marks is none { bed.exhibit } else { hint.marks }}/>
+      <div class="controls">
+        <Replay bed={bed}/>
+        if not game.notes.is_solved { <Pencils bed={bed}/> }
+        <Broom bed={bed}/>
+        if not game.notes.is_solved { <HintButton hint={hint}/> }
+        <HintCard hint={hint}/>
+      </div>
     </div>
     <div class="controls">
       <Sleeper/>

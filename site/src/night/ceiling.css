@@ -3,6 +3,9 @@
 .bare { fill: #dbe6f5; }
 .preview { opacity: 0.4; }
 
+/* The print that you're looking at mustn't be taken for one that a hint has circled. */
+.glance { opacity: 0.3; }
+
 .broom { stroke: var(--ink); stroke-width: 2.5; stroke-linejoin: round; }
 .handle { fill: var(--orange); }
 .bristles { fill: var(--yellow); }

@@ -6,20 +6,22 @@ import ../art/pencil
 import ../rules/evidence { Clue }
 import ../rules/floor { Tile }
 import ../state/game
+import ../words/exhibits { Exhibit }
 import ../words/prints { step_label }
 import ./tiles { Tiles }
 import ./vigil { vigil }
 
-pub view Ceiling(bed: vigil) {
+// `marks` are the line or the hint whose rings are drawn.
+pub view Ceiling(bed: vigil, marks: Exhibit?) {
   <div class="ceiling sheet" class.shaken={bed.is_shaking}>
     <svg viewBox={grid.view_box} aria-hidden="true">
-      <Plaster shaded={bed.exhibit?.bare else []}/>
+      <Plaster shaded={marks?.bare else []}/>
       <Furniture bed={bed}/>
       for spot in game.case.lesson.room.creaks key spot { <ink.Creak spot={spot}/> }
       if bed.thump is some(spot) { <ink.Thump spot={spot}/> }
       <Dance bed={bed}/>
       <ink.Cat spot={bed.cat}/>
-      <Annotations bed={bed}/>
+      <Annotations bed={bed} marks={marks}/>
       if bed.tool == :broom { <Aiming aim={bed.aim}/> }
     </svg>
     <Tiles bed={bed}/>
@@ -36,16 +38,21 @@ view Furniture(bed: vigil) {
   }
 }
 
-view Annotations(bed: vigil) {
+view Annotations(bed: vigil, marks: Exhibit?) {
+  // A ring follows the dance that's showing, and waits for its print.
+  live circled = bed.repeated.filter(clue => marks is some(shown) and shown.cited.has(clue))
+
   for clue in bed.clues key clue.print.step.tile {
     bearing = game.sketch.bearing_on(clue.print) else continue
     <pencil.Check spot={clue.print.step.tile} is_good={bearing is :explains(_)}/>
   }
   if bed.examined_clue is some(clue) {
-    <pencil.Ring key={clue.print.step.tile} spot={clue.print.step.tile}/>
+    <g class.glance={marks is not none}>
+      <pencil.Ring key={clue.print.step.tile} spot={clue.print.step.tile}/>
+    </g>
   }
-  for clue in bed.circled key clue.print.step.tile { <pencil.Ring spot={clue.print.step.tile}/> }
-  if bed.exhibit is some(exhibit) {
+  for clue in @circled key clue.print.step.tile { <pencil.Ring spot={clue.print.step.tile}/> }
+  if marks is some(exhibit) {
     for spot in exhibit.gaps key spot { <pencil.Gap spot={spot}/> }
   }
 }

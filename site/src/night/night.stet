@@ -6,6 +6,7 @@ import ../sound
 import ../state/game
 import ../words/exhibits
 import ./bedroom { Bedroom }
+import ./prompter { prompter }
 import ./rebuff
 import ./solution { Solution }
 import ./suspects { Suspects, lineup }
@@ -18,7 +19,11 @@ type Setback =
 pub view Night(bed: vigil, line: lineup) {
   var setback: Setback? = none
 
+  // A hint lasts only as long as this view, so it goes when you leave the ceiling.
+  live hint = prompter(bed, line.part)
+
   fn hear(verdict: Verdict) {
+    @hint.dismiss()
     match verdict {
       :proved => {
         sound.fanfare()
@@ -44,7 +49,7 @@ pub view Night(bed: vigil, line: lineup) {
   }
 
   <div class="spread">
-    <Bedroom bed={bed}/>
+    <Bedroom bed={bed} hint={@hint}/>
     if game.notes.is_solved {
       <Solution bed={bed} line={line}/>
     } else {

@@ -36,9 +36,6 @@ pub helper vigil(starts_playing: Bool) {
 
   pub var exhibit: Exhibit? = none
 
-  // A ring follows the dance that's showing, and waits for its print.
-  pub live circled = @repeated.filter(clue => @exhibit is some(shown) and shown.cited.has(clue))
-
   var examined: Tile? = none
   pub live examined_clue: Clue? = @clues.first_where(clue => clue.print.step.tile == @examined)
 
@@ -70,12 +67,16 @@ pub helper vigil(starts_playing: Bool) {
 
   pub fn aim_at(spot: Tile?) { @aim = spot }
 
+  pub fn put_rings_away() {
+    @examined = none
+    @exhibit = none
+  }
+
   // Picking up the tool that's in your hand puts it down.
   pub fn pick_up(wanted: Tool) {
     @held = if @tool == wanted { :eyes } else { wanted }
-    @examined = none
     @obstacle = none
-    @exhibit = none
+    put_rings_away()
     if wanted is :pencil(piece) {
       @is_turned = game.sketch.outline_of(piece)?.is_turned else false
     }

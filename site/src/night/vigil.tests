@@ -1,21 +1,10 @@
 import test_tabs { BrowserTab, css, open_tab, wait }
-import ../playing { accuse, caption, open_night, ringed, thump, turn_page }
+import ../playing { accuse, caption, open_night, ringed, rings, thump, turn_page }
 import ../rules/casebook { case_for }
 import ../words/cast
 import ../words/reading { expect_borne_out }
 
 with test_tabs
-
-fn step_on(tab: BrowserTab, spot: Tile) -> Text? {
-  label = try tab.attribute(css("#tile-{spot.column}-{spot.row}"), "aria-label")
-  "{try label.cut(':').0.strip_prefix("Step ")}"
-}
-
-// The steps that are circled, in the order that they're danced, as in "A2 A7".
-fn rings(tab: BrowserTab) -> Text {
-  steps = ringed(tab).map(spot => step_on(tab, spot) else panic("a ring has no print in it"))
-  steps.sorted_by(it => (it.size, it[..])).join(" ")
-}
 
 // Presses "Before" and then "After the thump", and reads the rings in each.
 fn rings_by_dance(tab: BrowserTab) -> (Text, Text) {

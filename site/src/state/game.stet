@@ -5,6 +5,7 @@ import ../rules/cases { Verdict }
 import ../rules/floor { Tile }
 import ../rules/furniture { Piece, Placed }
 import ../rules/habits { Resident }
+import ../rules/hints { Hint }
 import ../rules/progress { Progress, Sighting, Strike }
 import ../rules/sketch { Sketch }
 
@@ -50,6 +51,16 @@ pub fn thump(spot: Tile) {
 pub fn toggle(strike: Strike) {
   tonight = @night
   @saved.change(it => it.page_for(tonight).toggle(strike))
+}
+
+pub fn ask_for_hint(part: Int) -> Hint {
+  (tonight, mystery) = (@night, @case)
+  @saved.change(it => hints.ask(edit it, tonight, mystery, part))
+}
+
+pub fn follow_hint(part: Int, hint: Hint) {
+  tonight = @night
+  @saved.change(it => hints.follow(edit it.page_for(tonight), part, hint))
 }
 
 pub fn accuse(accused: [Resident]) -> Verdict {

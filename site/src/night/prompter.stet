@@ -1,0 +1,93 @@
+// The hint that's showing, and how far into it you are. Only the count is saved.
+import icons { Icon }
+import ../rules/hints { Hint }
+import ../state/game
+import ../state/scene
+import ../words/exhibits { Exhibit }
+import ../words/hinting { Nudge }
+import ../words/prints { part_letter }
+import ./vigil { vigil }
+
+data Showing { hint: Hint, nudges: List<Nudge>, step: Int }
+
+// `part` is the page that the notebook is open at.
+pub helper prompter(bed: vigil, part: Int) {
+  var showing: Showing? = none
+  pub live nudge: Nudge? = @showing.map(it => it.nudges[it.step])
+  pub live marks: Exhibit? = @nudge?.marks
+  pub live title = if game.seen.is_duet() { "Hint for pupil {part_letter(part)}" } else { "Hint" }
+
+  // This asks afresh each time, since the habits may have been noted in another tab.
+  pub fn advance() {
+    hint = game.ask_for_hint(part)
+    nudges = hinting.nudges(hint, game.seen, part)
+    next = if @showing is some(shown) and shown.hint == hint { shown.step + 1 } else { 0 }
+    @showing = Showing { hint, nudges, step: min(next, nudges.size - 1) }
+    bed.put_rings_away()
+    if @marks is some(line) { bed.show(line.round()) }
+    bring_into_sight()
+  }
+
+  // On a small screen the ceiling goes to the top, so that a longer step doesn't move the button.
+  fn bring_into_sight() {
+    if Window.matches_media("(max-width: 960px)") {
+      Window.scroll_to("overhead")
+    } else {
+      Window.scroll_into_view("overhead")
+    }
+
+    Window.scroll_into_view("hint")
+  }
+
+  pub fn follow() {
+    hint = @showing?.hint else return
+    if hint is :study(suspect) {
+      scene.watch(suspect)
+    } else {
+      game.follow_hint(part, hint)
+      close()
+    }
+  }
+
+  // The card's buttons go with it, so they hand the focus back.
+  pub fn close() {
+    dismiss()
+    Window.focus("ask")
+  }
+
+  pub fn dismiss() { @showing = none }
+
+  // This follows the saved game, since any tab may change it.
+  task expire {
+    restart on part, game.notes.strikes, game.broom, game.notes.is_solved
+
+    dismiss()
+  }
+}
+
+pub view HintButton(hint: prompter) {
+  <button id="ask" on.click={hint.advance()}><Icon name={icons.lightbulb}/>"Hint"</button>
+}
+
+// The status is there even while it's empty, or a screen reader could miss the first step.
+pub view HintCard(hint: prompter) {
+  <div id="hint" class={if hint.nudge is none { "sr-only" } else { "open" }}>
+    <p role="status">
+      if hint.nudge is some(nudge) {
+        <strong class="topic">"{hint.title} "</strong>
+        <span class="nudge">{nudge.text}</span>
+        if hint.marks is some(line) and not line.bare.is_empty() {
+          <small>" (Bare tiles are shaded.)"</small>
+        }
+      }
+    </p>
+    if hint.nudge is some(nudge) {
+      if nudge.button is some(label) {
+        <button class="small" on.click={hint.follow()}>{label}</button>
+      }
+      <button class="icon small" aria-label="Dismiss the hint" on.click={hint.close()}>
+        <Icon name={icons.x}/>
+      </button>
+    }
+  </div>
+}

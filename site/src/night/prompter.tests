@@ -1,0 +1,149 @@
+import test_tabs { BrowserTab, css }
+import ../rules/casebook
+import ../playing {
+  accuse, ask, caption, choose_step, leave_just, nudge, open_night, open_studied, press_tile, rings,
+  saved_game, take_hint, thump, turn_page,
+}
+
+with test_tabs
+
+const reach_for_the_broom = "These prints can tell you no more. Reach for the broom."
+const make_your_accusation = "You have all that you need. Make your accusation."
+
+fn counted(tab: BrowserTab) -> Int {
+  saved = saved_game(tab)
+  saved.notes(saved.night).hinted.size
+}
+
+fn struck(tab: BrowserTab) -> List<Text> { tab.texts(css(".struck .name")) }
+
+test "Monday's hints go from the soles to the stairs to a print, and each counts once" {
+  set_time_limit(120s)
+  tab = open_night(1)
+  tab.click("Cross off Dr. Pym")
+  expect ask(tab) == "Look at the soles." and counted(tab) == 1
+  expect tab.texts(css("#hint .topic")) == ["Hint"]
+  expect ask(tab)
+    == "The pupil’s own soles are ribbed. That clears Admiral Buoy, Bishop Tuck, Mrs. Hush and Mr. Tally."
+  expect rings(tab) == "1"
+  tab.click("Cross them off")
+  expect struck(tab) == ["Dr. Pym", "Admiral Buoy", "Bishop Tuck", "Mrs. Hush", "Mr. Tally"]
+
+  for step in ["4", "7"] {
+    for _ in 0..2 {
+      expect ask(tab) == "Study Mr. Sallow on the stairs first." and rings(tab) == ""
+    }
+
+    tab.click("Watch Mr. Sallow")
+    expect tab.texts(css("#stairwell cite")) == ["Mr. Sallow"]
+    choose_step(tab, step)
+    tab.click("Go to bed")
+  }
+
+  for _ in 0..2 {
+    expect ask(tab) == "Think about Mr. Sallow." and rings(tab) == ""
+    expect ask(tab) == "Look at the circled prints." and rings(tab) == "11"
+    for _ in 0..2 {
+      expect ask(tab) == "Mr. Sallow always veers toward the cat. At step 11, the pupil didn’t."
+    }
+
+    tab.reload()
+  }
+
+  expect counted(tab) == 2
+}
+
+test "Tuesday's hint stays while you pencil in the piano and look at a print" {
+  tab = open_studied(2)
+  leave_just(tab, ["Mrs. Hush", "Mr. Tally"])
+  expect ask(tab) == "Pencil in the furniture, and think about Mrs. Hush."
+  expect tab.count(css(".ring, .bare, .gap")) == 0
+  expect ask(tab) == "Look at the circled prints." and rings(tab) == "11 13"
+  expect tab.count(css(".bare")) == casebook.case_for(2).evidence(none).bare_tiles().size
+
+  tab.click("Pencil in the piano")
+  press_tile(tab, 4, 1)
+  tab.click("Done")
+  choose_step(tab, "5")
+  expect caption(tab).starts_with("Step 5:") and tab.count(css(".glance .ring")) == 1
+  expect nudge(tab) == "Look at the circled prints." and rings(tab) == "5 11 13"
+
+  expect ask(tab)
+    == "Only furniture would make Mrs. Hush swerve at step 13. But step 11 shows that the tile is bare."
+  expect rings(tab) == "11 13" and tab.attribute(css(".gap"), "transform") == "translate(250 150)"
+  expect tab.attribute(css("svg > .penciled"), "transform") == "translate(500 200) rotate(0)"
+  expect not struck(tab).has("Mrs. Hush")
+  tab.click("Cross Mrs. Hush off")
+  expect struck(tab).has("Mrs. Hush") and nudge(tab) == "" and tab.is_focused("Hint")
+}
+
+test "on Wednesday, the pupil and his double get the same hint" {
+  (left, wronged) = each(("Admiral Buoy", "Dr. Pym"), ("Dr. Pym", "Admiral Buoy"))
+  tab = open_studied(3)
+  leave_just(tab, [left])
+  expect ask(tab) == "You’ve crossed off somebody who still fits."
+  expect ask(tab) == "{wronged} still fits." and rings(tab) == ""
+}
+
+test "Wednesday's hints put the admiral back, call for the broom, and then clear him" {
+  tab = open_studied(3)
+  leave_just(tab, ["Dr. Pym"])
+  _ = take_hint(tab)
+  expect not struck(tab).has("Admiral Buoy") and ask(tab) == reach_for_the_broom
+  thump(tab, 0, 0)
+  expect nudge(tab) == "" and ask(tab) == "Pencil in the furniture, and think about Admiral Buoy."
+  tab.click("Before")
+  expect ask(tab) == "Look at the circled prints."
+  expect tab.attribute("After the thump", "aria-pressed") == "true" and rings(tab) == "13"
+  tab.click("Before")
+  expect rings(tab) == "13"
+  tab.click("Cross off Admiral Buoy")
+  expect ask(tab) == make_your_accusation and counted(tab) == 1
+}
+
+test "Thursday's hints take one page and then the other" {
+  tab = open_studied(4)
+  for first in [
+    "Look at the soles.",
+    "Think about Miss Crake.",
+    "Pencil in the furniture, and think about Judge Oakum.",
+    "Turn to pupil B.",
+  ] {
+    expect take_hint(tab) == first
+  }
+
+  expect tab.texts(css("#hint .topic")) == ["Hint for pupil A"]
+  turn_page(tab)
+  for first in [
+    "Look at the soles.",
+    "Pencil in the furniture, and think about Mr. Tally.",
+    make_your_accusation,
+  ] {
+    expect take_hint(tab) == first
+  }
+
+  expect tab.texts(css("#hint .topic")) == ["Hint for pupil B"]
+  turn_page(tab)
+  accuse(tab, ["Mr. Sallow", "Mrs. Hush"])
+  notes = saved_game(tab).notes(4)
+  expect notes.is_solved and notes.hinted.size == 5
+  expect notes.broom is none and notes.wronged.is_empty() and not tab.is_visible("Hint")
+}
+
+test "in Encore 22, want of a partner waits until both pages are otherwise right" {
+  set_time_limit(120s)
+  tab = open_studied(29)
+  leave_just(tab, ["Judge Oakum", "Mr. Sallow", "Bishop Tuck"])
+  expect ask(tab) == "Turn to pupil B."
+  turn_page(tab)
+  leave_just(tab, ["Judge Oakum"])
+  expect ask(tab) == "Turn to pupil A."
+  turn_page(tab)
+  expect ask(tab) == "Think about Judge Oakum." and ask(tab) == "Look at the circled prints."
+  expect rings(tab) == "B1 B2 B3 B4 B5 B6 B7 B8 B9 B10" and tab.count(css(".bare")) == 33
+  expect ask(tab) == "Only Judge Oakum fits pupil B’s prints, and nobody can dance both parts."
+  tab.click("Cross Judge Oakum off")
+  expect ask(tab) == reach_for_the_broom
+  turn_page(tab)
+  expect ask(tab) == reach_for_the_broom and counted(tab) == 1
+}
