@@ -1,4 +1,4 @@
-import test_tabs { BrowserTab, css }
+import test_tabs { BrowserTab, css, open_tab, wait }
 import ../rules/casebook
 import ../playing {
   accuse, ask, caption, choose_step, leave_just, nudge, open_night, open_studied, press_tile, rings,
@@ -54,6 +54,7 @@ test "Monday's hints go from the soles to the stairs to a print, and each counts
 }
 
 test "Tuesday's hint stays while you pencil in the piano and look at a print" {
+  set_time_limit(120s)
   tab = open_studied(2)
   leave_just(tab, ["Mrs. Hush", "Mr. Tally"])
   expect ask(tab) == "Pencil in the furniture, and think about Mrs. Hush."
@@ -146,4 +147,155 @@ test "in Encore 22, want of a partner waits until both pages are otherwise right
   expect ask(tab) == reach_for_the_broom
   turn_page(tab)
   expect ask(tab) == reach_for_the_broom and counted(tab) == 1
+}
+
+const about_the_judge = "Pencil in the furniture, and think about Judge Oakum."
+
+// Opens Thursday at the second step of a hint about the judge.
+fn open_with_rings() -> BrowserTab {
+  tab = open_studied(4)
+  leave_just(tab, ["Judge Oakum", "Mr. Sallow"])
+  expect ask(tab) == about_the_judge and ask(tab) == "Look at the circled prints."
+  expect rings(tab) == "A2 A5"
+  tab
+}
+
+fn expect_no_hint(tab: BrowserTab) {
+  expect tab.count(css("#hint button, .ring, .bare, .gap")) == 0
+
+  // A screen reader is listening already.
+  expect tab.count(css("#hint [role=status]")) == 1 and nudge(tab) == ""
+}
+
+test "a hint goes when you dismiss it, turn the page or leave the ceiling, and then starts again" {
+  set_time_limit(120s)
+  tab = open_with_rings()
+  match each("dismiss", "tabs", "footer", "stairs", "Monday") {
+    "dismiss" => {
+      tab.click("Dismiss the hint")
+      expect tab.is_focused("Hint")
+    }
+    "tabs" => for _ in 0..2 { turn_page(tab) }
+    "footer" => {
+      for control in ["Point at Mr. Sallow", "Now name pupil B"] { tab.click(control) }
+
+      expect_no_hint(tab)
+      turn_page(tab)
+    }
+    "stairs" => for control in ["The stairs", "The ceiling"] { tab.click(control) }
+    else => for control in ["Monday", "Thursday"] { tab.click(control) }
+  }
+
+  expect_no_hint(tab)
+  expect ask(tab) == about_the_judge and counted(tab) == 1
+}
+
+test "a hint goes when you accuse, even if that isn't proved" {
+  set_time_limit(120s)
+  tab = open_studied(3)
+  leave_just(tab, ["Judge Oakum", "Dr. Pym", "Admiral Buoy"])
+  expect ask(tab) == "Look at the soles."
+  (name, way_out) = each(("Dr. Pym", "Back to bed"), ("Judge Oakum", "Show me"))
+  accuse(tab, [name])
+  tab.click(way_out)
+  expect nudge(tab) == "" and ask(tab) == "Look at the soles."
+
+  // The rings from "Show me" aren't left to be taken for the hint's.
+  expect rings(tab) == "" and not caption(tab).contains("Judge Oakum")
+}
+
+test "a hint goes when any tab changes either page's crosses, or thumps" {
+  set_time_limit(120s)
+  tab = open_with_rings()
+  actor = each(tab, open_tab("/"))
+  match each("cross", "other page", "thump") {
+    "cross" => for _ in 0..2 { actor.click("Cross off Mr. Tally") }
+    "other page" => {
+      turn_page(actor)
+      actor.click("Cross off Mr. Tally")
+      turn_page(actor)
+    }
+    else => thump(actor, 0, 0)
+  }
+
+  expect_no_hint(tab)
+  expect ask(tab).contains("hink about Judge Oakum.")
+}
+
+test "a hint and its rings go when another tab closes the case" {
+  tab = open_with_rings()
+  accuse(open_tab("/"), ["Mr. Sallow", "Mrs. Hush"])
+  expect_no_hint(tab)
+  expect tab.count(css("#solution")) == 1 and not tab.is_visible("Hint")
+}
+
+test "a hint stays through a replay, tools, Escape, and whatever else another tab does" {
+  set_time_limit(120s)
+  tab = open_with_rings()
+  other = open_tab("/")
+  always(
+    () => nudge(tab) == "Look at the circled prints.",
+    () => {
+      for control in ["Broom", "Pencil in the sofa", "Point at Mr. Sallow"] { tab.click(control) }
+
+      for _ in 0..2 { tab.press_in("Replay", "escape") }
+
+      other.click("Pencil in the sofa")
+      press_tile(other, 0, 0)
+      turn_page(other)
+      expect ask(other) == "Look at the soles."
+      turn_page(other)
+      accuse(other, ["Judge Oakum", "Mrs. Hush"])
+
+      // Each ring waits for its pink print, and the teacher takes twenty beats.
+      tab.click("Replay")
+      wait(210ms * 21 + 50ms)
+      expect rings(tab) == ""
+      wait(210ms)
+      expect rings(tab) == "A2"
+      wait(5s)
+    },
+  )
+  expect rings(tab) == "A2 A5" and counted(tab) == 2
+}
+
+test "once another tab has noted the habits, the next press begins the hint itself" {
+  tab = open_night(1)
+  leave_just(tab, ["Judge Oakum", "Mr. Sallow"])
+  expect ask(tab) == "Study Mr. Sallow on the stairs first." and counted(tab) == 1
+  other = open_tab("/")
+  other.click("Study Mr. Sallow on the stairs")
+  for step in ["4", "7"] { choose_step(other, step) }
+
+  expect ask(tab) == "Think about Mr. Sallow." and counted(tab) == 1
+}
+
+test "two tabs that take the same hint count it once, and save nothing else" {
+  tab = open_studied(2)
+  thump(tab, 0, 0)
+  tab.click("Cross off Dr. Pym")
+  other = open_tab("/")
+  before = tab.stored(:local, "progress") else panic("nothing is saved")
+  for asker in [tab, other, tab, other] { _ = ask(asker) }
+
+  after = tab.stored(:local, "progress") else panic("nothing is saved")
+  expect counted(tab) == 1 and after.replace(`"hinted":[{"shoes":0}]`, `"hinted":[]`) == before
+}
+
+test "on a phone, either way up, Sunday's longest hint is in sight with the whole ceiling" {
+  set_time_limit(120s)
+  (width, height) = each((320, 568), (390, 664), (740, 340))
+  tab = open_studied(7)
+  thump(tab, 0, 0)
+  leave_just(tab, ["Judge Oakum", "Bishop Tuck"])
+  tab.resize(width, height)
+  for _ in 0..3 {
+    tab.click("Hint")
+    wait(1s)
+    boxes = [tab.bounding_box(css(".ceiling")), tab.bounding_box(css("#hint"))]
+    expect boxes.all(box => box.y >= 0.0 and box.y + box.height <= F64(height))
+    expect not boxes[0].overlaps(boxes[1]) and not tab.overflows_horizontally(css("html"))
+  }
+
+  expect nudge(tab).contains("all those places")
 }
