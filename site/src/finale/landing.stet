@@ -2,7 +2,7 @@
 import widgets/dialog
 import ../art/figures { Figure, Flannels }
 import ../rules/habits { Resident }
-import ../rules/progress { Apologies }
+import ../rules/progress { Apologies, HintsTaken }
 import ../sound
 import ../state/game
 import ../state/scene
@@ -44,7 +44,7 @@ pub view Landing() {
         }
       </blockquote>
       <div class="controls">
-        <p class="caption">{reckoning(game.apologies)}</p>
+        <p class="caption">{reckoning(game.apologies)}{help_had(game.hints_taken)}</p>
         <button class="primary" on.click={scene.visit(game.frontier)}>
           "Encore! Another case"
         </button>
@@ -63,6 +63,19 @@ fn reckoning(owed: Apologies) -> Text {
 
   if owed.encores == 0 { return week }
   "{week} For the encores, you owe {owed.encores.with_noun("apology", "apologies")}."
+}
+
+fn help_had(taken: HintsTaken) -> Text {
+  var text = ""
+  if taken.week > 0 {
+    text += " You took {taken.week.with_noun("hint", "hints")} in the week."
+  }
+
+  if taken.encores > 0 {
+    text += " For the encores, you took {taken.encores.with_noun("hint", "hints")}."
+  }
+
+  text
 }
 
 fn start_over() {

@@ -1,5 +1,5 @@
 import test_tabs { BrowserTab, css, open_tab }
-import ../playing { accuse, caption, open_night, thump }
+import ../playing { accuse, caption, leave_just, open_night, open_studied, take_hint, thump }
 import ../rules/casebook
 
 with test_tabs
@@ -80,6 +80,46 @@ test "the finale adds what an unsolved encore has cost" {
 
 expect reckoning(Apologies { week: 1, encores: 2 })
   == "You named all eight, and owe 1 apology for the week. For the encores, you owe 2 apologies."
+
+test "the finale adds the week's hints, and then those of an unsolved encore" {
+  set_time_limit(120s)
+  tab = open_studied(1)
+  for _ in 0..4 { _ = take_hint(tab) }
+
+  accuse(tab, answers[0])
+  tab.click("Tuesday")
+  leave_just(tab, answers[1])
+  tab.click("Hint")
+  accuse(tab, answers[1])
+  for index in 2..7 {
+    tab.click(css(".week button:nth-child({index + 1})"))
+    thump(tab, 0, 0)
+    accuse(tab, answers[index])
+  }
+
+  tab.click("The show")
+  week = "You named all eight, and never wronged a soul all week. You took 3 hints in the week."
+  expect caption(tab) == week
+  tab.click("Encore! Another case")
+  tab.click("Hint")
+  tab.click("The show")
+  expect caption(tab) == "{week} For the encores, you took 1 hint."
+}
+
+test "the hints come after all of the apologies, and a week without any isn't mentioned" {
+  set_time_limit(120s)
+  tab = open_night(8)
+  for _ in 0..2 { _ = take_hint(tab) }
+
+  tab.click("The ceiling")
+  accuse(tab, ["Judge Oakum"])
+  tab.click("Show me")
+  tab.click("The show")
+  expect caption(tab)
+    == "You named all eight, and never wronged a soul all week. For the encores, you owe 1 apology. For the encores, you took 2 hints."
+}
+
+expect help_had(HintsTaken { week: 1, encores: 0 }) == " You took 1 hint in the week."
 
 test "starting again asks first, and then erases the week" {
   set_time_limit(120s)

@@ -165,3 +165,14 @@ pub fn Progress.apologies(self) -> Apologies {
   encores = @nights.keys().filter(night => night > nights_in_week)
   Apologies { week, encores: encores.sum(night => @notes(night).wronged.size) }
 }
+
+pub data HintsTaken { week: Int, encores: Int }
+
+// An encore's hints count whether or not you solved it.
+pub fn Progress.hints_taken(self) -> HintsTaken {
+  var week = 0
+  for night in 1..=nights_in_week { week += @notes(night).hinted.size }
+
+  encores = @nights.keys().filter(night => night > nights_in_week)
+  HintsTaken { week, encores: encores.sum(night => @notes(night).hinted.size) }
+}

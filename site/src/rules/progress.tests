@@ -41,6 +41,14 @@ test "the encores' apologies are added up apart from Sunday's, solved or not" {
   expect progress.apologies() == Apologies { week: 1, encores: 2 }
 }
 
+test "the encores' hints are added up apart from Sunday's" {
+  var progress = Progress()
+  for night in [1, 7, 8, 9, 60] { progress.page_for(night).count_hint(:shoes(0)) }
+
+  progress.page_for(8).count_hint(:neighbor(0, :judge))
+  expect progress.hints_taken() == HintsTaken { week: 2, encores: 4 }
+}
+
 test "each night has its own single thump" {
   var progress = Progress()
   progress.page_for(1).thump(tile(0, 0))

@@ -17,6 +17,7 @@ pub live night = @saved.value.night
 pub live frontier = @saved.value.frontier()
 pub live has_named_everyone = @saved.value.has_named_everyone()
 pub live apologies = @saved.value.apologies()
+pub live hints_taken = @saved.value.hints_taken()
 pub live sightings = @saved.value.sightings
 
 pub live case = casebook.case_for(@night)
