@@ -7,6 +7,7 @@ import ./rules/habits { Resident }
 import ./rules/hints
 import ./rules/progress { Progress }
 import ./words/cast
+import ./words/story
 
 // Opens the page with every earlier night solved. They all get a copy of Monday's notes, since
 // composing hundreds of encores is slow.
@@ -113,6 +114,17 @@ fn step_on(tab: BrowserTab, spot: Tile) -> Text? {
 pub fn rings(tab: BrowserTab) -> Text {
   steps = ringed(tab).map(spot => step_on(tab, spot) else panic("a ring has no print in it"))
   steps.sorted_by(it => (it.size, it[..])).join(" ")
+}
+
+// The nights whose buttons have a star, which a screen reader has to be told of too.
+pub fn starred(tab: BrowserTab) -> List<Text> {
+  days = List.filled_by(7, index => story.chapter(index + 1).day)
+  described = days.filter(
+    day => tab.attribute(day, "aria-describedby") is some(id)
+      and tab.texts(css("[aria-label={day}] #{id}")) == ["Earned a star"]
+  )
+  expect tab.count(css(".week .star")) == described.size
+  described
 }
 
 // Reads one person's pink prints back from the drawing, and lists the slipped ones, as in "4 drag".

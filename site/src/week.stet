@@ -1,6 +1,7 @@
 // The row of nights at the top of the page. A solved night shows who was caught.
 import icons { Icon }
 import ./art/faces { Portrait }
+import ./art/star { Star }
 import ./rules/casebook { Night, nights_in_week }
 import ./state/game
 import ./state/scene
@@ -22,9 +23,11 @@ pub view Week() {
 
 view Weekday(night: Night) {
   live day = story.chapter(night).day
+  live has_star = game.has_star(night)
 
   <button
     aria-label={@day}
+    aria-describedby={if @has_star { "star-{night}" } else { none }}
     aria-current={if night == game.night and not scene.is_at_show { "step" } else { "false" }}
     disabled={night > game.frontier}
     on.click={scene.visit(night)}
@@ -35,5 +38,6 @@ view Weekday(night: Night) {
       </span>
     }
     {@day.first_bytes(3)}
+    if @has_star { <Star id="star-{night}" class="earned"/> }
   </button>
 }

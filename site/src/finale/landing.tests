@@ -97,6 +97,8 @@ test "the finale adds the week's hints, and then those of an unsolved encore" {
     accuse(tab, answers[index])
   }
 
+  expect playing.starred(tab)
+    == ["Tuesday", "Wednesday", "Thursday", "Friday", "Saturday", "Sunday"]
   tab.click("The show")
   week = "You named all eight, and never wronged a soul all week. You took 3 hints in the week."
   expect caption(tab) == week

@@ -100,6 +100,9 @@ test "Wednesday's hints put the admiral back, call for the broom, and then clear
   expect rings(tab) == "13"
   tab.click("Cross off Admiral Buoy")
   expect ask(tab) == make_your_accusation and counted(tab) == 1
+  accuse(tab, ["Dr. Pym"])
+  expect tab.count(css("#solution")) == 1 and tab.count(css("#solution .star")) == 0
+  expect playing.starred(tab) == ["Monday", "Tuesday"]
 }
 
 test "Thursday's hints take one page and then the other" {

@@ -2,6 +2,7 @@
 import icons { Icon }
 import ../art/faces { Portrait }
 import ../art/figures { Figure }
+import ../art/star { Star }
 import ../rules/casebook { nights_in_week }
 import ../state/game
 import ../state/scene
@@ -29,6 +30,7 @@ pub view Solution(bed: vigil, line: lineup) {
           <cite>{cast.name(@pupil)}</cite><p>{cast.confession(@pupil)}</p>
         </blockquote>
         <strong class="stamp">"Caught"</strong>
+        if game.notes.has_star() { <Star class="earned"/> }
       </div>
       <p class="hint">"Choose a line of the proof to circle its footprints."</p>
       <ol class="entries">

@@ -26,6 +26,8 @@ pub Notes is Json
 
 pub fn Notes.can_thump(self) -> Bool { @broom is none and not @is_solved }
 
+pub fn Notes.has_star(self) -> Bool { @is_solved and @hinted.is_empty() and @wronged.is_empty() }
+
 pub fn Notes.thump(edit self, spot: Tile) {
   // The broom lands only once in a lesson.
   claim if old @broom is not none { identical(self, old self) }

@@ -29,6 +29,8 @@ pub live seen = @case.evidence(@broom)
 pub live sketch = if @notes.is_solved { Sketch() } else { @notes.sketch }
 pub live revealed: List<Placed> = if @notes.is_solved { @case.lesson.room.furniture } else { [] }
 
+pub fn has_star(wanted: Night) -> Bool { @saved.value.notes(wanted).has_star() }
+
 pub fn go_to(wanted: Night) { @saved.change(it => it.go_to(wanted)) }
 
 pub fn note(sighting: Sighting) { @saved.change(it => it.note(sighting)) }
