@@ -17,6 +17,7 @@ test "the rules open and close" {
   tab = open_tab("/")
   tab.click("How to play")
   expect tab.count(css("dialog .legend li")) == 5
+  expect tab.has_text(css("dialog"), "press Hint") and tab.has_text(css("dialog"), "earn a star")
   tab.click("Very well")
   expect tab.count(css("dialog")) == 0
 }

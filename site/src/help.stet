@@ -70,5 +70,13 @@ view Rules() {
       <strong>"A duet "</strong>
       "takes two different neighbors. Anybody may come back for another lesson."
     </li>
+    <li>
+      <strong>"If you’re stuck, press Hint, "</strong>
+      "and again for each further step. A hint about the soles or a neighbor counts from its first step, but only once a night for each page. Being told to turn the page, thump or accuse is free."
+    </li>
+    <li>
+      <strong>"You earn a star "</strong>
+      "for closing a case with no counted hint and no apology."
+    </li>
   </ul>
 }
