@@ -1,10 +1,12 @@
 // Which hint to give. It's chosen from the evidence and your notebook, so it can't know who danced.
 import ./casebook { Night }
 import ./cases { Case, parts_in_doubt }
-import ./deduction { Finding, Objection, findings }
+import ./deduction { Finding, Objection, findings, is_cleared, is_left }
 import ./evidence { Evidence }
 import ./habits { Resident }
-import ./progress { Notes, Progress, Sighting, Strike, Topic }
+import ./progress {
+  Notes, Progress, Sighting, Strike, Topic, is_counted, only_hints_differ, only_strikes_differ,
+}
 
 pub type Hint =
   | put_back(resident: Resident)
@@ -16,8 +18,41 @@ pub type Hint =
   | broom
   | accuse
 
+// Whether a hint is right about the findings and about your notebook.
+pub spec fn is_apt(hint: Hint, found: [Finding], strikes: [Strike], part: Int) -> Bool {
+  match hint {
+    :put_back(resident) => is_left(found, part, resident) and strikes.has(Strike { part, resident })
+    :shoes(cleared) => not cleared.is_empty() and every resident: Resident {
+      cleared.has(resident)
+        == (found.has(Finding { part, suspect: resident, objection: :wrong_shoes })
+          and not strikes.has(Strike { part, resident }))
+    }
+    :think_about(suspect, objection) => found.has(Finding { part, suspect, objection })
+      and not strikes.has(Strike { part, resident: suspect })
+    :study(suspect) =>
+      is_cleared(found, part, suspect) and not strikes.has(Strike { part, resident: suspect })
+    :turn_page => any finding in found { finding.part != part and is_amiss(finding, strikes) }
+    :broom | :accuse => every finding in found {
+      strikes.has(Strike { part: finding.part, resident: finding.suspect })
+        == (finding.objection is not none)
+    }
+  }
+}
+
+spec fn has_both_habits(sightings: [Sighting], resident: Resident) -> Bool {
+  sightings.has(Sighting { resident, habit: resident.first_habit })
+    and sightings.has(Sighting { resident, habit: resident.second_habit })
+}
+
 // `part` is the page that the notebook is open at.
 pub fn choose(seen: Evidence, strikes: [Strike], sightings: [Sighting], part: Int) -> Hint {
+  claim is_apt(result, findings(seen), strikes, part)
+  claim if result is :broom | :accuse { (result == :accuse) == parts_in_doubt(seen).is_empty() }
+
+  // A neighbor's line is held back just until you've noted both of their habits.
+  claim if result is :think_about(suspect, _) { has_both_habits(sightings, suspect) }
+  claim if result is :study(suspect) { not has_both_habits(sightings, suspect) }
+
   amiss = findings(seen).filter(finding => is_amiss(finding, strikes))
   first = amiss.min_by(finding => rank(finding.part == part, finding.objection))
     else return if parts_in_doubt(seen).is_empty() { :accuse } else { :broom }
@@ -36,7 +71,7 @@ pub fn choose(seen: Evidence, strikes: [Strike], sightings: [Sighting], part: In
 }
 
 // Whether you've crossed off somebody who fits, or left somebody who doesn't.
-fn is_amiss(finding: Finding, strikes: [Strike]) -> Bool {
+pub fn is_amiss(finding: Finding, strikes: [Strike]) -> Bool {
   is_struck = strikes.has(Strike { part: finding.part, resident: finding.suspect })
   is_struck == (finding.objection is none)
 }
@@ -65,17 +100,67 @@ fn Hint.topic(self, part: Int) -> Topic? {
   }
 }
 
+spec fn charge_for(hint: Hint, part: Int) -> Topic? {
+  if hint is :turn_page | :broom | :accuse { return none }
+  if hint is :put_back(resident) | :think_about(resident, _) | :study(resident) {
+    return :neighbor(part, resident)
+  }
+
+  :shoes(part)
+}
+
 // Chooses a hint, and counts it.
 pub fn ask(edit progress: Progress, night: Night, case: Case, part: Int) -> Hint {
+  spec before = (old progress).notes(night)
+  claim result == choose(case.evidence(before.broom), before.strikes, progress.sightings, part)
+
+  // Nothing changes but tonight's count.
+  claim progress.night == old progress.night and progress.sightings == old progress.sightings
+  claim every other: Night {
+    if other != night { progress.notes(other) == (old progress).notes(other) }
+  }
+
+  claim only_hints_differ(before, progress.notes(night))
+
+  // And that goes up by one, the first time that a hint is about these shoes or this neighbor.
+  claim if charge_for(result, part) is some(topic) {
+    is_counted(topic, before, progress.notes(night))
+  } else {
+    progress.notes(night).hinted == before.hinted
+  }
+
   notes = progress.notes(night)
   hint = choose(case.evidence(notes.broom), notes.strikes, progress.sightings, part)
   if hint.topic(part) is some(topic) { progress.page_for(night).count_hint(topic) }
   hint
 }
 
+pub spec fn crosses_off(hint: Hint, resident: Resident) -> Bool {
+  match hint {
+    :shoes(cleared) => cleared.has(resident)
+    :think_about(suspect, _) => suspect == resident
+    else => false
+  }
+}
+
+// Whether the crosses are as they were, but for those whom the hint names on this page.
+pub spec fn is_followed(hint: Hint, part: Int, before: [Strike], after: [Strike]) -> Bool {
+  every strike: Strike {
+    after.has(strike)
+      == if strike.part == part and hint == :put_back(strike.resident) {
+        false
+      } else {
+        before.has(strike) or (strike.part == part and crosses_off(hint, strike.resident))
+      }
+  }
+}
+
 // Puts back or crosses off those whom a hint names. It doesn't toggle them, since another tab may
 // have got there first.
 pub fn follow(edit notes: Notes, part: Int, hint: Hint) {
+  claim is_followed(hint, part, old notes.strikes, notes.strikes)
+  claim only_strikes_differ(old notes, notes)
+
   match hint {
     :put_back(resident) => notes.strikes.retain(it => it != Strike { part, resident })
     :shoes(cleared) => for resident in cleared { notes.cross_off(Strike { part, resident }) }

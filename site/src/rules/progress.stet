@@ -83,12 +83,33 @@ pub fn Notes.toggle(edit self, strike: Strike) {
   if @strikes.has(strike) { @strikes.retain(it => it != strike) } else { @strikes.push(strike) }
 }
 
+pub spec fn only_strikes_differ(before: Notes, after: Notes) -> Bool {
+  after == Notes { ..before, strikes: after.strikes }
+}
+
 pub fn Notes.cross_off(edit self, strike: Strike) {
+  claim every other: Strike {
+    @strikes.has(other) == ((old @strikes).has(other) or other == strike)
+  }
+
+  claim only_strikes_differ(old self, self)
+
   if not @strikes.has(strike) { @toggle(strike) }
+}
+
+pub spec fn only_hints_differ(before: Notes, after: Notes) -> Bool {
+  after == Notes { ..before, hinted: after.hinted }
+}
+
+pub spec fn is_counted(topic: Topic, before: Notes, after: Notes) -> Bool {
+  is_free = before.is_solved or before.hinted.has(topic)
+  after.hinted == if is_free { before.hinted } else { before.hinted + [topic] }
 }
 
 // A tab may ask just after another has closed the case, and that costs nothing.
 pub fn Notes.count_hint(edit self, topic: Topic) {
+  claim is_counted(topic, old self, self) and only_hints_differ(old self, self)
+
   if not @is_solved and not @hinted.has(topic) { @hinted.push(topic) }
 }
 
@@ -172,6 +193,10 @@ pub data HintsTaken { week: Int, encores: Int }
 
 // An encore's hints count whether or not you solved it.
 pub fn Progress.hints_taken(self) -> HintsTaken {
+  claim result.week == range_list(1, 8).sum(night => @notes(night).hinted.size)
+  claim result.encores
+    == @nights.keys().sum(night => if night >= 8 { @notes(night).hinted.size } else { 0 })
+
   var week = 0
   for night in 1..=nights_in_week { week += @notes(night).hinted.size }
 

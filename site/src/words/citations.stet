@@ -1,11 +1,15 @@
-// What the solution and "Show me" promise to point out, proved for every Case. None of this runs.
+// What the solution, "Show me" and the hints promise to point out, proved for every Case. None of
+// this runs.
 import ../rules/cases { Case, verdict }
 import ../rules/deduction { Finding, findings, is_cleared }
 import ../rules/evidence { Clue, Evidence, accounts_for }
 import ../rules/floor { Tile }
 import ../rules/furniture { Placed, is_covered }
 import ../rules/habits { Resident }
+import ../rules/hints { choose }
+import ../rules/progress { Sighting, Strike }
 import ./exhibits { Exhibit, against, argues, is_telling, solution }
+import ./hinting { nudges }
 
 spec fn opens_on_a_print(line: Exhibit, seen: Evidence) -> Bool {
   any clue in line.cited { seen.clues.has(clue) and clue.round == line.round() }
@@ -88,6 +92,26 @@ pub proof fn a_rebuff_is_enough(case: Case, broom: Tile?, accused: [Resident], l
   }
 
   arguments_are_enough(seen, accused, layout)
+}
+
+// What a hint circles and shades is enough to rule out the neighbor whom it says to think about.
+pub proof fn a_hint_is_enough(
+  seen: Evidence,
+  strikes: [Strike],
+  noted: [Sighting],
+  part: Int,
+  cast: [Resident],
+  layout: [Placed],
+) {
+  require choose(seen, strikes, noted, part) is :think_about(suspect, _)
+    and cast.get(part) == suspect
+  claim if nudges(choose(seen, strikes, noted, part), seen, part) returns steps {
+    every step in steps[1..] {
+      step.marks is some(line) and not gets_past(line, seen, cast, layout)
+    }
+  }
+
+  arguments_are_enough(seen, cast, layout)
 }
 
 // A line can't get there by shading a tile that really has furniture on it.
