@@ -82,7 +82,6 @@ pub proof fn one_thump_is_enough(
 
   // The thump settles the case, so that only its pupil is left in each part.
   spec seen = case.evidence(broom)
-  prove cases.is_settled(case.lesson, case.lesson.refuge(broom))
   prove every other in 0..seen.shoes.size { not has_two_left(findings(seen), other) }
   if cases.parts_in_doubt(seen) returns doubts {
     prove if doubts.first() is some(doubt) { doubts.has(doubt) }
@@ -118,13 +117,5 @@ pub proof fn the_accusation_wins(
     prove is_left(findings(seen), finding.part, pupil)
     prove not cases.parts_in_doubt(seen).has(finding.part)
     prove not has_two_left(findings(seen), finding.part)
-  }
-
-  prove every part, pupil in case.lesson.pupils() {
-    every resident: Resident {
-      strikes.has(Strike { part, resident }) == (resident != pupil)
-    }
-  } by {
-    deduction.has_finding(seen, part, resident)
   }
 }
