@@ -72,7 +72,7 @@ view Rules() {
     </li>
     <li>
       <strong>"If you’re stuck, press Hint, "</strong>
-      "and again for each further step. A hint about the soles or a neighbor counts from its first step, but only once a night for each page. Being told to turn the page, thump or accuse is free."
+      "and again for each further step. A hint about the soles or a neighbor counts from its first step, but another about the same thing on that page doesn’t. Being told to turn the page, thump or accuse is free."
     </li>
     <li>
       <strong>"You earn a star "</strong>
