@@ -71,7 +71,7 @@ Should "Study Mr. Sallow on the stairs first." cost a hint? It does now, since i
 
 ## What's proved
 
-These hold for every lesson that the page can set, including the encores, in calls that return. The promises about a whole case are in rules/fairness.stet and words/citations.stet, and the rest are on the functions that keep them.
+These hold for every lesson that the page can set, including the encores, in calls that return. The promises about a whole case are in rules/fairness.stet, rules/guidance.stet and words/citations.stet, and the rest are on the functions that keep them.
 
 | Rule | Proved | Where the proof stops |
 |-|-|-|
@@ -91,6 +91,10 @@ These hold for every lesson that the page can set, including the encores, in cal
 | 4, 8 | Whichever night it is, `page_for` gives that night's notes. What's written there is read back for that night, and changes no other night's. | The claims are on `swap_page`, which only reads and writes through `page_for`. That the page asks for tonight's notes is only tested. |
 | 9 | `wake_up` and `answer_door` run only once `is_meant` has passed the click. | That it refuses a second click is only tested, and so is a double click with the broom. A button that left the solution by another function wouldn't be covered. This proof uses Stet's experimental model of a page. |
 | 10 | Drawing or rubbing out a piece leaves the others as they were. A drawing is refused just when it would overlap another piece. | Which piece you're told about, and the ticks and crosses, are only tested. |
+| 14 | A hint is chosen from the evidence, your crosses, your noted habits and the open page, and nothing else. Whoever it puts back is crossed off, and could have left the prints. Whoever it clears or sends you to study isn't crossed off, and couldn't have. What it circles and shades is enough to rule out the neighbor whom it says to think about. | The sentences are only tested, and so is the order of the hints, including that of two who both still fit. |
+| 14 | A hint's button changes just the crosses of those whom it names, mends at least one mistake, and makes none. A page that you're sent to has a hint of its own. You're sent for the broom only while a part is in doubt and you haven't thumped. When you're told to accuse, you've left just the pupils, and naming them closes the case. | Each step is proved by itself. A whole case of them, from notebooks that are filled in at random, is only tested. |
+| 15 | The hint about shoes takes in everybody whom they clear and you've left. A neighbor's line is held back just until you've noted both of their habits. You're told to thump or accuse only when no page has a mistake. | The steps of each hint, and which has the button, are only tested. |
+| 17 | Asking changes nothing in the game but that night's count. That goes up by one just when the case is open, and the hint is the first about that page's shoes or that neighbor on that page. The finale's two counts are the sums for the seven nights and for all the later ones. | Saving and showing the counts, and the stars, are only tested. |
 
 ## What's checked as it runs
 
@@ -103,18 +107,20 @@ Besides the last column above:
 - That the seven nights pass the check, that some need the broom, and that the composer finds an encore that passes.
 - That a night keeps its case. rules/nights.txt has the whole lesson for the week, the first 33 encores and seven later ones, and a game that was saved during an encore is opened on the page. A change to the habits or to deduction can alter an encore, as one to the composer can.
 - That each sentence puts its steps in the right dance, circles just the prints that show what it says, marks the tiles that it speaks of, and is right about the shoes and about what the furniture can't reach. A test reads every line back, for each haunt of the week and of 39 encores, and for lessons with random pupils, creaks and cats.
+- That the hints come in the order of rule 15 and close the case. A test follows them from random notebooks, for the week and 39 encores, and compares each with a plain reading of that list. The sentences of hints 2 to 4 and 6 are read back as a solution's are.
+- When a hint stays and goes, which is all of rule 16.
 - That you never point at somebody who's crossed off, and that the door to the show isn't open before everyone is named. Both are checked after every event in the page tests.
 - The page itself. Tests read back its drawings and sentences, play a whole week, use two tabs at once, double-click Accuse and the ceiling, and fit it to a phone. They also press Escape at every stop of the Tab key, aim the broom by generated moves of the pointer and the focus, and open damaged saves.
 
 Deduction is also compared with brute force on the week, and on twelve composed cases.
 
-Colors and layout were checked by eye, in still pictures. The sounds are played in tests, but nobody has listened to them. Nor has anybody tried a screen reader, so the notice is only known to be in a live region.
+Colors and layout were checked by eye, in still pictures. The sounds are played in tests, but nobody has listened to them. Nor has anybody tried a screen reader, so the notice and the hints are only known to be in live regions, and a star to have words.
 
 ## Where things are
 
 | In site/src | |
 |-|-|
-| rules/ | The floor, habits, evidence, deduction, cases and saved progress, with no vars or views |
+| rules/ | The floor, habits, evidence, deduction, cases, hints and saved progress, with no vars or views |
 | state/ | The saved game, the scene and the replay's playhead |
 | day/, night/, finale/ | The three screens |
 | art/, words/ | The drawings, and the story, alibis and arguments |
@@ -125,4 +131,4 @@ The page uses Stet's look, tabs, dialogs, toasts, tooltips and icons. It leaves 
 - **extra/zoomable.** The ceiling fits a phone, and its taps and arrow keys belong to the tiles.
 - **extra/undo.** A sketch has at most three pieces, each of which can be moved or rubbed out.
 - **widgets/shortcuts and widgets/list_keys.** The only keys of its own move across a grid or put a tool down, and a tooltip would take Escape before a shortcut heard it.
-- **widgets/toasts, for the remarks.** Each is about a footprint, and has to stay while you look at that.
+- **widgets/toasts, for the remarks and hints.** Each is about a footprint, and has to stay while you look at that.
