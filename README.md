@@ -5,7 +5,7 @@ A detective game that's printed on your bedroom ceiling. The tap teacher upstair
 - **By day,** watch a neighbor on the stairs, and choose their misprints to note their two habits.
 - **By night,** replay the lesson, look closely at any print, and pencil in the furniture. Once a lesson you may thump with the broom, which moves the cat and restarts the dance.
 - **Cross off** those who don't fit, and accuse whoever is left. Each line of the solution circles its footprints.
-- **If you're stuck,** press Hint, and again for each further step. A case that's closed with no counted hint and no apology earns a star.
+- **If you're stuck,** press Hint, and again for each further step. A hint about the furniture can pencil it in for you. A case that's closed with no counted hint and no apology earns a star.
 
 Seven nights bring a piano, duets and borrowed shoes, and end with a show on your landing. After that, the page composes as many encores as you like. Your game is saved in the browser. On the ceiling, the arrow keys move and Enter chooses. Escape puts a tool down.
 
@@ -15,10 +15,6 @@ Seven nights bring a piano, duets and borrowed shoes, and end with a show on you
     stet release        # writes the site to site/dist
 
 It's written in Stet, whose pages are experimental. It has been tried only in Chromium.
-
-## An open question
-
-Should "Study Mr. Sallow on the stairs first." cost a hint? It does now, since it's the first step of a hint that counts, and it gives away whom to think about. The full hint about him is then free.
 
 ## The rules that it keeps
 
@@ -65,9 +61,15 @@ Should "Study Mr. Sallow on the stairs first." cost a hint? It does now, since i
     - A press puts away any other ring, and leaves your tool in your hand.
     - A screen reader announces each step. On a phone, the hint and the ceiling are in sight together.
 17. Asking for a hint changes nothing in your saved game but the count. Hints 1 to 4 and 6 count from their first step, and the others are free.
+    - "Study Mr. Sallow on the stairs first." counts too, as a hint about him. The full hint about him is then free.
     - On one night, each page's shoes count once at most, and so does each neighbor on each page, whatever the reason. A game that was saved before there were hints opens with none.
     - After its apologies, the finale adds the week's hints and the encores', solved or not, each only if there were any.
     - A case that's closed with no counted hint and no apology has a star, on its solution and on its button in the week. A screen reader can tell.
+18. Hint 4 has a button, "Pencil it in for me", on each of its three steps. No other hint has it, and nor does one that only sends you to the stairs. It draws all of tonight's furniture in place of your sketch, and the result is an ordinary sketch.
+    - With the furniture where it's drawn, somebody could have left every print so far. So no print has a red cross.
+    - It keeps rule 14, so it goes by the prints and not by where the furniture really stands. Where they allow several arrangements, it may not draw the real one. It takes one that suits as many as it can of the neighbors, or pairs, who fit the first dance.
+    - It changes nothing in your saved game but tonight's sketch, so it's free. A second press draws the same as the first, unless a thump has since ruled that arrangement out.
+    - The hint stays at its step, with its rings, and the focus stays on the button. Any tool is put down, and a screen reader is told of each drawing. On a phone, the button fits in the hint.
 
 ## What's proved
 
