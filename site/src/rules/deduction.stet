@@ -339,6 +339,40 @@ fn fit_together(
   layouts.any(layout => explains(layout, first) and explains(layout, second))
 }
 
+// Somebody for each part, and the swerves that they'd need furniture for.
+data Theory { cast: List<Resident>, needed: List<Dodge> }
+
+// Every cast that nothing but the furniture could rule out.
+fn theories(seen: Evidence) -> List<Theory> {
+  var found = List<Theory>()
+  for lead in Resident.all {
+    if plain_objection(seen, 0, lead) is not none { continue }
+    needed = dodges(seen, 0, lead)
+    if not seen.is_duet() {
+      found.push(Theory { cast: [lead], needed })
+      continue
+    }
+
+    for partner in Resident.all {
+      if partner == lead or plain_objection(seen, 1, partner) is not none { continue }
+      found.push(Theory { cast: [lead, partner], needed: needed + dodges(seen, 1, partner) })
+    }
+  }
+
+  found
+}
+
+// A layout among which somebody could have left every print, which needn't be the real one.
+pub fn fitting_layout(seen: Evidence) -> List<Placed>? {
+  possible = theories(seen)
+  fitting = seen.layouts().filter(layout => possible.any(it => explains(layout, it.needed)))
+
+  // One that suited only some of those who fit would seem to clear the rest. They're counted from
+  // the first dance, so that a thump changes the choice only by ruling it out.
+  rivals = theories(Evidence { ..seen, clues: seen.clues.filter(it => it.round == :before_broom) })
+  fitting.max_by(layout => rivals.count(it => explains(layout, it.needed)))
+}
+
 // Whether an objection is borne out, and has some print to point to.
 pub spec fn has_grounds(found: Objection, seen: Evidence, part: Int, suspect: Resident) -> Bool {
   0 <= part < seen.shoes.size and is_borne_out(found, seen, part, suspect) and match found {

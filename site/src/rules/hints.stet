@@ -1,12 +1,13 @@
 // Which hint to give. It's chosen from the evidence and your notebook, so it can't know who danced.
 import ./casebook { Night }
 import ./cases { Case, parts_in_doubt }
-import ./deduction { Finding, Objection, findings, is_cleared, is_left }
+import ./deduction { Finding, Objection, findings, fitting_layout, is_cleared, is_left }
 import ./evidence { Evidence }
 import ./habits { Resident }
 import ./progress {
   Notes, Progress, Sighting, Strike, Topic, is_counted, only_hints_differ, only_strikes_differ,
 }
+import ./sketch { Sketch }
 
 pub type Hint =
   | put_back(resident: Resident)
@@ -167,4 +168,11 @@ pub fn follow(edit notes: Notes, part: Int, hint: Hint) {
     :think_about(resident, _) => notes.cross_off(Strike { part, resident })
     :study(_) | :turn_page | :broom | :accuse => {}
   }
+}
+
+// Draws the furniture in place of tonight's sketch. Like any hint, it goes by the evidence alone.
+pub fn pencil_in(edit progress: Progress, night: Night, case: Case) {
+  seen = case.evidence(progress.notes(night).broom)
+  layout = fitting_layout(seen) else panic("the real furniture fits the prints")
+  progress.page_for(night).sketch = Sketch.of(layout)
 }

@@ -2,6 +2,10 @@ import json
 import random
 import ./casebook { case_for }
 import ./floor { Tile, tile }
+import ./footprints { Room }
+import ./furniture { Placed, is_covered, is_layout_of, place }
+import ./lessons { Lesson, trodden }
+import ./model { casts_among }
 
 pub fn every_habit() -> List<Sighting> {
   Resident.all.flat_map(resident => resident.habits().map(habit => Sighting { resident, habit }))
@@ -182,4 +186,63 @@ type Weeknight = Int where 1 <= it <= 7
 test "they do so from any notebook, wherever the broom lands" (night: Weeknight, seed: Int) {
   set_time_limit(120s)
   expect_led_to_the_end(case_for(night), seed)
+}
+
+fn penciled(case: Case, broom: Tile? = none) -> List<Placed> {
+  var progress = Progress()
+  if broom is some(spot) { progress.page_for(1).thump(spot) }
+  pencil_in(edit progress, 1, case)
+  progress.notes(1).sketch.pieces
+}
+
+fn expect_fitting(lesson: Lesson, drawn: [Placed], cats: [Tile]) {
+  expect is_layout_of(drawn, lesson.pieces()) and not casts_among(lesson, drawn, cats).is_empty()
+  expect not trodden(lesson.parts).any(spot => is_covered(drawn, spot))
+
+  // The piano has no Turn button, so you couldn't turn it back.
+  expect not drawn.any(it => it.piece == :piano and it.is_turned)
+}
+
+test "the penciled furniture fits every print, and moves only if a thump rules it out" {
+  set_time_limit(120s)
+  case = case_for(each(each(1..=40), 138, 169, 493, 1965, 3353, 5378))
+  lesson = case.lesson
+  first = penciled(case)
+  expect_fitting(lesson, first, [lesson.room.cat])
+  for haunt in lesson.haunts {
+    cats = [lesson.room.cat, haunt]
+    second = penciled(case, floor.tiles().first_where(it => lesson.refuge(it) == haunt))
+    expect_fitting(lesson, second, cats)
+    expect (second == first) == not casts_among(lesson, first, cats).is_empty()
+  }
+}
+
+test "in Encore 22 the real furniture would tell who danced, and the penciled furniture doesn't" {
+  case = case_for(29)
+  lesson = case.lesson
+  expect casts_among(lesson, lesson.room.furniture, [lesson.room.cat]) == [lesson.pupils()]
+  expect casts_among(lesson, penciled(case), [lesson.room.cat]).size == 2
+}
+
+test "two rooms that print the same ceiling get the same sketch" {
+  case = case_for(8)
+  room = Room { ..case.lesson.room, furniture: penciled(case) }
+  twin = Case.check(Lesson { ..case.lesson, room }) else panic("the twin isn't fair")
+  expect room != case.lesson.room and twin.evidence(none) == case.evidence(none)
+  expect penciled(twin) == penciled(case)
+}
+
+test "penciling replaces tonight's sketch, and nothing else" {
+  var progress = Progress()
+  for night in [2, 4] {
+    expect progress.page_for(night).sketch.draw(place(:piano, tile(5, 4))) is none
+    expect ask(edit progress, night, case_for(night), 0) is :shoes(_)
+  }
+
+  var wanted = copy progress
+  wanted.page_for(4).sketch = Sketch.of([place(:piano, tile(7, 0)), place(:sofa, tile(5, 4))])
+  for _ in 0..2 {
+    pencil_in(edit progress, 4, case_for(4))
+    expect progress == wanted
+  }
 }

@@ -1,7 +1,7 @@
 // A slow and obvious solver to compare deduction with. It has every possible cast dance among every
 // possible layout, and sees which of them print the same ceiling.
 import ./cases { Case, verdict }
-import ./deduction { findings }
+import ./deduction { findings, fitting_layout }
 import ./floor { Tile }
 import ./footprints { Room }
 import ./furniture { Placed }
@@ -63,6 +63,12 @@ fn likely_casts(casts: [List<Resident>]) -> List<List<Resident>> {
   Set.of(mixed.filter(cast => not cast[1..].has(cast[0]))).keys()
 }
 
+// The casts that would have printed the same ceiling among this furniture, with the cat on each of
+// these tiles in turn.
+pub fn casts_among(lesson: Lesson, layout: [Placed], cats: [Tile]) -> List<List<Resident>> {
+  possible(lesson, [layout.list()], cats).keys()
+}
+
 pub fn expect_fair(case: Case) {
   lesson = case.lesson
   layouts = every_layout(lesson)
@@ -82,6 +88,10 @@ pub fn expect_fair(case: Case) {
     expect (found is :refuted(_)) == not before.has(accused)
     expect (found == :proved) == (before.has(accused) and before.size == 1)
   }
+
+  // In each case that's tried, one layout suits every cast that fits, so a hint has to draw that.
+  drawn = fitting_layout(lesson.evidence(none)) else panic("nothing is drawn")
+  expect casts_among(lesson, drawn, [lesson.room.cat]).size == before.size
 
   for haunt in lesson.haunts {
     after = possible(lesson, layouts, [lesson.room.cat, haunt])

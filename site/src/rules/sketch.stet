@@ -9,6 +9,8 @@ pub Sketch is Json
 
 pub fn Sketch.new() -> Sketch { Sketch {} }
 
+pub fn Sketch.of(take layout: List<Placed>) -> Sketch { Sketch { pieces: layout } }
+
 pub fn Sketch.outline_of(self, piece: Piece) -> Placed? {
   @pieces.first_where(it => it.piece == piece)
 }
