@@ -77,12 +77,12 @@ pub fn ask(tab: BrowserTab) -> Text {
   nudge(tab)
 }
 
-// Takes every step of a hint, and presses its button if it has one. Returns the first step.
+// Takes every step of a hint, and presses any button that follows it. Returns the first step.
 pub fn take_hint(tab: BrowserTab) -> Text {
   first = ask(tab)
   for _ in 0..2 { tab.click("Hint") }
 
-  button = css("#hint button:not(.icon)")
+  button = css("#hint button:not(.icon, .pencil)")
   if tab.count(button) > 0 { tab.click(button) }
   first
 }
@@ -95,13 +95,15 @@ pub fn accuse(tab: BrowserTab, names: [Text]) {
   tab.click("Accuse {names.join(" and ")}")
 }
 
-// The tiles that have a ring around them, in reading order.
-pub fn ringed(tab: BrowserTab) -> List<Tile> {
+fn marked(tab: BrowserTab, mark: Str) -> List<Tile> {
   floor.tiles().filter(
-    it => tab.count(css(".ring[transform='translate({it.column * 100 + 50} {it.row * 100 + 50})']"))
+    it => tab.count(css(".{mark}[transform='translate({it.column * 100 + 50} {it.row * 100 + 50})']"))
       > 0
   )
 }
+
+// The tiles that have a ring around them, in reading order.
+pub fn ringed(tab: BrowserTab) -> List<Tile> { marked(tab, "ring") }
 
 pub fn circled(tab: BrowserTab) -> List<Text> { ringed(tab).map(it => "{it.column},{it.row}") }
 
@@ -110,11 +112,15 @@ fn step_on(tab: BrowserTab, spot: Tile) -> Text? {
   "{try label.cut(':').0.strip_prefix("Step ")}"
 }
 
-// The steps that are circled, in the order that they're danced, as in "A2 A7".
-pub fn rings(tab: BrowserTab) -> Text {
-  steps = ringed(tab).map(spot => step_on(tab, spot) else panic("a ring has no print in it"))
+fn steps_on(tab: BrowserTab, spots: [Tile]) -> Text {
+  steps = spots.map(spot => step_on(tab, spot) else panic("a mark has no print by it"))
   steps.sorted_by(it => (it.size, it[..])).join(" ")
 }
+
+// The steps that are circled, in the order that they're danced, as in "A2 A7".
+pub fn rings(tab: BrowserTab) -> Text { steps_on(tab, ringed(tab)) }
+
+pub fn ticks(tab: BrowserTab) -> Text { steps_on(tab, marked(tab, "tick")) }
 
 // The nights whose buttons have a star, which a screen reader has to be told of too.
 pub fn starred(tab: BrowserTab) -> List<Text> {

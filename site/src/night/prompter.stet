@@ -8,13 +8,16 @@ import ../words/hinting { Nudge }
 import ../words/prints { part_letter }
 import ./vigil { vigil }
 
-data Showing { hint: Hint, nudges: List<Nudge>, step: Int }
+// `drawings` is how often this step has penciled in the furniture.
+data Showing { hint: Hint, nudges: List<Nudge>, step: Int, drawings: Int = 0 }
 
 // `part` is the page that the notebook is open at.
 pub helper prompter(bed: vigil, part: Int) {
   var showing: Showing? = none
   pub live nudge: Nudge? = @showing.map(it => it.nudges[it.step])
   pub live marks: Exhibit? = @nudge?.marks
+  pub live can_pencil = @showing?.hint is some(:think_about(_, :no_room(_)))
+  pub live drawings = @showing?.drawings else 0
   pub live title = if game.seen.is_duet() { "Hint for pupil {part_letter(part)}" } else { "Hint" }
 
   // This asks afresh each time, since the habits may have been noted in another tab.
@@ -47,6 +50,13 @@ pub helper prompter(bed: vigil, part: Int) {
       game.follow_hint(part, hint)
       close()
     }
+  }
+
+  pub fn pencil_in() {
+    game.pencil_in_all()
+    bed.pick_up(:eyes)
+    if edit @showing is some(shown) { shown.drawings += 1 }
+    bring_into_sight()
   }
 
   // The card's buttons go with it, so they hand the focus back.
@@ -82,12 +92,24 @@ pub view HintCard(hint: prompter) {
       }
     </p>
     if hint.nudge is some(nudge) {
-      if nudge.button is some(label) {
-        <button class="small" on.click={hint.follow()}>{label}</button>
-      }
-      <button class="icon small" aria-label="Dismiss the hint" on.click={hint.close()}>
-        <Icon name={icons.x}/>
-      </button>
+      <div class="buttons">
+        if hint.can_pencil {
+          <button class="small pencil" on.click={hint.pencil_in()}>"Pencil it in for me"</button>
+        }
+        if nudge.button is some(label) {
+          <button class="small" on.click={hint.follow()}>{label}</button>
+        }
+        <button class="icon small" aria-label="Dismiss the hint" on.click={hint.close()}>
+          <Icon name={icons.x}/>
+        </button>
+      </div>
     }
   </div>
+
+  // The key makes each drawing a new sentence, so that it's announced again.
+  <p id="drawn" class="sr-only" role="status">
+    if hint.drawings > 0 {
+      <span key={hint.drawings}>"The furniture has been drawn."</span>
+    }
+  </p>
 }

@@ -1,8 +1,11 @@
 import test_tabs { BrowserTab, css, open_tab, wait }
 import ../rules/casebook
+import ../rules/floor { tile }
+import ../rules/furniture { Piece, Placed, place }
+import ../rules/sketch { Sketch }
 import ../playing {
   accuse, ask, caption, choose_step, leave_just, nudge, open_night, open_studied, press_tile, rings,
-  saved_game, take_hint, thump, turn_page,
+  saved_game, take_hint, thump, ticks, turn_page,
 }
 
 with test_tabs
@@ -301,4 +304,179 @@ test "on a phone, either way up, Sunday's longest hint is in sight with the whol
   }
 
   expect nudge(tab).contains("all those places")
+}
+
+const pencil_it_in = "Pencil it in for me"
+const about_mrs_hush = "Pencil in the furniture, and think about Mrs. Hush."
+
+// Reads the sketch back from the drawing, with rows and columns that count from 1.
+fn sketched(tab: BrowserTab) -> List<Text> {
+  Piece.all.filter_map(piece => {
+    outline = css("svg > .penciled[data-piece={piece.name}]")
+    if tab.count(outline) == 0 { return none }
+    placed = furniture.placements(piece)
+        .first_where(it => tab.attribute(outline, "transform") == transform_of(it))
+      else panic("the {piece.name} is off the grid")
+    (row, column) = (placed.corner.row, placed.corner.column)
+    "{piece.name} rows {row + 1}-{row + placed.height()} columns {column + 1}-{column + placed.width()}"
+  })
+}
+
+fn transform_of(placed: Placed) -> Text {
+  x = placed.corner.column * 100 + placed.width() * 50
+  y = placed.corner.row * 100 + placed.height() * 50
+  "translate({x} {y}) rotate({if placed.is_turned { -90 } else { 0 }})"
+}
+
+fn announced(tab: BrowserTab) -> List<Text> { tab.texts(css("#drawn[role=status]")) }
+
+test "Tuesday's hint pencils in the piano, stays at its step, and saves nothing else" {
+  set_time_limit(120s)
+  tab = open_studied(2)
+  leave_just(tab, ["Mrs. Hush", "Mr. Tally"])
+  expect ask(tab) == about_mrs_hush and announced(tab) == [""]
+  var wanted = saved_game(tab)
+  wanted.page_for(2).sketch = Sketch.of([place(:piano, tile(4, 1))])
+
+  tab.click(pencil_it_in)
+  expect sketched(tab) == ["piano rows 2-3 columns 5-6"] and ticks(tab) == "7 8 10 11"
+  expect saved_game(tab) == wanted and announced(tab) == ["The furniture has been drawn."]
+  expect nudge(tab) == about_mrs_hush and rings(tab) == "" and tab.is_focused(pencil_it_in)
+  expect ask(tab) == "Look at the circled prints." and rings(tab) == "11 13"
+  expect announced(tab) == [""]
+
+  tab.click(pencil_it_in)
+  expect nudge(tab) == "Look at the circled prints." and rings(tab) == "11 13"
+  expect not struck(tab).has("Mrs. Hush") and counted(tab) == 1
+  tab.reload()
+  expect sketched(tab) == ["piano rows 2-3 columns 5-6"]
+}
+
+test "Thursday's hint draws over a sketch that's in its way, and puts the tool down" {
+  set_time_limit(120s)
+  tab = open_studied(4)
+  leave_just(tab, ["Judge Oakum", "Mr. Sallow"])
+  tab.click("Pencil in the sofa")
+  press_tile(tab, 6, 0)
+  tab.click("Pencil in the piano")
+  press_tile(tab, 5, 4)
+  expect sketched(tab) == ["piano rows 5-6 columns 6-7", "sofa rows 1-1 columns 7-9"]
+  match each("pencil", "blocked pencil", "broom") {
+    "blocked pencil" => {
+      press_tile(tab, 7, 0)
+      expect caption(tab).contains("in the way")
+    }
+    "broom" => tab.click("Broom")
+    else => {}
+  }
+
+  for _ in 0..3 { tab.click("Hint") }
+
+  in_hand = css("#bedroom [aria-pressed=true]")
+  expect tab.texts(css("#hint button:not(.icon)")) == [pencil_it_in, "Cross Judge Oakum off"]
+  expect tab.count(in_hand) == 1
+  tab.click(pencil_it_in)
+  expect sketched(tab) == ["piano rows 1-2 columns 8-9", "sofa rows 5-5 columns 6-8"]
+  expect ticks(tab) == "A5 A6 A8 B1" and rings(tab) == "A2 A5"
+  expect tab.count(in_hand) == 0 and not caption(tab).contains("in the way")
+}
+
+test "on a phone, Sunday's three pieces are drawn with the ceiling and both buttons in sight" {
+  set_time_limit(120s)
+  (width, height) = each((390, 800), (440, 800), (320, 568), (740, 340))
+  tab = open_studied(7)
+  tab.resize(width, height)
+  thump(tab, 0, 0)
+  leave_just(tab, ["Judge Oakum", "Bishop Tuck"])
+  for _ in 0..3 { tab.click("Hint") }
+
+  tab.click(pencil_it_in)
+  wait(1s)
+  card = tab.bounding_box(css("#hint"))
+  buttons = [tab.bounding_box(pencil_it_in), tab.bounding_box("Cross Judge Oakum off")]
+  boxes = buttons[..] + [tab.bounding_box(css(".ceiling"))]
+  expect boxes.all(box => box.y >= 0.0 and box.y + box.height <= F64(height))
+  expect buttons.all(box => box.x >= card.x and box.x + box.width <= card.x + card.width)
+  expect not tab.overflows_horizontally(css("html"))
+
+  // A narrower card has no room for them side by side.
+  if card.width > 370.0 { expect buttons[0].y == buttons[1].y }
+
+  expect sketched(tab)
+    == ["piano rows 2-3 columns 6-7", "sofa rows 1-1 columns 3-5", "trunk rows 3-4 columns 1-1"]
+  for round in ["Before", "After the thump"] {
+    tab.click(round)
+    expect tab.count(css(".cross")) == 0 and tab.count(css(".tick")) > 0
+  }
+}
+
+test "in Encore 2, the keyboard draws an ordinary sketch, which another tab shows" {
+  set_time_limit(120s)
+  tab = open_studied(9)
+  leave_just(tab, ["Mrs. Hush", "Mr. Tally"])
+  other = open_tab("/")
+  tab.press_in("Hint", "enter")
+  tab.press("tab")
+  tab.press("enter")
+  pieces: List<Text> = [
+    "piano rows 3-4 columns 4-5",
+    "sofa rows 4-6 columns 3-3",
+    "trunk rows 2-2 columns 3-4",
+  ]
+  expect sketched(tab) == pieces and sketched(other) == pieces
+
+  before = (tab.screen(), saved_game(tab))
+  tab.press("enter")
+  expect (tab.screen(), saved_game(tab)) == before and tab.is_focused(pencil_it_in)
+
+  for control in ["Pencil in the trunk", "Rub out"] { tab.click(control) }
+
+  expect sketched(tab) == pieces[..2]
+  tab.click(pencil_it_in)
+  expect sketched(tab) == pieces and counted(tab) == 1
+
+  other.click("Pencil in the sofa")
+  press_tile(other, 0, 3)
+  other.click("Turn")
+  expect sketched(tab) == [pieces[0], "sofa rows 4-4 columns 1-3", pieces[2]]
+  tab.click(pencil_it_in)
+  expect sketched(other) == pieces
+}
+
+fn expect_no_pencil(tab: BrowserTab, first: Str) {
+  expect ask(tab) == first
+  for _ in 0..3 {
+    expect not tab.is_visible(pencil_it_in)
+    tab.click("Hint")
+  }
+}
+
+test "no other hint offers to pencil" {
+  set_time_limit(120s)
+  match each("shoes", "stairs", "print", "put back", "partner") {
+    "shoes" => expect_no_pencil(open_studied(2), "Look at the soles.")
+    "stairs" => {
+      tab = open_night(2)
+      leave_just(tab, ["Mrs. Hush", "Mr. Tally"])
+      expect_no_pencil(tab, "Study Mrs. Hush on the stairs first.")
+    }
+    "print" => {
+      tab = open_studied(4)
+      leave_just(tab, ["Mr. Sallow", "Miss Crake"])
+      expect_no_pencil(tab, "Think about Miss Crake.")
+    }
+    "put back" => {
+      tab = open_studied(2)
+      leave_just(tab, ["Mrs. Hush"])
+      expect_no_pencil(tab, "You’ve crossed off somebody who still fits.")
+    }
+    else => {
+      tab = open_studied(29)
+      leave_just(tab, ["Judge Oakum", "Mr. Sallow", "Bishop Tuck"])
+      turn_page(tab)
+      leave_just(tab, ["Judge Oakum"])
+      turn_page(tab)
+      expect_no_pencil(tab, "Think about Judge Oakum.")
+    }
+  }
 }

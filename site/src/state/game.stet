@@ -66,6 +66,11 @@ pub fn follow_hint(part: Int, hint: Hint) {
   @saved.change(it => hints.follow(edit it.page_for(tonight), part, hint))
 }
 
+pub fn pencil_in_all() {
+  (tonight, mystery) = (@night, @case)
+  @saved.change(it => hints.pencil_in(edit it, tonight, mystery))
+}
+
 pub fn accuse(accused: [Resident]) -> Verdict {
   (tonight, mystery) = (@night, @case)
   @saved.change(it => it.page_for(tonight).accuse(mystery, accused))
