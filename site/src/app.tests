@@ -18,6 +18,8 @@ test "the rules open and close" {
   tab.click("How to play")
   expect tab.count(css("dialog .legend li")) == 5
   expect tab.has_text(css("dialog"), "press Hint") and tab.has_text(css("dialog"), "earn a star")
+  expect tab.has_text(css("dialog"), "Pencil it in for me")
+  expect tab.has_text(css("dialog"), "even if it only sends you to the stairs")
   tab.click("Very well")
   expect tab.count(css("dialog")) == 0
 }

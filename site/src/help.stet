@@ -72,7 +72,11 @@ view Rules() {
     </li>
     <li>
       <strong>"If you’re stuck, press Hint, "</strong>
-      "and again for each further step. A hint about the soles or a neighbor counts from its first step, but another about the same thing on that page doesn’t. Being told to turn the page, thump or accuse is free."
+      "and again for each further step. A hint about the soles or a neighbor counts from its first step, even if it only sends you to the stairs, but another about the same thing on that page doesn’t. Being told to turn the page, thump or accuse is free."
+    </li>
+    <li>
+      <strong>"“Pencil it in for me” "</strong>
+      "comes with a hint about the furniture, and costs nothing more. It replaces your sketch with one that fits every print so far, though the real room may differ."
     </li>
     <li>
       <strong>"You earn a star "</strong>
