@@ -97,8 +97,9 @@ pub fn accuse(tab: BrowserTab, names: [Text]) {
 
 fn marked(tab: BrowserTab, mark: Str) -> List<Tile> {
   floor.tiles().filter(
-    it => tab.count(css(".{mark}[transform='translate({it.column * 100 + 50} {it.row * 100 + 50})']"))
-      > 0
+    it => tab.count(
+      css(".{mark}[transform='translate({it.column * 100 + 50} {it.row * 100 + 50})']")
+    ) > 0
   )
 }
 

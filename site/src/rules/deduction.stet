@@ -339,38 +339,64 @@ fn fit_together(
   layouts.any(layout => explains(layout, first) and explains(layout, second))
 }
 
-// Somebody for each part, and the swerves that they'd need furniture for.
-data Theory { cast: List<Resident>, needed: List<Dodge> }
+// Every way to fill the parts with different neighbors.
+fn casts(seen: Evidence) -> List<List<Resident>> {
+  if seen.is_duet() { duets() } else { Resident.all.map(pupil => [pupil]) }
+}
 
-// Every cast that nothing but the furniture could rule out.
-fn theories(seen: Evidence) -> List<Theory> {
-  var found = List<Theory>()
-  for lead in Resident.all {
-    if plain_objection(seen, 0, lead) is not none { continue }
-    needed = dodges(seen, 0, lead)
-    if not seen.is_duet() {
-      found.push(Theory { cast: [lead], needed })
-      continue
+fn duets() -> List<List<Resident>> {
+  claim every cast in result { cast.size == 2 and cast[0] != cast[1] }
+  claim every lead in Resident.all {
+    every partner in Resident.all {
+      lead == partner or any cast in result { cast[0] == lead and cast[1] == partner }
     }
+  }
 
+  var found = List<List<Resident>>()
+  for lead in Resident.all {
     for partner in Resident.all {
-      if partner == lead or plain_objection(seen, 1, partner) is not none { continue }
-      found.push(Theory { cast: [lead, partner], needed: needed + dodges(seen, 1, partner) })
+      if partner != lead { found.push([lead, partner]) }
     }
   }
 
   found
 }
 
+// The swerves that a cast needs furniture for. This is none if no furniture could help them.
+fn needs(seen: Evidence, cast: [Resident]) -> List<Dodge>? {
+  claim every layout: List<Placed> {
+    if accounts_for(seen, cast, layout) { result is some(needed) and explains(layout, needed) }
+  }
+
+  claim every layout: List<Placed> {
+    if result is some(needed) and explains(layout, needed) {
+      every part, suspect in cast { suits(seen, part, suspect, layout) }
+    }
+  }
+
+  var needed = List<Dodge>()
+  for part, suspect in cast {
+    if plain_objection(seen, part, suspect) is not none { return none }
+    needed += dodges(seen, part, suspect)
+  }
+
+  needed
+}
+
+fn needs_of_each_cast(seen: Evidence) -> List<List<Dodge>> {
+  casts(seen).filter_map(cast => needs(seen, cast))
+}
+
 // A layout among which somebody could have left every print, which needn't be the real one.
 pub fn fitting_layout(seen: Evidence) -> List<Placed>? {
-  possible = theories(seen)
-  fitting = seen.layouts().filter(layout => possible.any(it => explains(layout, it.needed)))
+  possible = needs_of_each_cast(seen)
+  fitting = seen.layouts().filter(layout => possible.any(needed => explains(layout, needed)))
 
   // One that suited only some of those who fit would seem to clear the rest. They're counted from
   // the first dance, so that a thump changes the choice only by ruling it out.
-  rivals = theories(Evidence { ..seen, clues: seen.clues.filter(it => it.round == :before_broom) })
-  fitting.max_by(layout => rivals.count(it => explains(layout, it.needed)))
+  first_dance = Evidence { ..seen, clues: seen.clues.filter(it => it.round == :before_broom) }
+  rivals = needs_of_each_cast(first_dance)
+  fitting.max_by(layout => rivals.count(needed => explains(layout, needed)))
 }
 
 // Whether an objection is borne out, and has some print to point to.

@@ -1,12 +1,13 @@
 // What the hints promise, proved for every Case and every notebook. None of this runs.
 import ./cases { Case, verdict }
-import ./deduction { findings, has_two_left, is_left, other_part }
+import ./deduction { findings, fitting_layout, has_two_left, is_left, other_part }
 import ./evidence { Evidence, accounts_for, could_be }
 import ./floor { Tile }
 import ./furniture { Placed }
 import ./habits { Resident }
 import ./hints { choose, crosses_off, is_amiss, is_followed }
 import ./progress { Sighting, Strike }
+import ./sketch { Sketch }
 
 // No hint casts doubt on somebody who could have left the prints, whether or not they did.
 pub proof fn nobody_who_fits_is_cleared(
@@ -118,4 +119,22 @@ pub proof fn the_accusation_wins(
     prove not cases.parts_in_doubt(seen).has(finding.part)
     prove not has_two_left(findings(seen), finding.part)
   }
+}
+
+// There's always furniture to pencil in, and somebody could have left every print among it.
+pub proof fn the_penciled_furniture_fits(case: Case, broom: Tile?) {
+  claim if fitting_layout(case.evidence(broom)) returns found {
+    found is some(drawn)
+      and any cast: List<Resident> { accounts_for(case.evidence(broom), cast, drawn) }
+  }
+
+  deduction.finds_a_fit(case.evidence(broom), case.lesson.pupils(), case.lesson.room.furniture)
+}
+
+// So no print in either dance gets a red cross.
+pub proof fn no_print_is_crossed(seen: Evidence, sketch: Sketch) {
+  require fitting_layout(seen) == sketch.pieces
+  claim every clue in seen.clues { sketch.bearing_on(clue.print) is not some(:contradicts(_)) }
+
+  evidence.is_possible(seen, sketch.pieces)
 }

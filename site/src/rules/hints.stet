@@ -5,7 +5,8 @@ import ./deduction { Finding, Objection, findings, fitting_layout, is_cleared, i
 import ./evidence { Evidence }
 import ./habits { Resident }
 import ./progress {
-  Notes, Progress, Sighting, Strike, Topic, is_counted, only_hints_differ, only_strikes_differ,
+  Notes, Progress, Sighting, Strike, Topic, is_counted, only_hints_differ, only_sketches_differ,
+  only_strikes_differ,
 }
 import ./sketch { Sketch }
 
@@ -172,6 +173,17 @@ pub fn follow(edit notes: Notes, part: Int, hint: Hint) {
 
 // Draws the furniture in place of tonight's sketch. Like any hint, it goes by the evidence alone.
 pub fn pencil_in(edit progress: Progress, night: Night, case: Case) {
+  // What's drawn doesn't depend on the old sketch, so a second press draws the same.
+  spec before = (old progress).notes(night)
+  claim progress.notes(night).sketch.pieces == fitting_layout(case.evidence(before.broom))
+
+  // Nothing changes but tonight's sketch.
+  claim only_sketches_differ(before, progress.notes(night))
+  claim progress.night == old progress.night and progress.sightings == old progress.sightings
+  claim every other: Night {
+    if other != night { progress.notes(other) == (old progress).notes(other) }
+  }
+
   seen = case.evidence(progress.notes(night).broom)
   layout = fitting_layout(seen) else panic("the real furniture fits the prints")
   progress.page_for(night).sketch = Sketch.of(layout)

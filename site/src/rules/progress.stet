@@ -97,6 +97,10 @@ pub fn Notes.cross_off(edit self, strike: Strike) {
   if not @strikes.has(strike) { @toggle(strike) }
 }
 
+pub spec fn only_sketches_differ(before: Notes, after: Notes) -> Bool {
+  after == Notes { ..before, sketch: after.sketch }
+}
+
 pub spec fn only_hints_differ(before: Notes, after: Notes) -> Bool {
   after == Notes { ..before, hinted: after.hinted }
 }
