@@ -2,6 +2,7 @@ import test_tabs { BrowserTab, css, open_tab, wait }
 import ../rules/casebook
 import ../rules/floor { tile }
 import ../rules/furniture { Piece, Placed, place }
+import ../rules/model { casts_among }
 import ../rules/sketch { Sketch }
 import ../playing {
   accuse, ask, caption, choose_step, leave_just, nudge, open_night, open_studied, press_tile, rings,
@@ -441,6 +442,20 @@ test "in Encore 2, the keyboard draws an ordinary sketch, which another tab show
   expect sketched(tab) == [pieces[0], "sofa rows 4-4 columns 1-3", pieces[2]]
   tab.click(pencil_it_in)
   expect sketched(other) == pieces
+}
+
+test "in Encore 22, the button draws a room that suits both of those who still fit" {
+  set_time_limit(120s)
+  tab = open_studied(29)
+  for _ in 0..12 {
+    if ask(tab).starts_with("Pencil in") { break }
+    if take_hint(tab).starts_with("Turn to") { turn_page(tab) }
+  }
+
+  tab.click(pencil_it_in)
+  lesson = casebook.case_for(29).lesson
+  drawn = saved_game(tab).notes(29).sketch.pieces
+  expect casts_among(lesson, drawn, [lesson.room.cat]).size == 2 and tab.count(css(".cross")) == 0
 }
 
 fn expect_no_pencil(tab: BrowserTab, first: Str) {
