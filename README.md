@@ -94,9 +94,11 @@ These hold for every lesson that the page can set, including the encores, in cal
 | 9 | `wake_up` and `answer_door` run only once `is_meant` has passed the click. | That it refuses a second click is only tested, and so is a double click with the broom. A button that left the solution by another function wouldn't be covered. This proof uses Stet's experimental model of a page. |
 | 10 | Drawing or rubbing out a piece leaves the others as they were. A drawing is refused just when it would overlap another piece. | Which piece you're told about, and the ticks and crosses, are only tested. |
 | 14 | A hint is chosen from the evidence, your crosses, your noted habits and the open page, and nothing else. Whoever it puts back is crossed off, and could have left the prints. Whoever it clears or sends you to study isn't crossed off, and couldn't have. What it circles and shades is enough to rule out the neighbor whom it says to think about. | The sentences are only tested, and so is the order of the hints, including that of two who both still fit. |
-| 14 | A hint's button changes just the crosses of those whom it names, mends at least one mistake, and makes none. A page that you're sent to has a hint of its own. You're sent for the broom only while a part is in doubt and you haven't thumped. When you're told to accuse, you've left just the pupils, and naming them closes the case. | Each step is proved by itself. A whole case of them, from notebooks that are filled in at random, is only tested. |
-| 15 | The hint about shoes takes in everybody whom they clear and you've left. A neighbor's line is held back just until you've noted both of their habits. You're told to thump or accuse only when no page has a mistake. | The steps of each hint, and which has the button, are only tested. |
+| 14 | The button that puts back or crosses off changes just the crosses of those whom it names, mends at least one mistake, and makes none. A page that you're sent to has a hint of its own. You're sent for the broom only while a part is in doubt and you haven't thumped. When you're told to accuse, you've left just the pupils, and naming them closes the case. | Each step is proved by itself. A whole case of them, from notebooks that are filled in at random, is only tested. |
+| 15 | The hint about shoes takes in everybody whom they clear and you've left. A neighbor's line is held back just until you've noted both of their habits. You're told to thump or accuse only when no page has a mistake. | The steps of each hint, and which has that button, are only tested. |
 | 17 | Asking changes nothing in the game but that night's count. That goes up by one just when the case is open, and the hint is the first about that page's shoes or that neighbor on that page. The finale's two counts are the sums for the seven nights and for all the later ones. | Saving and showing the counts, and the stars, are only tested. |
+| 14, 18 | There's always an arrangement to pencil in, and it's chosen from the evidence alone. It has each of tonight's pieces, in the room and clear of the others. Among it, somebody could have left every print so far, and no print contradicts it. | That it suits as many as it can, and that a thump changes it only by ruling it out, are only tested. So is drawing the ticks and crosses. |
+| 18 | Penciling it in changes nothing in the game but that night's sketch. What's drawn doesn't depend on the old sketch, so with no thump in between, a second press draws the same. | Saving the sketch, which hints have the button, and what happens to the hint, the focus and your tool, are only tested. |
 
 ## What's checked as it runs
 
@@ -116,7 +118,7 @@ Besides the last column above:
 
 Deduction is also compared with brute force on the week, and on twelve composed cases.
 
-Colors and layout were checked by eye, in still pictures. The sounds are played in tests, but nobody has listened to them. Nor has anybody tried a screen reader, so the notice and the hints are only known to be in live regions, and a star to have words.
+Colors and layout were checked by eye, in still pictures. The sounds are played in tests, but nobody has listened to them. Nor has anybody tried a screen reader, so the notice, the hints and the word that the furniture is drawn are only known to be in live regions, and a star to have words.
 
 ## Where things are
 
