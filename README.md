@@ -73,46 +73,53 @@ It's written in Stet, whose pages are experimental. It has been tried only in Ch
 
 ## What's proved
 
-These hold for every lesson that the page can set, including the encores, in calls that return. The promises about a whole case are in rules/fairness.stet, rules/guidance.stet and words/citations.stet, and the rest are on the functions that keep them.
+The proofs are about the game's reasoning, and hold for every night, including the encores. Three limits apply to all of them:
 
-| Rule | Proved | Where the proof stops |
+- **What the page draws, says and saves is only tested.** That takes in the prints, the cat, the rings, the ticks and crosses, every sentence and dialog, and that each button does the right thing to tonight's notes.
+- **Each case is checked as it loads.** That a case is fair is proved of any case that passes that check, which the next section describes.
+- **It isn't proved that the page always answers.** The proofs say that an answer is right, and don't rule out a hang or an error.
+
+Below, somebody *fits* if they could have left the prints so far, with some partner and some arrangement of the furniture. A *part* is one pupil's share of a dance, and a *line* is one entry in a solution.
+
+| Rule | Proved | Only tested |
 |-|-|-|
-| 1 | Wherever the broom lands, no other neighbors could have left the prints, however the furniture might be arranged, and naming the real pupils wins. | It rests on `Case.check`, below. |
-| 2, 5 | On the stairs and upstairs alike, a print has just the slips that its maker's habits call for, and a swerve away from any furniture at either hand. A cat or a wall counts just when it's on the next tile to the left or right, and a creak just when it's underfoot. A lesson marks just its left and right turns, and has at most one of each piece. | Who has which habit, and the size of each piece, are only tested. |
-| 2 | A habit that's read from a print on the stairs is that neighbor's, and the print shows it. | That the stairs show every habit, with only one possible cause for each misprint, is only tested. |
-| 3 | Once a case is closed, any other neighbor in a part, with any partner and any arrangement of the furniture, is ruled out by the shoes and by what a line about that neighbor circles and shades. So is a false accusation, by its answer. No shaded tile really has furniture on it. | That the sentence gives the same reason is only tested. A line may circle more than it needs. |
-| 3 | The pupil's line cites just the prints of their part that show one of their habits, or all of them if none does. Everybody who's cleared has a line. It cites every print of their part that the objection to them names, and those lack the suspect's habit or have a slip that isn't theirs. | Which other prints such a line cites is only tested, beyond that each is in the evidence and bears on the objection. |
-| 3 | Every line, and every answer to a false accusation, cites a print in the dance that it opens on. | The sentences, the rings, and that the page then shows that dance, are only tested. |
-| 4 | The cat runs to a haunt, which isn't where it began, and no haunt is farther from the thump. Each dance has one print for each step, in order, and no others. The first has the cat where it began, with or without a thump. The second comes only with a thump, and has the cat at that haunt. | That there are three haunts, that a tie goes to the first, where the cat is drawn, and that the broom lands where it's drawn, are only tested. |
-| 4 | A second thump changes nothing in a night's notes. Accusing, crossing off and visiting another night don't give the broom back. | Saving the notes is only tested. |
-| 6 | The evidence calls shoes borrowed just when their tread isn't the wearer's own. A duet has two different pupils. | That you can't accuse one neighbor of both parts is only tested. |
-| 7 | Only the real pupils close a case. An accusation is called false just when no arrangement of the furniture would bear it out. While two casts fit, accusing either is "not proved". | This takes a duet's accused to be two different neighbors. That a case can be closed without the broom, and which dialog the page shows, are only tested. |
-| 7 | A part is listed as in doubt just when two different neighbors could have left its prints, each with some partner and arrangement of the furniture. The list is in order, doesn't depend on who's accused, and isn't empty when an accusation is "not proved". | The sentence, and who's shown at the door, are only tested. |
-| 7 | A false accusation costs one apology, to somebody who didn't dance the part that they were accused of, unless they're owed one for that night already. Any other costs none. The finale's two counts are the sums for the seven nights and for all the later ones. | Saving and showing the counts are only tested. |
-| 8 | You can go to a night just when those before it are solved. | That a night keeps its case is only tested. |
-| 4, 8 | Whichever night it is, `page_for` gives that night's notes. What's written there is read back for that night, and changes no other night's. | The claims are on `swap_page`, which only reads and writes through `page_for`. That the page asks for tonight's notes is only tested. |
-| 9 | `wake_up` and `answer_door` run only once `is_meant` has passed the click. | That it refuses a second click is only tested, and so is a double click with the broom. A button that left the solution by another function wouldn't be covered. This proof uses Stet's experimental model of a page. |
-| 10 | Drawing or rubbing out a piece leaves the others as they were. A drawing is refused just when it would overlap another piece. | Which piece you're told about, and the ticks and crosses, are only tested. |
-| 14 | A hint is chosen from the evidence, your crosses, your noted habits and the open page, and nothing else. Whoever it puts back is crossed off, and could have left the prints. Whoever it clears or sends you to study isn't crossed off, and couldn't have. What it circles and shades is enough to rule out the neighbor whom it says to think about. | The sentences are only tested, and so is the order of the hints, including that of two who both still fit. |
-| 14 | The button that puts back or crosses off changes just the crosses of those whom it names, mends at least one mistake, and makes none. A page that you're sent to has a hint of its own. You're sent for the broom only while a part is in doubt and you haven't thumped. When you're told to accuse, you've left just the pupils, and naming them closes the case. | Each step is proved by itself. A whole case of them, from notebooks that are filled in at random, is only tested. |
-| 15 | The hint about shoes takes in everybody whom they clear and you've left. A neighbor's line is held back just until you've noted both of their habits. You're told to thump or accuse only when no page has a mistake. | The steps of each hint, and which has that button, are only tested. |
-| 17 | Asking changes nothing in the game but that night's count. That goes up by one just when the case is open, and the hint is the first about that page's shoes or that neighbor on that page. The finale's two counts are the sums for the seven nights and for all the later ones. | Saving and showing the counts, and the stars, are only tested. |
-| 14, 18 | There's always an arrangement to pencil in, and it's chosen from the evidence alone. It has each of tonight's pieces, in the room and clear of the others. Among it, somebody could have left every print so far, and no print contradicts it. | That it suits as many as it can, and that a thump changes it only by ruling it out, are only tested. So is drawing the ticks and crosses. |
-| 18 | Penciling it in changes nothing in the game but that night's sketch. What's drawn doesn't depend on the old sketch, so with no thump in between, a second press draws the same. | Saving the sketch, which hints have the button, and what happens to the hint, the focus and your tool, are only tested. |
+| 1 | Wherever the broom lands, only the real pupils fit, and naming them wins. | That the stairs show you every habit, with only one possible cause for each misprint. |
+| 2, 5 | On the stairs and upstairs alike, a print shows just its maker's habits, and a swerve away from any furniture beside it. A cat or a wall counts just when it's on the next tile to the left or right, a creak just when it's underfoot, and a turn just when the dancer turns. There's at most one of each piece. | Who has which habit, and the size of each piece. |
+| 2 | A habit that you note on the stairs is that neighbor's, and the print shows it. | |
+| 3 | In a closed case, every other neighbor has a line. The shoes, and the prints and tiles that the line points out, are enough to rule them out. So are those that answer a false accusation. No shaded tile really has furniture on it. | That the sentence gives the same reason. |
+| 3 | The pupil's line points out just the prints that show one of their habits, or all of their prints if none does. Any other line points out only prints that bear on its reason, though maybe more than it needs. | That a print is pointed out in both dances when it shows the same in both. |
+| 3 | Every line, and every answer to a false accusation, points out a print in the dance that it opens on. | |
+| 4 | The cat runs to a new spot, and none of its haunts is farther from the thump. Each dance has one print for each step. A thump leaves the first dance as it was, and adds a second with the cat at its new spot. | That there are three haunts, that a tie goes to the first, and that the broom lands where it's drawn. |
+| 4 | A second thump changes nothing. Accusing, crossing off and visiting another night don't give the broom back. | |
+| 6 | Shoes are called borrowed just when their tread isn't the wearer's own. A duet has two different pupils. | That you can't accuse one neighbor of both parts, which the proofs of rule 7 assume. |
+| 7 | Only the real pupils close a case. An accusation is called false just when no arrangement of the furniture would bear it out. One that fits is "not proved" while somebody else fits too. | That a case can be closed without the broom. |
+| 7 | A part is in doubt just when two different neighbors fit it, whoever you accused. "Not proved" always has such a part to name. | Who's shown at the door. |
+| 7 | A false accusation costs one apology, to somebody who didn't dance the part that they were accused of, unless they're owed one for that night already. No other accusation costs any. The finale's counts add up the week's and the encores'. | |
+| 8 | You can go to a night just when those before it are solved. Writing in one night's notes changes no other night's. | That a night keeps its case. |
+| 9 | "Sleep until morning" and "Answer the door" act only after a check for a double click. This proof uses Stet's experimental model of a page. | That the check refuses a second click, and a double click with the broom. |
+| 10 | Drawing or rubbing out a piece leaves the others as they were. A drawing is refused just when it would overlap another piece. | Which piece you're told is in the way, and what Turn draws. |
+| 14 | A hint goes only by the prints, the shoes, which pieces there are and your notebook. It puts back only somebody who fits and is crossed off. It clears, or sends you to study, only somebody who doesn't fit and isn't crossed off. The prints and tiles that it points out are enough to rule out the neighbor whom it says to think about. | |
+| 14 | A hint's button that puts back or crosses off mends at least one mistake, makes none, and changes no other cross. A page that you're sent to has a hint of its own. You're sent for the broom only while a part is in doubt and you haven't thumped. When you're told to accuse, you've left just the pupils, and naming them closes the case. | That these steps, one after another, take any notebook to the end of the case. |
+| 15 | The hint about shoes names only neighbors whom the shoes clear. A hint sends you to the stairs, in place of its reason, just until you've noted both of that neighbor's habits. You're told to thump or accuse only when no page has a mistake. | That the hint about shoes names everybody whom they clear and you've left. The order of the hints, and each one's steps and buttons. |
+| 17 | Asking changes nothing in the game but that night's count. That goes up by one just when the case is open, and the hint is the first about that page's shoes or that neighbor on that page. The finale's counts add up the week's and the encores'. | The stars. |
+| 14, 18 | "Pencil it in for me" always has an arrangement to draw, and doesn't go by where the furniture really stands. It has each of tonight's pieces, in the room and clear of the others. With the furniture there, somebody could have left every print so far, so no print contradicts it. | That it suits as many neighbors as it can, and that a thump changes it only by ruling it out. |
+| 18 | That button changes nothing in the game but that night's sketch. With no thump in between, a second press draws the same. | Which hints have the button, and what happens to the hint, the focus and your tool. |
+
+Rules 11 to 13 and 16 have no proof. The claims about a whole case are in rules/fairness.stet, rules/guidance.stet and words/citations.stet, and the rest are on the functions that keep them.
 
 ## What's checked as it runs
 
-`Case.check` is run whenever a case is loaded. It solves the lesson for each haunt, and refuses it unless only the pupils are left. It also refuses a lesson that breaks rule 6, has two of a piece or has steps that aren't a phrase, and a duet in which two suspects each fit a part but couldn't have danced together. What's proved of rules 1, 6 and 7 is that passing this check is enough.
+Whenever a case is loaded, `Case.check` solves it for each of the cat's haunts, and refuses it unless only the pupils are left. It also refuses one that breaks rule 6, has two of a piece, has steps that can't be danced or has a haunt where the cat begins. And it refuses a duet in which two suspects each fit a part but couldn't have danced together. A refused encore is replaced by another.
 
 ## What's only tested
 
-Besides the last column above:
+Besides what's named above:
 
 - That the seven nights pass the check, that some need the broom, and that the composer finds an encore that passes.
 - That a night keeps its case. rules/nights.txt has the whole lesson for the week, the first 33 encores and seven later ones, and a game that was saved during an encore is opened on the page. A change to the habits or to deduction can alter an encore, as one to the composer can.
 - That each sentence puts its steps in the right dance, circles just the prints that show what it says, marks the tiles that it speaks of, and is right about the shoes and about what the furniture can't reach. A test reads every line back, for each haunt of the week and of 39 encores, and for lessons with random pupils, creaks and cats.
 - That the hints come in the order of rule 15 and close the case. A test follows them from random notebooks, for the week and 39 encores, and compares each with a plain reading of that list. The sentences of hints 2 to 4 and 6 are read back as a solution's are.
-- When a hint stays and goes, which is all of rule 16.
+- When a hint stays and goes, and that it's in sight with the ceiling (rule 16). The tests use a phone-sized window with no touch screen. On a small touch screen, a long hint pushes part of the ceiling out of sight, as REVIEWS.md shows.
 - That you never point at somebody who's crossed off, and that the door to the show isn't open before everyone is named. Both are checked after every event in the page tests.
 - The page itself. Tests read back its drawings and sentences, play a whole week, use two tabs at once, double-click Accuse and the ceiling, and fit it to a phone. They also press Escape at every stop of the Tab key, aim the broom by generated moves of the pointer and the focus, and open damaged saves.
 
