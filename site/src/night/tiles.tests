@@ -1,6 +1,6 @@
 import test_tabs { BrowserTab, css, wait }
 import ../art/grid
-import ../playing { caption, open_night }
+import ../playing { caption, open_night, open_studied }
 import ../rules/casebook
 
 with test_tabs
@@ -186,4 +186,38 @@ test "with any tool, on any kind of tile, a double click does just what one clic
   }
 
   expect outcomes[0] == outcomes[1]
+}
+
+// In this window, the ceiling's last row is off the screen.
+fn with_pointer_at_top_right(tool: Str) -> BrowserTab {
+  tab = open_studied(3)
+  tab.resize(900, 700)
+  tab.click(tool)
+  tab.focus(button(tile(0, 0)))
+  tab.scroll_by(button(tile(0, 3)), 0.0, -2000.0)
+  tab.hover(button(tile(7, 0)))
+  tab
+}
+
+test "an arrow key that scrolls the page doesn't hand the tool to a resting pointer" {
+  set_time_limit(120s)
+  tool = each("Broom", "Pencil in the piano")
+  tab = with_pointer_at_top_right(tool)
+  for _ in 0..5 { tab.press("down") }
+
+  expect tab.bounding_box(css("h1")).y < 0.0
+  tab.press("enter")
+  if tool == "Broom" {
+    expect drawn_on(tab, ".thump") == tile(0, 5) and has_cat(tab, tile(8, 3))
+  } else {
+    expect tab.attribute(css("svg > .penciled"), "transform") == "translate(100 500) rotate(0)"
+  }
+}
+
+test "a broom that the pointer is aiming stays under it when the wheel scrolls" {
+  set_time_limit(120s)
+  tab = with_pointer_at_top_right("Broom")
+  tab.scroll_by(button(tile(7, 0)), 0.0, tab.bounding_box(button(tile(7, 0))).height)
+  expect_to_land(tab, :click, tile(7, 1))
+  expect has_cat(tab, tile(1, 1))
 }
