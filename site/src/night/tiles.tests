@@ -1,7 +1,9 @@
+import random
 import test_tabs { BrowserTab, css, wait }
 import ../art/grid
 import ../playing { caption, open_night, open_studied }
 import ../rules/casebook
+import ../rules/furniture
 
 with test_tabs
 
@@ -220,4 +222,73 @@ test "a broom that the pointer is aiming stays under it when the wheel scrolls" 
   tab.scroll_by(button(tile(7, 0)), 0.0, tab.bounding_box(button(tile(7, 0))).height)
   expect_to_land(tab, :click, tile(7, 1))
   expect has_cat(tab, tile(1, 1))
+}
+
+fn hovered(tab: BrowserTab) -> Tile? {
+  if tab.count(css(".tile:hover")) == 0 { return none }
+  id = tab.attribute(css(".tile:hover"), "id")
+  floor.tiles().first_where(it => id == "tile-{it.column}-{it.row}")
+}
+
+fn expect_piano_at(tab: BrowserTab, selector: Str, spot: Tile) {
+  corner = furniture.place(:piano, spot).corner
+  expect tab.attribute(css(selector), "transform")
+    == "translate({corner.column * 100 + 100} {corner.row * 100 + 100}) rotate(0)"
+}
+
+type Gesture = point | point_away | wheel | arrows | click | enter
+
+// A pencil is aimed as the broom is, and it can land again and again.
+test "however the page scrolls, a tool is where the mouse or a key last put it, and lands there" {
+  set_time_limit(120s)
+  (seed, width, height) = each((1, 900, 700), (2, 900, 400), (3, 1280, 360))
+  var dice = random.new(seed)
+  tab = open_night(3)
+  tab.resize(width, height)
+  tab.click("Pencil in the piano")
+  var focus = tile(0, 0), is_by_mouse = false
+  tab.focus(button(focus))
+  for _ in 0..40 {
+    gesture = Gesture.all[dice.below(Gesture.all.size)]
+    match gesture {
+      :point | :wheel => {
+        spot = floor.tiles()[dice.below(floor.tiles().size)]
+        if spot == hovered(tab) { continue }
+        tab.hover(button(spot))
+        is_by_mouse = true
+        if gesture == :wheel {
+          if dice.chance(0.5) {
+            tab.click(button(spot))
+            focus = spot
+          }
+
+          tab.scroll_by(button(spot), 0.0, F64(dice.between(-4, 4) * 45))
+        }
+      }
+      :point_away => tab.hover(css(".legend"))
+      :arrows => {
+        (key, heading) = if focus.row < 3 { ("down", Heading.south) } else { ("up", Heading.north) }
+        for _ in 0..dice.between(3, 6) {
+          tab.press(key)
+          if focus.next(heading).is_in_room() {
+            (focus, is_by_mouse) = (focus.next(heading), false)
+          }
+        }
+      }
+      :click | :enter => {}
+    }
+
+    pointed = hovered(tab)
+    aim = if is_by_mouse { pointed else focus } else { focus }
+    expect_piano_at(tab, ".preview .penciled", aim)
+    if gesture == :enter {
+      tab.press("enter")
+      expect_piano_at(tab, "svg > .penciled", aim)
+    } else if gesture == :click and pointed is not none {
+      tab.pointer_down()
+      tab.pointer_up()
+      expect_piano_at(tab, "svg > .penciled", aim)
+      if aim == pointed { (focus, is_by_mouse) = (aim, true) }
+    }
+  }
 }
