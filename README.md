@@ -31,6 +31,7 @@ It's written in Stet, whose pages are experimental. It has been tried only in Ch
 4. The broom lands once in a lesson. The cat runs to whichever of its three haunts is farthest from the thump, and the prints from before stay readable.
    - It lands where it's drawn, by key or click, so the cat runs to the paw mark that's lit. A finger thumps the tile that it taps.
    - It's drawn at whichever of the pointer and the focus moved last. If one of them leaves the ceiling, it's drawn at the other, if that's on a tile. A pencil is aimed in the same way.
+   - A scroll moves neither of them. A tool that the pointer is aiming stays under it, even after a click, and one that the keys are aiming stays with the focus.
 5. Every pupil swerves away from furniture on the next tile to their left or right. A cat or a wall also counts only there. The cat may sit on the furniture.
 6. Borrowed shoes never have the wearer's own tread, and you're told when they're borrowed. A duet takes two different neighbors, and anybody may come back for another lesson.
 7. An accusation is judged on the prints alone. While somebody else still fits, even a right one is only "not proved". One that the prints contradict costs an apology, which the finale counts, and you may try again.
@@ -121,7 +122,7 @@ Besides what's named above:
 - That the hints come in the order of rule 15 and close the case. A test follows them from random notebooks, for the week and 39 encores, and compares each with a plain reading of that list. The sentences of hints 2 to 4 and 6 are read back as a solution's are.
 - When a hint stays and goes, and that it's in sight with the ceiling (rule 16). The tests use a phone-sized window with no touch screen. On a small touch screen, a long hint pushes part of the ceiling out of sight, as REVIEWS.md shows.
 - That you never point at somebody who's crossed off, and that the door to the show isn't open before everyone is named. Both are checked after every event in the page tests.
-- The page itself. Tests read back its drawings and sentences, play a whole week, use two tabs at once, double-click Accuse and the ceiling, and fit it to a phone. They also press Escape at every stop of the Tab key, aim the broom by generated moves of the pointer and the focus, and open damaged saves.
+- The page itself. Tests read back its drawings and sentences, play a whole week, use two tabs at once, double-click Accuse and the ceiling, and fit it to a phone. They also press Escape at every stop of the Tab key, aim the tools by generated moves of the pointer, the focus and the wheel, and open damaged saves.
 
 Deduction is also compared with brute force on the week, and on twelve composed cases.
 

@@ -22,19 +22,29 @@ pub view Tiles(bed: vigil) {
   var pointed: Tile? = none
   var has_just_thumped = false
 
+  // Whether the pointer has moved since the focus did. A scroll moves neither, though it changes
+  // which tile is pointed at.
+  var is_pointer_aiming = false
+
   // Nothing is heard of the pointer or the focus while you're on the stairs.
   task forget_aim { bed.aim_at(none) }
+
+  fn take_aim() {
+    bed.aim_at(if @is_pointer_aiming { @pointed else @focused } else { @focused else @pointed })
+  }
 
   fn focus_on(spot: Tile?) {
     // Going to another window and coming back doesn't move the focus.
     if spot == @focused or (spot is none and not document.has_focus()) { return }
     @focused = spot
-    bed.aim_at(spot else @pointed)
+    @is_pointer_aiming = spot is none
+    take_aim()
   }
 
-  fn point_at(spot: Tile?) {
+  fn point_at(spot: Tile?, has_moved: Bool = false) {
     @pointed = spot
-    bed.aim_at(spot else @focused)
+    if has_moved { @is_pointer_aiming = true }
+    take_aim()
   }
 
   // A tool lands where it's drawn. A finger has already left the tile when its tap is heard, so
@@ -71,11 +81,14 @@ pub view Tiles(bed: vigil) {
           focus_on(spot)
         }
         on.blur={focus_on(none)}
-        on.pointerenter={point_at(spot)}
-        on.pointermove={if event.dx != 0.0 or event.dy != 0.0 { point_at(spot) }}
+        // A tile may slide under a mouse that's at rest, but a finger or a pen has come to it.
+        on.pointerenter={point_at(spot, has_moved: event.touch or event.pen)}
+        on.pointermove={point_at(spot, has_moved: event.dx != 0.0 or event.dy != 0.0)}
         on.pointerleave={point_at(none)}
         // Taking the focus would move the tool just before it lands.
         on.mousedown={if target(spot) != spot { event.prevent_default() }}
+        // The focus that a click gives doesn't take the tool from the pointer.
+        on.pointerup={if spot == bed.aim { @is_pointer_aiming = true }}
         on.click={click(spot, event)}
       />
     }
