@@ -1,6 +1,6 @@
 // Steps that the page tests share.
 import json
-import test_tabs { BrowserTab, css, open_tab }
+import test_tabs { BrowserTab, css, open_blank_tab }
 import ./rules/casebook { Night, case_for }
 import ./rules/floor { Tile, tile }
 import ./rules/habits { Resident }
@@ -9,16 +9,28 @@ import ./rules/progress { Progress }
 import ./words/cast
 import ./words/story
 
+pub data Device { width: Int, height: Int, is_phone: Bool }
+
+pub fn phone(width: Int, height: Int) -> Device { Device { width, height, is_phone: true } }
+
+pub fn with_mouse(width: Int, height: Int) -> Device { Device { width, height, is_phone: false } }
+
 // Opens the page with every earlier night solved. They all get a copy of Monday's notes, since
 // composing hundreds of encores is slow.
-pub fn open_night(night: Night) -> BrowserTab {
+pub fn open_night(night: Night, device: Device? = none) -> BrowserTab {
   var saved = Progress(), solved = Progress().notes(1)
   solved.thump(tile(0, 0))
   expect solved.accuse(case_for(1), [:judge]) == :proved
   for earlier in 1..night { _ = saved.swap_page(earlier, solved) }
 
   saved.go_to(night)
-  tab = open_tab("/")
+  tab = open_blank_tab()
+  if device is some(screen) {
+    if screen.is_phone { tab.add_touch_screen() }
+    tab.resize(screen.width, screen.height)
+  }
+
+  tab.visit("/")
 
   // Sound would move every test from the simulated browser to Chromium.
   tab.store(:local, "muted", "true")
@@ -27,8 +39,8 @@ pub fn open_night(night: Night) -> BrowserTab {
 }
 
 // Opens a night as `open_night` does, with every habit noted.
-pub fn open_studied(night: Night) -> BrowserTab {
-  tab = open_night(night)
+pub fn open_studied(night: Night, device: Device? = none) -> BrowserTab {
+  tab = open_night(night, device: device)
   var saved = saved_game(tab)
   for sighting in hints.every_habit() { saved.note(sighting) }
 
@@ -38,6 +50,16 @@ pub fn open_studied(night: Night) -> BrowserTab {
 
 pub fn saved_game(tab: BrowserTab) -> Progress {
   json.decode<Progress>(tab.stored(:local, "progress") else panic("nothing is saved"))
+}
+
+// Each of these is wholly on the screen, and none lies over another.
+pub fn expect_in_sight(tab: BrowserTab, device: Device, targets: [Text]) {
+  boxes = targets.map(it => tab.bounding_box(it))
+  for index, box in boxes {
+    expect box.y >= 0.0 and box.y + box.height <= F64(device.height)
+    expect box.x >= 0.0 and box.x + box.width <= F64(device.width)
+    expect not boxes[..index].any(it => it.overlaps(box))
+  }
 }
 
 pub fn choose_step(tab: BrowserTab, label: Str) {
