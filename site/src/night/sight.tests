@@ -1,8 +1,8 @@
 // Whatever points at footprints is in sight together with them.
 import test_tabs { css }
 import ../playing {
-  accuse, caption, circled, expect_in_sight, open_studied, phone, rings, thump, turn_page,
-  with_mouse,
+  accuse, caption, circled, expect_in_sight, leave_just, open_studied, phone, rings, thump,
+  turn_page, with_mouse,
 }
 
 with test_tabs
@@ -39,4 +39,23 @@ test "on a phone that's on its side, a solution's line is shown, but turning the
     expect caption(tab).starts_with("Dr. Pym")
     tab.reload()
   }
+}
+
+test "on a small phone, Sunday's hint about the judge is in sight with its rings and its sofa" {
+  set_time_limit(120s)
+  device = each(phone(320, 568), phone(375, 553), phone(568, 320), phone(740, 340))
+  tab = open_studied(7, device: device)
+  thump(tab, 0, 0)
+  leave_just(tab, ["Judge Oakum", "Bishop Tuck"])
+  for _ in 0..3 {
+    tab.tap("Hint")
+    expect_in_sight(tab, device, [css(".ceiling"), css("#hint"), "Hint"])
+  }
+
+  expect rings(tab) == "A1 A3 A6"
+  expect_in_sight(tab, device, ["Pencil it in for me", "Cross Judge Oakum off"])
+  tab.tap("Pencil it in for me")
+  expect tab.attribute(css(".penciled[data-piece=sofa]"), "transform")
+    == "translate(350 50) rotate(0)"
+  expect_in_sight(tab, device, [css(".ceiling"), css("#hint")])
 }
