@@ -1,9 +1,13 @@
 // Whatever points at footprints is in sight together with them.
-import test_tabs { css }
+import random
+import test_tabs { BrowserTab, css, wait }
 import ../playing {
-  accuse, caption, circled, expect_in_sight, leave_just, open_studied, phone, rings, thump,
-  turn_page, with_mouse,
+  Device, accuse, caption, circled, point_at, expect_in_sight, leave_just, open_studied, phone,
+  rings, thump, turn_page, with_mouse,
 }
+import ../rules/floor
+import ../rules/casebook
+import ../words/cast
 
 with test_tabs
 
@@ -58,4 +62,116 @@ test "on a small phone, Sunday's hint about the judge is in sight with its rings
   expect tab.attribute(css(".penciled[data-piece=sofa]"), "transform")
     == "translate(350 50) rotate(0)"
   expect_in_sight(tab, device, [css(".ceiling"), css("#hint")])
+}
+
+// These are the least that a phone can be, and each side of where the layout changes.
+const tight_sizes: List<(Int, Int)> = [
+  (320, 568), (568, 320), (568, 569), (569, 568), (601, 602), (960, 961), (960, 320), (961, 320),
+  (961, 480), (961, 481), (961, 640), (1920, 320), (1920, 481), (1920, 720),
+]
+
+// Those sizes, and some more that are drawn from a phone's upward.
+fn devices(is_phone: Bool, seed: Int) -> List<Device> {
+  var dice = random.new(seed)
+  drawn = List.filled_by(8, index => {
+    (long, short) = (dice.between(568, 1400), dice.between(320, 700))
+    if index % 3 == 0 { (short, long) } else { (long, short) }
+  })
+
+  (tight_sizes + drawn).map(((width, height)) => Device { width, height, is_phone })
+}
+
+// Sunday has the most controls, and Encore 501 has the longest sentence of the first 1,500 nights.
+table Ordeal | night: Int | column: Int | suspect: Str  | partner: Str? {
+  sunday     | 7          | 0           | "Judge Oakum" | "Dr. Pym"
+  encore     | 508        | 8           | "Dr. Pym"     | none
+}
+
+fn open_ordeal(ordeal: Ordeal, is_phone: Bool) -> BrowserTab {
+  tab = open_studied(ordeal.night, device: Device { width: 1280, height: 800, is_phone })
+  thump(tab, ordeal.column, 0)
+  tab
+}
+
+// A ceiling that was shrunk to nothing would be in sight too, so each tile has to be 24 px across.
+fn expect_with_ceiling(tab: BrowserTab, device: Device, words: [Text]) {
+  expect_in_sight(tab, device, [css(".ceiling")] + words)
+  expect tab.bounding_box(css(".ceiling")).width >= 24.0 * F64(floor.columns)
+  expect not tab.overflows_horizontally(css("html, .overhead"))
+}
+
+test "in any window, each step of a long hint is in sight with the ceiling, its buttons and Hint" {
+  set_time_limit(240s)
+  (ordeal, is_phone) = (each(Ordeal.sunday, :encore), each(true, false))
+  tab = open_ordeal(ordeal, is_phone)
+  pupil = casebook.case_for(ordeal.night).lesson.pupils()[0]
+  leave_just(tab, [ordeal.suspect, cast.name(pupil)])
+  for device in devices(is_phone, ordeal.night) {
+    tab.resize(device.width, device.height)
+    for _ in 0..3 {
+      tab.click("Hint")
+      expect_with_ceiling(tab, device, [css("#hint"), "Hint"])
+    }
+
+    expect playing.nudge(tab).contains("However it’s arranged")
+    tab.click("Pencil it in for me")
+    expect_with_ceiling(tab, device, [css("#hint")])
+    tab.click("Dismiss the hint")
+  }
+}
+
+test "on the smallest phones, the hints that have other buttons are in sight with the ceiling" {
+  set_time_limit(120s)
+  device = each(phone(320, 568), phone(568, 320))
+  tab = playing.open_night(7, device: device)
+  tab.click("Cross off Bishop Tuck")
+  var firsts = List<Text>()
+  for _ in 0..3 {
+    firsts.push(playing.ask(tab))
+    for _ in 0..2 {
+      expect_with_ceiling(tab, device, [css("#hint"), "Hint"])
+      tab.click("Hint")
+    }
+
+    if firsts.size < 3 { tab.click(css("#hint button:not(.icon)")) }
+  }
+
+  expect firsts == [
+    "You’ve crossed off somebody who still fits.",
+    "Look at the soles.",
+    "Study Miss Crake on the stairs first.",
+  ]
+}
+
+test "in any window, a long answer to “Show me” is in sight with the ceiling" {
+  set_time_limit(240s)
+  (ordeal, is_phone) = (each(Ordeal.sunday, :encore), each(true, false))
+  tab = open_ordeal(ordeal, is_phone)
+  point_at(tab, [ordeal.suspect, ordeal.partner].filter_map(it => it.map(name => "{name}")))
+  for device in devices(is_phone, ordeal.night + 1) {
+    tab.resize(device.width, device.height)
+    for control in [css(".notebook footer button"), "Show me"] {
+      wait(1s)
+      tab.click(control)
+    }
+
+    expect caption(tab).contains("However it’s arranged")
+    expect_with_ceiling(tab, device, [css(".caption")])
+  }
+}
+
+test "in any window, each line of a solution is in sight with the ceiling" {
+  set_time_limit(240s)
+  is_phone = each(true, false)
+  tab = open_ordeal(:sunday, is_phone)
+  accuse(tab, ["Bishop Tuck", "Dr. Pym"])
+  lines = tab.texts(css(".exhibit"))
+  for device in devices(is_phone, 0) {
+    tab.resize(device.width, device.height)
+    for index, line in lines {
+      tab.click(css("li:nth-child({index + 1}) > .exhibit"))
+      expect caption(tab).starts_with(line)
+      expect_with_ceiling(tab, device, [css(".caption")])
+    }
+  }
 }
