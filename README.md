@@ -18,6 +18,8 @@ It's written in Stet, whose pages are experimental. It has been tried only in Ch
 
 ## The rules that it keeps
 
+A *phone* is any touch screen from 320 by 568 up, upright or on its side.
+
 1. Every case can be solved by reasoning, wherever the broom lands. Some can't be solved without it.
 2. A neighbor's habits are the same on the stairs as on the dance floor, and they never fail.
 3. The solution points out the footprints that prove it, and so does "Show me" after a false accusation.
@@ -25,6 +27,7 @@ It's written in Stet, whose pages are experimental. It has been tried only in Ch
    - A pupil may show no habit, and be caught by clearing everybody else. Their line says so.
    - A line that clears somebody for want of a partner circles all of the other part. One that depends on where the furniture could stand shades the bare tiles.
    - The rings follow "Before" and "After the thump", and the line stays chosen. It opens on a dance in which it has a ring.
+   - "Show me", or choosing a line, brings the whole ceiling and the whole sentence into sight together, on a phone or in any larger window. The ceiling shrinks if it must. It stays put while you look at prints, and grows back when you pick up a tool or put the line away with Escape.
    - Turning to either pupil's page of a solution chooses that pupil's own line, without scrolling away from the page. Before the case is closed, turning the pages leaves the ceiling alone.
    - After a thump, a sentence says which dance its steps are in, unless they're the same in both. It names each dance once for each habit.
    - In a replay, each ring of a line waits for its pink print, with or without a thump.
@@ -60,7 +63,7 @@ It's written in Stet, whose pages are experimental. It has been tried only in Ch
 16. A hint's rings keep rule 3. The hint and its rings stay while you look at prints, replay or pencil, and Escape leaves them too.
     - It goes when you dismiss it, accuse, turn the page or leave the ceiling, and when any tab changes tonight's crosses, thumps or closes the case. The next press starts from a first step.
     - A press puts away any other ring, and leaves your tool in your hand.
-    - A screen reader announces each step. On a phone, the hint and the ceiling are in sight together.
+    - A screen reader announces each step. Each step brings the whole ceiling, the whole hint with its buttons, and Hint into sight together, on a phone or in any larger window. In a small one, the other controls move below the hint.
 17. Asking for a hint changes nothing in your saved game but the count. Hints 1 to 4 and 6 count from their first step, and the others are free.
     - "Study Mr. Sallow on the stairs first." counts too, as a hint about him. The full hint about him is then free.
     - On one night, each page's shoes count once at most, and so does each neighbor on each page, whatever the reason. A game that was saved before there were hints opens with none.
@@ -120,7 +123,8 @@ Besides what's named above:
 - That a night keeps its case. rules/nights.txt has the whole lesson for the week, the first 33 encores and seven later ones, and a game that was saved during an encore is opened on the page. A change to the habits or to deduction can alter an encore, as one to the composer can.
 - That each sentence puts its steps in the right dance, circles just the prints that show what it says, marks the tiles that it speaks of, and is right about the shoes and about what the furniture can't reach. A test reads every line back, for each haunt of the week and of 39 encores, and for lessons with random pupils, creaks and cats.
 - That the hints come in the order of rule 15 and close the case. A test follows them from random notebooks, for the week and 39 encores, and compares each with a plain reading of that list. The sentences of hints 2 to 4 and 6 are read back as a solution's are.
-- When a hint stays and goes, and that it's in sight with the ceiling (rule 16). The tests use a phone-sized window with no touch screen. On a small touch screen, a long hint pushes part of the ceiling out of sight, as REVIEWS.md shows.
+- When a hint stays and goes (rule 16).
+- That a hint or a line is in sight with the ceiling (rules 3 and 16). The tests try some twenty windows, with a touch screen and with a mouse, on Sunday and with the longest sentence of the first 1,500 nights. The room that's left for the words is fixed, so a much longer sentence might not fit.
 - That you never point at somebody who's crossed off, and that the door to the show isn't open before everyone is named. Both are checked after every event in the page tests.
 - The page itself. Tests read back its drawings and sentences, play a whole week, use two tabs at once, double-click Accuse and the ceiling, and fit it to a phone. They also press Escape at every stop of the Tab key, aim the tools by generated moves of the pointer, the focus and the wheel, and open damaged saves.
 

@@ -18,20 +18,20 @@ pub view Bedroom(bed: vigil, hint: prompter) {
     aria-label="Your bedroom"
     on.keydown.escape={bed.pick_up(:eyes)}
   >
-    <div id="overhead" class="overhead" class.hinting={hint.nudge is not none}>
+    <div class="overhead" class.hinting={hint.nudge is not none} class.arguing={bed.is_presenting}>
       <Ceiling bed={bed} marks={if hint.marks is none { bed.exhibit } else { hint.marks }}/>
-      <div class="controls">
+      <div class="controls tools">
         <Replay bed={bed}/>
         if not game.notes.is_solved { <Pencils bed={bed}/> }
         <Broom bed={bed}/>
         if not game.notes.is_solved { <HintButton hint={hint}/> }
         <HintCard hint={hint}/>
       </div>
-    </div>
-    <div class="controls">
-      <Sleeper/>
-      <p class="caption" role="status"><Thought bed={bed}/></p>
-      if bed.tool is :pencil(piece) { <Drafting bed={bed} piece={piece}/> }
+      <div class="controls thought">
+        <Sleeper/>
+        <p id="caption" class="caption" role="status"><Thought bed={bed}/></p>
+        if bed.tool is :pencil(piece) { <Drafting bed={bed} piece={piece}/> }
+      </div>
     </div>
     <Legend/>
   </section>

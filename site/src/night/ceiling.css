@@ -1,3 +1,4 @@
+.ceiling { scroll-margin: calc(var(--cornice) + 0.4rem); }
 .panel { fill: var(--paper); }
 
 .bare { fill: #dbe6f5; }

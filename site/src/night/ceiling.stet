@@ -13,7 +13,7 @@ import ./vigil { vigil }
 
 // `marks` are the line or the hint whose rings are drawn.
 pub view Ceiling(bed: vigil, marks: Exhibit?) {
-  <div class="ceiling sheet" class.shaken={bed.is_shaking}>
+  <div id="ceiling" class="ceiling sheet" class.shaken={bed.is_shaking}>
     <svg viewBox={grid.view_box} aria-hidden="true">
       <Plaster shaded={marks?.bare else []}/>
       <Furniture bed={bed}/>

@@ -6,7 +6,7 @@ import ../state/scene
 import ../words/exhibits { Exhibit }
 import ../words/hinting { Nudge }
 import ../words/prints { part_letter }
-import ./vigil { vigil }
+import ./vigil { bring_into_sight, vigil }
 
 // `drawings` is how often this step has penciled in the furniture.
 data Showing { hint: Hint, nudges: List<Nudge>, step: Int, drawings: Int = 0 }
@@ -28,18 +28,7 @@ pub helper prompter(bed: vigil, part: Int) {
     @showing = Showing { hint, nudges, step: min(next, nudges.size - 1) }
     bed.put_rings_away()
     if @marks is some(line) { bed.show(line.round()) }
-    bring_into_sight()
-  }
-
-  // On a small screen the ceiling goes to the top, so that a longer step doesn't move the button.
-  fn bring_into_sight() {
-    if Window.matches_media("(max-width: 960px)") {
-      Window.scroll_to("overhead")
-    } else {
-      Window.scroll_into_view("overhead")
-    }
-
-    Window.scroll_into_view("hint")
+    bring_into_sight("hint")
   }
 
   pub fn follow() {
@@ -56,7 +45,7 @@ pub helper prompter(bed: vigil, part: Int) {
     game.pencil_in_all()
     bed.pick_up(:eyes)
     if edit @showing is some(shown) { shown.drawings += 1 }
-    bring_into_sight()
+    bring_into_sight("hint")
   }
 
   // The card's buttons go with it, so they hand the focus back.

@@ -11,6 +11,18 @@ import ../words/exhibits { Exhibit }
 
 pub type Tool = eyes | pencil(Piece) | broom
 
+// Shows the whole ceiling together with the words that have this id. bedroom.css makes them fit.
+pub fn bring_into_sight(words: Str) {
+  Window.scroll_into_view(words)
+
+  // On a small screen the ceiling goes to the top, so that a longer hint doesn't move its button.
+  if Window.matches_media("(max-width: 960px)") {
+    Window.scroll_to("ceiling")
+  } else {
+    Window.scroll_into_view("ceiling")
+  }
+}
+
 pub helper vigil(starts_playing: Bool) {
   var chosen_round = Round.after_broom
   pub live round: Round = if game.broom is none { :before_broom } else { @chosen_round }
@@ -35,6 +47,10 @@ pub helper vigil(starts_playing: Bool) {
   pub live repeated = @clues.filter(clue => clue.number <= @replay.beat - @clues.size)
 
   pub var exhibit: Exhibit? = none
+
+  // Whether the ceiling is making room for a line's sentence. This outlasts the line if you choose
+  // a print, so that the ceiling doesn't move under your finger.
+  pub var is_presenting = false
 
   var examined: Tile? = none
   pub live examined_clue: Clue? = @clues.first_where(clue => clue.print.step.tile == @examined)
@@ -70,6 +86,7 @@ pub helper vigil(starts_playing: Bool) {
   pub fn put_rings_away() {
     @examined = none
     @exhibit = none
+    @is_presenting = false
   }
 
   // Picking up the tool that's in your hand puts it down.
@@ -114,14 +131,16 @@ pub helper vigil(starts_playing: Bool) {
 
   // Circles the footprints that an argument rests on.
   pub fn choose(shown: Exhibit) {
-    pick_up(:eyes)
+    @held = :eyes
+    @examined = none
     show(shown.round())
     @exhibit = shown
   }
 
   pub fn present(shown: Exhibit) {
     choose(shown)
-    Window.scroll_into_view("bedroom")
+    @is_presenting = true
+    bring_into_sight("caption")
   }
 
   // A line is worded for the dances that there had been, and another tab may thump after that.
