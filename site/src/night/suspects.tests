@@ -161,3 +161,25 @@ test "not proved goes when a thump from another tab leaves no part in doubt" {
   tab.click("Accuse Miss Crake and Judge Oakum")
   expect tab.count(css("#solution")) == 1
 }
+
+fn expect_within(tab: BrowserTab, inner: Str, outer: Str) {
+  (part, whole) = (tab.bounding_box(inner), tab.bounding_box(outer))
+  expect part.x >= whole.x and part.x + part.width <= whole.x + whole.width
+  expect part.y >= whole.y and part.y + part.height <= whole.y + whole.height
+}
+
+fn expect_accuse_to_fit(tab: BrowserTab, names: [Text]) {
+  label = "Accuse {names.join(" and ")}"
+  expect tab.texts(css(".notebook footer button")) == [label]
+  expect_within(tab, label, css(".notebook footer"))
+  expect not tab.overflows_horizontally(css("html, .notebook, .notebook footer button"))
+}
+
+test "on a narrow phone, a duet's Accuse button stays in the notebook, with both names" {
+  set_time_limit(120s)
+  (night, first, second) =
+    each((6, "Miss Crake", "Judge Oakum"), (7, "Judge Oakum", "Admiral Buoy"))
+  tab = playing.open_studied(night, device: each(playing.phone(320, 568), playing.phone(360, 640)))
+  playing.point_at(tab, [first, second])
+  expect_accuse_to_fit(tab, [first, second])
+}
