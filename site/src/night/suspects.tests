@@ -1,5 +1,8 @@
 import test_tabs { BrowserTab, css, open_tab }
-import ../playing { accuse, caption, circled, open_night, point_at, press_tile, saved_game, thump }
+import ../playing {
+  accuse, caption, circled, open_night, open_studied, phone, point_at, press_tile, saved_game,
+  thump, turn_page,
+}
 
 with test_tabs
 
@@ -179,7 +182,23 @@ test "on a narrow phone, a duet's Accuse button stays in the notebook, with both
   set_time_limit(120s)
   (night, first, second) =
     each((6, "Miss Crake", "Judge Oakum"), (7, "Judge Oakum", "Admiral Buoy"))
-  tab = playing.open_studied(night, device: each(playing.phone(320, 568), playing.phone(360, 640)))
-  playing.point_at(tab, [first, second])
+  tab = open_studied(night, device: each(phone(320, 568), phone(360, 640)))
+  point_at(tab, [first, second])
   expect_accuse_to_fit(tab, [first, second])
+}
+
+test "on the narrowest phone, Accuse fits the notebook with any two names" {
+  set_time_limit(240s)
+  tab = open_night(4, device: phone(320, 568))
+  names = Resident.all.map(it => "{cast.name(it)}")
+  for first in names {
+    tab.click("Point at {first}")
+    turn_page(tab)
+    for second in names.filter(it => it != first) {
+      tab.click("Point at {second}")
+      expect_accuse_to_fit(tab, [first, second])
+    }
+
+    turn_page(tab)
+  }
 }
