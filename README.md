@@ -74,6 +74,7 @@ A *phone* is any touch screen from 320 by 568 up, upright or on its side.
     - It keeps rule 14, so it goes by the prints and not by where the furniture really stands. Where they allow several arrangements, it may not draw the real one. It takes one that suits as many as it can of the neighbors, or pairs, who fit the first dance.
     - It changes nothing in your saved game but tonight's sketch, so it's free. A second press draws the same as the first, unless a thump has since ruled that arrangement out.
     - The hint stays at its step, with its rings, and the focus stays on the button. Any tool is put down, and a screen reader is told of each drawing. On a phone, the button fits in the hint.
+19. On a phone with ordinary text, the page is never wider than the screen. Accuse stays within the notebook, with both of a duet's names in full.
 
 ## What's proved
 
@@ -109,7 +110,7 @@ Below, somebody *fits* if they could have left the prints so far, with some part
 | 14, 18 | "Pencil it in for me" always has an arrangement to draw, and doesn't go by where the furniture really stands. It has each of tonight's pieces, in the room and clear of the others. With the furniture there, somebody could have left every print so far, so no print contradicts it. | That it suits as many neighbors as it can, and that a thump changes it only by ruling it out. |
 | 18 | That button changes nothing in the game but that night's sketch. With no thump in between, a second press draws the same. | Which hints have the button, and what happens to the hint, the focus and your tool. |
 
-Rules 11 to 13 and 16 have no proof. The claims about a whole case are in rules/fairness.stet, rules/guidance.stet and words/citations.stet, and the rest are on the functions that keep them.
+Rules 11 to 13, 16 and 19 have no proof. The claims about a whole case are in rules/fairness.stet, rules/guidance.stet and words/citations.stet, and the rest are on the functions that keep them.
 
 ## What's checked as it runs
 

@@ -80,7 +80,7 @@ dialog h2 { font-size: 1.35rem; font-style: italic; font-weight: 700; }
 .notebook > header h2 { margin: 0; font-size: 1.1rem; font-style: italic; font-weight: 700; }
 .notebook > header p { margin: 0; font-size: 0.85rem; color: var(--pencil); }
 .notebook > footer { border-top: 1px solid #c7d8f0; }
-.notebook > footer button { flex: 1; }
+.notebook > footer button { flex: 1; padding-block: 0.25rem; white-space: normal; }
 .entries { margin: 0; padding: 0; list-style: none; }
 
 @media (max-width: 960px) {

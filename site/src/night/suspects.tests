@@ -202,3 +202,10 @@ test "on the narrowest phone, Accuse fits the notebook with any two names" {
     turn_page(tab)
   }
 }
+
+test "on the narrowest phone, the pupils' tabs fit the notebook with the longest of shoes" {
+  set_time_limit(120s)
+  tab = open_night(61, device: phone(320, 568))
+  expect tab.texts(css(".footwear")) == ["borrowed studded soles", "borrowed studded soles"]
+  expect not tab.overflows_horizontally(css("html, .notebook, .parts button"))
+}
