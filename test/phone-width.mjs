@@ -1,6 +1,6 @@
 #!/usr/bin/env node
-// Plays the built page on a phone, and fails if it's ever wider than the screen. A page test can't
-// see an animation part way through, so this drives Chromium itself.
+// Plays the week on some phones, and fails if the page is ever wider than the screen. A page test
+// can't see an animation part way through, so this drives Chromium itself.
 import { spawn } from "node:child_process"
 import { once } from "node:events"
 import { mkdtempSync, readFileSync, rmSync } from "node:fs"
@@ -8,7 +8,7 @@ import { createServer } from "node:http"
 import { tmpdir } from "node:os"
 import { extname, join } from "node:path"
 
-const phones = [[390, 664]]
+const phones = [[320, 568], [390, 664], [568, 320], [844, 390], [1024, 768]]
 
 // This runs in the page. It returns what went wrong, if anything did.
 async function play(width) {
@@ -39,7 +39,21 @@ async function play(width) {
 
   while (!document.querySelector("h1")) await drawn()
   measure("loading")
-  await press("Point at Judge Oakum", "Accuse Judge Oakum")
+  await press("How to play", "Very well", "Point at Mr. Sallow", "Accuse Mr. Sallow", "Show me")
+  const week = [
+    ["Judge Oakum"], ["Mr. Tally"], ["Dr. Pym"], ["Mr. Sallow", "Mrs. Hush"], ["Admiral Buoy"],
+    ["Miss Crake", "Judge Oakum"], ["Bishop Tuck", "Dr. Pym"],
+  ]
+  for (const [day, [first, second]] of week.entries()) {
+    if (day > 0) await press(`Watch ${first}`, "Go to bed", "Pencil in the piano", "tile-8-5", "Done")
+    await press("Hint", "Hint", "Broom", "tile-8-5", `Point at ${first}`)
+    if (second) await press("Now name pupil B", `Point at ${second}`, `Accuse ${first} and ${second}`)
+    else await press(`Accuse ${first}`)
+    await press(day < 6 ? "Sleep until morning" : "Answer the door")
+  }
+
+  for (const name of new Set(week.flat())) await press(`Give ${name} a solo`)
+  await press("Sunday", "The show", "Encore! Another case")
   return faults
 }
 
