@@ -11,7 +11,7 @@ Seven nights bring a piano, duets and borrowed shoes, and end with a show on you
 
     stet run --watch    # serves it at http://127.0.0.1:8080
     stet prove          # proves the claims
-    stet test           # runs the tests, which need Node 22.15 and Chromium
+    stet test           # runs the tests, which need Node 22.15 and Chromium, and with --scripts those in test/
     stet release        # writes the site to site/dist
 
 It's written in Stet, whose pages are experimental. It has been tried only in Chromium.
@@ -74,7 +74,7 @@ A *phone* is any touch screen from 320 by 568 up, upright or on its side.
     - It keeps rule 14, so it goes by the prints and not by where the furniture really stands. Where they allow several arrangements, it may not draw the real one. It takes one that suits as many as it can of the neighbors, or pairs, who fit the first dance.
     - It changes nothing in your saved game but tonight's sketch, so it's free. A second press draws the same as the first, unless a thump has since ruled that arrangement out.
     - The hint stays at its step, with its rings, and the focus stays on the button. Any tool is put down, and a screen reader is told of each drawing. On a phone, the button fits in the hint.
-19. On a phone with ordinary text, the page is never wider than the screen. Accuse stays within the notebook, with both of a duet's names in full.
+19. On a phone with ordinary text, the page is never wider than the screen, even during an animation. Accuse stays within the notebook, with both of a duet's names in full.
 
 ## What's proved
 
@@ -126,6 +126,7 @@ Besides what's named above:
 - That the hints come in the order of rule 15 and close the case. A test follows them from random notebooks, for the week and 39 encores, and compares each with a plain reading of that list. The sentences of hints 2 to 4 and 6 are read back as a solution's are.
 - When a hint stays and goes (rule 16).
 - That a hint or a line is in sight with the ceiling (rules 3 and 16). The tests try some twenty windows, with a touch screen and with a mouse, on Sunday and with the longest sentence of the first 1,500 nights. The room that's left for the words is fixed, so a much longer sentence might not fit.
+- That the page fits a phone (rule 19). test/phone-width.mjs plays the week on five phones, and measures the page all through each animation. Accuse is tried with every pair of names.
 - That you never point at somebody who's crossed off, and that the door to the show isn't open before everyone is named. Both are checked after every event in the page tests.
 - The page itself. Tests read back its drawings and sentences, play a whole week, use two tabs at once, double-click Accuse and the ceiling, and fit it to a phone. They also press Escape at every stop of the Tab key, aim the tools by generated moves of the pointer, the focus and the wheel, and open damaged saves.
 

@@ -1,6 +1,7 @@
 aside:focus-visible { outline: none; }
 
-.confession { position: relative; display: flex; gap: 1.5rem; align-items: center; padding: 0.6rem 0.75rem 0.4rem 1.4rem; font-size: 0.92rem; }
+/* The stamp comes down from three times its size, which mustn't widen the page. */
+.confession { position: relative; display: flex; gap: 1.5rem; align-items: center; padding: 0.6rem 0.75rem 0.4rem 1.4rem; font-size: 0.92rem; overflow-x: clip; }
 .pupil { flex: none; width: 4.6rem; }
 .stamp { position: absolute; top: 0.2rem; right: 0.5rem; padding: 0 0.4em; border: 3px solid; border-radius: 4px; background: var(--paper); color: var(--deep-pink); letter-spacing: 0.12em; text-transform: uppercase; rotate: 7deg; animation: slam 0.3s ease-in; }
 .earned { top: 0.3rem; left: 0.3rem; font-size: 1.9rem; }
