@@ -53,6 +53,39 @@ test "a sofa that's drawn or turned into the piano doesn't rub it out" {
   expect caption(tab).starts_with("Where is the sofa?")
 }
 
+test "Turn lays the sofa down again after another tab has stood it upright" {
+  tab = open_night(4)
+  other = open_tab("/")
+  tab.click("Pencil in the sofa")
+  press_tile(tab, 6, 0)
+  for control in ["Pencil in the sofa", "Turn"] { other.click(control) }
+
+  for each_tab in [tab, other] {
+    expect outline(each_tab, :sofa) == "translate(650 150) rotate(-90)"
+  }
+
+  tab.click("Turn")
+  for each_tab in [tab, other] {
+    expect outline(each_tab, :sofa) == "translate(750 50) rotate(0)"
+  }
+}
+
+test "a Turn that the piano stops still turns the pencil, and a second one turns that back" {
+  tab = open_night(4)
+  tab.click("Pencil in the piano")
+  press_tile(tab, 3, 1)
+  tab.click("Pencil in the sofa")
+  press_tile(tab, 3, 0)
+  (turns, drawn) = each((1, "translate(50 150) rotate(-90)"), (2, "translate(150 50) rotate(0)"))
+  for _ in 0..turns { tab.click("Turn") }
+
+  expect outline(tab, :piano) == "translate(400 200) rotate(0)"
+  expect outline(tab, :sofa) == "translate(450 50) rotate(0)"
+  expect caption(tab).starts_with("Your piano is in the way.") == (turns == 1)
+  press_tile(tab, 0, 0)
+  expect outline(tab, :sofa) == drawn
+}
+
 test "Escape puts the pencil down" {
   tab = open_night(2)
   tab.click("Pencil in the piano")
