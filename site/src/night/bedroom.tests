@@ -1,5 +1,6 @@
+import random
 import test_tabs { BrowserTab, css, open_tab, wait }
-import ../playing { accuse, caption, choose_step, open_night, press_tile }
+import ../playing { accuse, caption, choose_step, open_night, press_tile, saved_game }
 
 with test_tabs
 
@@ -84,6 +85,44 @@ test "a Turn that the piano stops still turns the pencil, and a second one turns
   expect caption(tab).starts_with("Your piano is in the way.") == (turns == 1)
   press_tile(tab, 0, 0)
   expect outline(tab, :sofa) == drawn
+}
+
+fn expect_turn_to_answer(tab: BrowserTab) {
+  before = saved_game(tab).notes(4).sketch
+  was_told = caption(tab).contains("in the way")
+  tab.click("Turn")
+  after = saved_game(tab).notes(4).sketch
+  is_told = caption(tab).contains("in the way")
+  sofa = before.outline_of(:sofa) else return
+  turned = furniture.place(:sofa, sofa.corner, is_turned: not sofa.is_turned)
+  expect after.outline_of(:piano) == before.outline_of(:piano)
+  if turned.is_clear_of(before.pieces.filter(it => it != sofa)) {
+    expect after.outline_of(:sofa) == turned and not is_told
+  } else {
+    expect after.outline_of(:sofa) == sofa and (is_told or was_told)
+  }
+}
+
+test "whatever other tabs draw, Turn turns the sofa, or else you're told what's in the way" {
+  set_time_limit(120s)
+  var dice = random.new(each(1..=3))
+  sofa_tabs = [open_night(4), open_tab("/")]
+  piano_tab = open_tab("/")
+  for tab in sofa_tabs { tab.click("Pencil in the sofa") }
+
+  piano_tab.click("Pencil in the piano")
+  for _ in 0..40 {
+    tab = sofa_tabs[dice.below(2)]
+
+    // They keep to one corner, so that they often get in each other's way.
+    (column, row) = (dice.below(3), dice.below(3))
+    match dice.below(8) {
+      0 | 1 => press_tile(tab, column, row)
+      2 | 3 => press_tile(piano_tab, column, row)
+      4 => if tab.is_enabled("Rub out") and dice.chance(0.3) { tab.click("Rub out") }
+      else => expect_turn_to_answer(tab)
+    }
+  }
 }
 
 test "Escape puts the pencil down" {
