@@ -45,6 +45,7 @@ A *phone* is any touch screen from 320 by 568 up, upright or on its side.
 8. A night opens once those before it are solved, and always has the same case, since a saved game holds only its number. What you do on one night goes into that night's notes, and changes no other night's.
 9. A double click on Accuse doesn't skip the solution, and one with the broom does just what one click does.
 10. Penciling or turning one piece never rubs out another. If they'd overlap, you're told which is in the way.
+    - Turn turns a piece from the way that it's drawn, whichever tab drew it. If another is in the way, only the pencil turns, and a second press turns that back.
 11. Tabs share one game, and one night.
 12. Escape puts down any tool, wherever the focus is. With a dialog open, it only closes the dialog.
 13. If the saved game can't be read, the week starts again, and a notice says so. A screen reader announces it, and it doesn't block play. It goes when it's dismissed, or once a new game is saved, and that save keeps the old text under "progress.unread". A first visit and "Start the week again" never show it.

@@ -108,10 +108,19 @@ pub helper vigil(starts_playing: Bool) {
     if @tool != :eyes and Window.find("dialog[open]", "id").is_empty() { pick_up(:eyes) }
   }
 
+  // This goes by how the piece is drawn, since another tab may have turned it.
   pub fn turn(piece: Piece) {
-    @is_turned = not @is_turned
-    drawn = game.sketch.outline_of(piece) else return
+    drawn = game.sketch.outline_of(piece) else {
+      @is_turned = not @is_turned
+      return
+    }
+
+    was_stopped = @obstacle is not none and @is_turned != drawn.is_turned
+    @is_turned = not drawn.is_turned
     @obstacle = game.pencil_in(place(piece, drawn.corner, is_turned: @is_turned))
+
+    // A turn that's stopped still turns the pencil, so a second one turns that back.
+    if was_stopped and @obstacle is not none { (@is_turned, @obstacle) = (drawn.is_turned, none) }
   }
 
   pub fn press(spot: Tile) {
