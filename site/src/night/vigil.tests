@@ -1,3 +1,4 @@
+import json
 import test_tabs { BrowserTab, css, open_tab, wait }
 import ../playing { accuse, caption, open_night, ringed, rings, thump, turn_page }
 import ../rules/casebook { case_for }
@@ -221,4 +222,22 @@ test "before the case is closed, turning the pages leaves the ceiling alone" {
     turn_page(tab)
     expect caption(tab) == line and rings(tab) == "A2 A5"
   }
+}
+
+test "when another tab starts the week again, nothing of Monday's solution is left showing" {
+  set_time_limit(120s)
+  tab = open_night(1)
+  untouched = caption(tab)
+  accuse(tab, ["Judge Oakum"])
+
+  // The other nights get Monday's notes, so that the show can open.
+  var saved = playing.saved_game(tab)
+  for night in 2..=7 { _ = saved.swap_page(night, saved.notes(1)) }
+
+  tab.store(:local, "progress", json.encode(saved))
+  tab.click(css("li:nth-child({each(1..=4)}) > .exhibit"))
+  other = open_tab("/")
+  for control in ["The show", "Start the week again", "Erase"] { other.click(control) }
+
+  expect caption(tab) == untouched and rings(tab) == ""
 }
