@@ -159,6 +159,13 @@ pub helper vigil(starts_playing: Bool) {
     @exhibit = none
   }
 
+  // Another tab may start the week again while a line of the solution is showing.
+  task put_solution_away {
+    run while not game.notes.is_solved
+
+    put_rings_away()
+  }
+
   // The teacher's prints stay, and the pupils start again.
   fn strike(spot: Tile) {
     game.thump(spot)
