@@ -14,7 +14,7 @@ Seven nights bring a piano, duets and borrowed shoes, and end with a show on you
     stet test           # runs the tests, which need Node 22.15 and Chromium, and with --scripts those in test/
     stet release        # writes the site to site/dist
 
-It's written in Stet, whose pages are experimental. It has been tried only in Chromium.
+It's written in Stet, whose pages are experimental. It has been tried only in Chromium, and on phones only as Chromium emulates them.
 
 ## The rules that it keeps
 
@@ -76,6 +76,14 @@ A *phone* is any touch screen from 320 by 568 up, upright or on its side.
     - It changes nothing in your saved game but tonight's sketch, so it's free. A second press draws the same as the first, unless a thump has since ruled that arrangement out.
     - The hint stays at its step, with its rings, and the focus stays on the button. Any tool is put down, and a screen reader is told of each drawing. On a phone, the button fits in the hint.
 19. On a phone with ordinary text, the page is never wider than the screen, even during an animation. Accuse stays within the notebook, with both of a duet's names in full.
+
+## Limits
+
+- A hint doesn't say that the furniture it pencils in may not be the real room, though "How to play" does.
+- A solved encore can't be reopened.
+- A screen reader isn't told where furniture is penciled.
+- "Now name pupil B" doesn't keep the focus in the notebook.
+- Enlarged text may not fit a phone.
 
 ## What's proved
 
