@@ -81,8 +81,7 @@ pub view Tiles(bed: vigil) {
           focus_on(spot)
         }
         on.blur={focus_on(none)}
-        // A tile may slide under a mouse that's at rest, but a finger or a pen has come to it.
-        on.pointerenter={point_at(spot, has_moved: event.touch or event.pen)}
+        on.pointerenter={point_at(spot, has_moved: is_arrival(event))}
         on.pointermove={point_at(spot, has_moved: event.dx != 0.0 or event.dy != 0.0)}
         on.pointerleave={point_at(none)}
         // Taking the focus would move the tool just before it lands.
@@ -93,6 +92,13 @@ pub view Tiles(bed: vigil) {
       />
     }
   </div>
+}
+
+// A tile may slide under a pointer that's at rest, so only a distance shows that it has moved. But
+// there's no distance for a finger that comes down, or for a mouse that comes into the window.
+fn is_arrival(event: PointerEvent) -> Bool {
+  entry = browser.event_of(event.handle)?.as<MouseEvent>()
+  event.touch or event.pen or (entry is some(mouse) and mouse.related_target is none)
 }
 
 fn contents(spot: Tile, clues: [Clue], cat: Tile) -> Text {

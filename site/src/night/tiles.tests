@@ -292,3 +292,12 @@ test "however the page scrolls, a tool is where the mouse or a key last put it, 
     }
   }
 }
+
+test "a pointer that comes into the window takes the broom with its very first move" {
+  set_time_limit(120s)
+  tab = open_night(3)
+  tab.press_in("Broom", "enter")
+  tab.focus(button(tile(0, 0)))
+  tab.point_at(button(tile(8, 5)), 10.0, 10.0)
+  expect_to_land(tab, :click, tile(8, 5))
+}
