@@ -2,8 +2,8 @@
 import random
 import test_tabs { BrowserTab, css, wait }
 import ../playing {
-  Device, accuse, caption, circled, point_at, expect_in_sight, leave_just, open_studied, phone,
-  rings, thump, turn_page, with_mouse,
+  Device, accuse, ask, caption, choose_step, circled, expect_in_sight, leave_just, nudge,
+  open_night, open_studied, phone, point_at, rings, thump, turn_page, with_mouse,
 }
 import ../rules/floor
 import ../rules/casebook
@@ -43,6 +43,20 @@ test "on a phone that's on its side, a solution's line is shown, but turning the
     expect caption(tab).starts_with("Dr. Pym")
     tab.reload()
   }
+}
+
+test "a ceiling that shrank for a line stays put for a closer look, and grows back afterward" {
+  set_time_limit(120s)
+  tab = open_studied(1, device: phone(844, 390))
+  full = tab.bounding_box(css(".ceiling"))
+  accuse(tab, ["Mr. Sallow"])
+  tab.click("Show me")
+  shrunk = tab.bounding_box(css(".ceiling"))
+  choose_step(tab, "4")
+  expect caption(tab).starts_with("Step 4:")
+  expect tab.bounding_box(css(".ceiling")) == shrunk and shrunk.width < full.width
+  if each(true, false) { tab.click("Broom") } else { tab.press("escape") }
+  expect tab.bounding_box(css(".ceiling")).width == full.width
 }
 
 test "on a small phone, Sunday's hint about the judge is in sight with its rings and its sofa" {
@@ -113,7 +127,7 @@ test "in any window, each step of a long hint is in sight with the ceiling, its 
       expect_with_ceiling(tab, device, [css("#hint"), "Hint"])
     }
 
-    expect playing.nudge(tab).contains("However it’s arranged")
+    expect nudge(tab).contains("However it’s arranged")
     tab.click("Pencil it in for me")
     expect_with_ceiling(tab, device, [css("#hint")])
     tab.click("Dismiss the hint")
@@ -123,11 +137,11 @@ test "in any window, each step of a long hint is in sight with the ceiling, its 
 test "on the smallest phones, the hints that have other buttons are in sight with the ceiling" {
   set_time_limit(120s)
   device = each(phone(320, 568), phone(568, 320))
-  tab = playing.open_night(7, device: device)
+  tab = open_night(7, device: device)
   tab.click("Cross off Bishop Tuck")
   var firsts = List<Text>()
   for _ in 0..3 {
-    firsts.push(playing.ask(tab))
+    firsts.push(ask(tab))
     for _ in 0..2 {
       expect_with_ceiling(tab, device, [css("#hint"), "Hint"])
       tab.click("Hint")
