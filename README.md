@@ -27,7 +27,7 @@ A *phone* is any touch screen from 320 by 568 up, upright or on its side.
    - A pupil may show no habit, and be caught by clearing everybody else. Their line says so.
    - A line that clears somebody for want of a partner circles all of the other part. One that depends on where the furniture could stand shades the bare tiles.
    - The rings follow "Before" and "After the thump", and the line stays chosen. It opens on a dance in which it has a ring.
-   - "Show me", or choosing a line, brings the whole ceiling and the whole sentence into sight together, on a phone or in any larger window. The ceiling shrinks if it must. It stays put while you look at prints, and grows back when you pick up a tool or put the line away with Escape.
+   - "Show me", or choosing a line, brings the whole ceiling and the whole sentence into sight together, on a phone or in any larger window. In a small window, the ceiling shrinks to make room. It stays put while you look at prints, and grows back when you pick up a tool or put the line away with Escape.
    - Turning to either pupil's page of a solution chooses that pupil's own line, without scrolling away from the page. Before the case is closed, turning the pages leaves the ceiling alone.
    - After a thump, a sentence says which dance its steps are in, unless they're the same in both. It names each dance once for each habit.
    - In a replay, each ring of a line waits for its pink print, with or without a thump.
@@ -134,8 +134,8 @@ Besides what's named above:
 - That each sentence puts its steps in the right dance, circles just the prints that show what it says, marks the tiles that it speaks of, and is right about the shoes and about what the furniture can't reach. A test reads every line back, for each haunt of the week and of 39 encores, and for lessons with random pupils, creaks and cats.
 - That the hints come in the order of rule 15 and close the case. A test follows them from random notebooks, for the week and 39 encores, and compares each with a plain reading of that list. The sentences of hints 2 to 4 and 6 are read back as a solution's are.
 - When a hint stays and goes (rule 16).
-- That a hint or a line is in sight with the ceiling (rules 3 and 16). The tests try some twenty windows, with a touch screen and with a mouse, on Sunday and with the longest sentence of the first 1,500 nights. The room that's left for the words is fixed, so a much longer sentence might not fit.
-- That the page fits a phone (rule 19). test/phone-width.mjs plays the week on five phones, and measures the page all through each animation. Accuse is tried with every pair of names.
+- That a hint or a line is in sight with the ceiling (rules 3 and 16). The tests try some twenty windows, with a touch screen and with a mouse, on Sunday and with one of the longest sentences in the first 1,500 nights. The room that's left for the words is fixed, so a much longer sentence might not fit.
+- That the page fits a phone (rule 19). test/phone-width.mjs plays the week on five phones, and measures the page through the first second of each animation. Accuse is tried with every pair of names.
 - That you never point at somebody who's crossed off, and that the door to the show isn't open before everyone is named. Both are checked after every event in the page tests.
 - The page itself. Tests read back its drawings and sentences, play a whole week, use two tabs at once, double-click Accuse and the ceiling, and fit it to a phone. They also press Escape at every stop of the Tab key, aim the tools by generated moves of the pointer, the focus and the wheel, and open damaged saves.
 

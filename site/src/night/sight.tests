@@ -95,7 +95,7 @@ fn devices(is_phone: Bool, seed: Int) -> List<Device> {
   (tight_sizes + drawn).map(((width, height)) => Device { width, height, is_phone })
 }
 
-// Sunday has the most controls, and Encore 501 has the longest sentence of the first 1,500 nights.
+// Sunday has the most controls, and Encore 501 has one of the longest sentences in 1,500 nights.
 table Ordeal | night: Int | column: Int | suspect: Str  | partner: Str? {
   sunday     | 7          | 0           | "Judge Oakum" | "Dr. Pym"
   encore     | 508        | 8           | "Dr. Pym"     | none
