@@ -3,6 +3,7 @@ import json
 import test_tabs { BrowserTab, css, open_blank_tab }
 import ./rules/casebook { Night, case_for }
 import ./rules/floor { Tile, tile }
+import ./rules/furniture { Piece, Placed }
 import ./rules/habits { Resident }
 import ./rules/hints
 import ./rules/progress { Progress }
@@ -144,6 +145,33 @@ fn steps_on(tab: BrowserTab, spots: [Tile]) -> Text {
 pub fn rings(tab: BrowserTab) -> Text { steps_on(tab, ringed(tab)) }
 
 pub fn ticks(tab: BrowserTab) -> Text { steps_on(tab, marked(tab, "tick")) }
+
+// Says where a piece stands as a player would, so its rows and columns count from 1.
+pub fn whereabouts(placed: Placed) -> Text {
+  (row, column) = (placed.corner.row, placed.corner.column)
+  rows = "rows {row + 1}-{row + placed.height()}"
+  columns = "columns {column + 1}-{column + placed.width()}"
+  "{placed.piece.name} {rows} {columns}{if placed.is_turned { " turned" } else { "" }}"
+}
+
+fn transform_of(placed: Placed) -> Text {
+  x = placed.corner.column * 100 + placed.width() * 50
+  y = placed.corner.row * 100 + placed.height() * 50
+  "translate({x} {y}) rotate({if placed.is_turned { -90 } else { 0 }})"
+}
+
+// Reads back the whereabouts of each piece that's drawn in this way.
+pub fn furniture_drawn(tab: BrowserTab, selector: Str) -> List<Text> {
+  Piece.all.filter_map(piece => {
+    outline = css("{selector}[data-piece={piece.name}]")
+    if tab.count(outline) == 0 { return none }
+    transform = tab.attribute(outline, "transform")
+    placed = furniture.placements(piece).first_where(it => transform == transform_of(it))
+    whereabouts(placed else panic("the {piece.name} is off the grid"))
+  })
+}
+
+pub fn sketched(tab: BrowserTab) -> List<Text> { furniture_drawn(tab, "svg > .penciled") }
 
 // The nights whose buttons have a star, which a screen reader has to be told of too.
 pub fn starred(tab: BrowserTab) -> List<Text> {

@@ -1,12 +1,8 @@
 import random
 import test_tabs { BrowserTab, css, open_tab, wait }
-import ../playing { accuse, caption, choose_step, open_night, press_tile, saved_game }
+import ../playing { accuse, caption, choose_step, open_night, press_tile, saved_game, sketched }
 
 with test_tabs
-
-fn outline(tab: BrowserTab, piece: Piece) -> Text? {
-  tab.attribute(css("svg > .penciled[data-piece={piece.name}]"), "transform")
-}
 
 fn marks(tab: BrowserTab) -> (Int, Int) { (tab.count(css(".tick")), tab.count(css(".cross"))) }
 
@@ -14,7 +10,7 @@ test "a penciled piano ticks the swerves that it explains, and crosses the print
   tab = open_night(2)
   tab.click("Pencil in the piano")
   press_tile(tab, 4, 1)
-  expect outline(tab, :piano) == "translate(500 200) rotate(0)" and marks(tab) == (4, 0)
+  expect sketched(tab) == ["piano rows 2-3 columns 5-6"] and marks(tab) == (4, 0)
   press_tile(tab, 5, 1)
   expect marks(tab) == (1, 1) and tab.attribute(css(".cross"), "transform") == "translate(650 350)"
 
@@ -22,7 +18,7 @@ test "a penciled piano ticks the swerves that it explains, and crosses the print
   choose_step(tab, "6")
   expect caption(tab) == "Step 6: a good step. So the piano can’t be where you’ve drawn it."
   tab.reload()
-  expect outline(tab, :piano) == "translate(600 200) rotate(0)"
+  expect sketched(tab) == ["piano rows 2-3 columns 6-7"]
 }
 
 test "a sofa can be turned against the wall, and rubbed out" {
@@ -30,9 +26,9 @@ test "a sofa can be turned against the wall, and rubbed out" {
   tab.click("Pencil in the sofa")
   expect tab.is_disabled("Rub out")
   press_tile(tab, 8, 5)
-  expect outline(tab, :sofa) == "translate(750 550) rotate(0)"
+  expect sketched(tab) == ["sofa rows 6-6 columns 7-9"]
   tab.click("Turn")
-  expect outline(tab, :sofa) == "translate(650 450) rotate(-90)"
+  expect sketched(tab) == ["sofa rows 4-6 columns 7-7 turned"]
   tab.click("Rub out")
   expect tab.count(css(".penciled")) == 0 and marks(tab) == (0, 0)
 }
@@ -45,8 +41,7 @@ test "a sofa that's drawn or turned into the piano doesn't rub it out" {
   press_tile(tab, 5, 0)
   if each(true, false) { tab.click("Turn") } else { press_tile(tab, 3, 1) }
   expect tab.count(css("svg > .penciled")) == 2
-  expect outline(tab, :piano) == "translate(600 200) rotate(0)"
-  expect outline(tab, :sofa) == "translate(650 50) rotate(0)"
+  expect sketched(tab) == ["piano rows 2-3 columns 6-7", "sofa rows 1-1 columns 6-8"]
   expect caption(tab)
     == "Your piano is in the way. Choose another tile for the sofa, or move the piano."
 
@@ -62,13 +57,11 @@ test "Turn lays the sofa down again after another tab has stood it upright" {
   for control in ["Pencil in the sofa", "Turn"] { other.click(control) }
 
   for each_tab in [tab, other] {
-    expect outline(each_tab, :sofa) == "translate(650 150) rotate(-90)"
+    expect sketched(each_tab) == ["sofa rows 1-3 columns 7-7 turned"]
   }
 
   tab.click("Turn")
-  for each_tab in [tab, other] {
-    expect outline(each_tab, :sofa) == "translate(750 50) rotate(0)"
-  }
+  for each_tab in [tab, other] { expect sketched(each_tab) == ["sofa rows 1-1 columns 7-9"] }
 }
 
 test "a Turn that the piano stops still turns the pencil, and a second one turns that back" {
@@ -77,14 +70,13 @@ test "a Turn that the piano stops still turns the pencil, and a second one turns
   press_tile(tab, 3, 1)
   tab.click("Pencil in the sofa")
   press_tile(tab, 3, 0)
-  (turns, drawn) = each((1, "translate(50 150) rotate(-90)"), (2, "translate(150 50) rotate(0)"))
+  (turns, drawn) = each((1, "sofa rows 1-3 columns 1-1 turned"), (2, "sofa rows 1-1 columns 1-3"))
   for _ in 0..turns { tab.click("Turn") }
 
-  expect outline(tab, :piano) == "translate(400 200) rotate(0)"
-  expect outline(tab, :sofa) == "translate(450 50) rotate(0)"
+  expect sketched(tab) == ["piano rows 2-3 columns 4-5", "sofa rows 1-1 columns 4-6"]
   expect caption(tab).starts_with("Your piano is in the way.") == (turns == 1)
   press_tile(tab, 0, 0)
-  expect outline(tab, :sofa) == drawn
+  expect sketched(tab) == ["piano rows 2-3 columns 4-5", drawn]
 }
 
 fn expect_turn_to_answer(tab: BrowserTab) {

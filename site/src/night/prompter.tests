@@ -1,12 +1,12 @@
 import test_tabs { BrowserTab, css, open_tab, wait }
 import ../rules/casebook
 import ../rules/floor { tile }
-import ../rules/furniture { Piece, Placed, place }
+import ../rules/furniture { place }
 import ../rules/model { casts_among }
 import ../rules/sketch { Sketch }
 import ../playing {
   accuse, ask, caption, choose_step, leave_just, nudge, open_night, open_studied, press_tile, rings,
-  saved_game, take_hint, thump, ticks, turn_page,
+  saved_game, sketched, take_hint, thump, ticks, turn_page,
 }
 
 with test_tabs
@@ -76,7 +76,7 @@ test "Tuesday's hint stays while you pencil in the piano and look at a print" {
   expect ask(tab)
     == "Only furniture would make Mrs. Hush swerve at step 13. But step 11 shows that the tile is bare."
   expect rings(tab) == "11 13" and tab.attribute(css(".gap"), "transform") == "translate(250 150)"
-  expect tab.attribute(css("svg > .penciled"), "transform") == "translate(500 200) rotate(0)"
+  expect sketched(tab) == ["piano rows 2-3 columns 5-6"]
   expect not struck(tab).has("Mrs. Hush")
   tab.click("Cross Mrs. Hush off")
   expect struck(tab).has("Mrs. Hush") and nudge(tab) == "" and tab.is_focused("Hint")
@@ -310,25 +310,6 @@ test "on a phone, either way up, Sunday's longest hint is in sight with the whol
 const pencil_it_in = "Pencil it in for me"
 const about_mrs_hush = "Pencil in the furniture, and think about Mrs. Hush."
 
-// Reads the sketch back from the drawing, with rows and columns that count from 1.
-fn sketched(tab: BrowserTab) -> List<Text> {
-  Piece.all.filter_map(piece => {
-    outline = css("svg > .penciled[data-piece={piece.name}]")
-    if tab.count(outline) == 0 { return none }
-    placed = furniture.placements(piece)
-        .first_where(it => tab.attribute(outline, "transform") == transform_of(it))
-      else panic("the {piece.name} is off the grid")
-    (row, column) = (placed.corner.row, placed.corner.column)
-    "{piece.name} rows {row + 1}-{row + placed.height()} columns {column + 1}-{column + placed.width()}"
-  })
-}
-
-fn transform_of(placed: Placed) -> Text {
-  x = placed.corner.column * 100 + placed.width() * 50
-  y = placed.corner.row * 100 + placed.height() * 50
-  "translate({x} {y}) rotate({if placed.is_turned { -90 } else { 0 }})"
-}
-
 fn announced(tab: BrowserTab) -> List<Text> { tab.texts(css("#drawn[role=status]")) }
 
 test "Tuesday's hint pencils in the piano, stays at its step, and saves nothing else" {
@@ -403,8 +384,11 @@ test "on a phone, Sunday's three pieces are drawn with the ceiling and both butt
   // A narrower card has no room for them side by side.
   if card.width > 370.0 { expect buttons[0].y == buttons[1].y }
 
-  expect sketched(tab)
-    == ["piano rows 2-3 columns 6-7", "sofa rows 1-1 columns 3-5", "trunk rows 3-4 columns 1-1"]
+  expect sketched(tab) == [
+    "piano rows 2-3 columns 6-7",
+    "sofa rows 1-1 columns 3-5",
+    "trunk rows 3-4 columns 1-1 turned",
+  ]
   for round in ["Before", "After the thump"] {
     tab.click(round)
     expect tab.count(css(".cross")) == 0 and tab.count(css(".tick")) > 0
@@ -421,7 +405,7 @@ test "in Encore 2, the keyboard draws an ordinary sketch, which another tab show
   tab.press("enter")
   pieces: List<Text> = [
     "piano rows 3-4 columns 4-5",
-    "sofa rows 4-6 columns 3-3",
+    "sofa rows 4-6 columns 3-3 turned",
     "trunk rows 2-2 columns 3-4",
   ]
   expect sketched(tab) == pieces and sketched(other) == pieces

@@ -3,7 +3,7 @@ import random
 import test_tabs { BrowserTab, css, wait }
 import ../playing {
   Device, accuse, ask, caption, choose_step, circled, expect_in_sight, leave_just, nudge,
-  open_night, open_studied, phone, point_at, rings, thump, turn_page, with_mouse,
+  open_night, open_studied, phone, point_at, rings, sketched, thump, turn_page, with_mouse,
 }
 import ../rules/floor
 import ../rules/casebook
@@ -73,8 +73,7 @@ test "on a small phone, Sunday's hint about the judge is in sight with its rings
   expect rings(tab) == "A1 A3 A6"
   expect_in_sight(tab, device, ["Pencil it in for me", "Cross Judge Oakum off"])
   tab.tap("Pencil it in for me")
-  expect tab.attribute(css(".penciled[data-piece=sofa]"), "transform")
-    == "translate(350 50) rotate(0)"
+  expect sketched(tab).has("sofa rows 1-1 columns 3-5")
   expect_in_sight(tab, device, [css(".ceiling"), css("#hint")])
 }
 

@@ -1,5 +1,7 @@
 import test_tabs { css, wait }
-import ../playing { accuse, circled, open_night, point_at, press_tile, thump, turn_page }
+import ../playing {
+  accuse, circled, furniture_drawn, open_night, point_at, press_tile, thump, turn_page,
+}
 import ../rules/casebook { case_for }
 
 with test_tabs
@@ -24,8 +26,7 @@ test "the real furniture is hidden until the case is closed, and then replaces t
   press_tile(tab, 0, 0)
   expect tab.count(css(".solid")) == 0
   accuse(tab, ["Mr. Sallow", "Mrs. Hush"])
-  expect tab.attribute(css(".solid[data-piece=sofa]"), "transform")
-    == "translate(650 450) rotate(0)"
+  expect furniture_drawn(tab, ".solid").has("sofa rows 5-5 columns 6-8")
   expect tab.count(css(".penciled")) == 0 and not tab.is_visible("Broom")
 
   tab.click(css("li:nth-child(2) > .exhibit"))

@@ -1,7 +1,7 @@
 import random
 import test_tabs { BrowserTab, css, wait }
 import ../art/grid
-import ../playing { caption, open_night, open_studied }
+import ../playing { caption, furniture_drawn, open_night, open_studied, sketched, whereabouts }
 import ../rules/casebook
 import ../rules/furniture
 
@@ -141,9 +141,9 @@ test "a pencil draws where its outline is shown, but a closer look is at the til
   tab.click("Pencil in the piano")
   tab.focus(button(tile(0, 0)))
   tab.hover(button(tile(4, 0)))
-  shown = tab.attribute(css(".preview .penciled"), "transform")
+  previewed = furniture_drawn(tab, ".preview .penciled")
   tab.press("enter")
-  expect tab.attribute(css("svg > .penciled"), "transform") == shown
+  expect previewed.size == 1 and sketched(tab) == previewed
 
   tab.press("escape")
   tab.press("enter")
@@ -212,7 +212,7 @@ test "an arrow key that scrolls the page doesn't hand the tool to a resting poin
   if tool == "Broom" {
     expect drawn_on(tab, ".thump") == tile(0, 5) and has_cat(tab, tile(8, 3))
   } else {
-    expect tab.attribute(css("svg > .penciled"), "transform") == "translate(100 500) rotate(0)"
+    expect sketched(tab) == ["piano rows 5-6 columns 1-2"]
   }
 }
 
@@ -228,12 +228,6 @@ fn hovered(tab: BrowserTab) -> Tile? {
   if tab.count(css(".tile:hover")) == 0 { return none }
   id = tab.attribute(css(".tile:hover"), "id")
   floor.tiles().first_where(it => id == "tile-{it.column}-{it.row}")
-}
-
-fn expect_piano_at(tab: BrowserTab, selector: Str, spot: Tile) {
-  corner = furniture.place(:piano, spot).corner
-  expect tab.attribute(css(selector), "transform")
-    == "translate({corner.column * 100 + 100} {corner.row * 100 + 100}) rotate(0)"
 }
 
 type Gesture = point | point_away | wheel | arrows | click | enter
@@ -280,14 +274,15 @@ test "however the page scrolls, a tool is where the mouse or a key last put it, 
 
     pointed = hovered(tab)
     aim = if is_by_mouse { pointed else focus } else { focus }
-    expect_piano_at(tab, ".preview .penciled", aim)
+    piano = whereabouts(furniture.place(:piano, aim))
+    expect furniture_drawn(tab, ".preview .penciled") == [piano]
     if gesture == :enter {
       tab.press("enter")
-      expect_piano_at(tab, "svg > .penciled", aim)
+      expect sketched(tab) == [piano]
     } else if gesture == :click and pointed is not none {
       tab.pointer_down()
       tab.pointer_up()
-      expect_piano_at(tab, "svg > .penciled", aim)
+      expect sketched(tab) == [piano]
       if aim == pointed { (focus, is_by_mouse) = (aim, true) }
     }
   }
