@@ -1,6 +1,7 @@
-import test_tabs { BrowserTab, css, open_blank_tab, open_tab, wait }
-import ./playing { accuse, open_night, slips_drawn, thump }
+import test_tabs { css, open_blank_tab, open_tab, wait }
+import ./playing { accuse, cat_tile, open_night, open_with_save, slips_drawn, thump }
 import ./rules/casebook
+import ./rules/floor { tile }
 import ./words/cast
 
 with test_tabs
@@ -33,14 +34,6 @@ test "a save that can't be read starts the week afresh" {
 
 const notice = "Your saved game couldn’t be read, so the week has started again."
 
-fn open_with_save(text: Str) -> BrowserTab {
-  tab = open_blank_tab()
-  tab.store(:local, "muted", "true")
-  tab.store(:local, "progress", text)
-  tab.visit("/")
-  tab
-}
-
 test "you're told that a save couldn't be read, until there's a new one" {
   tab = open_with_save("nonsense")
   expect tab.texts(css(".chapter small")) == ["Monday"] and tab.is_visible(notice)
@@ -61,7 +54,7 @@ test "a game that was saved during an encore opens on the same case, with all it
   expect tab.texts(css(".chapter small")) == ["Encore 1"]
   expect slips_drawn(tab)
     == "1 right, 2 double-tap, 2 right, 3 right, 4 right, 6 right, 9 double-tap, 9 right, 10 right, 13 right, 14 right"
-  expect tab.attribute(css(".tile[aria-label^='The cat']"), "id") == "tile-6-3"
+  expect cat_tile(tab) == tile(6, 3)
   expect tab.count(css(".tick")) == 2 and tab.count(css(".cross")) == 0
   expect tab.texts(css(".struck .name")) == ["Mr. Tally"]
   expect tab.is_visible("drags a heel after turning")

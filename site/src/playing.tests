@@ -49,6 +49,15 @@ pub fn open_studied(night: Night, device: Device? = none) -> BrowserTab {
   tab
 }
 
+// Opens the page with this text already saved, whether or not it's a game.
+pub fn open_with_save(text: Str) -> BrowserTab {
+  tab = open_blank_tab()
+  tab.store(:local, "muted", "true")
+  tab.store(:local, "progress", text)
+  tab.visit("/")
+  tab
+}
+
 pub fn saved_game(tab: BrowserTab) -> Progress {
   json.decode<Progress>(tab.stored(:local, "progress") else panic("nothing is saved"))
 }
@@ -118,6 +127,14 @@ pub fn accuse(tab: BrowserTab, names: [Text]) {
   tab.click("Accuse {names.join(" and ")}")
 }
 
+// The tile that a screen reader says the cat is on.
+pub fn cat_tile(tab: BrowserTab) -> Tile {
+  button = css(".tile[aria-label^='The cat']")
+  expect tab.name_of(button).starts_with("The cat")
+  id = tab.attribute(button, "id")
+  floor.tiles().first_where(it => id == "tile-{it.column}-{it.row}") else panic("it's on no tile")
+}
+
 fn marked(tab: BrowserTab, mark: Str) -> List<Tile> {
   floor.tiles().filter(
     it => tab.count(
@@ -127,9 +144,7 @@ fn marked(tab: BrowserTab, mark: Str) -> List<Tile> {
 }
 
 // The tiles that have a ring around them, in reading order.
-pub fn ringed(tab: BrowserTab) -> List<Tile> { marked(tab, "ring") }
-
-pub fn circled(tab: BrowserTab) -> List<Text> { ringed(tab).map(it => "{it.column},{it.row}") }
+pub fn circled_tiles(tab: BrowserTab) -> List<Tile> { marked(tab, "ring") }
 
 fn step_on(tab: BrowserTab, spot: Tile) -> Text? {
   label = try tab.attribute(css("#tile-{spot.column}-{spot.row}"), "aria-label")
@@ -142,7 +157,7 @@ fn steps_on(tab: BrowserTab, spots: [Tile]) -> Text {
 }
 
 // The steps that are circled, in the order that they're danced, as in "A2 A7".
-pub fn rings(tab: BrowserTab) -> Text { steps_on(tab, ringed(tab)) }
+pub fn circled_steps(tab: BrowserTab) -> Text { steps_on(tab, circled_tiles(tab)) }
 
 pub fn ticks(tab: BrowserTab) -> Text { steps_on(tab, marked(tab, "tick")) }
 

@@ -1,5 +1,5 @@
-import test_tabs { BrowserTab, css, open_blank_tab }
-import ./playing { accuse, open_night, saved_game, starred, thump, turn_page }
+import test_tabs { BrowserTab, css }
+import ./playing { accuse, open_night, open_with_save, saved_game, starred, thump, turn_page }
 
 with test_tabs
 
@@ -40,10 +40,7 @@ const save_from_before_hints = """
   """
 
 test "a game from before there were hints keeps its notes, and has a star where it's due" {
-  tab = open_blank_tab()
-  tab.store(:local, "muted", "true")
-  tab.store(:local, "progress", save_from_before_hints)
-  tab.visit("/")
+  tab = open_with_save(save_from_before_hints)
   expect tab.count(css(".toast")) == 0 and starred(tab) == ["Tuesday"]
   expect has_starred_solution(tab) and tab.is_visible("After the thump")
   expect not tab.is_visible("Hint")

@@ -1,6 +1,9 @@
 import random
 import test_tabs { BrowserTab, css, open_tab, wait }
-import ../playing { accuse, caption, choose_step, open_night, press_tile, saved_game, sketched }
+import ../playing {
+  accuse, caption, cat_tile, choose_step, open_night, press_tile, saved_game, sketched,
+}
+import ../rules/floor { tile }
 
 with test_tabs
 
@@ -125,8 +128,6 @@ test "Escape puts the pencil down" {
   expect tab.count(css(".penciled")) == 0
 }
 
-fn cat(tab: BrowserTab) -> Text? { tab.attribute(css(".tile[aria-label^='The cat']"), "id") }
-
 test "the cat goes where the broom said that it would, and both dances can still be read" {
   tab = open_night(3)
   tab.click("Broom")
@@ -135,13 +136,14 @@ test "the cat goes where the broom said that it would, and both dances can still
   expect tab.attribute(css(".paw.chosen"), "transform") == "translate(150 150)"
   press_tile(tab, 8, 5)
   wait(5s)
-  expect cat(tab) == "tile-1-1"
+  expect cat_tile(tab) == tile(1, 1)
   expect (tab.attribute(css(".ceiling .cat"), "style") else "").contains("100px 100px")
   choose_step(tab, "2")
   expect caption(tab).starts_with("Step 2: a double tap and a swerve to the left, on a creak")
 
   tab.click("Before")
-  expect cat(tab) == "tile-4-1" and caption(tab).starts_with("Step 2: a double tap, on a creak")
+  expect cat_tile(tab) == tile(4, 1)
+    and caption(tab).starts_with("Step 2: a double tap, on a creak")
 }
 
 test "there's no second thump by pressing again, by reloading, or from another tab" {
@@ -153,7 +155,7 @@ test "there's no second thump by pressing again, by reloading, or from another t
   press_tile(tab, 0, 0)
   press_tile(other, 0, 0)
   tab.reload()
-  expect cat(tab) == "tile-1-1" and cat(other) == "tile-1-1"
+  expect cat_tile(tab) == tile(1, 1) and cat_tile(other) == tile(1, 1)
   expect not tab.is_visible("Broom") and not other.is_visible("Broom")
 }
 
@@ -162,7 +164,7 @@ test "a broom that's put down again isn't spent" {
   tab.click("Broom")
   tab.click("Broom")
   press_tile(tab, 8, 5)
-  expect cat(tab) == "tile-4-1" and tab.is_visible("Broom")
+  expect cat_tile(tab) == tile(4, 1) and tab.is_visible("Broom")
 }
 
 test "Escape puts the broom down after you've crossed somebody off" {
@@ -172,7 +174,7 @@ test "Escape puts the broom down after you've crossed somebody off" {
   tab.press("escape")
   choose_step(tab, "5")
   expect caption(tab).starts_with("Step 5: a double tap")
-  expect cat(tab) == "tile-4-1" and tab.attribute("Broom", "aria-pressed") == "false"
+  expect cat_tile(tab) == tile(4, 1) and tab.attribute("Broom", "aria-pressed") == "false"
 }
 
 fn holds(tab: BrowserTab, tool: Str) -> Bool { tab.attribute(tool, "aria-pressed") == "true" }

@@ -5,8 +5,8 @@ import ../rules/furniture { place }
 import ../rules/model { casts_among }
 import ../rules/sketch { Sketch }
 import ../playing {
-  accuse, ask, caption, choose_step, leave_just, nudge, open_night, open_studied, press_tile, rings,
-  saved_game, sketched, take_hint, thump, ticks, turn_page,
+  accuse, ask, caption, choose_step, circled_steps, leave_just, nudge, open_night, open_studied,
+  press_tile, saved_game, sketched, take_hint, thump, ticks, turn_page,
 }
 
 with test_tabs
@@ -29,13 +29,13 @@ test "Monday's hints go from the soles to the stairs to a print, and each counts
   expect tab.texts(css("#hint .topic")) == ["Hint"]
   expect ask(tab)
     == "The pupil’s own soles are ribbed. That clears Admiral Buoy, Bishop Tuck, Mrs. Hush and Mr. Tally."
-  expect rings(tab) == "1"
+  expect circled_steps(tab) == "1"
   tab.click("Cross them off")
   expect struck(tab) == ["Dr. Pym", "Admiral Buoy", "Bishop Tuck", "Mrs. Hush", "Mr. Tally"]
 
   for step in ["4", "7"] {
     for _ in 0..2 {
-      expect ask(tab) == "Study Mr. Sallow on the stairs first." and rings(tab) == ""
+      expect ask(tab) == "Study Mr. Sallow on the stairs first." and circled_steps(tab) == ""
     }
 
     tab.click("Watch Mr. Sallow")
@@ -45,8 +45,8 @@ test "Monday's hints go from the soles to the stairs to a print, and each counts
   }
 
   for _ in 0..2 {
-    expect ask(tab) == "Think about Mr. Sallow." and rings(tab) == ""
-    expect ask(tab) == "Look at the circled prints." and rings(tab) == "11"
+    expect ask(tab) == "Think about Mr. Sallow." and circled_steps(tab) == ""
+    expect ask(tab) == "Look at the circled prints." and circled_steps(tab) == "11"
     for _ in 0..2 {
       expect ask(tab) == "Mr. Sallow always veers toward the cat. At step 11, the pupil didn’t."
     }
@@ -63,7 +63,7 @@ test "Tuesday's hint stays while you pencil in the piano and look at a print" {
   leave_just(tab, ["Mrs. Hush", "Mr. Tally"])
   expect ask(tab) == "Pencil in the furniture, and think about Mrs. Hush."
   expect tab.count(css(".ring, .bare, .gap")) == 0
-  expect ask(tab) == "Look at the circled prints." and rings(tab) == "11 13"
+  expect ask(tab) == "Look at the circled prints." and circled_steps(tab) == "11 13"
   expect tab.count(css(".bare")) == casebook.case_for(2).evidence(none).bare_tiles().size
 
   tab.click("Pencil in the piano")
@@ -71,11 +71,12 @@ test "Tuesday's hint stays while you pencil in the piano and look at a print" {
   tab.click("Done")
   choose_step(tab, "5")
   expect caption(tab).starts_with("Step 5:") and tab.count(css(".glance .ring")) == 1
-  expect nudge(tab) == "Look at the circled prints." and rings(tab) == "5 11 13"
+  expect nudge(tab) == "Look at the circled prints." and circled_steps(tab) == "5 11 13"
 
   expect ask(tab)
     == "Only furniture would make Mrs. Hush swerve at step 13. But step 11 shows that the tile is bare."
-  expect rings(tab) == "11 13" and tab.attribute(css(".gap"), "transform") == "translate(250 150)"
+  expect circled_steps(tab) == "11 13"
+    and tab.attribute(css(".gap"), "transform") == "translate(250 150)"
   expect sketched(tab) == ["piano rows 2-3 columns 5-6"]
   expect not struck(tab).has("Mrs. Hush")
   tab.click("Cross Mrs. Hush off")
@@ -87,7 +88,7 @@ test "on Wednesday, the pupil and his double get the same hint" {
   tab = open_studied(3)
   leave_just(tab, [left])
   expect ask(tab) == "You’ve crossed off somebody who still fits."
-  expect ask(tab) == "{wronged} still fits." and rings(tab) == ""
+  expect ask(tab) == "{wronged} still fits." and circled_steps(tab) == ""
 }
 
 test "Wednesday's hints put the admiral back, call for the broom, and then clear him" {
@@ -99,9 +100,9 @@ test "Wednesday's hints put the admiral back, call for the broom, and then clear
   expect nudge(tab) == "" and ask(tab) == "Pencil in the furniture, and think about Admiral Buoy."
   tab.click("Before")
   expect ask(tab) == "Look at the circled prints."
-  expect tab.attribute("After the thump", "aria-pressed") == "true" and rings(tab) == "13"
+  expect tab.attribute("After the thump", "aria-pressed") == "true" and circled_steps(tab) == "13"
   tab.click("Before")
-  expect rings(tab) == "13"
+  expect circled_steps(tab) == "13"
   tab.click("Cross off Admiral Buoy")
   expect ask(tab) == make_your_accusation and counted(tab) == 1
   accuse(tab, ["Dr. Pym"])
@@ -148,7 +149,7 @@ test "in Encore 22, want of a partner waits until both pages are otherwise right
   expect ask(tab) == "Turn to pupil A."
   turn_page(tab)
   expect ask(tab) == "Think about Judge Oakum." and ask(tab) == "Look at the circled prints."
-  expect rings(tab) == "B1 B2 B3 B4 B5 B6 B7 B8 B9 B10" and tab.count(css(".bare")) == 33
+  expect circled_steps(tab) == "B1 B2 B3 B4 B5 B6 B7 B8 B9 B10" and tab.count(css(".bare")) == 33
   expect ask(tab) == "Only Judge Oakum fits pupil B’s prints, and nobody can dance both parts."
   tab.click("Cross Judge Oakum off")
   expect ask(tab) == reach_for_the_broom
@@ -163,7 +164,7 @@ fn open_with_rings() -> BrowserTab {
   tab = open_studied(4)
   leave_just(tab, ["Judge Oakum", "Mr. Sallow"])
   expect ask(tab) == about_the_judge and ask(tab) == "Look at the circled prints."
-  expect rings(tab) == "A2 A5"
+  expect circled_steps(tab) == "A2 A5"
   tab
 }
 
@@ -208,7 +209,7 @@ test "a hint goes when you accuse, even if that isn't proved" {
   expect nudge(tab) == "" and ask(tab) == "Look at the soles."
 
   // The rings from "Show me" aren't left to be taken for the hint's.
-  expect rings(tab) == "" and not caption(tab).contains("Judge Oakum")
+  expect circled_steps(tab) == "" and not caption(tab).contains("Judge Oakum")
 }
 
 test "a hint goes when any tab changes either page's crosses, or thumps" {
@@ -257,13 +258,13 @@ test "a hint stays through a replay, tools, Escape, and whatever else another ta
       // Each ring waits for its pink print, and the teacher takes twenty beats.
       tab.click("Replay")
       wait(210ms * 21 + 50ms)
-      expect rings(tab) == ""
+      expect circled_steps(tab) == ""
       wait(210ms)
-      expect rings(tab) == "A2"
+      expect circled_steps(tab) == "A2"
       wait(5s)
     },
   )
-  expect rings(tab) == "A2 A5" and counted(tab) == 2
+  expect circled_steps(tab) == "A2 A5" and counted(tab) == 2
 }
 
 test "once another tab has noted the habits, the next press begins the hint itself" {
@@ -323,12 +324,12 @@ test "Tuesday's hint pencils in the piano, stays at its step, and saves nothing 
   tab.click(pencil_it_in)
   expect sketched(tab) == ["piano rows 2-3 columns 5-6"] and ticks(tab) == "7 8 10 11"
   expect saved_game(tab) == wanted and announced(tab) == ["The furniture has been drawn."]
-  expect nudge(tab) == about_mrs_hush and rings(tab) == "" and tab.is_focused(pencil_it_in)
-  expect ask(tab) == "Look at the circled prints." and rings(tab) == "11 13"
+  expect nudge(tab) == about_mrs_hush and circled_steps(tab) == "" and tab.is_focused(pencil_it_in)
+  expect ask(tab) == "Look at the circled prints." and circled_steps(tab) == "11 13"
   expect announced(tab) == [""]
 
   tab.click(pencil_it_in)
-  expect nudge(tab) == "Look at the circled prints." and rings(tab) == "11 13"
+  expect nudge(tab) == "Look at the circled prints." and circled_steps(tab) == "11 13"
   expect not struck(tab).has("Mrs. Hush") and counted(tab) == 1
   tab.reload()
   expect sketched(tab) == ["piano rows 2-3 columns 5-6"]
@@ -359,7 +360,7 @@ test "Thursday's hint draws over a sketch that's in its way, and puts the tool d
   expect tab.count(in_hand) == 1
   tab.click(pencil_it_in)
   expect sketched(tab) == ["piano rows 1-2 columns 8-9", "sofa rows 5-5 columns 6-8"]
-  expect ticks(tab) == "A5 A6 A8 B1" and rings(tab) == "A2 A5"
+  expect ticks(tab) == "A5 A6 A8 B1" and circled_steps(tab) == "A2 A5"
   expect tab.count(in_hand) == 0 and not caption(tab).contains("in the way")
 }
 

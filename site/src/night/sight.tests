@@ -2,10 +2,11 @@
 import random
 import test_tabs { BrowserTab, css, wait }
 import ../playing {
-  Device, accuse, ask, caption, choose_step, circled, expect_in_sight, leave_just, nudge,
-  open_night, open_studied, phone, point_at, rings, sketched, thump, turn_page, with_mouse,
+  Device, accuse, ask, caption, choose_step, circled_steps, circled_tiles, expect_in_sight,
+  leave_just, nudge, open_night, open_studied, phone, point_at, sketched, thump, turn_page,
+  with_mouse,
 }
-import ../rules/floor
+import ../rules/floor { tile }
 import ../rules/casebook
 import ../words/cast
 
@@ -18,7 +19,7 @@ test "on a small screen, “Show me” shows step 11 and its sentence" {
   tab = open_studied(1, device: device)
   accuse(tab, ["Mr. Sallow"])
   tab.click("Show me")
-  expect rings(tab) == "11" and circled(tab) == ["6,1"]
+  expect circled_steps(tab) == "11" and circled_tiles(tab) == [tile(6, 1)]
   expect caption(tab) == "Mr. Sallow always veers toward the cat. At step 11, the pupil didn’t."
   expect_in_sight(tab, device, [css(".ceiling"), css(".caption")])
 }
@@ -30,7 +31,7 @@ test "on a phone that's on its side, a solution's line is shown, but turning the
   thump(tab, 0, 0)
   accuse(tab, ["Bishop Tuck", "Dr. Pym"])
   tab.click(css("li:nth-child(2) > .exhibit"))
-  expect rings(tab) == "A1 A3 A6" and caption(tab).contains("Judge Oakum")
+  expect circled_steps(tab) == "A1 A3 A6" and caption(tab).contains("Judge Oakum")
   expect_in_sight(tab, device, [css(".ceiling"), css(".caption")])
 
   // After a reload, no line has been chosen yet.
@@ -70,7 +71,7 @@ test "on a small phone, Sunday's hint about the judge is in sight with its rings
     expect_in_sight(tab, device, [css(".ceiling"), css("#hint"), "Hint"])
   }
 
-  expect rings(tab) == "A1 A3 A6"
+  expect circled_steps(tab) == "A1 A3 A6"
   expect_in_sight(tab, device, ["Pencil it in for me", "Cross Judge Oakum off"])
   tab.tap("Pencil it in for me")
   expect sketched(tab).has("sofa rows 1-1 columns 3-5")

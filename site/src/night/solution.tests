@@ -1,8 +1,9 @@
 import test_tabs { css, wait }
 import ../playing {
-  accuse, circled, furniture_drawn, open_night, point_at, press_tile, thump, turn_page,
+  accuse, circled_tiles, furniture_drawn, open_night, point_at, press_tile, thump, turn_page,
 }
 import ../rules/casebook { case_for }
+import ../rules/floor { tile }
 
 with test_tabs
 
@@ -15,9 +16,10 @@ test "Monday's solution gives the judge's habits, and clears the other seven" {
     "There’s a dragged heel at step 4, and Miss Crake has no such habit.",
     "The pupil’s own soles are ribbed. That clears Dr. Pym, Admiral Buoy, Bishop Tuck, Mrs. Hush and Mr. Tally.",
   ]
-  expect circled(tab) == ["3,1", "7,2", "2,4", "0,5", "1,5", "2,5"]
+  expect circled_tiles(tab)
+    == [tile(3, 1), tile(7, 2), tile(2, 4), tile(0, 5), tile(1, 5), tile(2, 5)]
   tab.click(css("li:nth-child(2) > .exhibit"))
-  expect circled(tab) == ["6,1"]
+  expect circled_tiles(tab) == [tile(6, 1)]
 }
 
 test "the real furniture is hidden until the case is closed, and then replaces the sketch" {
@@ -32,7 +34,7 @@ test "the real furniture is hidden until the case is closed, and then replaces t
   tab.click(css("li:nth-child(2) > .exhibit"))
   expect playing.caption(tab)
     .starts_with("Only furniture would make Judge Oakum swerve at steps A2 and A5. However")
-  expect circled(tab) == ["2,3", "5,3"] and tab.count(css(".gap")) == 2
+  expect circled_tiles(tab) == [tile(2, 3), tile(5, 3)] and tab.count(css(".gap")) == 2
   turn_page(tab)
   expect tab.texts(css(".confession cite")) == ["Mrs. Hush"]
 }
@@ -64,7 +66,7 @@ test "going back from a duet's second pupil to a solo starts at the first" {
   accuse(tab, ["Mr. Sallow", "Mrs. Hush"])
   turn_page(tab)
   tab.click("Tuesday")
-  expect tab.texts(css(".confession cite")) == ["Mr. Tally"] and circled(tab).is_empty()
+  expect tab.texts(css(".confession cite")) == ["Mr. Tally"] and circled_tiles(tab).is_empty()
 }
 
 // Stet drops the second click too, if it comes within half a second. A slower double click is left

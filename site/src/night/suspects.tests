@@ -1,8 +1,9 @@
 import test_tabs { BrowserTab, css, open_tab }
 import ../playing {
-  accuse, caption, circled, open_night, open_studied, phone, point_at, press_tile, saved_game,
+  accuse, caption, circled_tiles, open_night, open_studied, phone, point_at, press_tile, saved_game,
   thump, turn_page,
 }
+import ../rules/floor { tile }
 
 with test_tabs
 
@@ -13,7 +14,7 @@ test "a false accusation is answered with the footprint that disproves it" {
   tab.click("Show me")
   expect caption(tab)
     .starts_with("Only furniture would make Mrs. Hush swerve at step 13. But step 11 shows")
-  expect circled(tab) == ["2,0", "3,1"]
+  expect circled_tiles(tab) == [tile(2, 0), tile(3, 1)]
   expect tab.attribute(css(".gap"), "transform") == "translate(250 150)"
   expect tab.count(css(".bare[transform='translate(250 150)']")) == 1
   expect tab.count(css(".bare[transform='translate(450 150)']")) == 0
@@ -34,7 +35,8 @@ test "without the broom, the guilty and the innocent give the same answer" {
   expect caption(tab).starts_with(
     "Only furniture would make Admiral Buoy swerve at step 2 after the thump. But with the cat elsewhere"
   )
-  expect circled(tab) == ["0,1"] and tab.attribute("After the thump", "aria-pressed") == "true"
+  expect circled_tiles(tab) == [tile(0, 1)]
+    and tab.attribute("After the thump", "aria-pressed") == "true"
 }
 
 test "crossing off a suspect withdraws the finger, and is saved" {
@@ -95,7 +97,7 @@ test "a swerve that would need furniture inside the wall is put down to the wall
   tab = open_night(19)
   accuse(tab, ["Mr. Sallow"])
   tab.click("Show me")
-  expect circled(tab) == ["2,0"] and tab.count(css(".gap, .bare")) == 0
+  expect circled_tiles(tab) == [tile(2, 0)] and tab.count(css(".gap, .bare")) == 0
   expect caption(tab)
     == "Only furniture would make Mr. Sallow swerve at step 2. But it would have to be inside the wall."
 }

@@ -1,7 +1,9 @@
 import random
 import test_tabs { BrowserTab, css, wait }
 import ../art/grid
-import ../playing { caption, furniture_drawn, open_night, open_studied, sketched, whereabouts }
+import ../playing {
+  caption, cat_tile, furniture_drawn, open_night, open_studied, sketched, whereabouts,
+}
 import ../rules/casebook
 import ../rules/furniture
 
@@ -16,8 +18,6 @@ fn drawn_on(tab: BrowserTab, selector: Str) -> Tile? {
   floor.tiles().first_where(it => placing.starts_with(grid.at(it))) else panic("it's on no tile")
 }
 
-fn has_cat(tab: BrowserTab, spot: Tile) -> Bool { tab.name_of(button(spot)).starts_with("The cat") }
-
 test "Enter sends the cat to the lit paw, whether or not the pointer has left the ceiling" {
   tab = open_night(3)
   tab.click("Broom")
@@ -27,7 +27,7 @@ test "Enter sends the cat to the lit paw, whether or not the pointer has left th
   if leaves { tab.hover(css("h1")) }
   expect drawn_on(tab, ".paw.chosen") == paw
   tab.press("enter")
-  expect has_cat(tab, paw)
+  expect cat_tile(tab) == paw
 }
 
 // On Wednesday, each of these sends the cat to a different haunt.
@@ -55,7 +55,7 @@ fn expect_to_land(tab: BrowserTab, blow: Blow, broom: Tile?) {
   }
 
   expect drawn_on(tab, ".thump") == broom
-  expect paw is some(spot) and has_cat(tab, spot)
+  expect cat_tile(tab) == paw
 }
 
 test "the broom follows the pointer and the focus, and lands where it's drawn" (
@@ -162,7 +162,7 @@ test "a double click or tap with the broom still plays the second dance" {
   }
 
   expect tab.is_visible("Pause") and tab.count(css(".ceiling .pink-print")) == 0
-  expect caption(tab).starts_with("THUMP.") and has_cat(tab, tile(8, 3))
+  expect caption(tab).starts_with("THUMP.") and cat_tile(tab) == tile(8, 3)
 
   // A click that comes later is meant.
   wait(1s)
@@ -210,7 +210,7 @@ test "an arrow key that scrolls the page doesn't hand the tool to a resting poin
   expect tab.bounding_box(css("h1")).y < 0.0
   tab.press("enter")
   if tool == "Broom" {
-    expect drawn_on(tab, ".thump") == tile(0, 5) and has_cat(tab, tile(8, 3))
+    expect drawn_on(tab, ".thump") == tile(0, 5) and cat_tile(tab) == tile(8, 3)
   } else {
     expect sketched(tab) == ["piano rows 5-6 columns 1-2"]
   }
@@ -221,7 +221,7 @@ test "a broom that the pointer is aiming stays under it when the wheel scrolls" 
   tab = with_pointer_at_top_right("Broom")
   tab.scroll_by(button(tile(7, 0)), 0.0, tab.bounding_box(button(tile(7, 0))).height)
   expect_to_land(tab, :click, tile(7, 1))
-  expect has_cat(tab, tile(1, 1))
+  expect cat_tile(tab) == tile(1, 1)
 }
 
 fn hovered(tab: BrowserTab) -> Tile? {

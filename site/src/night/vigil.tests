@@ -1,6 +1,6 @@
 import json
 import test_tabs { BrowserTab, css, open_tab, wait }
-import ../playing { accuse, caption, open_night, ringed, rings, thump, turn_page }
+import ../playing { accuse, caption, circled_steps, circled_tiles, open_night, thump, turn_page }
 import ../rules/casebook { case_for }
 import ../words/cast
 import ../words/reading { expect_borne_out }
@@ -11,10 +11,10 @@ with test_tabs
 fn rings_by_dance(tab: BrowserTab) -> (Text, Text) {
   line = caption(tab)
   tab.click("Before")
-  before = rings(tab)
+  before = circled_steps(tab)
   tab.click("After the thump")
   expect caption(tab) == line
-  (before, rings(tab))
+  (before, circled_steps(tab))
 }
 
 test "Thursday's rings follow the cat from one dance to the other, for each pupil" {
@@ -59,7 +59,7 @@ test "a habit that's missing after the thump isn't circled before it" {
   thump(tab, 0, 0)
   accuse(tab, ["Dr. Pym"])
   tab.click("Show me")
-  expect tab.attribute("After the thump", "aria-pressed") == "true" and rings(tab) == "12"
+  expect tab.attribute("After the thump", "aria-pressed") == "true" and circled_steps(tab) == "12"
   expect rings_by_dance(tab) == ("", "12")
 }
 
@@ -68,9 +68,9 @@ test "without a thump, no dance is named" {
   accuse(tab, ["Mr. Sallow", "Mrs. Hush"])
   expect caption(tab)
     == "Mr. Sallow drags a heel after turning (steps A7 and A9) and veers toward the cat (step A2), just as on the stairs."
-  expect rings(tab) == "A2 A7 A9"
+  expect circled_steps(tab) == "A2 A7 A9"
   tab.type("Beat", "0")
-  expect rings(tab) == ""
+  expect circled_steps(tab) == ""
 }
 
 test "whichever line is chosen, the rings drawn in each dance bear it out" {
@@ -90,7 +90,7 @@ test "whichever line is chosen, the rings drawn in each dance bear it out" {
       for round in Round.all {
         tab.click(if round == :before_broom { "Before" } else { "After the thump" })
         expect tab.texts(css(".exhibit[aria-pressed=true]")) == [line.text]
-        spots = ringed(tab)
+        spots = circled_tiles(tab)
         prints = seen.clues.filter(it => it.round == round and spots.has(it.print.step.tile))
         expect prints.size == tab.count(css(".ring"))
         drawn += prints
@@ -106,11 +106,11 @@ test "Monday's replay circles no empty tile, though there's been no thump" {
   accuse(tab, ["Judge Oakum"])
   tab.click("Replay")
   wait(210ms * 15 + 50ms)
-  expect tab.count(css(".ceiling .pink-print")) == 0 and rings(tab) == ""
+  expect tab.count(css(".ceiling .pink-print")) == 0 and circled_steps(tab) == ""
   wait(210ms * 5)
-  expect tab.count(css(".ceiling .pink-print")) == 5 and rings(tab) == "1 2 3 4"
+  expect tab.count(css(".ceiling .pink-print")) == 5 and circled_steps(tab) == "1 2 3 4"
   wait(5s)
-  expect rings(tab) == "1 2 3 4 8 13"
+  expect circled_steps(tab) == "1 2 3 4 8 13"
 }
 
 test "in any replay, a ring is drawn just when its pink print is" {
@@ -125,7 +125,7 @@ test "in any replay, a ring is drawn just when its pink print is" {
   for beat in 0..=30 {
     tab.type("Beat", "{beat}")
     printed = cited.filter(it => tab.count(css(".ceiling .pink-print[data-step='{it}']")) > 0)
-    expect rings(tab) == printed.map(it => "A{it}").join(" ")
+    expect circled_steps(tab) == printed.map(it => "A{it}").join(" ")
   }
 
   expect tab.count(css(".ring")) == 3
@@ -136,9 +136,9 @@ test "a thump from another tab puts the chosen line away, as one from this tab d
   other = open_tab("/")
   accuse(tab, ["Mr. Sallow"])
   tab.click("Show me")
-  expect rings(tab) == "11"
+  expect circled_steps(tab) == "11"
   thump(each(tab, other), 0, 0)
-  expect rings(tab) == "" and not caption(tab).contains("Mr. Sallow")
+  expect circled_steps(tab) == "" and not caption(tab).contains("Mr. Sallow")
 }
 
 test "a rebuff that's still open takes in a thump from another tab" {
@@ -159,7 +159,7 @@ test "a neighbor who's needed for the other part is cleared by that part's print
   tab = open_night(29)
   accuse(tab, ["Judge Oakum", "Bishop Tuck"])
   tab.click("Show me")
-  expect rings(tab) == "B1 B2 B3 B4 B5 B6 B7 B8 B9 B10"
+  expect circled_steps(tab) == "B1 B2 B3 B4 B5 B6 B7 B8 B9 B10"
   expect caption(tab)
     == "Only Judge Oakum fits pupil B’s prints, and nobody can dance both parts. (Bare tiles are shaded.)"
   expect tab.count(css(".gap")) == 0 and tab.count(css(".bare")) == 33
@@ -169,10 +169,11 @@ test "each of Thursday's pages opens on its own pupil's line" {
   tab = open_night(4)
   accuse(tab, ["Mr. Sallow", "Mrs. Hush"])
   turn_page(tab)
-  expect caption(tab).starts_with("Mrs. Hush tiptoes past the cat") and rings(tab) == "B4 B8"
+  expect caption(tab).starts_with("Mrs. Hush tiptoes past the cat")
+    and circled_steps(tab) == "B4 B8"
   expect tab.texts(css(".exhibit[aria-pressed=true]")) == [caption(tab)]
   turn_page(tab)
-  expect rings(tab) == "A2 A7 A9"
+  expect circled_steps(tab) == "A2 A7 A9"
 }
 
 fn expect_own_line(tab: BrowserTab) {
@@ -180,7 +181,7 @@ fn expect_own_line(tab: BrowserTab) {
   expect own.contains(tab.texts(css(".confession cite"))[0])
   expect caption(tab) == own and tab.texts(css(".exhibit[aria-pressed=true]")) == [own]
   letter = tab.texts(css(".notebook [aria-selected=true]"))[0].words().list()[1]
-  expect rings(tab).split(' ').list().all(step => step.starts_with(letter))
+  expect circled_steps(tab).split(' ').list().all(step => step.starts_with(letter))
 }
 
 test "whatever the ceiling shows, turning a solution's pages chooses that pupil's line" {
@@ -220,7 +221,7 @@ test "before the case is closed, turning the pages leaves the ceiling alone" {
   line = caption(tab)
   for _ in 0..2 {
     turn_page(tab)
-    expect caption(tab) == line and rings(tab) == "A2 A5"
+    expect caption(tab) == line and circled_steps(tab) == "A2 A5"
   }
 }
 
@@ -239,5 +240,5 @@ test "when another tab starts the week again, nothing of Monday's solution is le
   other = open_tab("/")
   for control in ["The show", "Start the week again", "Erase"] { other.click(control) }
 
-  expect caption(tab) == untouched and rings(tab) == ""
+  expect caption(tab) == untouched and circled_steps(tab) == ""
 }

@@ -6,6 +6,7 @@ import ./footprints { Room }
 import ./furniture { Placed, is_covered, is_layout_of, place }
 import ./lessons { Lesson, trodden }
 import ./model { casts_among }
+import ./samples { sample_nights }
 
 pub fn every_habit() -> List<Sighting> {
   Resident.all.flat_map(resident => resident.habits().map(habit => Sighting { resident, habit }))
@@ -95,7 +96,7 @@ test "a hint that's asked for just after the case is closed doesn't count" {
   expect ask(edit progress, 1, case_for(1), 0) is :shoes(_) and progress.notes(1).hinted.is_empty()
 }
 
-// The ticket's list, read from the top.
+// README.md's list of hints, read from the top.
 fn by_the_list(found: [Finding], strikes: [Strike], noted: [Sighting], part: Int) -> Hint {
   (here, there) = (found.filter(it => it.part == part), found.filter(it => it.part != part))
   if early_hint(here, strikes, noted) is some(hint) { return hint }
@@ -172,11 +173,9 @@ fn expect_led_to_the_end(case: Case, seed: Int) {
   panic("the hints go round in circles")
 }
 
-test "the hints go by the ticket's list, and close every case" {
+test "the hints go by README.md's list, and close every case" {
   set_time_limit(120s)
-
-  // The later nights have arguments that the first forty don't.
-  night = each(each(1..=40), 138, 169, 493, 1965, 3353, 5378)
+  night = each(sample_nights)
   case = case_for(night)
   for seed in 0..3 { expect_led_to_the_end(case, night * 3 + seed) }
 }
@@ -205,7 +204,7 @@ fn expect_fitting(lesson: Lesson, drawn: [Placed], cats: [Tile]) {
 
 test "the penciled furniture fits every print, and moves only if a thump rules it out" {
   set_time_limit(120s)
-  case = case_for(each(each(1..=40), 138, 169, 493, 1965, 3353, 5378))
+  case = case_for(each(sample_nights))
   lesson = case.lesson
   first = penciled(case)
   expect_fitting(lesson, first, [lesson.room.cat])

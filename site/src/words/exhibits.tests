@@ -5,6 +5,7 @@ import ../rules/footprints { Room }
 import ../rules/furniture { place }
 import ../rules/habits { Tread }
 import ../rules/lessons { Lesson, Part, trodden }
+import ../rules/samples { sample_nights }
 import ./reading { expect_borne_out }
 
 test "every solution deals with each neighbor once, and every line of it cites a footprint" {
@@ -41,9 +42,7 @@ fn expect_every_line_borne_out(lesson: Lesson, refuge: Tile?) {
 
 test "every line cites just the prints that bear it out, and puts each in its own dance" {
   set_time_limit(120s)
-
-  // The later nights have arguments that the first forty don't.
-  lesson = case_for(each(each(1..=40), 138, 169, 493, 1965, 3353, 5378)).lesson
+  lesson = case_for(each(sample_nights)).lesson
   expect_every_line_borne_out(lesson, none)
   for haunt in lesson.haunts { expect_every_line_borne_out(lesson, haunt) }
 }

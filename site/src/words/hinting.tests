@@ -2,6 +2,7 @@ import ../rules/casebook { case_for }
 import ../rules/habits { Resident }
 import ../rules/hints { all_but, every_habit }
 import ../rules/progress { Progress }
+import ../rules/samples { sample_nights }
 import ./reading { expect_borne_out }
 
 fn texts(hint: Hint, night: Int) -> List<Text> {
@@ -59,7 +60,7 @@ fn expect_hints_borne_out(seen: Evidence) {
 
 test "every hint's sentence is borne out by its rings" {
   set_time_limit(120s)
-  lesson = case_for(each(each(1..=40), 138, 169, 493, 1965, 3353, 5378)).lesson
+  lesson = case_for(each(sample_nights)).lesson
   expect_hints_borne_out(lesson.evidence(none))
   for haunt in lesson.haunts { expect_hints_borne_out(lesson.evidence(haunt)) }
 }
