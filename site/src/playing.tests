@@ -72,6 +72,12 @@ pub fn expect_in_sight(tab: BrowserTab, device: Device, targets: [Text]) {
   }
 }
 
+pub fn expect_within(tab: BrowserTab, inner: Str, outer: Str) {
+  (part, whole) = (tab.bounding_box(inner), tab.bounding_box(outer))
+  expect part.x >= whole.x and part.x + part.width <= whole.x + whole.width
+  expect part.y >= whole.y and part.y + part.height <= whole.y + whole.height
+}
+
 pub fn choose_step(tab: BrowserTab, label: Str) {
   tab.click(css(".tile[aria-label^='Step {label}:']"))
 }

@@ -290,24 +290,6 @@ test "two tabs that take the same hint count it once, and save nothing else" {
   expect counted(tab) == 1 and after.replace(`"hinted":[{"shoes":0}]`, `"hinted":[]`) == before
 }
 
-test "on a phone, either way up, Sunday's longest hint is in sight with the whole ceiling" {
-  set_time_limit(120s)
-  (width, height) = each((320, 568), (390, 664), (740, 340))
-  tab = open_studied(7)
-  thump(tab, 0, 0)
-  leave_just(tab, ["Judge Oakum", "Bishop Tuck"])
-  tab.resize(width, height)
-  for _ in 0..3 {
-    tab.click("Hint")
-    wait(1s)
-    boxes = [tab.bounding_box(css(".ceiling")), tab.bounding_box(css("#hint"))]
-    expect boxes.all(box => box.y >= 0.0 and box.y + box.height <= F64(height))
-    expect not boxes[0].overlaps(boxes[1]) and not tab.overflows_horizontally(css("html"))
-  }
-
-  expect nudge(tab).contains("all those places")
-}
-
 const pencil_it_in = "Pencil it in for me"
 const about_mrs_hush = "Pencil in the furniture, and think about Mrs. Hush."
 
@@ -362,38 +344,6 @@ test "Thursday's hint draws over a sketch that's in its way, and puts the tool d
   expect sketched(tab) == ["piano rows 1-2 columns 8-9", "sofa rows 5-5 columns 6-8"]
   expect ticks(tab) == "A5 A6 A8 B1" and circled_steps(tab) == "A2 A5"
   expect tab.count(in_hand) == 0 and not caption(tab).contains("in the way")
-}
-
-test "on a phone, Sunday's three pieces are drawn with the ceiling and both buttons in sight" {
-  set_time_limit(120s)
-  (width, height) = each((390, 800), (440, 800), (320, 568), (740, 340))
-  tab = open_studied(7)
-  tab.resize(width, height)
-  thump(tab, 0, 0)
-  leave_just(tab, ["Judge Oakum", "Bishop Tuck"])
-  for _ in 0..3 { tab.click("Hint") }
-
-  tab.click(pencil_it_in)
-  wait(1s)
-  card = tab.bounding_box(css("#hint"))
-  buttons = [tab.bounding_box(pencil_it_in), tab.bounding_box("Cross Judge Oakum off")]
-  boxes = buttons[..] + [tab.bounding_box(css(".ceiling"))]
-  expect boxes.all(box => box.y >= 0.0 and box.y + box.height <= F64(height))
-  expect buttons.all(box => box.x >= card.x and box.x + box.width <= card.x + card.width)
-  expect not tab.overflows_horizontally(css("html"))
-
-  // A narrower card has no room for them side by side.
-  if card.width > 370.0 { expect buttons[0].y == buttons[1].y }
-
-  expect sketched(tab) == [
-    "piano rows 2-3 columns 6-7",
-    "sofa rows 1-1 columns 3-5",
-    "trunk rows 3-4 columns 1-1 turned",
-  ]
-  for round in ["Before", "After the thump"] {
-    tab.click(round)
-    expect tab.count(css(".cross")) == 0 and tab.count(css(".tick")) > 0
-  }
 }
 
 test "in Encore 2, the keyboard draws an ordinary sketch, which another tab shows" {

@@ -3,8 +3,8 @@ import random
 import test_tabs { BrowserTab, css, wait }
 import ../playing {
   Device, accuse, ask, caption, choose_step, circled_steps, circled_tiles, expect_in_sight,
-  leave_just, nudge, open_night, open_studied, phone, point_at, sketched, thump, turn_page,
-  with_mouse,
+  expect_within, leave_just, nudge, open_night, open_studied, phone, point_at, sketched, thump,
+  turn_page, with_mouse,
 }
 import ../rules/floor { tile }
 import ../rules/casebook
@@ -60,22 +60,62 @@ test "a ceiling that shrank for a line stays put for a closer look, and grows ba
   expect tab.bounding_box(css(".ceiling")).width == full.width
 }
 
-test "on a small phone, Sunday's hint about the judge is in sight with its rings and its sofa" {
+fn expect_hint_buttons_to_fit(tab: BrowserTab, device: Device) {
+  labels: List<Text> = ["Pencil it in for me", "Cross Judge Oakum off"]
+  expect_in_sight(tab, device, [css(".ceiling")] + labels)
+  for label in labels { expect_within(tab, label, css("#hint")) }
+
+  // A narrower card has no room for them side by side.
+  if tab.bounding_box(css("#hint")).width > 370.0 {
+    expect tab.bounding_box(labels[0]).y == tab.bounding_box(labels[1]).y
+  }
+}
+
+// Takes Sunday's hint about the judge to its last step, and has it pencil in the furniture.
+fn expect_furniture_hint_in_sight(tab: BrowserTab, device: Device) {
+  for control in ["Hint", "Hint", "Hint", "Pencil it in for me"] {
+    if device.is_phone {
+      tab.tap(control)
+    } else {
+      tab.click(control)
+      wait(1s)
+    }
+
+    expect_with_ceiling(tab, device, [css("#hint"), "Hint"])
+    if nudge(tab).contains("all those places") { expect_hint_buttons_to_fit(tab, device) }
+  }
+
+  expect nudge(tab).contains("all those places") and circled_steps(tab) == "A1 A3 A6"
+  expect sketched(tab) == [
+    "piano rows 2-3 columns 6-7",
+    "sofa rows 1-1 columns 3-5",
+    "trunk rows 3-4 columns 1-1 turned",
+  ]
+  for round in ["Before", "After the thump"] {
+    tab.click(round)
+    expect tab.count(css(".cross")) == 0 and tab.count(css(".tick")) > 0
+  }
+}
+
+test "on a small screen, Sunday's hint about the judge is in sight with its rings and furniture" {
   set_time_limit(120s)
-  device = each(phone(320, 568), phone(375, 553), phone(568, 320), phone(740, 340))
+  device = each(
+    each(phone(320, 568), phone(375, 553), phone(568, 320), phone(740, 340)),
+    each(with_mouse(320, 568), with_mouse(390, 800), with_mouse(440, 800), with_mouse(740, 340)),
+  )
   tab = open_studied(7, device: device)
   thump(tab, 0, 0)
   leave_just(tab, ["Judge Oakum", "Bishop Tuck"])
-  for _ in 0..3 {
-    tab.tap("Hint")
-    expect_in_sight(tab, device, [css(".ceiling"), css("#hint"), "Hint"])
-  }
+  expect_furniture_hint_in_sight(tab, device)
+}
 
-  expect circled_steps(tab) == "A1 A3 A6"
-  expect_in_sight(tab, device, ["Pencil it in for me", "Cross Judge Oakum off"])
-  tab.tap("Pencil it in for me")
-  expect sketched(tab).has("sofa rows 1-1 columns 3-5")
-  expect_in_sight(tab, device, [css(".ceiling"), css("#hint")])
+test "that hint is in sight in a window that has only just been made small" {
+  set_time_limit(120s)
+  device = each(with_mouse(320, 568), with_mouse(390, 664), with_mouse(740, 340))
+  tab = open_ordeal(:sunday, false)
+  leave_just(tab, ["Judge Oakum", "Bishop Tuck"])
+  tab.resize(device.width, device.height)
+  expect_furniture_hint_in_sight(tab, device)
 }
 
 // These are the least that a phone can be, and each side of where the layout changes.

@@ -1,7 +1,7 @@
 import test_tabs { BrowserTab, css, open_tab }
 import ../playing {
-  accuse, caption, circled_tiles, open_night, open_studied, phone, point_at, press_tile, saved_game,
-  thump, turn_page,
+  accuse, caption, circled_tiles, expect_within, open_night, open_studied, phone, point_at,
+  press_tile, saved_game, thump, turn_page,
 }
 import ../rules/floor { tile }
 
@@ -165,12 +165,6 @@ test "not proved goes when a thump from another tab leaves no part in doubt" {
   expect tab.count(css("dialog")) == 0
   tab.click("Accuse Miss Crake and Judge Oakum")
   expect tab.count(css("#solution")) == 1
-}
-
-fn expect_within(tab: BrowserTab, inner: Str, outer: Str) {
-  (part, whole) = (tab.bounding_box(inner), tab.bounding_box(outer))
-  expect part.x >= whole.x and part.x + part.width <= whole.x + whole.width
-  expect part.y >= whole.y and part.y + part.height <= whole.y + whole.height
 }
 
 fn expect_accuse_to_fit(tab: BrowserTab, names: [Text]) {
