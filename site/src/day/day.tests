@@ -1,5 +1,5 @@
 import test_tabs { BrowserTab, css, open_tab, wait }
-import ../playing { caption, choose_step, slips_drawn }
+import ../playing { accuse, caption, choose_step, slips_drawn }
 
 with test_tabs
 
@@ -47,4 +47,17 @@ test "each neighbor walks down from the top, even if the last one hadn't finishe
   wait(5s)
   expect tab.count(css(".sheet .pink-print .ringed")) == 19
   expect slips_drawn(tab) == "7 tiptoe, 8 left, 11 right, 12 right, 15 left"
+}
+
+test "the first one down in the morning is the first of those whom you know least about" {
+  tab = open_tab("/")
+  tab.click("The stairs")
+  for step in ["4", "1"] { choose_step(tab, step) }
+
+  tab.click("Watch Mr. Sallow")
+  choose_step(tab, "4")
+  tab.click("Go to bed")
+  accuse(tab, ["Judge Oakum"])
+  tab.click("Sleep until morning")
+  expect tab.texts(css("#stairwell cite")) == ["Miss Crake"]
 }

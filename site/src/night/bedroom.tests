@@ -1,7 +1,8 @@
 import random
 import test_tabs { BrowserTab, css, open_tab, wait }
 import ../playing {
-  accuse, caption, cat_tile, choose_step, open_night, press_tile, saved_game, sketched,
+  accuse, caption, cat_tile, choose_step, circled_steps, open_night, press_tile, saved_game,
+  sketched, thump,
 }
 import ../rules/floor { tile }
 
@@ -80,6 +81,22 @@ test "a Turn that the piano stops still turns the pencil, and a second one turns
   expect caption(tab).starts_with("Your piano is in the way.") == (turns == 1)
   press_tile(tab, 0, 0)
   expect sketched(tab) == ["piano rows 2-3 columns 4-5", drawn]
+}
+
+test "a pencil that's picked up lies as its piece is drawn, and across if it isn't" {
+  tab = open_night(4)
+  for control in ["Pencil in the sofa", "Turn", "Done", "Pencil in the sofa"] { tab.click(control) }
+
+  press_tile(tab, 0, 0)
+  expect sketched(tab) == ["sofa rows 1-1 columns 1-3"]
+  for control in ["Rub out", "Turn"] { tab.click(control) }
+
+  press_tile(tab, 8, 5)
+  expect sketched(tab) == ["sofa rows 4-6 columns 9-9 turned"]
+  for control in ["Done", "Pencil in the sofa"] { tab.click(control) }
+
+  press_tile(tab, 0, 0)
+  expect sketched(tab) == ["sofa rows 1-3 columns 1-1 turned"]
 }
 
 fn expect_turn_to_answer(tab: BrowserTab) {
@@ -178,6 +195,38 @@ test "Escape puts the broom down after you've crossed somebody off" {
 }
 
 fn holds(tab: BrowserTab, tool: Str) -> Bool { tab.attribute(tool, "aria-pressed") == "true" }
+
+test "“Show me” puts the broom down without spending it" {
+  tab = open_night(3)
+  tab.click("Broom")
+  accuse(tab, ["Judge Oakum"])
+  tab.click("Show me")
+  expect not holds(tab, "Broom") and saved_game(tab).notes(3).can_thump()
+  expect circled_steps(tab) == "1"
+  expect caption(tab) == "The pupil’s own soles are studded. That clears Judge Oakum."
+}
+
+test "“Back to bed” costs no apology, and leaves the pencil in your hand" {
+  tab = open_night(3)
+  tab.click("Pencil in the piano")
+  press_tile(tab, 4, 0)
+  expect sketched(tab) == ["piano rows 1-2 columns 5-6"]
+  accuse(tab, ["Dr. Pym"])
+  tab.click("Back to bed")
+  expect saved_game(tab).notes(3).wronged.is_empty() and holds(tab, "Pencil in the piano")
+  press_tile(tab, 2, 4)
+  expect sketched(tab) == ["piano rows 5-6 columns 3-4"]
+}
+
+test "“Before” stays chosen while you're on the stairs, but not through a reload" {
+  tab = open_night(3)
+  thump(tab, 0, 0)
+  for control in ["Before", "The stairs", "The ceiling"] { tab.click(control) }
+
+  expect tab.attribute("Before", "aria-pressed") == "true" and cat_tile(tab) == tile(4, 1)
+  tab.reload()
+  expect tab.attribute("After the thump", "aria-pressed") == "true" and cat_tile(tab) == tile(8, 3)
+}
 
 const tools: List<Text> = ["Broom", "Pencil in the sofa"]
 

@@ -1,5 +1,6 @@
 import test_tabs { BrowserTab, css, wait }
-import ../playing { caption, choose_step, open_night, slips_drawn }
+import ../playing { caption, choose_step, circled_steps, open_night, press_tile, slips_drawn }
+import ../words/story
 
 with test_tabs
 
@@ -56,6 +57,16 @@ test "a footprint is described when it's chosen, by pointer or by keys" {
   expect caption(tab)
     == "Step 13: a swerve to the right, just after a left turn, with the wall on the right."
   expect tab.attribute(css(".ring"), "transform") == "translate(250 50)"
+}
+
+test "choosing a print ends the replay, and choosing a tile without one takes the ring away" {
+  tab = open_night(2)
+  tab.click("Replay")
+  wait(1s)
+  choose_step(tab, "11")
+  expect tab.is_visible("Replay") and inks(tab) == (15, 15) and circled_steps(tab) == "11"
+  press_tile(tab, 0, 5)
+  expect circled_steps(tab) == "" and caption(tab) == story.chapter(2).advice
 }
 
 test "Friday's prints have the borrowed tread, and the admiral's own double taps" {

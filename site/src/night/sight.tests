@@ -1,6 +1,6 @@
 // Whatever points at footprints is in sight together with them.
 import random
-import test_tabs { BrowserTab, css, wait }
+import test_tabs { BrowserTab, css, open_tab, wait }
 import ../playing {
   Device, accuse, ask, caption, choose_step, circled_steps, circled_tiles, expect_in_sight,
   expect_within, leave_just, nudge, open_night, open_studied, phone, point_at, sketched, thump,
@@ -58,6 +58,31 @@ test "a ceiling that shrank for a line stays put for a closer look, and grows ba
   expect tab.bounding_box(css(".ceiling")) == shrunk and shrunk.width < full.width
   if each(true, false) { tab.click("Broom") } else { tab.press("escape") }
   expect tab.bounding_box(css(".ceiling")).width == full.width
+}
+
+test "Escape in a rebuff does what “Show me” does, and that outlasts a visit to the stairs" {
+  set_time_limit(120s)
+  tab = open_night(1, device: phone(844, 390))
+  full = tab.bounding_box(css(".ceiling"))
+  accuse(tab, ["Mr. Sallow"])
+  tab.press("escape")
+  shrunk = tab.bounding_box(css(".ceiling"))
+  line = "Mr. Sallow always veers toward the cat. At step 11, the pupil didn’t."
+  expect shrunk.width < full.width and circled_steps(tab) == "11" and caption(tab) == line
+  for control in ["The stairs", "The ceiling"] { tab.click(control) }
+
+  expect tab.bounding_box(css(".ceiling")).width == shrunk.width
+  expect circled_steps(tab) == "11" and caption(tab) == line
+}
+
+test "a ceiling that shrank for a line stays put when another tab's thump takes the line away" {
+  set_time_limit(120s)
+  tab = open_night(1, device: phone(844, 390))
+  accuse(tab, ["Mr. Sallow"])
+  tab.click("Show me")
+  shrunk = tab.bounding_box(css(".ceiling"))
+  thump(open_tab("/"), 0, 0)
+  expect circled_steps(tab) == "" and tab.bounding_box(css(".ceiling")).width == shrunk.width
 }
 
 fn expect_hint_buttons_to_fit(tab: BrowserTab, device: Device) {

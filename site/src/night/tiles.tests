@@ -18,6 +18,21 @@ fn drawn_on(tab: BrowserTab, selector: Str) -> Tile? {
   floor.tiles().first_where(it => placing.starts_with(grid.at(it))) else panic("it's on no tile")
 }
 
+test "the arrows stop at the walls, and the Tab key comes back to the tile that it left" {
+  tab = open_night(1)
+  tab.focus(button(tile(0, 0)))
+  for key in ["left", "up"] { tab.press(key) }
+
+  expect tab.is_focused(button(tile(0, 0)))
+  for _ in 0..10 { tab.press("right") }
+
+  expect tab.is_focused(button(tile(8, 0)))
+  tab.press("tab")
+  expect tab.is_focused("Replay")
+  tab.press("shift+tab")
+  expect tab.is_focused(button(tile(8, 0)))
+}
+
 test "Enter sends the cat to the lit paw, whether or not the pointer has left the ceiling" {
   tab = open_night(3)
   tab.click("Broom")

@@ -1,6 +1,8 @@
 import json
 import test_tabs { BrowserTab, css, open_tab, wait }
-import ../playing { accuse, caption, circled_steps, circled_tiles, open_night, thump, turn_page }
+import ../playing {
+  accuse, caption, choose_step, circled_steps, circled_tiles, open_night, thump, turn_page,
+}
 import ../rules/casebook { case_for }
 import ../words/cast
 import ../words/reading { expect_borne_out }
@@ -141,6 +143,16 @@ test "a thump from another tab puts the chosen line away, as one from this tab d
   expect circled_steps(tab) == "" and not caption(tab).contains("Mr. Sallow")
 }
 
+test "a closer look stays when another tab thumps or closes the case" {
+  tab = open_night(1)
+  other = open_tab("/")
+  choose_step(tab, "4")
+  thump(other, 0, 0)
+  expect circled_steps(tab) == "4"
+  accuse(other, ["Judge Oakum"])
+  expect circled_steps(tab) == "4" and caption(tab).starts_with("Step 4:")
+}
+
 test "a rebuff that's still open takes in a thump from another tab" {
   tab = open_night(1)
   other = open_tab("/")
@@ -214,6 +226,26 @@ test "pages that another tab turns into a solution don't keep the other pupil's 
   expect_own_line(tab)
 }
 
+test "when another tab closes the case, a line stays if it's one of the solution's" {
+  tab = open_night(1)
+  accuse(tab, ["Mr. Sallow"])
+  tab.click("Show me")
+  accuse(open_tab("/"), ["Judge Oakum"])
+  expect circled_steps(tab) == "11"
+    and tab.texts(css(".exhibit[aria-pressed=true]")) == [caption(tab)]
+}
+
+test "a rebuff that outlasts the case is still shown, until you next come to the solution" {
+  tab = open_night(1)
+  accuse(tab, ["Dr. Pym"])
+  accuse(open_tab("/"), ["Judge Oakum"])
+  tab.click("Show me")
+  expect caption(tab) == "The pupil’s own soles are ribbed. That clears Dr. Pym."
+  for control in ["The stairs", "The ceiling"] { tab.click(control) }
+
+  expect circled_steps(tab) == "1 2 3 4 8 13" and caption(tab).starts_with("Judge Oakum drags")
+}
+
 test "before the case is closed, turning the pages leaves the ceiling alone" {
   tab = open_night(4)
   accuse(tab, ["Judge Oakum", "Mrs. Hush"])
@@ -236,7 +268,7 @@ test "when another tab starts the week again, nothing of Monday's solution is le
   for night in 2..=7 { _ = saved.swap_page(night, saved.notes(1)) }
 
   tab.store(:local, "progress", json.encode(saved))
-  tab.click(css("li:nth-child({each(1..=4)}) > .exhibit"))
+  tab.click(each(css("li:nth-child({each(1..=4)}) > .exhibit"), css("#tile-2-4")))
   other = open_tab("/")
   for control in ["The show", "Start the week again", "Erase"] { other.click(control) }
 
