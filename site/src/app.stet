@@ -10,7 +10,7 @@ import ./finale/landing { Landing }
 import ./help { Help }
 import ./night/night { Night }
 import ./night/solution
-import ./night/suspects { lineup }
+import ./night/suspects
 import ./night/vigil { vigil }
 import ./sound
 import ./state/game
@@ -59,7 +59,7 @@ view Episode() {
 
   // If you begin by day, the lesson starts when you go to bed.
   live bed = vigil(scene.time == :day)
-  live line = lineup()
+  live lineup = suspects.lineup()
 
   <main>
     <header class="chapter">
@@ -84,7 +84,7 @@ view Episode() {
     <tabs.Panel id="time">
       match scene.time {
         :day => <Day/>
-        :night => <Night bed={@bed} line={@line}/>
+        :night => <Night bed={@bed} lineup={@lineup}/>
       }
     </tabs.Panel>
   </main>

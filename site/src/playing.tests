@@ -22,7 +22,7 @@ pub fn open_night(night: Night, device: Device? = none) -> BrowserTab {
   var saved = Progress(), solved = Progress().notes(1)
   solved.thump(tile(0, 0))
   expect solved.accuse(case_for(1), [:judge]) == :proved
-  for earlier in 1..night { _ = saved.swap_page(earlier, solved) }
+  for earlier in 1..night { _ = saved.swap_notes(earlier, solved) }
 
   saved.go_to(night)
   tab = open_blank_tab()

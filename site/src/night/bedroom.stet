@@ -11,21 +11,25 @@ import ./ceiling { Ceiling }
 import ./prompter { HintButton, HintCard, prompter }
 import ./vigil { vigil }
 
-pub view Bedroom(bed: vigil, hint: prompter) {
+pub view Bedroom(bed: vigil, prompter: prompter) {
   <section
     id="bedroom"
     class="stage"
     aria-label="Your bedroom"
     on.keydown.escape={bed.pick_up(:eyes)}
   >
-    <div class="overhead" class.hinting={hint.nudge is not none} class.arguing={bed.is_presenting}>
-      <Ceiling bed={bed} marks={if hint.marks is none { bed.exhibit } else { hint.marks }}/>
+    <div
+      class="overhead"
+      class.hinting={prompter.nudge is not none}
+      class.presenting={bed.is_presenting}
+    >
+      <Ceiling bed={bed} marks={if prompter.marks is none { bed.exhibit } else { prompter.marks }}/>
       <div class="controls tools">
         <Replay bed={bed}/>
         if not game.notes.is_solved { <Pencils bed={bed}/> }
         <Broom bed={bed}/>
-        if not game.notes.is_solved { <HintButton hint={hint}/> }
-        <HintCard hint={hint}/>
+        if not game.notes.is_solved { <HintButton prompter={prompter}/> }
+        <HintCard prompter={prompter}/>
       </div>
       <div class="controls thought">
         <Sleeper/>

@@ -6,7 +6,7 @@ import ../sound
 import ../state/game
 import ../words/exhibits
 import ./bedroom { Bedroom }
-import ./prompter { prompter }
+import ./prompter
 import ./rebuff
 import ./solution { Solution }
 import ./suspects { Suspects, lineup }
@@ -16,25 +16,25 @@ type Setback =
   | refuted(part: Int, suspect: Resident, objection: Objection)
   | unproved(accused: List<Resident>)
 
-pub view Night(bed: vigil, line: lineup) {
+pub view Night(bed: vigil, lineup: lineup) {
   var setback: Setback? = none
 
   // A hint lasts only as long as this view, so it goes when you leave the ceiling.
-  live hint = prompter(bed, line.part)
+  live prompter = prompter.prompter(bed, lineup.part)
 
   fn hear(verdict: Verdict) {
-    @hint.dismiss()
+    @prompter.dismiss()
     match verdict {
       :proved => {
         sound.fanfare()
-        line.open_at(0)
-        bed.present(exhibits.solution(game.seen, 0, line.accused[0])[0])
+        lineup.open_at(0)
+        bed.present(exhibits.solution(game.seen, 0, lineup.accused[0])[0])
         Window.focus("solution")
       }
-      :unproved => @setback = :unproved(line.accused)
+      :unproved => @setback = :unproved(lineup.accused)
       :refuted(finding) => {
         objection = finding.objection else panic("a refusal has a reason")
-        line.open_at(finding.part)
+        lineup.open_at(finding.part)
         @setback = :refuted(finding.part, finding.suspect, objection)
       }
     }
@@ -49,11 +49,11 @@ pub view Night(bed: vigil, line: lineup) {
   }
 
   <div class="spread">
-    <Bedroom bed={bed} hint={@hint}/>
+    <Bedroom bed={bed} prompter={@prompter}/>
     if game.notes.is_solved {
-      <Solution bed={bed} line={line}/>
+      <Solution bed={bed} lineup={lineup}/>
     } else {
-      <Suspects line={line} on.verdict={hear(value)}/>
+      <Suspects lineup={lineup} on.verdict={hear(value)}/>
     }
   </div>
   match @setback {

@@ -41,7 +41,7 @@ pub helper prompter(bed: vigil, part: Int) {
     }
   }
 
-  pub fn pencil_in() {
+  pub fn pencil_in_all() {
     game.pencil_in_all()
     bed.pick_up(:eyes)
     if edit @showing is some(shown) { shown.drawings += 1 }
@@ -64,31 +64,33 @@ pub helper prompter(bed: vigil, part: Int) {
   }
 }
 
-pub view HintButton(hint: prompter) {
-  <button id="ask" on.click={hint.advance()}><Icon name={icons.lightbulb}/>"Hint"</button>
+pub view HintButton(prompter: prompter) {
+  <button id="ask" on.click={prompter.advance()}><Icon name={icons.lightbulb}/>"Hint"</button>
 }
 
 // The status is there even while it's empty, or a screen reader could miss the first step.
-pub view HintCard(hint: prompter) {
-  <div id="hint" class={if hint.nudge is none { "sr-only" } else { "open" }}>
+pub view HintCard(prompter: prompter) {
+  <div id="hint" class={if prompter.nudge is none { "sr-only" } else { "open" }}>
     <p role="status">
-      if hint.nudge is some(nudge) {
-        <strong class="topic">"{hint.title} "</strong>
+      if prompter.nudge is some(nudge) {
+        <strong class="topic">"{prompter.title} "</strong>
         <span class="nudge">{nudge.text}</span>
-        if hint.marks is some(line) and not line.bare.is_empty() {
+        if prompter.marks is some(line) and not line.bare.is_empty() {
           <small>" (Bare tiles are shaded.)"</small>
         }
       }
     </p>
-    if hint.nudge is some(nudge) {
+    if prompter.nudge is some(nudge) {
       <div class="buttons">
-        if hint.can_pencil {
-          <button class="small pencil" on.click={hint.pencil_in()}>"Pencil it in for me"</button>
+        if prompter.can_pencil {
+          <button class="small pencil" on.click={prompter.pencil_in_all()}>
+            "Pencil it in for me"
+          </button>
         }
         if nudge.button is some(label) {
-          <button class="small" on.click={hint.follow()}>{label}</button>
+          <button class="small" on.click={prompter.follow()}>{label}</button>
         }
-        <button class="icon small" aria-label="Dismiss the hint" on.click={hint.close()}>
+        <button class="icon small" aria-label="Dismiss the hint" on.click={prompter.close()}>
           <Icon name={icons.x}/>
         </button>
       </div>
@@ -97,8 +99,8 @@ pub view HintCard(hint: prompter) {
 
   // The key makes each drawing a new sentence, so that it's announced again.
   <p id="drawn" class="sr-only" role="status">
-    if hint.drawings > 0 {
-      <span key={hint.drawings}>"The furniture has been drawn."</span>
+    if prompter.drawings > 0 {
+      <span key={prompter.drawings}>"The furniture has been drawn."</span>
     }
   </p>
 }

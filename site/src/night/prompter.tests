@@ -301,7 +301,7 @@ test "Tuesday's hint pencils in the piano, stays at its step, and saves nothing 
   leave_just(tab, ["Mrs. Hush", "Mr. Tally"])
   expect ask(tab) == about_mrs_hush and announced(tab) == [""]
   var wanted = saved_game(tab)
-  wanted.page_for(2).sketch = Sketch.of([place(:piano, tile(4, 1))])
+  wanted.notes_for(2).sketch = Sketch.of([place(:piano, tile(4, 1))])
 
   tab.click(pencil_it_in)
   expect sketched(tab) == ["piano rows 2-3 columns 5-6"] and ticks(tab) == "7 8 10 11"

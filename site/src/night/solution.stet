@@ -11,9 +11,9 @@ import ../words/exhibits
 import ./suspects { Parts, lineup }
 import ./vigil { vigil }
 
-pub view Solution(bed: vigil, line: lineup) {
-  live pupil = game.case.lesson.parts[line.part].pupil
-  live argument = exhibits.solution(game.seen, line.part, @pupil)
+pub view Solution(bed: vigil, lineup: lineup) {
+  live pupil = game.case.lesson.parts[lineup.part].pupil
+  live argument = exhibits.solution(game.seen, lineup.part, @pupil)
 
   fn choose_own_line() { bed.choose(@argument[0]) }
 
@@ -23,7 +23,7 @@ pub view Solution(bed: vigil, line: lineup) {
   }
 
   <aside id="solution" class="notebook" aria-label="The solution" tabindex="-1">
-    <Parts line={line} title="Case closed" on.turn={choose_own_line()}>
+    <Parts lineup={lineup} title="Case closed" on.turn={choose_own_line()}>
       <div class="confession" key={@pupil}>
         <div class="pupil"><Figure resident={@pupil} mood={:beaming}/></div>
         <blockquote class="speech">
@@ -32,7 +32,7 @@ pub view Solution(bed: vigil, line: lineup) {
         <strong class="stamp">"Caught"</strong>
         if game.notes.has_star() { <Star class="earned"/> }
       </div>
-      <p class="hint">"Choose a line of the proof to circle its footprints."</p>
+      <p class="instruction">"Choose a line of the proof to circle its footprints."</p>
       <ol class="entries">
         for index, exhibit in @argument key index {
           <li>

@@ -45,21 +45,21 @@ pub helper lineup() {
   }
 }
 
-pub view Suspects(line: lineup, on.verdict: Verdict) {
+pub view Suspects(lineup: lineup, on.verdict: Verdict) {
   <aside class="notebook" aria-label="Notebook">
-    <Parts line={line} title="Who was it?">
+    <Parts lineup={lineup} title="Who was it?">
       <ul class="entries">
-        for resident in Resident.all { <Suspect line={line} resident={resident}/> }
+        for resident in Resident.all { <Suspect lineup={lineup} resident={resident}/> }
       </ul>
     </Parts>
     <footer>
-      if line.is_complete {
-        <button class="primary" on.click={on.verdict(game.accuse(line.accused))}>
-          "Accuse {listed(line.accused.map(it => "{cast.name(it)}"))}"
+      if lineup.is_complete {
+        <button class="primary" on.click={on.verdict(game.accuse(lineup.accused))}>
+          "Accuse {listed(lineup.accused.map(it => "{cast.name(it)}"))}"
         </button>
-      } else if line.picks[line.part] is not none {
-        <button on.click={line.open_at(1 - line.part)}>
-          "Now name pupil {part_letter(1 - line.part)}"
+      } else if lineup.picks[lineup.part] is not none {
+        <button on.click={lineup.open_at(1 - lineup.part)}>
+          "Now name pupil {part_letter(1 - lineup.part)}"
         </button>
       } else {
         <button disabled>"Point at a suspect"</button>
@@ -69,10 +69,10 @@ pub view Suspects(line: lineup, on.verdict: Verdict) {
 }
 
 // The notebook's heading. A duet has a tab for each pupil, and `children` is that pupil's page.
-pub view Parts(line: lineup, title: Str, children: view(), on.turn) {
+pub view Parts(lineup: lineup, title: Str, children: view(), on.turn) {
   fn turn_to(part: Int) {
-    if part == line.part { return }
-    line.open_at(part)
+    if part == lineup.part { return }
+    lineup.open_at(part)
     on.turn()
   }
 
@@ -83,7 +83,7 @@ pub view Parts(line: lineup, title: Str, children: view(), on.turn) {
         class="parts"
         aria-label="Pupils"
         items={[0, 1]}
-        selected={line.part}
+        selected={lineup.part}
         on.select={turn_to(value)}
       >
         view label(part) {
@@ -109,9 +109,9 @@ view Footwear(part: Int) {
   </span>
 }
 
-view Suspect(line: lineup, resident: Resident) {
-  live is_picked = line.picks[line.part] == resident
-  live strike = Strike { part: line.part, resident }
+view Suspect(lineup: lineup, resident: Resident) {
+  live is_picked = lineup.picks[lineup.part] == resident
+  live strike = Strike { part: lineup.part, resident }
   live is_struck = game.notes.strikes.has(@strike)
 
   <Entry resident={resident} is_chosen={@is_picked} is_struck={@is_struck}>
@@ -129,7 +129,7 @@ view Suspect(line: lineup, resident: Resident) {
       aria-label="Point at {cast.name(resident)}"
       aria-pressed={@is_picked}
       disabled={@is_struck}
-      on.click={line.pick(resident)}
+      on.click={lineup.pick(resident)}
     >
       "Point"
     </button>

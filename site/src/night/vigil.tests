@@ -265,7 +265,7 @@ test "when another tab starts the week again, nothing of Monday's solution is le
 
   // The other nights get Monday's notes, so that the show can open.
   var saved = playing.saved_game(tab)
-  for night in 2..=7 { _ = saved.swap_page(night, saved.notes(1)) }
+  for night in 2..=7 { _ = saved.swap_notes(night, saved.notes(1)) }
 
   tab.store(:local, "progress", json.encode(saved))
   tab.click(each(css("li:nth-child({each(1..=4)}) > .exhibit"), css("#tile-2-4")))

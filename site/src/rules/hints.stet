@@ -133,7 +133,7 @@ pub fn ask(edit progress: Progress, night: Night, case: Case, part: Int) -> Hint
 
   notes = progress.notes(night)
   hint = choose(case.evidence(notes.broom), notes.strikes, progress.sightings, part)
-  if hint.topic(part) is some(topic) { progress.page_for(night).count_hint(topic) }
+  if hint.topic(part) is some(topic) { progress.notes_for(night).count_hint(topic) }
   hint
 }
 
@@ -172,7 +172,7 @@ pub fn follow(edit notes: Notes, part: Int, hint: Hint) {
 }
 
 // Draws the furniture in place of tonight's sketch. Like any hint, it goes by the evidence alone.
-pub fn pencil_in(edit progress: Progress, night: Night, case: Case) {
+pub fn pencil_in_all(edit progress: Progress, night: Night, case: Case) {
   // What's drawn doesn't depend on the old sketch, so a second press draws the same.
   spec before = (old progress).notes(night)
   claim progress.notes(night).sketch.pieces == fitting_layout(case.evidence(before.broom))
@@ -186,5 +186,5 @@ pub fn pencil_in(edit progress: Progress, night: Night, case: Case) {
 
   seen = case.evidence(progress.notes(night).broom)
   layout = fitting_layout(seen) else panic("the real furniture fits the prints")
-  progress.page_for(night).sketch = Sketch.of(layout)
+  progress.notes_for(night).sketch = Sketch.of(layout)
 }

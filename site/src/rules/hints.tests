@@ -53,15 +53,15 @@ test "each page's shoes count once, and so does each neighbor on each page, what
   var progress = Progress()
   case = case_for(4)
   for part in [0, 1, 0, 1] {
-    progress.page_for(4).strikes = []
+    progress.notes_for(4).strikes = []
     expect ask(edit progress, 4, case, part) is :shoes(_)
-    progress.page_for(4).strikes = all_but([:undertaker, :auditor], part: part)
+    progress.notes_for(4).strikes = all_but([:undertaker, :auditor], part: part)
     expect ask(edit progress, 4, case, part) is :shoes(_) | :put_back(:librarian)
   }
 
   expect progress.notes(4).hinted == [Topic.shoes(0), :shoes(1), :neighbor(1, :librarian)]
 
-  progress.page_for(4).strikes = all_but([:undertaker, :judge])
+  progress.notes_for(4).strikes = all_but([:undertaker, :judge])
   expect ask(edit progress, 4, case, 0) == :study(:judge) and progress.notes(4).hinted.size == 4
   for sighting in every_habit() { progress.note(sighting) }
 
@@ -72,7 +72,7 @@ test "each page's shoes count once, and so does each neighbor on each page, what
 
 test "a neighbor who's hinted at on both pages counts twice" {
   var progress = Progress()
-  progress.page_for(6).strikes = all_but([:headmistress, :judge]) + all_but([], part: 1)
+  progress.notes_for(6).strikes = all_but([:headmistress, :judge]) + all_but([], part: 1)
   expect ask(edit progress, 6, case_for(6), 0) == :study(:judge)
   expect ask(edit progress, 6, case_for(6), 1) == :put_back(:judge)
   expect progress.notes(6).hinted.size == 2
@@ -85,14 +85,14 @@ test "turning the page, the broom and the accusation are free" {
     (1, [Resident.judge].list(), Hint.accuse),
   )
   var progress = Progress()
-  progress.page_for(night).strikes = all_but(left)
+  progress.notes_for(night).strikes = all_but(left)
   before = progress
   expect ask(edit progress, night, case_for(night), 0) == hint and progress == before
 }
 
 test "a hint that's asked for just after the case is closed doesn't count" {
   var progress = Progress()
-  expect progress.page_for(1).accuse(case_for(1), [:judge]) == :proved
+  expect progress.notes_for(1).accuse(case_for(1), [:judge]) == :proved
   expect ask(edit progress, 1, case_for(1), 0) is :shoes(_) and progress.notes(1).hinted.is_empty()
 }
 
@@ -189,8 +189,8 @@ test "they do so from any notebook, wherever the broom lands" (night: Weeknight,
 
 fn penciled(case: Case, broom: Tile? = none) -> List<Placed> {
   var progress = Progress()
-  if broom is some(spot) { progress.page_for(1).thump(spot) }
-  pencil_in(edit progress, 1, case)
+  if broom is some(spot) { progress.notes_for(1).thump(spot) }
+  pencil_in_all(edit progress, 1, case)
   progress.notes(1).sketch.pieces
 }
 
@@ -234,14 +234,14 @@ test "two rooms that print the same ceiling get the same sketch" {
 test "penciling replaces tonight's sketch, and nothing else" {
   var progress = Progress()
   for night in [2, 4] {
-    expect progress.page_for(night).sketch.draw(place(:piano, tile(5, 4))) is none
+    expect progress.notes_for(night).sketch.draw(place(:piano, tile(5, 4))) is none
     expect ask(edit progress, night, case_for(night), 0) is :shoes(_)
   }
 
   var wanted = copy progress
-  wanted.page_for(4).sketch = Sketch.of([place(:piano, tile(7, 0)), place(:sofa, tile(5, 4))])
+  wanted.notes_for(4).sketch = Sketch.of([place(:piano, tile(7, 0)), place(:sofa, tile(5, 4))])
   for _ in 0..2 {
-    pencil_in(edit progress, 4, case_for(4))
+    pencil_in_all(edit progress, 4, case_for(4))
     expect progress == wanted
   }
 }

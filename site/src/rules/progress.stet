@@ -131,13 +131,13 @@ pub fn Progress.new() -> Progress { Progress {} }
 
 pub fn Progress.notes(self, night: Night) -> Notes { @nights.get(night) else Notes {} }
 
-pub fn Progress.page_for(edit self, night: Night) -> edit Notes {
+pub fn Progress.notes_for(edit self, night: Night) -> edit Notes {
   @nights.get_or_insert(night, Notes {})
 }
 
-// `page_for` returns a place, so it can't have claims of its own. They're here instead, since all
+// `notes_for` returns a place, so it can't have claims of its own. They're here instead, since all
 // that a caller can do with the place is to read what's there and leave something else.
-pub fn Progress.swap_page(edit self, night: Night, take written: Notes) -> Notes {
+pub fn Progress.swap_notes(edit self, night: Night, take written: Notes) -> Notes {
   // What you do on one night goes into that night's notes, and changes no other night's.
   claim result == (old self).notes(night) and @notes(night) == written
   claim every other: Night {
@@ -146,7 +146,7 @@ pub fn Progress.swap_page(edit self, night: Night, take written: Notes) -> Notes
 
   claim identical(self, Progress { ..old self, nights: @nights })
 
-  replace(edit @page_for(night), written)
+  replace(edit @notes_for(night), written)
 }
 
 pub fn Progress.note(edit self, sighting: Sighting) {

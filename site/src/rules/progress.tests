@@ -7,8 +7,8 @@ test "a night opens only when those before it are solved, and Sunday names every
     progress.go_to(night + 1)
     expect progress.night == night and not progress.has_named_everyone()
     case = case_for(night)
-    progress.page_for(night).thump(tile(4, 3))
-    expect progress.page_for(night).accuse(case, case.lesson.pupils()) == :proved
+    progress.notes_for(night).thump(tile(4, 3))
+    expect progress.notes_for(night).accuse(case, case.lesson.pupils()) == :proved
     progress.go_to(night + 1)
   }
 
@@ -19,7 +19,7 @@ test "a night opens only when those before it are solved, and Sunday names every
 test "a false accusation costs one apology, and an unproved one costs none" {
   var progress = Progress()
   for accused in [Resident.bishop, :bishop, :judge, :admiral, :dentist] {
-    _ = progress.page_for(3).accuse(case_for(3), [accused])
+    _ = progress.notes_for(3).accuse(case_for(3), [accused])
   }
 
   expect progress.apologies() == Apologies { week: 2, encores: 0 }
@@ -31,10 +31,10 @@ test "the encores' apologies are added up apart from Sunday's, solved or not" {
   for night in 7..=9 {
     case = case_for(night)
     wrong = case.lesson.pupils().map(it => Resident.all[(Int(it) + 1) % 8])
-    progress.page_for(night).thump(tile(0, 0))
-    _ = progress.page_for(night).accuse(case, wrong)
+    progress.notes_for(night).thump(tile(0, 0))
+    _ = progress.notes_for(night).accuse(case, wrong)
     if night < 9 {
-      expect progress.page_for(night).accuse(case, case.lesson.pupils()) == :proved
+      expect progress.notes_for(night).accuse(case, case.lesson.pupils()) == :proved
     }
   }
 
@@ -43,15 +43,15 @@ test "the encores' apologies are added up apart from Sunday's, solved or not" {
 
 test "the encores' hints are added up apart from Sunday's" {
   var progress = Progress()
-  for night in [1, 7, 8, 9, 60] { progress.page_for(night).count_hint(:shoes(0)) }
+  for night in [1, 7, 8, 9, 60] { progress.notes_for(night).count_hint(:shoes(0)) }
 
-  progress.page_for(8).count_hint(:neighbor(0, :judge))
+  progress.notes_for(8).count_hint(:neighbor(0, :judge))
   expect progress.hints_taken() == HintsTaken { week: 2, encores: 4 }
 }
 
 test "each night has its own single thump" {
   var progress = Progress()
-  progress.page_for(1).thump(tile(0, 0))
-  progress.page_for(1).thump(tile(5, 5))
+  progress.notes_for(1).thump(tile(0, 0))
+  progress.notes_for(1).thump(tile(5, 5))
   expect progress.notes(1).broom == tile(0, 0) and progress.notes(2).can_thump()
 }

@@ -38,22 +38,22 @@ pub fn note(sighting: Sighting) { @saved.change(it => it.note(sighting)) }
 // Returns the piece that's in the way, if there is one.
 pub fn pencil_in(placed: Placed) -> Piece? {
   tonight = @night
-  @saved.change(it => it.page_for(tonight).sketch.draw(placed))
+  @saved.change(it => it.notes_for(tonight).sketch.draw(placed))
 }
 
 pub fn rub_out(piece: Piece) {
   tonight = @night
-  @saved.change(it => it.page_for(tonight).sketch.rub_out(piece))
+  @saved.change(it => it.notes_for(tonight).sketch.rub_out(piece))
 }
 
 pub fn thump(spot: Tile) {
   tonight = @night
-  @saved.change(it => it.page_for(tonight).thump(spot))
+  @saved.change(it => it.notes_for(tonight).thump(spot))
 }
 
 pub fn toggle(strike: Strike) {
   tonight = @night
-  @saved.change(it => it.page_for(tonight).toggle(strike))
+  @saved.change(it => it.notes_for(tonight).toggle(strike))
 }
 
 pub fn ask_for_hint(part: Int) -> Hint {
@@ -63,17 +63,17 @@ pub fn ask_for_hint(part: Int) -> Hint {
 
 pub fn follow_hint(part: Int, hint: Hint) {
   tonight = @night
-  @saved.change(it => hints.follow(edit it.page_for(tonight), part, hint))
+  @saved.change(it => hints.follow(edit it.notes_for(tonight), part, hint))
 }
 
 pub fn pencil_in_all() {
   (tonight, mystery) = (@night, @case)
-  @saved.change(it => hints.pencil_in(edit it, tonight, mystery))
+  @saved.change(it => hints.pencil_in_all(edit it, tonight, mystery))
 }
 
 pub fn accuse(accused: [Resident]) -> Verdict {
   (tonight, mystery) = (@night, @case)
-  @saved.change(it => it.page_for(tonight).accuse(mystery, accused))
+  @saved.change(it => it.notes_for(tonight).accuse(mystery, accused))
 }
 
 pub fn start_over() { @saved.set(Progress()) }
