@@ -23,7 +23,7 @@ pub view Bedroom(bed: vigil, prompter: prompter) {
       class.hinting={prompter.nudge is not none}
       class.presenting={bed.is_presenting}
     >
-      <Ceiling bed={bed} marks={if prompter.marks is none { bed.exhibit } else { prompter.marks }}/>
+      <Ceiling bed={bed} line={if prompter.line is none { bed.line } else { prompter.line }}/>
       <div class="controls tools">
         <Replay bed={bed}/>
         if not game.notes.is_solved { <Pencils bed={bed}/> }
@@ -111,9 +111,9 @@ view Thought(bed: vigil) {
     "Where is the {piece.name}? It covers {piece.length} tiles by {piece.depth}. Swerves that it explains get a tick, and prints that deny it get a cross."
   } else if bed.tool == :broom {
     "You get one thump, so choose a tile. The cat will bolt to the paw mark that’s farthest from it, and the dance will begin again."
-  } else if bed.exhibit is some(exhibit) {
-    {exhibit.text}
-    if not exhibit.bare.is_empty() { " (Bare tiles are shaded.)" }
+  } else if bed.line is some(line) {
+    {line.text}
+    if not line.bare.is_empty() { " (Bare tiles are shaded.)" }
   } else if bed.examined_clue is some(clue) {
     "Step {step_label(game.seen, clue)}: {describe(clue.print)}.{sketch_remark(clue.print)}"
   } else if game.notes.is_solved {

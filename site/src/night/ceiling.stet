@@ -6,22 +6,22 @@ import ../art/pencil
 import ../rules/evidence { Clue }
 import ../rules/floor { Tile }
 import ../state/game
-import ../words/exhibits { Exhibit }
+import ../words/lines { Line }
 import ../words/prints { step_label }
 import ./tiles { Tiles }
 import ./vigil { vigil }
 
-// `marks` are the line or the hint whose rings are drawn.
-pub view Ceiling(bed: vigil, marks: Exhibit?) {
+// `line` is the one whose rings are drawn, which may be a hint's.
+pub view Ceiling(bed: vigil, line: Line?) {
   <div id="ceiling" class="ceiling sheet" class.shaken={bed.is_shaking}>
     <svg viewBox={grid.view_box} aria-hidden="true">
-      <Plaster shaded={marks?.bare else []}/>
+      <Plaster shaded={line?.bare else []}/>
       <Furniture bed={bed}/>
       for spot in game.case.lesson.room.creaks key spot { <ink.Creak spot={spot}/> }
       if bed.thump is some(spot) { <ink.Thump spot={spot}/> }
       <Dance bed={bed}/>
       <ink.Cat spot={bed.cat}/>
-      <Annotations bed={bed} marks={marks}/>
+      <Annotations bed={bed} line={line}/>
       if bed.tool == :broom { <Aiming aim={bed.aim}/> }
     </svg>
     <Tiles bed={bed}/>
@@ -38,23 +38,21 @@ view Furniture(bed: vigil) {
   }
 }
 
-view Annotations(bed: vigil, marks: Exhibit?) {
+view Annotations(bed: vigil, line: Line?) {
   // A ring follows the dance that's showing, and waits for its print.
-  live circled = bed.repeated.filter(clue => marks is some(shown) and shown.cited.has(clue))
+  live circled = bed.repeated.filter(clue => line?.cited.has(clue) else false)
 
   for clue in bed.clues key clue.print.step.tile {
     bearing = game.sketch.bearing_on(clue.print) else continue
     <pencil.Check spot={clue.print.step.tile} is_good={bearing is :explains(_)}/>
   }
   if bed.examined_clue is some(clue) {
-    <g class.glance={marks is not none}>
+    <g class.glance={line is not none}>
       <pencil.Ring key={clue.print.step.tile} spot={clue.print.step.tile}/>
     </g>
   }
   for clue in @circled key clue.print.step.tile { <pencil.Ring spot={clue.print.step.tile}/> }
-  if marks is some(exhibit) {
-    for spot in exhibit.gaps key spot { <pencil.Gap spot={spot}/> }
-  }
+  for spot in line?.gaps else [] key spot { <pencil.Gap spot={spot}/> }
 }
 
 view Plaster(shaded: List<Tile>) {

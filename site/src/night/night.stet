@@ -4,7 +4,7 @@ import ../rules/deduction { Objection }
 import ../rules/habits { Resident }
 import ../sound
 import ../state/game
-import ../words/exhibits
+import ../words/lines
 import ./bedroom { Bedroom }
 import ./prompter
 import ./rebuff
@@ -28,7 +28,7 @@ pub view Night(bed: vigil, lineup: lineup) {
       :proved => {
         sound.fanfare()
         lineup.open_at(0)
-        bed.present(exhibits.solution(game.seen, 0, lineup.accused[0])[0])
+        bed.present(lines.solution(game.seen, 0, lineup.accused[0])[0])
         Window.focus("solution")
       }
       :unproved => @setback = :unproved(lineup.accused)
@@ -42,7 +42,7 @@ pub view Night(bed: vigil, lineup: lineup) {
 
   fn retreat() {
     if @setback is some(:refuted(part, suspect, objection)) {
-      bed.present(exhibits.against(game.seen, part, suspect, objection))
+      bed.present(lines.against(game.seen, part, suspect, objection))
     }
 
     @setback = none
@@ -59,7 +59,7 @@ pub view Night(bed: vigil, lineup: lineup) {
   match @setback {
     some(:refuted(part, suspect, objection)) => <rebuff.Refuted
       suspect={suspect}
-      exhibit={exhibits.against(game.seen, part, suspect, objection)}
+      line={lines.against(game.seen, part, suspect, objection)}
       on.close={retreat()}
     />
     some(:unproved(accused)) => <rebuff.Unproved

@@ -3,7 +3,7 @@ import icons { Icon }
 import ../rules/hints { Hint }
 import ../state/game
 import ../state/scene
-import ../words/exhibits { Exhibit }
+import ../words/lines { Line }
 import ../words/hinting { Nudge }
 import ../words/prints { part_letter }
 import ./vigil { bring_into_sight, vigil }
@@ -15,7 +15,7 @@ data Showing { hint: Hint, nudges: List<Nudge>, step: Int, drawings: Int = 0 }
 pub helper prompter(bed: vigil, part: Int) {
   var showing: Showing? = none
   pub live nudge: Nudge? = @showing.map(it => it.nudges[it.step])
-  pub live marks: Exhibit? = @nudge?.marks
+  pub live line: Line? = @nudge?.line
   pub live can_pencil = @showing?.hint is some(:think_about(_, :no_room(_)))
   pub live drawings = @showing?.drawings else 0
   pub live title = if game.seen.is_duet() { "Hint for pupil {part_letter(part)}" } else { "Hint" }
@@ -24,10 +24,10 @@ pub helper prompter(bed: vigil, part: Int) {
   pub fn advance() {
     hint = game.ask_for_hint(part)
     nudges = hinting.nudges(hint, game.seen, part)
-    next = if @showing is some(shown) and shown.hint == hint { shown.step + 1 } else { 0 }
+    next = if @showing is some(showing) and showing.hint == hint { showing.step + 1 } else { 0 }
     @showing = Showing { hint, nudges, step: min(next, nudges.size - 1) }
     bed.put_rings_away()
-    if @marks is some(line) { bed.show(line.round()) }
+    if @line is some(line) { bed.show(line.round()) }
     bring_into_sight("hint")
   }
 
@@ -44,7 +44,7 @@ pub helper prompter(bed: vigil, part: Int) {
   pub fn pencil_in_all() {
     game.pencil_in_all()
     bed.pick_up(:eyes)
-    if edit @showing is some(shown) { shown.drawings += 1 }
+    if edit @showing is some(showing) { showing.drawings += 1 }
     bring_into_sight("hint")
   }
 
@@ -75,7 +75,7 @@ pub view HintCard(prompter: prompter) {
       if prompter.nudge is some(nudge) {
         <strong class="topic">"{prompter.title} "</strong>
         <span class="nudge">{nudge.text}</span>
-        if prompter.marks is some(line) and not line.bare.is_empty() {
+        if prompter.line is some(line) and not line.bare.is_empty() {
           <small>" (Bare tiles are shaded.)"</small>
         }
       }

@@ -3,10 +3,10 @@ import widgets/dialog
 import ../art/figures { Figure }
 import ../rules/habits { Resident }
 import ../words/cast
-import ../words/exhibits { Exhibit }
+import ../words/lines { Line }
 import ../words/prints { part_letter }
 
-pub view Refuted(suspect: Resident, exhibit: Exhibit, on.close) {
+pub view Refuted(suspect: Resident, line: Line, on.close) {
   <dialog.Dialog aria-label="A false accusation" on.close={on.close()}>
     <h2>"You owe an apology"</h2>
     <div class="doorstep">
@@ -15,7 +15,7 @@ pub view Refuted(suspect: Resident, exhibit: Exhibit, on.close) {
         <cite>{cast.name(suspect)}</cite><p>{cast.retort(suspect)}</p>
       </blockquote>
     </div>
-    <p class="reason">{exhibit.text}</p>
+    <p class="reason">{line.text}</p>
     <footer><button class="primary" on.click={on.close()}>"Show me"</button></footer>
   </dialog.Dialog>
 }

@@ -30,7 +30,7 @@ test "on a phone that's on its side, a solution's line is shown, but turning the
   tab = open_studied(7, device: device)
   thump(tab, 0, 0)
   accuse(tab, ["Bishop Tuck", "Dr. Pym"])
-  tab.click(css("li:nth-child(2) > .exhibit"))
+  tab.click(css("li:nth-child(2) > .line"))
   expect circled_steps(tab) == "A1 A3 A6" and caption(tab).contains("Judge Oakum")
   expect_in_sight(tab, device, [css(".ceiling"), css(".caption")])
 
@@ -244,11 +244,11 @@ test "in any window, each line of a solution is in sight with the ceiling" {
   is_phone = each(true, false)
   tab = open_ordeal(:sunday, is_phone)
   accuse(tab, ["Bishop Tuck", "Dr. Pym"])
-  lines = tab.texts(css(".exhibit"))
+  lines = tab.texts(css(".line"))
   for device in devices(is_phone, 0) {
     tab.resize(device.width, device.height)
     for index, line in lines {
-      tab.click(css("li:nth-child({index + 1}) > .exhibit"))
+      tab.click(css("li:nth-child({index + 1}) > .line"))
       expect caption(tab).starts_with(line)
       expect_with_ceiling(tab, device, [css(".caption")])
     }

@@ -9,8 +9,8 @@ aside:focus-visible { outline: none; }
 .instruction { margin: 0.3rem 0.75rem; font-size: 0.8rem; font-style: italic; color: var(--pencil); }
 
 li { margin: 0; border-top: 1px solid #c7d8f0; }
-.exhibit { display: flex; gap: 0.6rem; align-items: center; width: 100%; padding: 0.35rem 0.75rem; border-radius: 0; font-size: 0.82rem; line-height: 1.3; text-align: left; cursor: pointer; }
-.exhibit[aria-pressed="false"]:hover { background: #ffe14d50; }
+.line { display: flex; gap: 0.6rem; align-items: center; width: 100%; padding: 0.35rem 0.75rem; border-radius: 0; font-size: 0.82rem; line-height: 1.3; text-align: left; cursor: pointer; }
+.line[aria-pressed="false"]:hover { background: #ffe14d50; }
 .faces { --portrait: 2.3rem; display: flex; flex: 0 0 3.3rem; flex-wrap: wrap; justify-content: center; }
 .crowd { --portrait: 1.6rem; }
 .crowd:has(> :global(:nth-child(5))) { --portrait: 1.1rem; }

@@ -7,19 +7,19 @@ import ../rules/casebook { nights_in_week }
 import ../state/game
 import ../state/scene
 import ../words/cast
-import ../words/exhibits
+import ../words/lines
 import ./suspects { Parts, lineup }
 import ./vigil { vigil }
 
 pub view Solution(bed: vigil, lineup: lineup) {
   live pupil = game.case.lesson.parts[lineup.part].pupil
-  live argument = exhibits.solution(game.seen, lineup.part, @pupil)
+  live argument = lines.solution(game.seen, lineup.part, @pupil)
 
   fn choose_own_line() { bed.choose(@argument[0]) }
 
   // Another tab may close the case while the ceiling shows a line about the other pupil.
   task replace_stray_line {
-    if bed.exhibit is some(shown) and not @argument.has(shown) { choose_own_line() }
+    if bed.line is some(line) and not @argument.has(line) { choose_own_line() }
   }
 
   <aside id="solution" class="notebook" aria-label="The solution" tabindex="-1">
@@ -34,22 +34,18 @@ pub view Solution(bed: vigil, lineup: lineup) {
       </div>
       <p class="instruction">"Choose a line of the proof to circle its footprints."</p>
       <ol class="entries">
-        for index, exhibit in @argument key index {
+        for index, line in @argument key index {
           <li>
-            <button
-              class="plain exhibit"
-              aria-pressed={bed.exhibit == exhibit}
-              on.click={bed.present(exhibit)}
-            >
-              <span class="faces" class.crowd={exhibit.about.size > 1}>
-                for resident in exhibit.about {
+            <button class="plain line" aria-pressed={bed.line == line} on.click={bed.present(line)}>
+              <span class="faces" class.crowd={line.about.size > 1}>
+                for resident in line.about {
                   <Portrait
                     resident={resident}
                     mood={if resident == @pupil { :beaming } else { :prim }}
                   />
                 }
               </span>
-              {exhibit.text}
+              {line.text}
             </button>
           </li>
         }

@@ -10,7 +10,7 @@ with test_tabs
 test "Monday's solution gives the judge's habits, and clears the other seven" {
   tab = open_night(1)
   accuse(tab, ["Judge Oakum"])
-  expect tab.texts(css(".exhibit")) == [
+  expect tab.texts(css(".line")) == [
     "Judge Oakum drags a heel after turning (steps 4, 8 and 13) and veers toward a wall (steps 1, 2 and 3), just as on the stairs.",
     "Mr. Sallow always veers toward the cat. At step 11, the pupil didn’t.",
     "There’s a dragged heel at step 4, and Miss Crake has no such habit.",
@@ -18,7 +18,7 @@ test "Monday's solution gives the judge's habits, and clears the other seven" {
   ]
   expect circled_tiles(tab)
     == [tile(3, 1), tile(7, 2), tile(2, 4), tile(0, 5), tile(1, 5), tile(2, 5)]
-  tab.click(css("li:nth-child(2) > .exhibit"))
+  tab.click(css("li:nth-child(2) > .line"))
   expect circled_tiles(tab) == [tile(6, 1)]
 }
 
@@ -31,7 +31,7 @@ test "the real furniture is hidden until the case is closed, and then replaces t
   expect furniture_drawn(tab, ".solid").has("sofa rows 5-5 columns 6-8")
   expect tab.count(css(".penciled")) == 0 and not tab.is_visible("Broom")
 
-  tab.click(css("li:nth-child(2) > .exhibit"))
+  tab.click(css("li:nth-child(2) > .line"))
   expect playing.caption(tab)
     .starts_with("Only furniture would make Judge Oakum swerve at steps A2 and A5. However")
   expect circled_tiles(tab) == [tile(2, 3), tile(5, 3)] and tab.count(css(".gap")) == 2

@@ -7,7 +7,7 @@ import ../sound
 import ../state/game
 import ../state/playback
 import ../state/scene
-import ../words/exhibits { Exhibit }
+import ../words/lines { Line }
 
 pub type Tool = eyes | pencil(Piece) | broom
 
@@ -46,7 +46,7 @@ pub helper vigil(starts_playing: Bool) {
   // The steps whose pink prints the replay has reached.
   pub live repeated = @clues.filter(clue => clue.number <= @replay.beat - @clues.size)
 
-  pub var exhibit: Exhibit? = none
+  pub var line: Line? = none
 
   // Whether the ceiling is making room for a line's sentence. This outlasts the line if you choose
   // a print, so that the ceiling doesn't move under your finger.
@@ -85,7 +85,7 @@ pub helper vigil(starts_playing: Bool) {
 
   pub fn put_rings_away() {
     @examined = none
-    @exhibit = none
+    @line = none
     @is_presenting = false
   }
 
@@ -125,7 +125,7 @@ pub helper vigil(starts_playing: Bool) {
 
   pub fn press(spot: Tile) {
     @replay.finish()
-    @exhibit = none
+    @line = none
     match @tool {
       :eyes => @examined = spot
       :pencil(piece) => @obstacle = game.pencil_in(place(piece, spot, is_turned: @is_turned))
@@ -139,15 +139,15 @@ pub helper vigil(starts_playing: Bool) {
   }
 
   // Circles the footprints that an argument rests on.
-  pub fn choose(shown: Exhibit) {
+  pub fn choose(line: Line) {
     @held = :eyes
     @examined = none
-    show(shown.round())
-    @exhibit = shown
+    show(line.round())
+    @line = line
   }
 
-  pub fn present(shown: Exhibit) {
-    choose(shown)
+  pub fn present(line: Line) {
+    choose(line)
     @is_presenting = true
     bring_into_sight("caption")
   }
@@ -156,7 +156,7 @@ pub helper vigil(starts_playing: Bool) {
   task put_line_away {
     restart on game.broom
 
-    @exhibit = none
+    @line = none
   }
 
   // Another tab may start the week again while a line of the solution is showing.

@@ -24,12 +24,12 @@ test "Thursday's rings follow the cat from one dance to the other, for each pupi
   thump(tab, 3, 0)
   accuse(tab, ["Mr. Sallow", "Mrs. Hush"])
   expect rings_by_dance(tab) == ("A2 A7 A9", "A3 A7 A9")
-  expect tab.texts(css(".exhibit[aria-pressed=true]")) == [
+  expect tab.texts(css(".line[aria-pressed=true]")) == [
     "Mr. Sallow drags a heel after turning (steps A7 and A9) and veers toward the cat (step A2 before the thump, and step A3 after it), just as on the stairs.",
   ]
 
   turn_page(tab)
-  tab.click(css("li:nth-child(1) > .exhibit"))
+  tab.click(css("li:nth-child(1) > .line"))
   expect caption(tab)
     .contains("tiptoes past the cat (step B4 before the thump, and step B3 after it)")
   expect rings_by_dance(tab) == ("B4 B8", "B3 B8")
@@ -85,13 +85,13 @@ test "whichever line is chosen, the rings drawn in each dance bear it out" {
   accuse(tab, case.lesson.pupils().map(it => "{cast.name(it)}"))
   for part, pupil in case.lesson.pupils() {
     if part == 1 { turn_page(tab) }
-    for index, line in exhibits.solution(seen, part, pupil) {
-      tab.click(css("li:nth-child({index + 1}) > .exhibit"))
+    for index, line in lines.solution(seen, part, pupil) {
+      tab.click(css("li:nth-child({index + 1}) > .line"))
       expect tab.count(css(".ring")) > 0
       var drawn = List<Clue>()
       for round in Round.all {
         tab.click(if round == :before_broom { "Before" } else { "After the thump" })
-        expect tab.texts(css(".exhibit[aria-pressed=true]")) == [line.text]
+        expect tab.texts(css(".line[aria-pressed=true]")) == [line.text]
         spots = circled_tiles(tab)
         prints = seen.clues.filter(it => it.round == round and spots.has(it.print.step.tile))
         expect prints.size == tab.count(css(".ring"))
@@ -183,15 +183,15 @@ test "each of Thursday's pages opens on its own pupil's line" {
   turn_page(tab)
   expect caption(tab).starts_with("Mrs. Hush tiptoes past the cat")
     and circled_steps(tab) == "B4 B8"
-  expect tab.texts(css(".exhibit[aria-pressed=true]")) == [caption(tab)]
+  expect tab.texts(css(".line[aria-pressed=true]")) == [caption(tab)]
   turn_page(tab)
   expect circled_steps(tab) == "A2 A7 A9"
 }
 
 fn expect_own_line(tab: BrowserTab) {
-  own = tab.texts(css(".exhibit"))[0]
+  own = tab.texts(css(".line"))[0]
   expect own.contains(tab.texts(css(".confession cite"))[0])
-  expect caption(tab) == own and tab.texts(css(".exhibit[aria-pressed=true]")) == [own]
+  expect caption(tab) == own and tab.texts(css(".line[aria-pressed=true]")) == [own]
   letter = tab.texts(css(".notebook [aria-selected=true]"))[0].words().list()[1]
   expect circled_steps(tab).split(' ').list().all(step => step.starts_with(letter))
 }
@@ -202,7 +202,7 @@ test "whatever the ceiling shows, turning a solution's pages chooses that pupil'
   tab = open_night(night)
   thump(tab, 0, 0)
   accuse(tab, case_for(night).lesson.pupils().map(it => "{cast.name(it)}"))
-  for control in [css("li:last-child > .exhibit"), css("#tile-1-3"), "Replay", "After the thump"] {
+  for control in [css("li:last-child > .line"), css("#tile-1-3"), "Replay", "After the thump"] {
     // Each page is reached both by pointer and by key.
     for by_key in [false, false, true, true] {
       tab.click(control)
@@ -231,8 +231,7 @@ test "when another tab closes the case, a line stays if it's one of the solution
   accuse(tab, ["Mr. Sallow"])
   tab.click("Show me")
   accuse(open_tab("/"), ["Judge Oakum"])
-  expect circled_steps(tab) == "11"
-    and tab.texts(css(".exhibit[aria-pressed=true]")) == [caption(tab)]
+  expect circled_steps(tab) == "11" and tab.texts(css(".line[aria-pressed=true]")) == [caption(tab)]
 }
 
 test "a rebuff that outlasts the case is still shown, until you next come to the solution" {
@@ -268,7 +267,7 @@ test "when another tab starts the week again, nothing of Monday's solution is le
   for night in 2..=7 { _ = saved.swap_notes(night, saved.notes(1)) }
 
   tab.store(:local, "progress", json.encode(saved))
-  tab.click(each(css("li:nth-child({each(1..=4)}) > .exhibit"), css("#tile-2-4")))
+  tab.click(each(css("li:nth-child({each(1..=4)}) > .line"), css("#tile-2-4")))
   other = open_tab("/")
   for control in ["The show", "Start the week again", "Erase"] { other.click(control) }
 

@@ -8,10 +8,10 @@ import ../rules/furniture { Placed, is_covered }
 import ../rules/habits { Resident }
 import ../rules/hints { choose }
 import ../rules/progress { Sighting, Strike }
-import ./exhibits { Exhibit, against, argues, is_telling, solution }
+import ./lines { Line, against, argues, is_telling, solution }
 import ./hinting { nudges }
 
-spec fn opens_on_a_print(line: Exhibit, seen: Evidence) -> Bool {
+spec fn opens_on_a_print(line: Line, seen: Evidence) -> Bool {
   any clue in line.cited { seen.clues.has(clue) and clue.round == line.round() }
 }
 
@@ -52,7 +52,7 @@ pub proof fn a_habit_shows_where_it_is_due(case: Case, broom: Tile?, clue: Clue)
 
 // Whether this cast and furniture would do, for a reader who looks only at the shoes and at what a
 // line circles and shades.
-spec fn gets_past(line: Exhibit, seen: Evidence, cast: [Resident], layout: [Placed]) -> Bool {
+spec fn gets_past(line: Line, seen: Evidence, cast: [Resident], layout: [Placed]) -> Bool {
   accounts_for(Evidence { ..seen, clues: line.cited }, cast, layout)
     and every spot in line.bare { not is_covered(layout, spot) }
 }
@@ -107,7 +107,7 @@ pub proof fn a_hint_is_enough(
     and cast.get(part) == suspect
   claim if nudges(choose(seen, strikes, noted, part), seen, part) returns steps {
     every step in steps[1..] {
-      step.marks is some(line) and not gets_past(line, seen, cast, layout)
+      step.line is some(line) and not gets_past(line, seen, cast, layout)
     }
   }
 
@@ -142,11 +142,11 @@ proof fn has_a_line(
 proof fn arguments_are_enough(seen: Evidence, cast: [Resident], layout: [Placed]) {
   require findings(seen) returns _
   claim every finding in findings(seen) {
-    every line: Exhibit { stops(line, finding, seen, cast, layout) }
+    every line: Line { stops(line, finding, seen, cast, layout) }
   }
 
   prove every finding in findings(seen) {
-    every line: Exhibit { stops(line, finding, seen, cast, layout) }
+    every line: Line { stops(line, finding, seen, cast, layout) }
   } by {
     if finding.objection is some(objection)
         and argues(line, objection, seen, finding.part, finding.suspect)
@@ -165,7 +165,7 @@ proof fn arguments_are_enough(seen: Evidence, cast: [Resident], layout: [Placed]
 
 // Whether this line, if it argues this finding, keeps the suspect out of that part.
 spec fn stops(
-  line: Exhibit,
+  line: Line,
   finding: Finding,
   seen: Evidence,
   cast: [Resident],

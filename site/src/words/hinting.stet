@@ -3,11 +3,11 @@ import ../rules/deduction { other_part }
 import ../rules/evidence { Evidence }
 import ../rules/hints { Hint }
 import ./cast
-import ./exhibits { Exhibit }
+import ./lines { Line }
 import ./prints { part_letter }
 
-// `marks` are drawn on the ceiling, and `button` is the label of one that does what the step says.
-pub data Nudge { text: Text, marks: Exhibit? = none, button: Text? = none }
+// `line` has its rings on the ceiling, and `button` labels one that does what the step says.
+pub data Nudge { text: Text, line: Line? = none, button: Text? = none }
 
 // There's a nudge for each press of Hint.
 pub fn nudges(hint: Hint, seen: Evidence, part: Int) -> List<Nudge> {
@@ -18,16 +18,16 @@ pub fn nudges(hint: Hint, seen: Evidence, part: Int) -> List<Nudge> {
     ]
     :shoes(cleared) => [
       Nudge { text: "Look at the soles." },
-      conclusion(exhibits.shoes(seen, part, cleared)),
+      conclusion(lines.shoes(seen, part, cleared)),
     ]
     :think_about(suspect, objection) => {
-      line = exhibits.against(seen, part, suspect, objection)
+      line = lines.against(seen, part, suspect, objection)
       lead = if objection is :no_room(_) { "Pencil in the furniture, and think" } else { "Think" }
 
       // The tiles that would need furniture wait for the sentence that speaks of them.
       [
         Nudge { text: "{lead} about {cast.name(suspect)}." },
-        Nudge { text: "Look at the circled prints.", marks: Exhibit { ..line, gaps: [] } },
+        Nudge { text: "Look at the circled prints.", line: Line { ..line, gaps: [] } },
         conclusion(line),
       ]
     }
@@ -41,7 +41,7 @@ pub fn nudges(hint: Hint, seen: Evidence, part: Int) -> List<Nudge> {
   }
 }
 
-fn conclusion(line: Exhibit) -> Nudge {
+fn conclusion(line: Line) -> Nudge {
   whom = if line.about is [only] { cast.name(only) } else { "them" }
-  Nudge { text: line.text, marks: line, button: "Cross {whom} off" }
+  Nudge { text: line.text, line, button: "Cross {whom} off" }
 }

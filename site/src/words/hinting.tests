@@ -40,12 +40,12 @@ fn expect_hints_borne_out(seen: Evidence) {
 
     steps = nudges(hint, seen, part)
     last = steps[steps.size - 1]
-    line = last.marks else panic("the last step has no rings")
-    expect steps[0].marks is none and steps.filter(it => it.button is not none) == [last]
+    line = last.line else panic("the last step has no rings")
+    expect steps[0].line is none and steps.filter(it => it.button is not none) == [last]
     expect last.text == line.text and line.cited.any(it => it.round == line.round())
     expect_borne_out(seen, part, line, seen.clues.filter(it => line.cited.has(it)))
     if hint is :think_about(_, _) {
-      expect steps[1].marks?.cited == line.cited and steps[1].marks?.bare == line.bare
+      expect steps[1].line?.cited == line.cited and steps[1].line?.bare == line.bare
     }
 
     // The button crosses off just those whom the sentence names.

@@ -6,13 +6,13 @@ import ../rules/footprints { Footprint }
 import ../rules/furniture
 import ../rules/habits { Habit, Resident, Slip, Tread, swerve }
 import ./cast
-import ./exhibits { Exhibit }
+import ./lines { Line }
 import ./prints { habit_name, slip_name, step_label }
 
 // What a sentence can say about a step.
 type Point = kept(Habit) | lacked(Habit) | foreign(Slip) | dodge | bare
 
-fn shows(print: Footprint, point: Point, line: Exhibit) -> Bool {
+fn shows(print: Footprint, point: Point, line: Line) -> Bool {
   suspect = line.about[0]
 
   // A line has to show where the furniture would be, by marking the tile or by naming the wall.
@@ -80,7 +80,7 @@ fn points(text: Str) -> List<(Point, Text)> {
 }
 
 // The prints that a line speaks of without giving their numbers.
-fn implied_by(seen: Evidence, part: Int, line: Exhibit, named: [Clue]) -> List<Clue> {
+fn implied_by(seen: Evidence, part: Int, line: Line, named: [Clue]) -> List<Clue> {
   own = seen.clues.filter(it => it.part == part)
   if line.text.contains("the same step has no such swerve") {
     others = own.filter(it => it.number == named[0].number and not named.has(it))
@@ -99,7 +99,7 @@ fn implied_by(seen: Evidence, part: Int, line: Exhibit, named: [Clue]) -> List<C
 }
 
 // The tiles that a sentence speaks of are there to see.
-fn expect_tiles_marked(line: Exhibit) {
+fn expect_tiles_marked(line: Line) {
   text = line.text
   if text.contains("that tile") or text.contains("the tile") { expect line.gaps.size == 1 }
   if text.contains("both places") { expect line.gaps.size == 2 }
@@ -108,7 +108,7 @@ fn expect_tiles_marked(line: Exhibit) {
 }
 
 // Tries to do what a sentence says that the furniture can't, on just the terms that it gives.
-fn expect_out_of_reach(seen: Evidence, line: Exhibit) {
+fn expect_out_of_reach(seen: Evidence, line: Line) {
   trodden = seen.clues.map(it => it.print.step.tile)
   barred = if line.text.contains("keep off the bare") { line.bare } else { trodden }
   anywhere = seen.pieces.flat_map(piece => furniture.placements(piece))
@@ -118,7 +118,7 @@ fn expect_out_of_reach(seen: Evidence, line: Exhibit) {
 }
 
 // A line about shoes describes the right pair, and names just the neighbors whom it clears.
-fn expect_true_of_shoes(pair: Shoes, line: Exhibit) {
+fn expect_true_of_shoes(pair: Shoes, line: Line) {
   text = line.text
   expect Tread.all.filter(it => text.contains(it.name)) == [pair.tread]
   expect text.contains("borrowed") == pair.is_borrowed
@@ -130,7 +130,7 @@ fn expect_true_of_shoes(pair: Shoes, line: Exhibit) {
 }
 
 // `circled` has the prints of either dance that have a ring while that dance is showing.
-pub fn expect_borne_out(seen: Evidence, part: Int, line: Exhibit, circled: [Clue]) {
+pub fn expect_borne_out(seen: Evidence, part: Int, line: Line, circled: [Clue]) {
   expect_tiles_marked(line)
   if line.text.contains("soles are") { expect_true_of_shoes(seen.shoes[part], line) }
   if line.text.contains(" reach ") { expect_out_of_reach(seen, line) }

@@ -15,11 +15,11 @@ test "every solution deals with each neighbor once, and every line of it cites a
     seen = lesson.evidence(haunt)
     for part, pupil in lesson.pupils() {
       argument = solution(seen, part, pupil)
-      named = argument.flat_map(exhibit => exhibit.about)
+      named = argument.flat_map(line => line.about)
       expect named[0] == pupil and named.size == 8 and Set.of(named).size == 8
-      for exhibit in argument {
-        expect not exhibit.cited.is_empty() and Set.of(exhibit.cited).size == exhibit.cited.size
-        expect exhibit.cited.all(clue => seen.clues.has(clue))
+      for line in argument {
+        expect not line.cited.is_empty() and Set.of(line.cited).size == line.cited.size
+        expect line.cited.all(clue => seen.clues.has(clue))
       }
     }
   }
@@ -69,7 +69,7 @@ test "every line is borne out, whoever dances and wherever the creaks and the ca
 
 fn line_about(suspect: Resident, lesson: Lesson) -> Text {
   argument = solution(lesson.evidence(none), 0, lesson.parts[0].pupil)
-  argument.filter(exhibit => exhibit.about.has(suspect)).map(exhibit => exhibit.text).join("")
+  argument.filter(line => line.about.has(suspect)).map(line => line.text).join("")
 }
 
 test "a cat between the dancer and the wall can't be on a piano" {

@@ -9,10 +9,12 @@ import ../rules/habits { Resident, Slip }
 import ./cast
 import ./prints { habit_name, listed, part_letter, slip_name, step_label }
 
+// A line of a solution. The answer to a false accusation is one too, and a hint may end with one.
+//
 // A cited print is circled only in its own round, so a step that counts in both is cited twice.
 // `gaps` are the tiles where the suspect would need there to be furniture, and `bare` are those
 // that are shaded to show that there's none.
-pub data Exhibit {
+pub data Line {
   about: List<Resident>,
   text: Text,
   cited: List<Clue>,
@@ -21,7 +23,7 @@ pub data Exhibit {
 }
 
 // The round that a line opens on. It's the later one if any step is first cited there.
-pub fn Exhibit.round(self) -> Round {
+pub fn Line.round(self) -> Round {
   claim @cited.is_empty() or @cited.any(clue => clue.round == result)
 
   for index, clue in @cited {
@@ -33,7 +35,7 @@ pub fn Exhibit.round(self) -> Round {
 }
 
 // The whole argument for one part: what points to the pupil, and what clears everybody else.
-pub fn solution(seen: Evidence, part: Int, pupil: Resident) -> List<Exhibit> {
+pub fn solution(seen: Evidence, part: Int, pupil: Resident) -> List<Line> {
   claim result.first() is some(line) and is_signature(line, seen, part, pupil)
   claim every line in result {
     every clue in line.cited { seen.clues.has(clue) }
@@ -54,7 +56,7 @@ pub fn solution(seen: Evidence, part: Int, pupil: Resident) -> List<Exhibit> {
     }
   }
 
-  var argument: List<Exhibit> = [signature(seen, part, pupil)]
+  var argument: List<Line> = [signature(seen, part, pupil)]
   var wrongly_shod = List<Resident>()
   findings = deduction.findings(seen).filter(it => it.part == part)
 
@@ -91,7 +93,7 @@ pub fn solution(seen: Evidence, part: Int, pupil: Resident) -> List<Exhibit> {
   argument + [shoes(seen, part, wrongly_shod)]
 }
 
-spec fn shades_only_bare_tiles(line: Exhibit, seen: Evidence) -> Bool {
+spec fn shades_only_bare_tiles(line: Line, seen: Evidence) -> Bool {
   line.bare.is_empty() or line.bare == seen.bare_tiles()
 }
 
@@ -102,7 +104,7 @@ pub spec fn is_telling(clue: Clue, resident: Resident) -> Bool {
 
 // The pupil's line cites just the prints of their part that tell on them, or all of them if none
 // does.
-pub spec fn is_signature(line: Exhibit, seen: Evidence, part: Int, pupil: Resident) -> Bool {
+pub spec fn is_signature(line: Line, seen: Evidence, part: Int, pupil: Resident) -> Bool {
   has_any = any clue in seen.clues { clue.part == part and is_telling(clue, pupil) }
   line.about == [pupil] and every clue: Clue {
     line.cited.has(clue)
@@ -110,7 +112,7 @@ pub spec fn is_signature(line: Exhibit, seen: Evidence, part: Int, pupil: Reside
   }
 }
 
-fn signature(seen: Evidence, part: Int, pupil: Resident) -> Exhibit {
+fn signature(seen: Evidence, part: Int, pupil: Resident) -> Line {
   claim is_signature(result, seen, part, pupil) and result.bare.is_empty()
   claim if 0 <= part < seen.shoes.size and has_first_steps(seen) { not result.cited.is_empty() }
 
@@ -133,11 +135,11 @@ fn signature(seen: Evidence, part: Int, pupil: Resident) -> Exhibit {
   if cited.is_empty() {
     text =
       "Nothing in this dance would set off {cast.name(pupil)}’s habits, and nobody else is left."
-    return Exhibit { about: [pupil], text, cited: own }
+    return Line { about: [pupil], text, cited: own }
   }
 
   text = "{cast.name(pupil)} {listed(phrases)}, just as on the stairs."
-  Exhibit { about: [pupil], text, cited: Set.of(cited).keys() }
+  Line { about: [pupil], text, cited: Set.of(cited).keys() }
 }
 
 // Whether a print shows something that this objection says.
@@ -164,7 +166,7 @@ spec fn needs_furniture_on(spot: Tile, clue: Clue, suspect: Resident) -> Bool {
 }
 
 pub spec fn argues(
-  line: Exhibit,
+  line: Line,
   objection: Objection,
   seen: Evidence,
   part: Int,
@@ -177,7 +179,7 @@ pub spec fn argues(
     }
 }
 
-pub fn against(seen: Evidence, part: Int, suspect: Resident, objection: Objection) -> Exhibit {
+pub fn against(seen: Evidence, part: Int, suspect: Resident, objection: Objection) -> Line {
   claim result.about == [suspect]
   claim shades_only_bare_tiles(result, seen)
   claim every clue in result.cited {
@@ -202,7 +204,7 @@ pub fn against(seen: Evidence, part: Int, suspect: Resident, objection: Objectio
   }
 }
 
-pub fn shoes(seen: Evidence, part: Int, suspects: [Resident]) -> Exhibit {
+pub fn shoes(seen: Evidence, part: Int, suspects: [Resident]) -> Line {
   claim result.about == suspects and result.bare.is_empty()
   claim every clue: Clue {
     result.cited.has(clue) == (seen.clues.has(clue) and clue.part == part and clue.number == 1)
@@ -220,30 +222,30 @@ pub fn shoes(seen: Evidence, part: Int, suspects: [Resident]) -> Exhibit {
     "{whose} own soles are {pair.tread.name}. That clears {names}."
   }
 
-  Exhibit {
+  Line {
     about: suspects.list(),
     text,
     cited: seen.clues.filter(it => it.part == part and it.number == 1),
   }
 }
 
-fn missing_habit(seen: Evidence, suspect: Resident, clue: Clue, slip: Slip) -> Exhibit {
+fn missing_habit(seen: Evidence, suspect: Resident, clue: Clue, slip: Slip) -> Line {
   habit = suspect.habit_behind(slip, clue.print.cues) else panic("only a habit can be missing")
   cited = seen.prints_of(clue.print.step)
     .filter(it => habit.slip(it.print.cues) is some(due) and not it.print.slips.has(due))
   text =
     "{cast.name(suspect)} always {habit_name(habit)}. At {steps(seen, cited)}, the pupil didn’t."
-  Exhibit { about: [suspect], text, cited }
+  Line { about: [suspect], text, cited }
 }
 
-fn foreign_slip(seen: Evidence, suspect: Resident, clue: Clue, slip: Slip) -> Exhibit {
+fn foreign_slip(seen: Evidence, suspect: Resident, clue: Clue, slip: Slip) -> Line {
   cited = seen.prints_of(clue.print.step).filter(it => it.print.slips.has(slip))
   text =
     "There’s {slip_name(slip)} at {steps(seen, cited)}, and {cast.name(suspect)} has no such habit."
-  Exhibit { about: [suspect], text, cited }
+  Line { about: [suspect], text, cited }
 }
 
-fn lone_swerve(seen: Evidence, suspect: Resident, dodge: Dodge) -> Exhibit {
+fn lone_swerve(seen: Evidence, suspect: Resident, dodge: Dodge) -> Line {
   if not dodge.tile.is_in_room() {
     return needing_furniture(seen, suspect, [dodge], "But it would have to be inside the wall.")
   }
@@ -262,12 +264,12 @@ fn lone_swerve(seen: Evidence, suspect: Resident, dodge: Dodge) -> Exhibit {
     "But {steps(seen, witnesses)} shows that the tile is bare."
   }
 
-  var exhibit = needing_furniture(seen, suspect, [dodge], snag)
-  exhibit.cited += witnesses
-  exhibit
+  var line = needing_furniture(seen, suspect, [dodge], snag)
+  line.cited += witnesses
+  line
 }
 
-fn scattered_swerves(seen: Evidence, suspect: Resident, dodges: [Dodge]) -> Exhibit {
+fn scattered_swerves(seen: Evidence, suspect: Resident, dodges: [Dodge]) -> Line {
   places = if dodges.size == 2 { "both places" } else { "all those places" }
   needing_furniture(
     seen,
@@ -278,26 +280,26 @@ fn scattered_swerves(seen: Evidence, suspect: Resident, dodges: [Dodge]) -> Exhi
 }
 
 // A good step can rule a partner out as well as a slip can, so this cites all of the other part.
-fn stranded_partner(seen: Evidence, part: Int, suspect: Resident, dodges: [Dodge]) -> Exhibit {
+fn stranded_partner(seen: Evidence, part: Int, suspect: Resident, dodges: [Dodge]) -> Line {
   partner = "pupil {part_letter(other_part(part))}"
-  exhibit = if dodges.is_empty() {
+  line = if dodges.is_empty() {
     text = "Only {cast.name(suspect)} fits {partner}’s prints, and nobody can dance both parts."
-    Exhibit { about: [suspect], text, cited: [] }
+    Line { about: [suspect], text, cited: [] }
   } else {
     snag = "Put it there, and nobody else fits {partner}’s prints."
     needing_furniture(seen, suspect, dodges, snag)
   }
 
   theirs = seen.clues.filter(it => it.part != part)
-  Exhibit { ..exhibit, cited: exhibit.cited + theirs, bare: seen.bare_tiles() }
+  Line { ..line, cited: line.cited + theirs, bare: seen.bare_tiles() }
 }
 
-fn needing_furniture(seen: Evidence, suspect: Resident, dodges: [Dodge], snag: Str) -> Exhibit {
+fn needing_furniture(seen: Evidence, suspect: Resident, dodges: [Dodge], snag: Str) -> Line {
   cited = seen.clues.filter(clue => dodges.any(dodge => shows_dodge(clue, dodge, suspect)))
   text = "Only furniture would make {cast.name(suspect)} swerve at {steps(seen, cited)}. {snag}"
   gaps = floor.tiles().filter(spot => dodges.any(it => it.tile == spot))
   bare = if dodges.all(it => it.tile.is_in_room()) { seen.bare_tiles() } else { [] }
-  Exhibit { about: [suspect], text, cited, gaps, bare }
+  Line { about: [suspect], text, cited, gaps, bare }
 }
 
 // Whether this print has the dodge's swerve, with no habit of the suspect's to account for it.
