@@ -8,33 +8,37 @@ import ../rules/floor { Tile }
 import ../state/game
 import ../words/lines { Line }
 import ../words/prints { step_label }
+import ./aim { aim }
 import ./tiles { Tiles }
 import ./vigil { vigil }
 
 // `line` is the one whose rings are drawn, which may be a hint's.
 pub view Ceiling(bed: vigil, line: Line?) {
+  // Nothing is heard of the pointer or the focus on the stairs, so the aim goes with this view.
+  live aim = aim.aim()
+
   <div id="ceiling" class="ceiling sheet" class.shaken={bed.is_shaking}>
     <svg viewBox={grid.view_box} aria-hidden="true">
       <Plaster shaded={line?.bare else []}/>
-      <Furniture bed={bed}/>
+      <Furniture bed={bed} aim={@aim}/>
       for spot in game.case.lesson.room.creaks key spot { <ink.Creak spot={spot}/> }
       if bed.thump is some(spot) { <ink.Thump spot={spot}/> }
       <Dance bed={bed}/>
       <ink.Cat spot={bed.cat}/>
       <Annotations bed={bed} line={line}/>
-      if bed.tool == :broom { <Aiming aim={bed.aim}/> }
+      if bed.tool == :broom { <Aiming aim={@aim}/> }
     </svg>
-    <Tiles bed={bed}/>
+    <Tiles bed={bed} aim={@aim}/>
   </div>
 }
 
-view Furniture(bed: vigil) {
+view Furniture(bed: vigil, aim: aim) {
   for placed in game.revealed key placed.piece { <Furnishing placed={placed}/> }
   for placed in game.sketch.pieces key placed.piece {
     <Furnishing placed={placed} is_penciled={true}/>
   }
-  if bed.preview is some(placed) {
-    <g class="preview"><Furnishing placed={placed} is_penciled={true}/></g>
+  if bed.tool is :pencil(piece) and aim.spot is some(spot) {
+    <g class="preview"><Furnishing placed={bed.outline_at(piece, spot)} is_penciled={true}/></g>
   }
 }
 
@@ -89,13 +93,13 @@ view Dance(bed: vigil) {
 }
 
 // Shows the cat's haunts, and which of them this thump would send it to.
-view Aiming(aim: Tile?) {
-  live refuge = aim.map(spot => game.case.lesson.refuge(spot))
+view Aiming(aim: aim) {
+  live refuge = aim.spot.map(spot => game.case.lesson.refuge(spot))
 
   for spot in game.case.lesson.haunts key spot {
     <ink.Paw spot={spot} is_chosen={spot == @refuge}/>
   }
-  if aim is some(spot) {
+  if aim.spot is some(spot) {
     <g class="broom" transform="{grid.at(spot)} rotate(-24)">
       <path class="handle" d="M-5 50h10V215q-5 6-10 0z"/>
       <path class="bristles" d="M-29-14Q0-22 29-14L13 44H-13zM-15-16L-7 30M0-17V30M15-16L7 30"/>

@@ -65,15 +65,6 @@ pub helper vigil(starts_playing: Bool) {
   // The piece that has just stopped the pencil from drawing.
   pub var obstacle: Piece? = none
 
-  // Where a tool is drawn. It follows whichever of the pointer and the focus moved last.
-  pub var aim: Tile? = none
-
-  pub live preview: Placed? = if @tool is :pencil(piece) {
-    @aim.map(spot => place(piece, spot, is_turned: @is_turned))
-  } else {
-    none
-  }
-
   fn hear(beat: Int) {
     if @clues.get(beat - 1) is some(clue) { sound.teacher_step(clue.print) }
     for clue in @clues.filter(it => it.number == beat - @clues.size) {
@@ -81,7 +72,8 @@ pub helper vigil(starts_playing: Bool) {
     }
   }
 
-  pub fn aim_at(spot: Tile?) { @aim = spot }
+  // What the pencil would draw on this tile.
+  pub fn outline_at(piece: Piece, spot: Tile) -> Placed { place(piece, spot, is_turned: @is_turned) }
 
   pub fn put_rings_away() {
     @examined = none
@@ -128,7 +120,7 @@ pub helper vigil(starts_playing: Bool) {
     @line = none
     match @tool {
       :eyes => @examined = spot
-      :pencil(piece) => @obstacle = game.pencil_in(place(piece, spot, is_turned: @is_turned))
+      :pencil(piece) => @obstacle = game.pencil_in(outline_at(piece, spot))
       :broom => strike(spot)
     }
   }
