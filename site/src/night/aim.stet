@@ -17,8 +17,11 @@ pub helper aim() {
   var focused: Tile? = none
   var is_pointer_leading = false
 
-  pub live spot: Tile? =
-    if @is_pointer_leading { @pointed else @focused } else { @focused else @pointed }
+  pub live spot: Tile? = if @is_pointer_leading {
+    @pointed else @focused
+  } else {
+    @focused else @pointed
+  }
 
   pub fn follow(motion: Motion) {
     match motion {

@@ -6,7 +6,8 @@ import ../state/scene
 import ../words/lines { Line }
 import ../words/hinting { Nudge }
 import ../words/prints { part_letter }
-import ./vigil { bring_into_sight, vigil }
+import ./sight { bring_into_sight }
+import ./vigil { vigil }
 
 // `drawings` is how often this step has penciled in the furniture.
 data Showing { hint: Hint, nudges: List<Nudge>, step: Int, drawings: Int = 0 }

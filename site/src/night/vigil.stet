@@ -8,20 +8,9 @@ import ../state/game
 import ../state/playback
 import ../state/scene
 import ../words/lines { Line }
+import ./sight { bring_into_sight }
 
 pub type Tool = eyes | pencil(Piece) | broom
-
-// Shows the whole ceiling together with the words that have this id. bedroom.css makes them fit.
-pub fn bring_into_sight(words: Str) {
-  Window.scroll_into_view(words)
-
-  // On a small screen the ceiling goes to the top, so that a longer hint doesn't move its button.
-  if Window.matches_media("(max-width: 960px)") {
-    Window.scroll_to("ceiling")
-  } else {
-    Window.scroll_into_view("ceiling")
-  }
-}
 
 pub helper vigil(starts_playing: Bool) {
   var chosen_round = Round.after_broom
@@ -73,7 +62,9 @@ pub helper vigil(starts_playing: Bool) {
   }
 
   // What the pencil would draw on this tile.
-  pub fn outline_at(piece: Piece, spot: Tile) -> Placed { place(piece, spot, is_turned: @is_turned) }
+  pub fn outline_at(piece: Piece, spot: Tile) -> Placed {
+    place(piece, spot, is_turned: @is_turned)
+  }
 
   pub fn put_rings_away() {
     @examined = none
