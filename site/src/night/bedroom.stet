@@ -8,6 +8,7 @@ import ../state/game
 import ../words/prints { describe, step_label }
 import ../words/story
 import ./ceiling { Ceiling }
+import ./dance { dance }
 import ./prompter { HintButton, HintCard, prompter }
 import ./vigil { vigil }
 
@@ -25,7 +26,7 @@ pub view Bedroom(bed: vigil, prompter: prompter) {
     >
       <Ceiling bed={bed} line={if prompter.line is none { bed.line } else { prompter.line }}/>
       <div class="controls tools">
-        <Replay bed={bed}/>
+        <Replay dance={bed.dance}/>
         if not game.notes.is_solved { <Pencils bed={bed}/> }
         <Broom bed={bed}/>
         if not game.notes.is_solved { <HintButton prompter={prompter}/> }
@@ -41,22 +42,22 @@ pub view Bedroom(bed: vigil, prompter: prompter) {
   </section>
 }
 
-view Replay(bed: vigil) {
-  <button class="play" on.click={bed.replay.toggle()}>
-    if bed.replay.is_playing {
+view Replay(dance: dance) {
+  <button class="play" on.click={dance.replay.toggle()}>
+    if dance.replay.is_playing {
       <Icon name={icons.pause}/>"Pause"
     } else {
       <Icon name={icons.play}/>
-      if bed.replay.beat == bed.length { "Replay" } else { "Play" }
+      if dance.replay.beat == dance.length { "Replay" } else { "Play" }
     }
   </button>
   <input
     type="range"
     aria-label="Beat"
     min="0"
-    max={bed.length}
-    value={bed.replay.beat}
-    on.input={bed.replay.seek(value)}
+    max={dance.length}
+    value={dance.replay.beat}
+    on.input={dance.replay.seek(value)}
   />
 }
 
@@ -80,10 +81,16 @@ view Broom(bed: vigil) {
     </button>
   } else if game.broom is not none {
     <div class="rounds" role="group" aria-label="Before or after the thump">
-      <button aria-pressed={bed.round == :before_broom} on.click={bed.show(:before_broom)}>
+      <button
+        aria-pressed={bed.dance.round == :before_broom}
+        on.click={bed.dance.show(:before_broom)}
+      >
         "Before"
       </button>
-      <button aria-pressed={bed.round == :after_broom} on.click={bed.show(:after_broom)}>
+      <button
+        aria-pressed={bed.dance.round == :after_broom}
+        on.click={bed.dance.show(:after_broom)}
+      >
         "After the thump"
       </button>
     </div>
@@ -118,7 +125,7 @@ view Thought(bed: vigil) {
     "Step {step_label(game.seen, clue)}: {describe(clue.print)}.{sketch_remark(clue.print)}"
   } else if game.notes.is_solved {
     "All is quiet upstairs. Your notebook has the proof."
-  } else if bed.round == :after_broom {
+  } else if bed.dance.round == :after_broom {
     "THUMP. The cat bolts. “Ignore the peasant!” cries Madame Zizi. “From the top!” The furniture hasn’t moved, so any change is the cat’s doing."
   } else {
     {story.chapter(game.night).advice}

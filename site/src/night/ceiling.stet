@@ -9,6 +9,7 @@ import ../state/game
 import ../words/lines { Line }
 import ../words/prints { step_label }
 import ./aim { aim }
+import ./dance { dance }
 import ./tiles { Tiles }
 import ./vigil { vigil }
 
@@ -22,9 +23,9 @@ pub view Ceiling(bed: vigil, line: Line?) {
       <Plaster shaded={line?.bare else []}/>
       <Furniture bed={bed} aim={@aim}/>
       for spot in game.case.lesson.room.creaks key spot { <ink.Creak spot={spot}/> }
-      if bed.thump is some(spot) { <ink.Thump spot={spot}/> }
-      <Dance bed={bed}/>
-      <ink.Cat spot={bed.cat}/>
+      if bed.dance.thump is some(spot) { <ink.Thump spot={spot}/> }
+      <Prints dance={bed.dance}/>
+      <ink.Cat spot={bed.dance.cat}/>
       <Annotations bed={bed} line={line}/>
       if bed.tool == :broom { <Aiming aim={@aim}/> }
     </svg>
@@ -44,9 +45,9 @@ view Furniture(bed: vigil, aim: aim) {
 
 view Annotations(bed: vigil, line: Line?) {
   // A ring follows the dance that's showing, and waits for its print.
-  live circled = bed.repeated.filter(clue => line?.cited.has(clue) else false)
+  live circled = bed.dance.repeated.filter(clue => line?.cited.has(clue) else false)
 
-  for clue in bed.clues key clue.print.step.tile {
+  for clue in bed.dance.clues key clue.print.step.tile {
     bearing = game.sketch.bearing_on(clue.print) else continue
     <pencil.Check spot={clue.print.step.tile} is_good={bearing is :explains(_)}/>
   }
@@ -74,8 +75,8 @@ view Plaster(shaded: List<Tile>) {
   }
 }
 
-view Dance(bed: vigil) {
-  live taught = bed.clues.first_items(bed.replay.beat).list()
+view Prints(dance: dance) {
+  live taught = dance.clues.first_items(dance.replay.beat).list()
 
   for part in 0..game.seen.shoes.size {
     <ink.Trail steps={@taught.filter(it => it.part == part).map(it => it.print.step)}/>
@@ -83,7 +84,7 @@ view Dance(bed: vigil) {
   for clue in @taught key clue.print.step.tile {
     <ink.BluePrint step={clue.print.step} number={clue.number} label={step_label(game.seen, clue)}/>
   }
-  for clue in bed.repeated key clue.print.step.tile {
+  for clue in dance.repeated key clue.print.step.tile {
     <ink.PinkPrint
       print={clue.print}
       number={clue.number}

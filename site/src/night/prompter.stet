@@ -28,7 +28,7 @@ pub helper prompter(bed: vigil, part: Int) {
     next = if @showing is some(showing) and showing.hint == hint { showing.step + 1 } else { 0 }
     @showing = Showing { hint, nudges, step: min(next, nudges.size - 1) }
     bed.put_rings_away()
-    if @line is some(line) { bed.show(line.round()) }
+    if @line is some(line) { bed.dance.show(line.round()) }
     bring_into_sight("hint")
   }
 

@@ -46,7 +46,7 @@ pub view Tiles(bed: vigil, aim: aim) {
       <TileButton
         id="tile-{spot.column}-{spot.row}"
         spot={spot}
-        label="{contents(spot, bed.clues, bed.cat)}. Row {spot.row + 1}, column {spot.column + 1}"
+        label="{contents(spot, bed.dance.clues, bed.dance.cat)}. Row {spot.row + 1}, column {spot.column + 1}"
         tabindex={if spot == @tab_stop { 0 } else { -1 }}
         on.focus={
           @tab_stop = spot

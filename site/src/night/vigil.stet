@@ -1,39 +1,18 @@
 // How you're looking at tonight's ceiling. None of this is saved.
 import browser
-import ../rules/evidence { Clue, Round }
+import ../rules/evidence { Clue }
 import ../rules/floor { Tile }
 import ../rules/furniture { Piece, Placed, place }
 import ../sound
 import ../state/game
-import ../state/playback
-import ../state/scene
 import ../words/lines { Line }
+import ./dance
 import ./sight { bring_into_sight }
 
 pub type Tool = eyes | pencil(Piece) | broom
 
 pub helper vigil(starts_playing: Bool) {
-  var chosen_round = Round.after_broom
-  pub live round: Round = if game.broom is none { :before_broom } else { @chosen_round }
-  pub live clues = game.seen.clues.filter(clue => clue.round == @round)
-
-  // Where the broom landed, if that's the round that's showing.
-  pub live thump: Tile? = if @round == :after_broom { game.broom } else { none }
-  pub live cat = @thump.map(spot => game.case.lesson.refuge(spot)) else game.case.lesson.room.cat
-
-  // The teacher shows each part in turn, and then the pupils dance theirs together.
-  pub live length = @clues.size + (@clues.map(clue => clue.number).max() else 0)
-
-  pub live replay = playback.playhead(
-    @length,
-    210ms,
-    starts_playing,
-    is_in_sight: scene.time == :night,
-    on.beat: hear(value),
-  )
-
-  // The steps whose pink prints the replay has reached.
-  pub live repeated = @clues.filter(clue => clue.number <= @replay.beat - @clues.size)
+  pub live dance = dance.dance(starts_playing)
 
   pub var line: Line? = none
 
@@ -42,7 +21,9 @@ pub helper vigil(starts_playing: Bool) {
   pub var is_presenting = false
 
   var examined: Tile? = none
-  pub live examined_clue: Clue? = @clues.first_where(clue => clue.print.step.tile == @examined)
+
+  pub live examined_clue: Clue? =
+    @dance.clues.first_where(clue => clue.print.step.tile == @examined)
 
   var held = Tool.eyes
 
@@ -53,13 +34,6 @@ pub helper vigil(starts_playing: Bool) {
 
   // The piece that has just stopped the pencil from drawing.
   pub var obstacle: Piece? = none
-
-  fn hear(beat: Int) {
-    if @clues.get(beat - 1) is some(clue) { sound.teacher_step(clue.print) }
-    for clue in @clues.filter(it => it.number == beat - @clues.size) {
-      sound.pupil_step(clue.print)
-    }
-  }
 
   // What the pencil would draw on this tile.
   pub fn outline_at(piece: Piece, spot: Tile) -> Placed {
@@ -107,7 +81,7 @@ pub helper vigil(starts_playing: Bool) {
   }
 
   pub fn press(spot: Tile) {
-    @replay.finish()
+    @dance.replay.finish()
     @line = none
     match @tool {
       :eyes => @examined = spot
@@ -116,16 +90,11 @@ pub helper vigil(starts_playing: Bool) {
     }
   }
 
-  pub fn show(wanted: Round) {
-    @chosen_round = wanted
-    @replay.finish()
-  }
-
   // Circles the footprints that an argument rests on.
   pub fn choose(line: Line) {
     @held = :eyes
     @examined = none
-    show(line.round())
+    @dance.show(line.round())
     @line = line
   }
 
@@ -149,13 +118,11 @@ pub helper vigil(starts_playing: Bool) {
     put_rings_away()
   }
 
-  // The teacher's prints stay, and the pupils start again.
   fn strike(spot: Tile) {
     game.thump(spot)
     sound.thump()
     @held = :eyes
-    @chosen_round = :after_broom
-    @replay.play_from(@clues.size)
+    @dance.start_again()
     shake()
   }
 

@@ -4,6 +4,7 @@ import ../playing {
   accuse, caption, choose_step, circled_steps, circled_tiles, open_night, thump, turn_page,
 }
 import ../rules/casebook { case_for }
+import ../rules/evidence { Clue, Round }
 import ../words/cast
 import ../words/reading { expect_borne_out }
 
