@@ -8,6 +8,7 @@ import ./art/ink
 import ./day/day { Day }
 import ./finale/landing { Landing }
 import ./help { Help }
+import ./night/bedroom { EscapeKey }
 import ./night/night { Night }
 import ./night/solution
 import ./night/suspects
@@ -61,6 +62,7 @@ view Episode() {
   live bed = vigil(scene.time == :day)
   live lineup = suspects.lineup()
 
+  <EscapeKey bed={@bed}/>
   <main>
     <header class="chapter">
       <h2><small>"{@chapter.day} "</small>{@chapter.title}</h2>

@@ -1,4 +1,5 @@
 // The ceiling, what you think of it, and the controls beside your bed.
+import browser
 import icons { Icon }
 import ../art/sleeper { Sleeper }
 import ../help { Legend }
@@ -12,12 +13,28 @@ import ./dance { dance }
 import ./prompter { HintButton, HintCard, prompter }
 import ./vigil { vigil }
 
+// Escape is heard in two places. This hears it wherever the focus is, even on the stairs, but acts
+// only if you're holding a tool. `Bedroom` hears it only while the focus is inside, and there it
+// puts away a line or a closer look even if your hand is empty.
+pub view EscapeKey(bed: vigil) {
+  fn escape() {
+    if bed.hand.tool != :eyes and Window.find("dialog[open]", "id").is_empty() {
+      bed.put_everything_away()
+    }
+  }
+
+  // A tooltip would keep Escape from any handler in the markup, so this hears it first.
+  task listen {
+    window.on_keydown(event => if event.key == "Escape" { escape() }, capture: true)
+  }
+}
+
 pub view Bedroom(bed: vigil, prompter: prompter) {
   <section
     id="bedroom"
     class="stage"
     aria-label="Your bedroom"
-    on.keydown.escape={bed.pick_up(:eyes)}
+    on.keydown.escape={bed.put_everything_away()}
   >
     <div
       class="overhead"
@@ -35,7 +52,7 @@ pub view Bedroom(bed: vigil, prompter: prompter) {
       <div class="controls thought">
         <Sleeper/>
         <p id="caption" class="caption" role="status"><Thought bed={bed}/></p>
-        if bed.tool is :pencil(piece) { <Drafting bed={bed} piece={piece}/> }
+        if bed.hand.tool is :pencil(piece) { <Drafting bed={bed} piece={piece}/> }
       </div>
     </div>
     <Legend/>
@@ -66,7 +83,7 @@ view Pencils(bed: vigil) {
     <button
       class="piece"
       aria-label="Pencil in the {piece.name}"
-      aria-pressed={bed.tool == :pencil(piece)}
+      aria-pressed={bed.hand.tool == :pencil(piece)}
       on.click={bed.pick_up(:pencil(piece))}
     >
       <Icon name={icons.pencil}/>{piece.name}
@@ -76,7 +93,7 @@ view Pencils(bed: vigil) {
 
 view Broom(bed: vigil) {
   if game.notes.can_thump() {
-    <button aria-pressed={bed.tool == :broom} on.click={bed.pick_up(:broom)}>
+    <button aria-pressed={bed.hand.tool == :broom} on.click={bed.pick_up(:broom)}>
       <Icon name={icons.brush_cleaning}/>"Broom"
     </button>
   } else if game.broom is not none {
@@ -99,7 +116,9 @@ view Broom(bed: vigil) {
 
 view Drafting(bed: vigil, piece: Piece) {
   if piece.length != piece.depth {
-    <button class="small" on.click={bed.turn(piece)}><Icon name={icons.rotate_cw}/>"Turn"</button>
+    <button class="small" on.click={bed.hand.turn(piece)}>
+      <Icon name={icons.rotate_cw}/>"Turn"
+    </button>
   }
   <button
     class="small"
@@ -108,15 +127,15 @@ view Drafting(bed: vigil, piece: Piece) {
   >
     <Icon name={icons.eraser}/>"Rub out"
   </button>
-  <button class="small" on.click={bed.pick_up(:eyes)}>"Done"</button>
+  <button class="small" on.click={bed.put_everything_away()}>"Done"</button>
 }
 
 view Thought(bed: vigil) {
-  if bed.tool is :pencil(piece) and bed.obstacle is some(other) {
+  if bed.hand.tool is :pencil(piece) and bed.hand.obstacle is some(other) {
     "Your {other.name} is in the way. Choose another tile for the {piece.name}, or move the {other.name}."
-  } else if bed.tool is :pencil(piece) {
+  } else if bed.hand.tool is :pencil(piece) {
     "Where is the {piece.name}? It covers {piece.length} tiles by {piece.depth}. Swerves that it explains get a tick, and prints that deny it get a cross."
-  } else if bed.tool == :broom {
+  } else if bed.hand.tool == :broom {
     "You get one thump, so choose a tile. The cat will bolt to the paw mark that’s farthest from it, and the dance will begin again."
   } else if bed.line is some(line) {
     {line.text}

@@ -10,6 +10,7 @@ import ../words/lines { Line }
 import ../words/prints { step_label }
 import ./aim { aim }
 import ./dance { dance }
+import ./hand { hand }
 import ./tiles { Tiles }
 import ./vigil { vigil }
 
@@ -21,25 +22,25 @@ pub view Ceiling(bed: vigil, line: Line?) {
   <div id="ceiling" class="ceiling sheet" class.shaken={bed.is_shaking}>
     <svg viewBox={grid.view_box} aria-hidden="true">
       <Plaster shaded={line?.bare else []}/>
-      <Furniture bed={bed} aim={@aim}/>
+      <Furniture hand={bed.hand} aim={@aim}/>
       for spot in game.case.lesson.room.creaks key spot { <ink.Creak spot={spot}/> }
       if bed.dance.thump is some(spot) { <ink.Thump spot={spot}/> }
       <Prints dance={bed.dance}/>
       <ink.Cat spot={bed.dance.cat}/>
       <Annotations bed={bed} line={line}/>
-      if bed.tool == :broom { <Aiming aim={@aim}/> }
+      if bed.hand.tool == :broom { <Aiming aim={@aim}/> }
     </svg>
     <Tiles bed={bed} aim={@aim}/>
   </div>
 }
 
-view Furniture(bed: vigil, aim: aim) {
+view Furniture(hand: hand, aim: aim) {
   for placed in game.revealed key placed.piece { <Furnishing placed={placed}/> }
   for placed in game.sketch.pieces key placed.piece {
     <Furnishing placed={placed} is_penciled={true}/>
   }
-  if bed.tool is :pencil(piece) and aim.spot is some(spot) {
-    <g class="preview"><Furnishing placed={bed.outline_at(piece, spot)} is_penciled={true}/></g>
+  if hand.tool is :pencil(piece) and aim.spot is some(spot) {
+    <g class="preview"><Furnishing placed={hand.outline_at(piece, spot)} is_penciled={true}/></g>
   }
 }
 

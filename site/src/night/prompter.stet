@@ -44,7 +44,7 @@ pub helper prompter(bed: vigil, part: Int) {
 
   pub fn pencil_in_all() {
     game.pencil_in_all()
-    bed.pick_up(:eyes)
+    bed.put_everything_away()
     if edit @showing is some(showing) { showing.drawings += 1 }
     bring_into_sight("hint")
   }

@@ -23,7 +23,7 @@ pub view Tiles(bed: vigil, aim: aim) {
 
   // A closer look isn't aimed.
   fn target(pressed: Tile) -> Tile {
-    if bed.tool == :eyes { pressed } else { aim.target(pressed) }
+    if bed.hand.tool == :eyes { pressed } else { aim.target(pressed) }
   }
 
   // A thump puts the broom down, so the rest of a double click would be taken for a closer look.
@@ -31,7 +31,7 @@ pub view Tiles(bed: vigil, aim: aim) {
     // A browser may not count a finger's taps.
     is_second_tap = event.touch and bed.is_shaking and spot == game.broom
     if @has_just_thumped and (event.click_count > 1 or is_second_tap) { return }
-    @has_just_thumped = bed.tool == :broom
+    @has_just_thumped = bed.hand.tool == :broom
     bed.press(target(spot))
   }
 
