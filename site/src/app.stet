@@ -57,10 +57,10 @@ view SoundSwitch() {
 // One day and its night.
 view Episode() {
   live chapter = story.chapter(game.night)
+  live lineup = suspects.lineup()
 
   // If you begin by day, the lesson starts when you go to bed.
-  live bed = vigil(scene.time == :day)
-  live lineup = suspects.lineup()
+  live bed = vigil(scene.time == :day, @lineup)
 
   <EscapeKey bed={@bed}/>
   <main>

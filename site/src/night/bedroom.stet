@@ -39,9 +39,9 @@ pub view Bedroom(bed: vigil, prompter: prompter) {
     <div
       class="overhead"
       class.hinting={prompter.nudge is not none}
-      class.presenting={bed.is_presenting}
+      class.presenting={bed.spotlight.is_presenting}
     >
-      <Ceiling bed={bed} line={if prompter.line is none { bed.line } else { prompter.line }}/>
+      <Ceiling bed={bed} line={prompter.line else bed.spotlight.line}/>
       <div class="controls tools">
         <Replay dance={bed.dance}/>
         if not game.notes.is_solved { <Pencils bed={bed}/> }
@@ -137,7 +137,7 @@ view Thought(bed: vigil) {
     "Where is the {piece.name}? It covers {piece.length} tiles by {piece.depth}. Swerves that it explains get a tick, and prints that deny it get a cross."
   } else if bed.hand.tool == :broom {
     "You get one thump, so choose a tile. The cat will bolt to the paw mark that’s farthest from it, and the dance will begin again."
-  } else if bed.line is some(line) {
+  } else if bed.spotlight.line is some(line) {
     {line.text}
     if not line.bare.is_empty() { " (Bare tiles are shaded.)" }
   } else if bed.examined_clue is some(clue) {

@@ -28,7 +28,7 @@ pub view Night(bed: vigil, lineup: lineup) {
       :proved => {
         sound.fanfare()
         lineup.open_at(0)
-        bed.present(lines.solution(game.seen, 0, lineup.accused[0])[0])
+        bed.present(lineup.solution[0])
         Window.focus("solution")
       }
       :unproved => @setback = :unproved(lineup.accused)

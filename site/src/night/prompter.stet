@@ -27,7 +27,7 @@ pub helper prompter(bed: vigil, part: Int) {
     nudges = hinting.nudges(hint, game.seen, part)
     next = if @showing is some(showing) and showing.hint == hint { showing.step + 1 } else { 0 }
     @showing = Showing { hint, nudges, step: min(next, nudges.size - 1) }
-    bed.put_rings_away()
+    bed.spotlight.clear()
     if @line is some(line) { bed.dance.show(line.round()) }
     bring_into_sight("hint")
   }

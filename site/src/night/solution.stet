@@ -7,41 +7,34 @@ import ../rules/casebook { nights_in_week }
 import ../state/game
 import ../state/scene
 import ../words/cast
-import ../words/lines
 import ./suspects { Parts, lineup }
 import ./vigil { vigil }
 
 pub view Solution(bed: vigil, lineup: lineup) {
-  live pupil = game.case.lesson.parts[lineup.part].pupil
-  live argument = lines.solution(game.seen, lineup.part, @pupil)
-
-  fn choose_own_line() { bed.choose(@argument[0]) }
-
-  // Another tab may close the case while the ceiling shows a line about the other pupil.
-  task replace_stray_line {
-    if bed.line is some(line) and not @argument.has(line) { choose_own_line() }
-  }
-
   <aside id="solution" class="notebook" aria-label="The solution" tabindex="-1">
-    <Parts lineup={lineup} title="Case closed" on.turn={choose_own_line()}>
-      <div class="confession" key={@pupil}>
-        <div class="pupil"><Figure resident={@pupil} mood={:beaming}/></div>
+    <Parts lineup={lineup} title="Case closed" on.turn={bed.choose_own_line()}>
+      <div class="confession" key={lineup.pupil}>
+        <div class="pupil"><Figure resident={lineup.pupil} mood={:beaming}/></div>
         <blockquote class="speech">
-          <cite>{cast.name(@pupil)}</cite><p>{cast.confession(@pupil)}</p>
+          <cite>{cast.name(lineup.pupil)}</cite><p>{cast.confession(lineup.pupil)}</p>
         </blockquote>
         <strong class="stamp">"Caught"</strong>
         if game.notes.has_star() { <Star class="earned"/> }
       </div>
       <p class="instruction">"Choose a line of the proof to circle its footprints."</p>
       <ol class="entries">
-        for index, line in @argument key index {
+        for index, line in lineup.solution key index {
           <li>
-            <button class="plain line" aria-pressed={bed.line == line} on.click={bed.present(line)}>
+            <button
+              class="plain line"
+              aria-pressed={bed.spotlight.line == line}
+              on.click={bed.present(line)}
+            >
               <span class="faces" class.crowd={line.about.size > 1}>
                 for resident in line.about {
                   <Portrait
                     resident={resident}
-                    mood={if resident == @pupil { :beaming } else { :prim }}
+                    mood={if resident == lineup.pupil { :beaming } else { :prim }}
                   />
                 }
               </span>

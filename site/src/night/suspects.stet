@@ -8,6 +8,7 @@ import ../rules/habits { Resident }
 import ../rules/progress { Strike }
 import ../state/game
 import ../words/cast
+import ../words/lines
 import ../words/prints { listed, part_letter }
 
 // Whom you've picked for each part, and which part the notebook is open at.
@@ -16,6 +17,10 @@ pub helper lineup() {
   pub var picks: List<Resident?> = List.filled(game.seen.shoes.size, none)
   pub live is_complete = @picks.all(it => it is not none)
   pub live accused = @picks.filter_map(it => it)
+
+  // Once the case is closed, the open page has its pupil's lines.
+  pub live pupil = game.case.lesson.parts[@part].pupil
+  pub live solution = lines.solution(game.seen, @part, @pupil)
 
   // You never point at somebody whom you've crossed off for that part.
   tested claim every strike in game.notes.strikes {

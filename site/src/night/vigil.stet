@@ -1,4 +1,5 @@
-// How you're looking at tonight's ceiling. None of this is saved.
+// How you're looking at tonight's ceiling. The dance, your hand and the spotlight each keep their
+// own state, and what's here changes several of them at once. None of this is saved.
 import ../rules/evidence { Clue }
 import ../rules/floor { Tile }
 import ../sound
@@ -7,72 +8,48 @@ import ../words/lines { Line }
 import ./dance
 import ./hand { Tool }
 import ./sight { bring_into_sight }
+import ./spotlight
+import ./suspects { lineup }
 
-pub helper vigil(starts_playing: Bool) {
+pub helper vigil(starts_playing: Bool, lineup: lineup) {
   pub live dance = dance.dance(starts_playing)
   pub live hand = hand.hand()
-
-  pub var line: Line? = none
-
-  // Whether the ceiling is making room for a line's sentence. This outlasts the line if you choose
-  // a print, so that the ceiling doesn't move under your finger.
-  pub var is_presenting = false
-
-  var examined: Tile? = none
+  pub live spotlight = spotlight.spotlight(lineup, on.stray: choose_own_line())
 
   pub live examined_clue: Clue? =
-    @dance.clues.first_where(clue => clue.print.step.tile == @examined)
+    @dance.clues.first_where(clue => clue.print.step.tile == @spotlight.examined)
 
-  pub fn put_rings_away() {
-    @examined = none
-    @line = none
-    @is_presenting = false
-  }
-
+  // Nothing is pointed out while there's a tool in your hand.
   pub fn pick_up(wanted: Tool) {
     @hand.pick_up(wanted)
-    put_rings_away()
+    @spotlight.clear()
   }
 
-  // Leaves nothing in your hand, and nothing pointed out.
   pub fn put_everything_away() { pick_up(:eyes) }
 
   pub fn press(spot: Tile) {
     @dance.replay.finish()
-    @line = none
     match @hand.tool {
-      :eyes => @examined = spot
+      :eyes => @spotlight.examine(spot)
       :pencil(piece) => @hand.draw(piece, spot)
       :broom => strike(spot)
     }
   }
 
-  // Circles the footprints that an argument rests on.
-  pub fn choose(line: Line) {
+  // Circles the footprints that a line rests on.
+  fn choose(line: Line) {
     @hand.put_down()
-    @examined = none
     @dance.show(line.round())
-    @line = line
+    @spotlight.circle(line)
   }
 
+  pub fn choose_own_line() { choose(lineup.solution[0]) }
+
+  // Chooses a line, and brings it into sight.
   pub fn present(line: Line) {
     choose(line)
-    @is_presenting = true
+    @spotlight.make_room()
     bring_into_sight("caption")
-  }
-
-  // A line is worded for the dances that there had been, and another tab may thump after that.
-  task put_line_away {
-    restart on game.broom
-
-    @line = none
-  }
-
-  // Another tab may start the week again while a line of the solution is showing.
-  task put_solution_away {
-    run while not game.notes.is_solved
-
-    put_rings_away()
   }
 
   fn strike(spot: Tile) {
