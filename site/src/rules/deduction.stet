@@ -76,7 +76,7 @@ spec fn covers_swerves(seen: Evidence, part: Int, suspect: Resident, layout: [Pl
   }
 }
 
-spec fn suits(seen: Evidence, part: Int, suspect: Resident, layout: [Placed]) -> Bool {
+pub spec fn suits(seen: Evidence, part: Int, suspect: Resident, layout: [Placed]) -> Bool {
   is_plausible(seen, part, suspect) and covers_swerves(seen, part, suspect, layout)
 }
 
@@ -135,7 +135,7 @@ fn could_dance(seen: Evidence, layouts: [List<Placed>], part: Int, suspect: Resi
 }
 
 // An objection that holds wherever the furniture is.
-fn plain_objection(seen: Evidence, part: Int, suspect: Resident) -> Objection? {
+pub fn plain_objection(seen: Evidence, part: Int, suspect: Resident) -> Objection? {
   claim if result is some(found) {
     is_borne_out(found, seen, part, suspect) and found is not :no_room(_)
   }
@@ -182,7 +182,7 @@ fn mismatch(clue: Clue, suspect: Resident) -> Objection? {
   none
 }
 
-fn dodges(seen: Evidence, part: Int, suspect: Resident) -> List<Dodge> {
+pub fn dodges(seen: Evidence, part: Int, suspect: Resident) -> List<Dodge> {
   claim every dodge in result { is_dodge(dodge, seen, part, suspect) }
   claim every layout: List<Placed> {
     if dances(seen, part, suspect, layout) { explains(layout, result) }
@@ -203,7 +203,7 @@ fn dodges(seen: Evidence, part: Int, suspect: Resident) -> List<Dodge> {
   found
 }
 
-fn explains(layout: [Placed], needed: [Dodge]) -> Bool {
+pub fn explains(layout: [Placed], needed: [Dodge]) -> Bool {
   needed.all(dodge => is_covered(layout, dodge.tile))
 }
 
@@ -337,66 +337,6 @@ fn fit_together(
 
   (first, second) = (dodges(seen, 0, lead), dodges(seen, 1, partner))
   layouts.any(layout => explains(layout, first) and explains(layout, second))
-}
-
-// Every way to fill the parts with different neighbors.
-fn casts(seen: Evidence) -> List<List<Resident>> {
-  if seen.is_duet() { duets() } else { Resident.all.map(pupil => [pupil]) }
-}
-
-fn duets() -> List<List<Resident>> {
-  claim every cast in result { cast.size == 2 and cast[0] != cast[1] }
-  claim every lead in Resident.all {
-    every partner in Resident.all {
-      lead == partner or any cast in result { cast[0] == lead and cast[1] == partner }
-    }
-  }
-
-  var found = List<List<Resident>>()
-  for lead in Resident.all {
-    for partner in Resident.all {
-      if partner != lead { found.push([lead, partner]) }
-    }
-  }
-
-  found
-}
-
-// The swerves that a cast needs furniture for. This is none if no furniture could help them.
-fn needs(seen: Evidence, cast: [Resident]) -> List<Dodge>? {
-  claim every layout: List<Placed> {
-    if accounts_for(seen, cast, layout) { result is some(needed) and explains(layout, needed) }
-  }
-
-  claim every layout: List<Placed> {
-    if result is some(needed) and explains(layout, needed) {
-      every part, suspect in cast { suits(seen, part, suspect, layout) }
-    }
-  }
-
-  var needed = List<Dodge>()
-  for part, suspect in cast {
-    if plain_objection(seen, part, suspect) is not none { return none }
-    needed += dodges(seen, part, suspect)
-  }
-
-  needed
-}
-
-fn needs_of_each_cast(seen: Evidence) -> List<List<Dodge>> {
-  casts(seen).filter_map(cast => needs(seen, cast))
-}
-
-// A layout among which somebody could have left every print, which needn't be the real one.
-pub fn fitting_layout(seen: Evidence) -> List<Placed>? {
-  possible = needs_of_each_cast(seen)
-  fitting = seen.layouts().filter(layout => possible.any(needed => explains(layout, needed)))
-
-  // One that suited only some of those who fit would seem to clear the rest. They're counted from
-  // the first dance, so that a thump changes the choice only by ruling it out.
-  first_dance = Evidence { ..seen, clues: seen.clues.filter(it => it.round == :before_broom) }
-  rivals = needs_of_each_cast(first_dance)
-  fitting.max_by(layout => rivals.count(needed => explains(layout, needed)))
 }
 
 // Whether an objection is borne out, and has some print to point to.

@@ -1,7 +1,8 @@
 // What the hints promise, proved for every Case and every notebook. None of this runs.
 import ./cases { Case, verdict }
-import ./deduction { findings, fitting_layout, has_two_left, is_left, other_part }
+import ./deduction { findings, has_two_left, is_left, other_part }
 import ./evidence { Evidence, accounts_for, could_be }
+import ./fitting { fitting_layout }
 import ./floor { Tile }
 import ./furniture { Placed }
 import ./habits { Resident }
@@ -128,7 +129,7 @@ pub proof fn the_penciled_furniture_fits(case: Case, broom: Tile?) {
       and any cast: List<Resident> { accounts_for(case.evidence(broom), cast, drawn) }
   }
 
-  deduction.finds_a_fit(case.evidence(broom), case.lesson.pupils(), case.lesson.room.furniture)
+  fitting.finds_a_fit(case.evidence(broom), case.lesson.pupils(), case.lesson.room.furniture)
 }
 
 // So no print in either dance gets a red cross.

@@ -1,7 +1,8 @@
 // A slow and obvious solver to compare deduction with. It has every possible cast dance among every
 // possible layout, and sees which of them print the same ceiling.
 import ./cases { Case, verdict }
-import ./deduction { findings, fitting_layout }
+import ./deduction { findings }
+import ./fitting { fitting_layout }
 import ./floor { Tile }
 import ./footprints { Room }
 import ./furniture { Placed }

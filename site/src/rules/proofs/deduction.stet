@@ -139,7 +139,7 @@ spec fn suits_both(
 }
 
 // No print contradicts one of the layouts, so it forces no swerve that isn't there.
-proof fn is_suited(seen: Evidence, cast: [Resident], layout: [Placed]) {
+pub proof fn is_suited(seen: Evidence, cast: [Resident], layout: [Placed]) {
   require cast.size == seen.shoes.size
     and (cast.size == 1 or (cast.size == 2 and cast[0] != cast[1]))
   require every clue in seen.clues { 0 <= clue.part < cast.size }
@@ -199,36 +199,4 @@ pub proof fn has_finding(seen: Evidence, part: Int, suspect: Resident) {
   claim if findings(seen) returns found {
     any finding in found { finding.part == part and finding.suspect == suspect }
   }
-}
-
-// If anybody could have left the prints, a layout is found, and somebody could have among that.
-pub proof fn finds_a_fit(seen: Evidence, cast: [Resident], layout: [Placed]) {
-  require accounts_for(seen, cast, layout) and 1 <= cast.size <= 2
-  claim if fitting_layout(seen) returns found {
-    found is some(drawn) and any dancers: List<Resident> { accounts_for(seen, dancers, drawn) }
-  }
-
-  evidence.is_considered(seen, cast, layout)
-  is_listed(seen, cast, layout)
-  if fitting_layout(seen) returns found and found is some(drawn) {
-    prove every dancers in casts(seen) {
-      if needs(seen, dancers) is some(needed) and explains(drawn, needed) {
-        accounts_for(seen, dancers, drawn)
-      }
-    } by {
-      if needs(seen, dancers) is some(needed) and explains(drawn, needed) {
-        is_suited(seen, dancers, drawn)
-      }
-    }
-  }
-}
-
-// No cast that could have danced is overlooked.
-proof fn is_listed(seen: Evidence, cast: [Resident], layout: [Placed]) {
-  require accounts_for(seen, cast, layout) and 1 <= cast.size <= 2
-  claim if casts(seen) returns listed {
-    any found in listed { found == cast }
-  }
-
-  prove Resident.all.has(cast[0]) and Resident.all.has(cast[cast.size - 1])
 }
