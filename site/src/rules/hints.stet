@@ -1,9 +1,10 @@
 // Which hint to give. It's chosen from the evidence and your notebook, so it can't know who danced.
 import ./casebook { Night }
 import ./cases { Case, parts_in_doubt }
-import ./deduction { Finding, Objection, findings, is_cleared, is_left }
+import ./deduction { Finding, Objection, findings, is_left }
 import ./evidence { Evidence }
 import ./fitting { fitting_layout }
+import ./grounds { is_cleared }
 import ./habits { Resident }
 import ./progress {
   Notes, Progress, Sighting, Strike, Topic, is_counted, only_hints_differ, only_sketches_differ,

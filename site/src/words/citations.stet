@@ -1,10 +1,11 @@
 // What the solution, "Show me" and the hints promise to point out, proved for every Case. None of
 // this runs.
 import ../rules/cases { Case, verdict }
-import ../rules/deduction { Finding, findings, is_cleared }
+import ../rules/deduction { Finding, findings }
 import ../rules/evidence { Clue, Evidence, accounts_for }
 import ../rules/floor { Tile }
 import ../rules/furniture { Placed, is_covered }
+import ../rules/grounds { is_cleared }
 import ../rules/habits { Resident }
 import ../rules/hints { choose }
 import ../rules/progress { Sighting, Strike }

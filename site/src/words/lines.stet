@@ -1,10 +1,9 @@
 // Turns deduction's findings into sentences, and into footprints to circle.
-import ../rules/deduction {
-  Dodge, Objection, all_have_grounds, has_grounds, is_borne_out, other_part, rests_on,
-}
+import ../rules/deduction { Dodge, Objection, is_borne_out, other_part }
 import ../rules/evidence { Clue, Evidence, Round, has_first_steps, shows_bare }
 import ../rules/floor { Tile }
 import ../rules/footprints { dodged_tile }
+import ../rules/grounds { all_have_grounds, has_grounds, rests_on }
 import ../rules/habits { Resident, Slip }
 import ./cast
 import ./prints { habit_name, listed, part_letter, slip_name, step_label }

@@ -1,6 +1,8 @@
 // That deduction clears all the neighbors who can't have danced, and no others.
 part of deduction
 
+import ../grounds { all_have_grounds, rests_on }
+
 // Every objection has a print to point to.
 pub proof fn is_grounded(seen: Evidence, cast: [Resident], layout: [Placed]) {
   require accounts_for(seen, cast, layout)
@@ -45,6 +47,13 @@ proof fn has_no_objection(
   spec other = other_part(part)
   prove if seen.is_duet() {
     cast[other] != cast[part] and dances(seen, other, cast[other], layout)
+  }
+}
+
+// Whether deduction has nothing against any of these neighbors in their parts.
+spec fn is_uncleared(found: [Finding], cast: [Resident]) -> Bool {
+  every finding in found {
+    if cast.get(finding.part) == finding.suspect { finding.objection is none }
   }
 }
 
@@ -113,29 +122,6 @@ proof fn has_a_duet(seen: Evidence, part: Int, suspect: Resident) {
       }
     }
   }
-}
-
-spec fn is_partnered(
-  seen: Evidence,
-  layouts: [List<Placed>],
-  part: Int,
-  suspect: Resident,
-) -> Bool {
-  any layout in layouts {
-    any other: Resident { suits_both(seen, part, suspect, other, layout) }
-  }
-}
-
-spec fn suits_both(
-  seen: Evidence,
-  part: Int,
-  suspect: Resident,
-  other: Resident,
-  layout: [Placed],
-) -> Bool {
-  other != suspect
-    and suits(seen, part, suspect, layout)
-    and suits(seen, other_part(part), other, layout)
 }
 
 // No print contradicts one of the layouts, so it forces no swerve that isn't there.
