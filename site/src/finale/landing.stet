@@ -2,7 +2,7 @@
 import widgets/dialog
 import ../art/figures { Figure, Flannels }
 import ../rules/habits { Resident }
-import ../rules/progress { Apologies, HintsTaken }
+import ../rules/progress { Totals }
 import ../sound
 import ../state/game
 import ../state/scene
@@ -54,7 +54,7 @@ pub view Landing() {
   </main>
 }
 
-fn reckoning(owed: Apologies) -> Text {
+fn reckoning(owed: Totals) -> Text {
   week = if owed.week == 0 {
     "You named all eight, and never wronged a soul all week."
   } else {
@@ -65,7 +65,7 @@ fn reckoning(owed: Apologies) -> Text {
   "{week} For the encores, you owe {owed.encores.with_noun("apology", "apologies")}."
 }
 
-fn help_had(taken: HintsTaken) -> Text {
+fn help_had(taken: Totals) -> Text {
   var text = ""
   if taken.week > 0 {
     text += " You took {taken.week.with_noun("hint", "hints")} in the week."

@@ -78,7 +78,7 @@ test "the finale adds what an unsolved encore has cost" {
   expect caption(tab) == "{clean} For the encores, you owe 1 apology."
 }
 
-expect reckoning(Apologies { week: 1, encores: 2 })
+expect reckoning(Totals { week: 1, encores: 2 })
   == "You named all eight, and owe 1 apology for the week. For the encores, you owe 2 apologies."
 
 test "the finale adds the week's hints, and then those of an unsolved encore" {
@@ -121,7 +121,7 @@ test "the hints come after all of the apologies, and a week without any isn't me
     == "You named all eight, and never wronged a soul all week. For the encores, you owe 1 apology. For the encores, you took 2 hints."
 }
 
-expect help_had(HintsTaken { week: 1, encores: 0 }) == " You took 1 hint in the week."
+expect help_had(Totals { week: 1, encores: 0 }) == " You took 1 hint in the week."
 
 test "starting again asks first, and then erases the week" {
   set_time_limit(120s)

@@ -175,35 +175,37 @@ pub fn Progress.go_to(edit self, night: Night) {
 
 pub fn Progress.has_named_everyone(self) -> Bool { @frontier() > nights_in_week }
 
-pub data Apologies { week: Int, encores: Int }
+pub data Totals { week: Int, encores: Int }
 
-// You owe one for each night on which you wronged each neighbor, whether or not you solved it.
-pub fn Progress.apologies(self) -> Apologies {
-  claim result.week == range_list(1, 8).sum(night => @notes(night).wronged.size)
-  claim result.encores
-    == @nights.keys().sum(night => if night >= 8 { @notes(night).wronged.size } else { 0 })
+spec fn are_totals(totals: Totals, progress: Progress, count: fn(Notes) -> Int) -> Bool {
+  totals.week == range_list(1, 8).sum(night => count(progress.notes(night)))
+    and totals.encores == progress.nights.keys()
+      .sum(night => if night >= 8 { count(progress.notes(night)) } else { 0 })
+}
+
+// A night counts whether or not you solved it.
+fn Progress.add_up(self, count: fn(Notes) -> Int) -> Totals {
+  claim are_totals(result, self, count)
+
+  var week = 0
+  for night in 1..=nights_in_week { week += count(@notes(night)) }
+
+  encores = @nights.keys().filter(night => night > nights_in_week)
+  Totals { week, encores: encores.sum(night => count(@notes(night))) }
+}
+
+// You owe one for each night on which you wronged each neighbor.
+pub fn Progress.apologies(self) -> Totals {
+  claim are_totals(result, self, notes => notes.wronged.size)
 
   // No wrong is forgotten.
   claim every night: Night { @notes(night).wronged.size <= result.week + result.encores }
 
-  var week = 0
-  for night in 1..=nights_in_week { week += @notes(night).wronged.size }
-
-  encores = @nights.keys().filter(night => night > nights_in_week)
-  Apologies { week, encores: encores.sum(night => @notes(night).wronged.size) }
+  @add_up(notes => notes.wronged.size)
 }
 
-pub data HintsTaken { week: Int, encores: Int }
+pub fn Progress.hints_taken(self) -> Totals {
+  claim are_totals(result, self, notes => notes.hinted.size)
 
-// An encore's hints count whether or not you solved it.
-pub fn Progress.hints_taken(self) -> HintsTaken {
-  claim result.week == range_list(1, 8).sum(night => @notes(night).hinted.size)
-  claim result.encores
-    == @nights.keys().sum(night => if night >= 8 { @notes(night).hinted.size } else { 0 })
-
-  var week = 0
-  for night in 1..=nights_in_week { week += @notes(night).hinted.size }
-
-  encores = @nights.keys().filter(night => night > nights_in_week)
-  HintsTaken { week, encores: encores.sum(night => @notes(night).hinted.size) }
+  @add_up(notes => notes.hinted.size)
 }

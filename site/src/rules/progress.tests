@@ -12,7 +12,7 @@ test "a night opens only when those before it are solved, and Sunday names every
     progress.go_to(night + 1)
   }
 
-  expect progress.has_named_everyone() and progress.apologies() == Apologies { week: 0, encores: 0 }
+  expect progress.has_named_everyone() and progress.apologies() == Totals { week: 0, encores: 0 }
   expect json.try_decode<Progress>(json.encode(progress)) == progress
 }
 
@@ -22,8 +22,7 @@ test "a false accusation costs one apology, and an unproved one costs none" {
     _ = progress.notes_for(3).accuse(case_for(3), [accused])
   }
 
-  expect progress.apologies() == Apologies { week: 2, encores: 0 }
-    and not progress.notes(3).is_solved
+  expect progress.apologies() == Totals { week: 2, encores: 0 } and not progress.notes(3).is_solved
 }
 
 test "the encores' apologies are added up apart from Sunday's, solved or not" {
@@ -38,7 +37,7 @@ test "the encores' apologies are added up apart from Sunday's, solved or not" {
     }
   }
 
-  expect progress.apologies() == Apologies { week: 1, encores: 2 }
+  expect progress.apologies() == Totals { week: 1, encores: 2 }
 }
 
 test "the encores' hints are added up apart from Sunday's" {
@@ -46,7 +45,7 @@ test "the encores' hints are added up apart from Sunday's" {
   for night in [1, 7, 8, 9, 60] { progress.notes_for(night).count_hint(:shoes(0)) }
 
   progress.notes_for(8).count_hint(:neighbor(0, :judge))
-  expect progress.hints_taken() == HintsTaken { week: 2, encores: 4 }
+  expect progress.hints_taken() == Totals { week: 2, encores: 4 }
 }
 
 test "each night has its own single thump" {
