@@ -6,10 +6,7 @@ import ./evidence { Evidence }
 import ./fitting { fitting_layout }
 import ./grounds { is_cleared }
 import ./habits { Resident }
-import ./progress {
-  Notes, Progress, Sighting, Strike, Topic, is_counted, only_hints_differ, only_sketches_differ,
-  only_strikes_differ,
-}
+import ./progress { Notes, Progress, Sighting, Strike, Topic, is_counted, keeps_all_but }
 import ./sketch { Sketch }
 
 pub type Hint =
@@ -119,12 +116,8 @@ pub fn ask(edit progress: Progress, night: Night, case: Case, part: Int) -> Hint
   claim result == choose(case.evidence(before.broom), before.strikes, progress.sightings, part)
 
   // Nothing changes but tonight's count.
-  claim progress.night == old progress.night and progress.sightings == old progress.sightings
-  claim every other: Night {
-    if other != night { progress.notes(other) == (old progress).notes(other) }
-  }
-
-  claim only_hints_differ(before, progress.notes(night))
+  claim keeps_all_but(night, old progress, progress)
+  claim identical(progress.notes(night), before.but(:hinted(progress.notes(night).hinted)))
 
   // And that goes up by one, the first time that a hint is about these shoes or this neighbor.
   claim if charge_for(result, part) is some(topic) {
@@ -163,7 +156,7 @@ pub spec fn is_followed(hint: Hint, part: Int, before: [Strike], after: [Strike]
 // have got there first.
 pub fn follow(edit notes: Notes, part: Int, hint: Hint) {
   claim is_followed(hint, part, old notes.strikes, notes.strikes)
-  claim only_strikes_differ(old notes, notes)
+  claim identical(notes, (old notes).but(:strikes(notes.strikes)))
 
   match hint {
     :put_back(resident) => notes.strikes.retain(it => it != Strike { part, resident })
@@ -180,11 +173,8 @@ pub fn pencil_in_all(edit progress: Progress, night: Night, case: Case) {
   claim progress.notes(night).sketch.pieces == fitting_layout(case.evidence(before.broom))
 
   // Nothing changes but tonight's sketch.
-  claim only_sketches_differ(before, progress.notes(night))
-  claim progress.night == old progress.night and progress.sightings == old progress.sightings
-  claim every other: Night {
-    if other != night { progress.notes(other) == (old progress).notes(other) }
-  }
+  claim keeps_all_but(night, old progress, progress)
+  claim identical(progress.notes(night), before.but(:sketch(progress.notes(night).sketch)))
 
   seen = case.evidence(progress.notes(night).broom)
   layout = fitting_layout(seen) else panic("the real furniture fits the prints")

@@ -24,6 +24,17 @@ pub type Notes {
 
 pub Notes is Json
 
+pub type Field = hinted(List<Topic>) | sketch(Sketch) | strikes(List<Strike>)
+
+// These notes with one field replaced. Only this file can build a Notes, even in a claim.
+pub spec fn Notes.but(self, field: Field) -> Notes {
+  match field {
+    :hinted(hinted) => Notes { ..self, hinted }
+    :sketch(sketch) => Notes { ..self, sketch }
+    :strikes(strikes) => Notes { ..self, strikes }
+  }
+}
+
 pub fn Notes.can_thump(self) -> Bool { @broom is none and not @is_solved }
 
 pub fn Notes.has_star(self) -> Bool { @is_solved and @hinted.is_empty() and @wronged.is_empty() }
@@ -83,26 +94,14 @@ pub fn Notes.toggle(edit self, strike: Strike) {
   if @strikes.has(strike) { @strikes.retain(it => it != strike) } else { @strikes.push(strike) }
 }
 
-pub spec fn only_strikes_differ(before: Notes, after: Notes) -> Bool {
-  after == Notes { ..before, strikes: after.strikes }
-}
-
 pub fn Notes.cross_off(edit self, strike: Strike) {
   claim every other: Strike {
     @strikes.has(other) == ((old @strikes).has(other) or other == strike)
   }
 
-  claim only_strikes_differ(old self, self)
+  claim identical(self, Notes { ..old self, strikes: @strikes })
 
   if not @strikes.has(strike) { @toggle(strike) }
-}
-
-pub spec fn only_sketches_differ(before: Notes, after: Notes) -> Bool {
-  after == Notes { ..before, sketch: after.sketch }
-}
-
-pub spec fn only_hints_differ(before: Notes, after: Notes) -> Bool {
-  after == Notes { ..before, hinted: after.hinted }
 }
 
 pub spec fn is_counted(topic: Topic, before: Notes, after: Notes) -> Bool {
@@ -112,7 +111,8 @@ pub spec fn is_counted(topic: Topic, before: Notes, after: Notes) -> Bool {
 
 // A tab may ask just after another has closed the case, and that costs nothing.
 pub fn Notes.count_hint(edit self, topic: Topic) {
-  claim is_counted(topic, old self, self) and only_hints_differ(old self, self)
+  claim is_counted(topic, old self, self)
+  claim identical(self, Notes { ..old self, hinted: @hinted })
 
   if not @is_solved and not @hinted.has(topic) { @hinted.push(topic) }
 }
@@ -135,16 +135,19 @@ pub fn Progress.notes_for(edit self, night: Night) -> edit Notes {
   @nights.get_or_insert(night, Notes {})
 }
 
+// Whether the game is as it was, apart from this night's notes.
+pub spec fn keeps_all_but(night: Night, before: Progress, after: Progress) -> Bool {
+  identical(after, Progress { ..before, nights: after.nights }) and every other: Night {
+    if other != night { after.notes(other) == before.notes(other) }
+  }
+}
+
 // `notes_for` returns a place, so it can't have claims of its own. They're here instead, since all
 // that a caller can do with the place is to read what's there and leave something else.
 pub fn Progress.swap_notes(edit self, night: Night, take written: Notes) -> Notes {
   // What you do on one night goes into that night's notes, and changes no other night's.
   claim result == (old self).notes(night) and @notes(night) == written
-  claim every other: Night {
-    if other != night { @notes(other) == (old self).notes(other) }
-  }
-
-  claim identical(self, Progress { ..old self, nights: @nights })
+  claim keeps_all_but(night, old self, self)
 
   replace(edit @notes_for(night), written)
 }
