@@ -1,3 +1,4 @@
+import json
 import test_tabs { css, open_blank_tab, open_tab, wait }
 import ./playing { accuse, cat_tile, open_night, open_with_save, slips_drawn, thump }
 import ./rules/casebook
@@ -85,6 +86,16 @@ test "what's done in Encore 44 is saved there, and changes no earlier night" {
   after = playing.saved_game(tab)
   expect after.notes(51).is_solved and after.notes(51).sketch.pieces.size == 1
   for night in 1..=50 { expect after.notes(night) == before.notes(night) }
+}
+
+test "a thump goes to the night that's showing, though another tab has just left it" {
+  tab = open_night(3)
+  var elsewhere = playing.saved_game(tab)
+  elsewhere.go_to(1)
+  tab.store(:local, "progress", json.encode(elsewhere), is_heard: false)
+  thump(tab, 8, 5)
+  after = playing.saved_game(tab)
+  expect after.notes(3).broom == tile(8, 5) and after.notes(1) == elsewhere.notes(1)
 }
 
 test "whatever is wrong with a save, the notice is announced, and stays until it's dismissed" {

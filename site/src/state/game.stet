@@ -1,12 +1,12 @@
 // The saved game, and tonight's case.
 import storage
 import ../rules/casebook { Night }
-import ../rules/cases { Verdict }
+import ../rules/cases { Case, Verdict }
 import ../rules/floor { Tile }
 import ../rules/furniture { Piece, Placed }
 import ../rules/habits { Resident }
 import ../rules/hints { Hint }
-import ../rules/progress { Progress, Sighting, Strike }
+import ../rules/progress { Notes, Progress, Sighting, Strike }
 import ../rules/sketch { Sketch }
 
 live saved = storage.slot("progress", Progress())
@@ -35,45 +35,40 @@ pub fn go_to(wanted: Night) { @saved.change(it => it.go_to(wanted)) }
 
 pub fn note(sighting: Sighting) { @saved.change(it => it.note(sighting)) }
 
+// A change is made to the newest save, in which another tab may have gone to another night. So it's
+// handed the night and the case that this tab is showing, since it can't read them for itself.
+fn change_tonight<R: Owned>(change: pure fn(edit Progress, Night, Case) -> R) -> R {
+  (tonight, mystery) = (@night, @case)
+  @saved.change(it => change(edit it, tonight, mystery))
+}
+
+fn change_notes<R: Owned>(change: pure fn(edit Notes) -> R) -> R {
+  change_tonight((it, night, _) => change(edit it.notes_for(night)))
+}
+
 // Returns the piece that's in the way, if there is one.
-pub fn pencil_in(placed: Placed) -> Piece? {
-  tonight = @night
-  @saved.change(it => it.notes_for(tonight).sketch.draw(placed))
-}
+pub fn pencil_in(placed: Placed) -> Piece? { change_notes(notes => notes.sketch.draw(placed)) }
 
-pub fn rub_out(piece: Piece) {
-  tonight = @night
-  @saved.change(it => it.notes_for(tonight).sketch.rub_out(piece))
-}
+pub fn rub_out(piece: Piece) { change_notes(notes => notes.sketch.rub_out(piece)) }
 
-pub fn thump(spot: Tile) {
-  tonight = @night
-  @saved.change(it => it.notes_for(tonight).thump(spot))
-}
+pub fn thump(spot: Tile) { change_notes(notes => notes.thump(spot)) }
 
-pub fn toggle(strike: Strike) {
-  tonight = @night
-  @saved.change(it => it.notes_for(tonight).toggle(strike))
-}
+pub fn toggle(strike: Strike) { change_notes(notes => notes.toggle(strike)) }
 
 pub fn ask_for_hint(part: Int) -> Hint {
-  (tonight, mystery) = (@night, @case)
-  @saved.change(it => hints.ask(edit it, tonight, mystery, part))
+  change_tonight((it, night, case) => hints.ask(edit it, night, case, part))
 }
 
 pub fn follow_hint(part: Int, hint: Hint) {
-  tonight = @night
-  @saved.change(it => hints.follow(edit it.notes_for(tonight), part, hint))
+  change_notes(notes => hints.follow(edit notes, part, hint))
 }
 
 pub fn pencil_in_all() {
-  (tonight, mystery) = (@night, @case)
-  @saved.change(it => hints.pencil_in_all(edit it, tonight, mystery))
+  change_tonight((it, night, case) => hints.pencil_in_all(edit it, night, case))
 }
 
 pub fn accuse(accused: [Resident]) -> Verdict {
-  (tonight, mystery) = (@night, @case)
-  @saved.change(it => it.notes_for(tonight).accuse(mystery, accused))
+  change_tonight((it, night, case) => it.notes_for(night).accuse(case, accused))
 }
 
 pub fn start_over() { @saved.set(Progress()) }
