@@ -1,11 +1,29 @@
 import json
 import test_tabs { css, open_blank_tab, open_tab, wait }
-import ./playing { accuse, cat_tile, open_night, open_with_save, slips_drawn, thump }
+import ./playing {
+  accuse, caption, cat_tile, choose_step, open_night, open_with_save, slips_drawn, thump,
+}
 import ./rules/casebook
 import ./rules/floor { tile }
 import ./words/cast
 
 with test_tabs
+
+test "README.md's example closes Monday's case" {
+  tab = open_tab("/")
+  choose_step(tab, "4")
+  expect caption(tab) == "Step 4: a dragged heel, just after a left turn."
+  tab.click("The stairs")
+  choose_step(tab, "4")
+  expect caption(tab).ends_with("Noted: Judge Oakum always drags a heel after turning.")
+  choose_step(tab, "1")
+  expect caption(tab).ends_with("Noted: Judge Oakum always veers toward a wall.")
+  tab.click("Go to bed")
+  accuse(tab, ["Judge Oakum"])
+  expect tab.is_visible("Case closed") and tab.count(css(".ring")) == 6
+  expect caption(tab)
+    == "Judge Oakum drags a heel after turning (steps 4, 8 and 13) and veers toward a wall (steps 1, 2 and 3), just as on the stairs."
+}
 
 test "sound stays off after a reload" {
   tab = open_tab("/")
