@@ -55,7 +55,7 @@ pub view Tiles(bed: vigil, aim: aim) {
         // Going to another window doesn't move the focus.
         on.blur={if document.has_focus() { aim.follow(:focus_away) }}
         on.pointerenter={aim.follow(entering(spot, event))}
-        on.pointermove={aim.follow(moving_over(spot, event))}
+        on.pointermove={aim.follow(moving_over(spot, event.dx, event.dy))}
         on.pointerleave={aim.follow(:point_away)}
         on.pointerup={aim.follow(:release(spot))}
         // Taking the focus would move the tool just before it lands.
@@ -67,11 +67,12 @@ pub view Tiles(bed: vigil, aim: aim) {
 }
 
 // A tile may slide under a pointer that's at rest, so only a distance shows that it has moved.
-fn moving_over(spot: Tile, event: PointerEvent) -> Motion {
-  if event.dx != 0.0 or event.dy != 0.0 { :point(spot) } else { :slide(spot) }
+// This isn't given the whole event, since that would have the page measure the tile at every move.
+fn moving_over(spot: Tile, dx: F64, dy: F64) -> Motion {
+  if dx != 0.0 or dy != 0.0 { :point(spot) } else { :slide(spot) }
 }
 
-// But there's no distance for a finger that comes down, or for a mouse that comes into the window.
+// There's no distance for a finger that comes down, or for a mouse that comes into the window.
 fn entering(spot: Tile, event: PointerEvent) -> Motion {
   entry = browser.event_of(event.handle)?.as<MouseEvent>()
   has_arrived = event.touch or event.pen or (entry is some(mouse) and mouse.related_target is none)
