@@ -30,19 +30,20 @@ pub helper spotlight(lineup: lineup, on.stray) {
 
   live is_solution_showing = game.notes.is_solved and scene.time == :night
 
-  // Tonight's notes, as `keep_up` last found them.
-  var known = game.notes
+  // How the case stood when `keep_up` last looked.
+  var known = (game.broom, game.notes.is_solved)
 
   // Any tab may change tonight's case under what's pointed out.
   task keep_up {
     restart on game.broom, game.notes.is_solved, @is_solution_showing
 
-    before = replace(edit @known, game.notes)
-    if before.is_solved and not game.notes.is_solved {
+    (old_broom, was_solved) = @known
+    @known = (game.broom, game.notes.is_solved)
+    if was_solved and not game.notes.is_solved {
       // The week has been started again.
       clear()
     } else if @line is some(line) {
-      if before.broom != game.broom {
+      if old_broom != game.broom {
         // A line is worded for the dances that there had been.
         @subject = :nothing
       } else if @is_solution_showing and not lineup.solution.has(line) {
